@@ -1,0 +1,81 @@
+// These tests run the real main on a simulated network, disk and clock.
+import tasks
+import server/scenarios { power_loss, set_disk_fault, start, write_bytes }
+import ./reading { format_time, Second }
+
+with scenarios
+
+fn with_server(scene: fn()) {
+  scenarios.run(main, settings: ["--listen", "127.0.0.1:8090"], scene)
+}
+
+// Sends a line on the named connection, which stays open, and returns all that comes back.
+fn send(connection: Str, request: Str) -> Text {
+  write_bytes(connection, "{request}\n", 10s).bytes().utf8_lossy().trim_end()
+}
+
+// A reading on the equator, where a thousandth of a degree is 111.3 meters.
+fn at(time: Second, longitude: F64) -> Text { "{format_time(time)},0,{longitude}" }
+
+// ## Uploads
+
+test "an upload counts the new readings, so it's safe to send again" {
+  with_server(() => {
+    expect send("tool", "UPLOAD elk {at(60, 1.0)} {at(0, 2.0)} {at(60, 1.0)}") == "OK 2"
+    expect send("tool", "UPLOAD elk {at(0, 2.0)} {at(30, 3.0)}") == "OK 1"
+    expect send("tool", "UPLOAD wolf {at(0, 4.0)}") == "OK 1"
+  })
+}
+
+test "an upload with a bad or conflicting reading saves nothing" {
+  with_server(() => {
+    expect send("tool", "UPLOAD elk {at(0, 1.0)}") == "OK 1"
+    expect send("tool", "UPLOAD elk {at(60, 1.0)} {at(0, 2.0)}")
+      == "ERR conflict two different places for 1970-01-01T00:00:00Z"
+    expect send("tool", "UPLOAD elk {at(60, 1.0)} {at(60, 2.0)}").starts_with("ERR conflict ")
+    expect send("tool", "UPLOAD elk {at(60, 1.0)} x").starts_with("ERR bad_reading reading 2 ")
+    expect send("tool", "UPLOAD e/k {at(60, 1.0)}").starts_with("ERR bad_name ")
+    expect send("tool", "UPLOAD elk").starts_with("ERR usage ")
+    expect send("tool", "UPLOAD elk {at(60, 5.0)}") == "OK 1"
+  })
+}
+
+test "a line that isn't a command closes the connection, and the lines after it aren't run" {
+  with_server(() => {
+    reply = write_bytes("stranger", "HELLO\nUPLOAD elk {at(0, 1.0)}\n", 1s)
+    expect reply.bytes() == "ERR unknown_command that isn't a command\n"
+    expect reply.is_closed()
+    expect send("tool", "UPLOAD elk {at(0, 1.0)}") == "OK 1"
+  })
+}
+
+test "of two tools that upload different places for one time at once, only one succeeds" {
+  with_server(() => {
+    simulate(only: [], () => {
+      replies = tasks.map_index(2, i => send("tool-{i}", "UPLOAD elk {at(0, F64(i))}"))
+      expect replies.sorted()
+        == ["ERR conflict two different places for 1970-01-01T00:00:00Z", "OK 1"]
+    })
+  })
+}
+
+test "an upload to a full disk is refused, and works once there's room" {
+  with_server(() => {
+    set_disk_fault(:full)
+    expect send("tool", "UPLOAD elk {at(0, 1.0)}") == "ERR unavailable try again later"
+    set_disk_fault(:ok)
+    expect send("tool", "UPLOAD elk {at(0, 1.0)}") == "OK 1"
+  })
+}
+
+test "whatever fails, an upload is saved whole or not at all, and a confirmed one is kept" {
+  with_server(() => {
+    upload = "UPLOAD elk {at(0, 1.0)} {at(60, 2.0)}"
+    reply = simulate(() => send("before", upload))
+    power_loss()
+    start([])
+
+    again = send("after", upload)
+    expect again == "OK 0" or (again == "OK 2" and reply != "OK 2")
+  })
+}

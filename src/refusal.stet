@@ -1,0 +1,23 @@
+// Why a request is refused. A refused request changes nothing.
+import ./reading { Second }
+
+pub type Refusal =
+  | unknown_command
+  | usage(Text)
+  | bad_name
+  | bad_reading(position: Int)
+  | too_many_readings
+  | conflict(Second)
+
+// Returns a word for programs, followed by an explanation for people.
+pub fn Refusal.describe(self) -> Text {
+  match self {
+    :unknown_command => "unknown_command that isn't a command"
+    :usage(form) => "usage {form}"
+    :bad_name => "bad_name a name is 1 to 64 letters, digits, dots, hyphens and underscores"
+    :bad_reading(position) =>
+      "bad_reading reading {position} isn't TIME,LATITUDE,LONGITUDE in whole seconds and degrees"
+    :too_many_readings => "too_many_readings send the track in several uploads"
+    :conflict(time) => "conflict two different places for {reading.format_time(time)}"
+  }
+}

@@ -1,0 +1,65 @@
+// Handles one connection: it reads each line, and sends the reply.
+import error
+import net
+import tasks
+import server/listener
+import server/rules
+import ./protocol { max_line_size }
+import ./refusal { Refusal }
+import ./state { database }
+
+pub const options: listener.Options = listener.Options {
+  idle_timeout: 5m,
+  request_read_timeout: 2m,
+  shutdown_timeout: 4s,
+  files_per_connection: 0,
+  memory_per_connection: 4 << 20,
+  limits: tasks.Limits { cpu: :per_slice(10s), memory: 64 << 20 },
+}
+
+pub fn handle_connection(edit connection: listener.Connection) {
+  loop {
+    connection.mark_idle()
+    line = connection.read_line(max_line_size)
+    reply = respond(protocol.parse(line)) catch e {
+      match e {
+        // The client may be speaking another protocol, so its later lines mustn't run as commands.
+        Refusal(:unknown_command) =>
+          return connection.send("ERR {Refusal.unknown_command.describe()}\n")
+        Refusal(reason) => "ERR {reason.describe()}"
+        error.Error(failure) => "ERR {report_store_failure(failure)}"
+      }
+    }
+
+    connection.send("{reply}\n")
+  }
+}
+
+fn respond(request: protocol.Request) -> Text {
+  match request {
+    :upload(animal, readings) => {
+      added = database.change(rules.no_caller(), (state, _) => state.upload(animal, readings))
+      "OK {added}"
+    }
+  }
+}
+
+// Logs the failure, and returns what the client is told of it.
+fn report_store_failure(failure: error.Error) -> Text {
+  Log.line("the store failed: {failure}")
+  if failure.had_no_effect() {
+    "unavailable try again later"
+  } else {
+    "unconfirmed it may have been saved, and is safe to send again"
+  }
+}
+
+pub fn send_goodbye(socket: net.Conn, reason: listener.EndReason) {
+  match reason {
+    :full => _ = Net.write(socket, "BYE full\n")
+    :idle => _ = Net.write(socket, "BYE idle\n")
+    :draining => _ = Net.write(socket, "BYE shutdown\n")
+    :too_long => _ = Net.write(socket, "BYE too_long\n")
+    :stopped(_) | :closed | :aborted => {}
+  }
+}
