@@ -5,8 +5,16 @@ import ./reading { format_time, Second }
 
 with scenarios
 
+const ann_token = "0123456789abcdef-ann"
+const bo_token = "0123456789abcdef-bo"
+
+// Starts the server, and signs in as Ann on the connection "tool".
 fn with_server(scene: fn()) {
-  scenarios.run(main, settings: ["--listen", "127.0.0.1:8090"], scene)
+  tokens = "TOKENS=ann:{ann_token},bo:{bo_token}"
+  scenarios.run(main, settings: ["--listen", "127.0.0.1:8090", tokens], () => {
+    sign_in("tool")
+    scene()
+  })
 }
 
 // Sends a line on the named connection, which stays open, and returns all that comes back.
@@ -14,8 +22,36 @@ fn send(connection: Str, request: Str) -> Text {
   write_bytes(connection, "{request}\n", 10s).bytes().utf8_lossy().trim_end()
 }
 
+fn sign_in(connection: Str, token: Str = ann_token) {
+  expect send(connection, "AUTH {token}") == "OK"
+}
+
 // A reading on the equator, where a thousandth of a degree is 111.3 meters.
 fn at(time: Second, longitude: F64) -> Text { "{format_time(time)},0,{longitude}" }
+
+// ## Customers
+
+test "without a valid token, the connection is closed and nothing is run" {
+  with_server(() => {
+    first_line = each("AUTH wrong", "AUTH ", "AUTH", "TRACKS", "")
+    reply = write_bytes("stranger", "{first_line}\nTRACKS\n", 1s)
+    expect reply.bytes() == "ERR unauthorized begin with AUTH and a valid token\n"
+    expect reply.is_closed()
+  })
+}
+
+test "each customer has their own tracks, even under the same name" {
+  with_server(() => {
+    sign_in("bo", bo_token)
+    expect send("tool", "UPLOAD wolf {at(0, 1.0)}") == "OK 1"
+    expect send("tool", "UPLOAD elk {at(0, 1.0)} {at(60, 1.0)}") == "OK 2"
+    expect send("bo", "TRACKS") == "OK 0"
+
+    expect send("bo", "UPLOAD elk {at(0, 2.0)}") == "OK 1"
+    expect send("bo", "TRACKS") == "OK 1\nTRACK elk 1"
+    expect send("tool", "TRACKS") == "OK 2\nTRACK elk 2\nTRACK wolf 1"
+  })
+}
 
 // ## Uploads
 
@@ -42,7 +78,8 @@ test "an upload with a bad or conflicting reading saves nothing" {
 
 test "a line that isn't a command closes the connection, and the lines after it aren't run" {
   with_server(() => {
-    reply = write_bytes("stranger", "HELLO\nUPLOAD elk {at(0, 1.0)}\n", 1s)
+    sign_in("confused")
+    reply = write_bytes("confused", "HELLO\nUPLOAD elk {at(0, 1.0)}\n", 1s)
     expect reply.bytes() == "ERR unknown_command that isn't a command\n"
     expect reply.is_closed()
     expect send("tool", "UPLOAD elk {at(0, 1.0)}") == "OK 1"
@@ -51,6 +88,7 @@ test "a line that isn't a command closes the connection, and the lines after it 
 
 test "of two tools that upload different places for one time at once, only one succeeds" {
   with_server(() => {
+    for i in 0..2 { sign_in("tool-{i}") }
     simulate(only: [], () => {
       replies = tasks.map_index(2, i => send("tool-{i}", "UPLOAD elk {at(0, F64(i))}"))
       expect replies.sorted()
@@ -71,10 +109,11 @@ test "an upload to a full disk is refused, and works once there's room" {
 test "whatever fails, an upload is saved whole or not at all, and a confirmed one is kept" {
   with_server(() => {
     upload = "UPLOAD elk {at(0, 1.0)} {at(60, 2.0)}"
-    reply = simulate(() => send("before", upload))
+    reply = simulate(() => send("tool", upload))
     power_loss()
     start([])
 
+    sign_in("after")
     again = send("after", upload)
     expect again == "OK 0" or (again == "OK 2" and reply != "OK 2")
   })

@@ -10,13 +10,18 @@ const name_characters =
 
 pub type Name = Text where 1 <= it.size <= 64 and it.bytes.all(byte => name_characters.has(byte))
 
-pub type Request = upload(animal: Name, readings: List<Reading>)
+pub type Request = upload(animal: Name, readings: List<Reading>) | list_tracks
+
+// Returns the token, if the line is the one that a connection has to begin with.
+pub fn parse_sign_in(line: [u8]) -> Str? { (try line.utf8()).strip_prefix("AUTH ") }
 
 pub fn parse(line: [u8]) -> Request {
   words = (line.utf8() else fail Refusal.unknown_command).words().list()
   match words {
     ["UPLOAD", animal, _, ..] => :upload(parse_name(animal), parse_readings(words[2..]))
     ["UPLOAD", ..] => fail Refusal.usage("UPLOAD animal time,latitude,longitude ...")
+    ["TRACKS"] => :list_tracks
+    ["TRACKS", ..] => fail Refusal.usage("TRACKS")
     else => fail Refusal.unknown_command
   }
 }

@@ -3,21 +3,25 @@ import ./reading { Second }
 
 pub type Refusal =
   | unknown_command
+  | unauthorized
   | usage(Text)
   | bad_name
   | bad_reading(position: Int)
   | too_many_readings
   | conflict(Second)
+  | quota(Text)
 
 // Returns a word for programs, followed by an explanation for people.
 pub fn Refusal.describe(self) -> Text {
   match self {
     :unknown_command => "unknown_command that isn't a command"
+    :unauthorized => "unauthorized begin with AUTH and a valid token"
     :usage(form) => "usage {form}"
     :bad_name => "bad_name a name is 1 to 64 letters, digits, dots, hyphens and underscores"
     :bad_reading(position) =>
       "bad_reading reading {position} isn't TIME,LATITUDE,LONGITUDE in whole seconds and degrees"
     :too_many_readings => "too_many_readings send the track in several uploads"
     :conflict(time) => "conflict two different places for {reading.format_time(time)}"
+    :quota(limit) => "quota the limit is {limit}"
   }
 }

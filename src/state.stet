@@ -1,13 +1,26 @@
-// The stored tracks.
+// The stored tracks. The tables are private, and a track can only be reached by its customer's
+// name.
 import server/saved_state
 import server/store
 import ./protocol { Name }
 import ./reading { Place, Reading, Second }
 import ./refusal { Refusal }
 
+// What one customer may store.
+pub data Quota { tracks: Size = 10_000, readings: Size = 100_000_000 }
+
+pub type Customer = Text
+
+type TrackId = Int
+
+data Track { id: TrackId, reading_count: Size = 0 }
 data Row { place: Place }
 
-pub type State { readings: store.Table<(Name, Second), Row, store.OnDisk> = store.Table() }
+pub type State {
+  tracks: store.Table<(Customer, Name), Track> = store.Table(),
+  readings: store.Table<(TrackId, Second), Row, store.OnDisk> = store.Table(),
+  last_track_id: TrackId = 0,
+}
 
 pub State is store.Tables
 
@@ -20,18 +33,46 @@ pub State is saved_state.Stored {
   }
 }
 
+// Lists the customer's animals in order of name.
+pub fn State.reading_counts(self, customer: Customer) -> List<(Name, Size)> {
+  @tracks.all().under(customer).map(row => (row.key().1, row.value().reading_count))
+}
+
 // Adds readings in any order, and returns how many were new. Those that the track already has are
-// ignored, so that an upload is safe to send again.
-pub fn State.upload(edit self, animal: Name, readings: [Reading]) -> Size {
+// ignored, so that an upload is safe to send again. If this fails, discard the State.
+pub fn State.upload(
+  edit self,
+  customer: Customer,
+  animal: Name,
+  readings: [Reading],
+  now: Moment,
+  quota: Quota = Quota {},
+) -> Size {
+  var track = @tracks.get((customer, animal)) else Track { id: @new_track_id(now) }
   var added: Size = 0
   for each in readings {
-    if @readings.get((animal, each.time)) is some(row) {
+    if @readings.get((track.id, each.time)) is some(row) {
       if row.place != each.place { fail Refusal.conflict(each.time) }
     } else {
-      @readings.insert((animal, each.time), Row { place: each.place })
+      @readings.insert((track.id, each.time), Row { place: each.place })
       added += 1
     }
   }
 
+  track.reading_count += added
+  @tracks.put((customer, animal), track)
+  @check_quota(customer, quota)
   added
+}
+
+// Ids follow the clock, so that none is used again even after a restore from a backup.
+fn State.new_track_id(edit self, now: Moment) -> TrackId {
+  @last_track_id = max(@last_track_id + 1, now.micros())
+  @last_track_id
+}
+
+fn State.check_quota(self, customer: Customer, quota: Quota) {
+  counts = @tracks.all().under(customer).map(row => row.value().reading_count)
+  if counts.size > quota.tracks { fail Refusal.quota("{quota.tracks} tracks") }
+  if counts.sum() > quota.readings { fail Refusal.quota("{quota.readings} readings") }
 }

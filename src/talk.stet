@@ -2,11 +2,15 @@
 import error
 import net
 import tasks
+import server/auth_throttle
+import server/config
 import server/listener
 import server/rules
 import ./protocol { max_line_size }
 import ./refusal { Refusal }
-import ./state { database }
+import ./state { Customer, database }
+
+const max_sign_in_size = 1_024
 
 pub const options: listener.Options = listener.Options {
   idle_timeout: 5m,
@@ -17,29 +21,53 @@ pub const options: listener.Options = listener.Options {
   limits: tasks.Limits { cpu: :per_slice(10s), memory: 64 << 20 },
 }
 
-pub fn handle_connection(edit connection: listener.Connection) {
+pub fn handle_connection(edit connection: listener.Connection, tokens: config.Tokens) {
+  customer = sign_in(edit connection, tokens)
+    else return connection.send("ERR {Refusal.unauthorized.describe()}\n")
+  connection.send("OK\n")
+
   loop {
     connection.mark_idle()
     line = connection.read_line(max_line_size)
-    reply = respond(protocol.parse(line)) catch e {
+    reply = respond(customer, protocol.parse(line)) catch e {
       match e {
         // The client may be speaking another protocol, so its later lines mustn't run as commands.
         Refusal(:unknown_command) =>
           return connection.send("ERR {Refusal.unknown_command.describe()}\n")
-        Refusal(reason) => "ERR {reason.describe()}"
-        error.Error(failure) => "ERR {report_store_failure(failure)}"
+        Refusal(reason) => "ERR {reason.describe()}\n"
+        error.Error(failure) => "ERR {report_store_failure(failure)}\n"
       }
     }
 
-    connection.send("{reply}\n")
+    connection.send(reply)
   }
 }
 
-fn respond(request: protocol.Request) -> Text {
+fn sign_in(edit connection: listener.Connection, tokens: config.Tokens) -> Customer? {
+  connection.mark_idle()
+  line = connection.read_line(max_sign_in_size)
+  token = try protocol.parse_sign_in(line)
+  match auth_throttle.verify_token_text(connection.socket, token, tokens) {
+    :valid(customer) => customer
+    :invalid | :try_later => none
+  }
+}
+
+// Returns the lines of the reply.
+fn respond(customer: Customer, request: protocol.Request) -> Text {
   match request {
     :upload(animal, readings) => {
-      added = database.change(rules.no_caller(), (state, _) => state.upload(animal, readings))
-      "OK {added}"
+      added = database.change(rules.no_caller(), (state, tx) => {
+        state.upload(customer, animal, readings, tx.now)
+      })
+
+      "OK {added}\n"
+    }
+    :list_tracks => {
+      lines = database.state()
+        .reading_counts(customer)
+        .map(((animal, count)) => "TRACK {animal} {count}\n")
+      "OK {lines.size}\n{lines.join("")}"
     }
   }
 }

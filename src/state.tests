@@ -1,0 +1,35 @@
+fn readings_at(times: [Second]) -> List<Reading> {
+  times.map(time => Reading { time, place: Place { latitude: 0, longitude: 0 } })
+}
+
+fn State.add(edit self, customer: Customer, animal: Name, times: [Second]) -> Size {
+  @upload(customer, animal, readings_at(times), Moment.epoch(), Quota { tracks: 2, readings: 4 })
+}
+
+test "a customer can fill their quota, but can't go past it" {
+  var state = State {}
+  expect state.add("ann", "elk", [1, 2, 3]) == 3
+  expect state.add("ann", "wolf", [1]) == 1
+  expect state.add("ann", "elk", [3]) == 0
+  expect state.add("bo", "elk", [1, 2, 3, 4]) == 4
+
+  (animal, limit): (Name, Text) = each(("wolf", "4 readings"), ("bear", "2 tracks"))
+  expect state.add("ann", animal, [2]) fails Refusal.quota(limit)
+}
+
+// Returns whether the rules allow this edit to the first track, which has a reading at second 1.
+fn is_allowed(make_edit: fn(edit State) fails Refusal) -> Bool {
+  var before = State {}
+  _ = before.add("ann", "elk", [1])
+
+  var after = copy before, tx = saved_state.fake_tx("", Moment.epoch())
+  make_edit(edit after)
+  saved_state.run_rules(before, after, edit tx)
+  tx.broken_rule is none
+}
+
+test "the store refuses to change a reading" {
+  expect is_allowed(state => _ = state.add("ann", "elk", [2]))
+  expect not is_allowed(state => _ = state.readings.update((1, 1), row => row.place.latitude = 5))
+  expect not is_allowed(state => state.readings.remove((1, 1)))
+}
