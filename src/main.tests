@@ -1,6 +1,7 @@
 // These tests run the real main on a simulated network, disk and clock.
 import tasks
-import server/scenarios { power_loss, set_disk_fault, start, write_bytes }
+import server/scenarios { power_loss, set_disk_fault, start, wait, write_bytes }
+import server/scenarios_disk { disk_store_rows }
 import ./reading { format_time, Second }
 
 with scenarios
@@ -46,6 +47,7 @@ test "each customer has their own tracks, even under the same name" {
     expect send("tool", "UPLOAD wolf {at(0, 1.0)}") == "OK 1"
     expect send("tool", "UPLOAD elk {at(0, 1.0)} {at(60, 1.0)}") == "OK 2"
     expect send("bo", "TRACKS") == "OK 0"
+    expect send("bo", "DELETE elk") == "ERR no_track there are no readings for elk"
 
     expect send("bo", "UPLOAD elk {at(0, 2.0)}") == "OK 1"
     expect send("bo", "TRACKS") == "OK 1\nTRACK elk 1"
@@ -116,5 +118,21 @@ test "whatever fails, an upload is saved whole or not at all, and a confirmed on
     sign_in("after")
     again = send("after", upload)
     expect again == "OK 0" or (again == "OK 2" and reply != "OK 2")
+  })
+}
+
+// ## Deleting
+
+test "a deleted track's name can be used again, and the sweep leaves the new track alone" {
+  with_server(() => {
+    expect send("tool", "UPLOAD elk {at(0, 1.0)} {at(60, 1.0)}") == "OK 2"
+    expect send("tool", "DELETE elk") == "OK"
+    expect send("tool", "TRACKS") == "OK 0"
+    expect send("tool", "UPLOAD elk {at(0, 2.0)}") == "OK 1"
+
+    wait(1m)
+    expect disk_store_rows("readings").size == 1
+    expect send("tool", "UPLOAD elk {at(0, 2.0)}") == "OK 0"
+    expect send("tool", "TRACKS") == "OK 1\nTRACK elk 1"
   })
 }

@@ -10,7 +10,10 @@ const name_characters =
 
 pub type Name = Text where 1 <= it.size <= 64 and it.bytes.all(byte => name_characters.has(byte))
 
-pub type Request = upload(animal: Name, readings: List<Reading>) | list_tracks
+pub type Request =
+  | upload(animal: Name, readings: List<Reading>)
+  | list_tracks
+  | delete(animal: Name)
 
 // Returns the token, if the line is the one that a connection has to begin with.
 pub fn parse_sign_in(line: [u8]) -> Str? { (try line.utf8()).strip_prefix("AUTH ") }
@@ -22,6 +25,8 @@ pub fn parse(line: [u8]) -> Request {
     ["UPLOAD", ..] => fail Refusal.usage("UPLOAD animal time,latitude,longitude ...")
     ["TRACKS"] => :list_tracks
     ["TRACKS", ..] => fail Refusal.usage("TRACKS")
+    ["DELETE", animal] => :delete(parse_name(animal))
+    ["DELETE", ..] => fail Refusal.usage("DELETE animal")
     else => fail Refusal.unknown_command
   }
 }

@@ -10,6 +10,7 @@ pub type Refusal =
   | too_many_readings
   | conflict(Second)
   | quota(Text)
+  | no_track(animal: Text)
 
 // Returns a word for programs, followed by an explanation for people.
 pub fn Refusal.describe(self) -> Text {
@@ -23,5 +24,6 @@ pub fn Refusal.describe(self) -> Text {
     :too_many_readings => "too_many_readings send the track in several uploads"
     :conflict(time) => "conflict two different places for {reading.format_time(time)}"
     :quota(limit) => "quota the limit is {limit}"
+    :no_track(animal) => "no_track there are no readings for {animal}"
   }
 }

@@ -16,9 +16,13 @@ type TrackId = Int
 data Track { id: TrackId, reading_count: Size = 0 }
 data Row { place: Place }
 
+// A deleted track whose readings are still on the disk, from this time on.
+data Leftover { from: Second }
+
 pub type State {
   tracks: store.Table<(Customer, Name), Track> = store.Table(),
   readings: store.Table<(TrackId, Second), Row, store.OnDisk> = store.Table(),
+  leftovers: store.Table<TrackId, Leftover> = store.Table(),
   last_track_id: TrackId = 0,
 }
 
@@ -28,8 +32,11 @@ pub const database = saved_state.Database<State>.new()
 
 pub State is saved_state.Stored {
   fn rules(before: State, after: State, edit tx: saved_state.Tx) {
-    are_fixed = after.readings.all_old_rows(before.readings, _ => false)
-    tx.guard_rule("a saved reading never changes", are_fixed)
+    are_fixed = after.readings.all_changes(before.readings, (key, old_row, new_row) => {
+      old_row is none or (new_row is none and before.leftovers.has(key.0))
+    })
+
+    tx.guard_rule("a reading never changes, and is kept until its track is deleted", are_fixed)
   }
 }
 
@@ -75,4 +82,30 @@ fn State.check_quota(self, customer: Customer, quota: Quota) {
   counts = @tracks.all().under(customer).map(row => row.value().reading_count)
   if counts.size > quota.tracks { fail Refusal.quota("{quota.tracks} tracks") }
   if counts.sum() > quota.readings { fail Refusal.quota("{quota.readings} readings") }
+}
+
+// ## Deleting
+
+// The track is gone at once. It may have too many readings for one change, so `sweep` removes them.
+pub fn State.delete(edit self, customer: Customer, animal: Name) {
+  track = @tracks.get((customer, animal)) else fail Refusal.no_track(animal)
+  @tracks.remove((customer, animal))
+  @leftovers.insert(track.id, Leftover { from: 0 })
+}
+
+pub fn State.has_leftovers(self) -> Bool { @leftovers.size() > 0 }
+
+// Removes up to `limit` readings of a deleted track.
+pub fn State.sweep(edit self, limit: Size) {
+  [(id, leftover)] = @leftovers.all().limit(1).to_list() else return
+
+  // Starting where the last batch ended saves stepping over all that has been removed.
+  keys = @readings.all().under(id).from((id, leftover.from)).limit(limit).keys()
+  for key in keys { @readings.remove(key) }
+
+  if keys.last() is some((_, time)) {
+    @leftovers.put(id, Leftover { from: time })
+  } else {
+    @leftovers.remove(id)
+  }
 }

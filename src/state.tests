@@ -33,3 +33,27 @@ test "the store refuses to change a reading" {
   expect not is_allowed(state => _ = state.readings.update((1, 1), row => row.place.latitude = 5))
   expect not is_allowed(state => state.readings.remove((1, 1)))
 }
+
+test "the store lets only a deleted track's readings be removed" {
+  var before = State {}
+  for animal in ["elk", "wolf"] { _ = before.add("ann", animal, [1]) }
+  before.delete("ann", "elk")
+
+  id = each(1, 2)
+  var after = copy before, tx = saved_state.fake_tx("", Moment.epoch())
+  after.readings.remove((id, 1))
+  saved_state.run_rules(before, after, edit tx)
+  expect (tx.broken_rule is none) == (id == 1)
+}
+
+test "sweeping removes all of a deleted track's readings, and no others" {
+  var state = State {}
+  _ = state.add("ann", "elk", [0, 5, reading.last_second])
+  _ = state.add("bo", "elk", [0])
+  state.delete("ann", "elk")
+  expect state.add("ann", "elk", [0, 1, 2, 3]) == 4
+
+  batch_size = each(1, 2, 3, 4)
+  while state.has_leftovers() { state.sweep(batch_size) }
+  expect state.readings.all().keys() == [(2, 0), (3, 0), (3, 1), (3, 2), (3, 3)]
+}

@@ -69,6 +69,14 @@ fn respond(customer: Customer, request: protocol.Request) -> Text {
         .map(((animal, count)) => "TRACK {animal} {count}\n")
       "OK {lines.size}\n{lines.join("")}"
     }
+    :delete(animal) => {
+      database.change(rules.no_caller(), (state, tx) => {
+        tx.allow_when_full()
+        state.delete(customer, animal)
+      })
+
+      "OK\n"
+    }
   }
 }
 

@@ -1,0 +1,24 @@
+// Removes the readings of deleted tracks in the background.
+import tasks
+import server/listener
+import server/rules
+import ./state { database }
+
+const batch_size = 5_000
+
+pub fn run() {
+  while tasks.sleep(5s) is :woke {
+    sweep_all() catch failure {
+      Log.line("can't remove a deleted track's readings yet: {failure}")
+    }
+  }
+}
+
+fn sweep_all() {
+  while database.state().has_leftovers() and not listener.is_stopping() {
+    database.change(rules.no_caller(), (state, tx) => {
+      tx.allow_when_full()
+      state.sweep(batch_size)
+    })
+  }
+}
