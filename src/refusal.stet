@@ -11,6 +11,7 @@ pub type Refusal =
   | conflict(Second)
   | quota(Text)
   | no_track(animal: Text)
+  | stale_marker(animal: Text)
 
 // Returns a word for programs, followed by an explanation for people.
 pub fn Refusal.describe(self) -> Text {
@@ -25,5 +26,6 @@ pub fn Refusal.describe(self) -> Text {
     :conflict(time) => "conflict two different places for {reading.format_time(time)}"
     :quota(limit) => "quota the limit is {limit}"
     :no_track(animal) => "no_track there are no readings for {animal}"
+    :stale_marker(animal) => "stale_marker the track of {animal} that was being searched is gone"
   }
 }

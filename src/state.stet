@@ -13,8 +13,10 @@ pub type Customer = Text
 
 type TrackId = Int
 
-data Track { id: TrackId, reading_count: Size = 0 }
-data Row { place: Place }
+data Track { id: TrackId, uploads: Size = 0, reading_count: Size = 0 }
+
+// `upload` is the number of the track's upload that first had this reading, counting from 1.
+data Row { place: Place, upload: Size }
 
 // A deleted track whose readings are still on the disk, from this time on.
 data Leftover { from: Second }
@@ -56,12 +58,14 @@ pub fn State.upload(
   quota: Quota = Quota {},
 ) -> Size {
   var track = @tracks.get((customer, animal)) else Track { id: @new_track_id(now) }
+  track.uploads += 1
+
   var added: Size = 0
   for each in readings {
     if @readings.get((track.id, each.time)) is some(row) {
       if row.place != each.place { fail Refusal.conflict(each.time) }
     } else {
-      @readings.insert((track.id, each.time), Row { place: each.place })
+      @readings.insert((track.id, each.time), Row { place: each.place, upload: track.uploads })
       added += 1
     }
   }
@@ -82,6 +86,46 @@ fn State.check_quota(self, customer: Customer, quota: Quota) {
   counts = @tracks.all().under(customer).map(row => row.value().reading_count)
   if counts.size > quota.tracks { fail Refusal.quota("{quota.tracks} tracks") }
   if counts.sum() > quota.readings { fail Refusal.quota("{quota.readings} readings") }
+}
+
+// ## Reading a track as it was
+
+// A track as it stood after some upload. Readings are only ever added, so that never changes.
+pub data Version { animal: Name, id: TrackId, uploads: Size }
+
+// Some readings in order of time, and where the next page starts, if there may be one.
+pub data Page { readings: List<Reading>, next: Second? }
+
+pub fn State.latest_version(self, customer: Customer, animal: Name) -> Version {
+  track = @tracks.get((customer, animal)) else fail Refusal.no_track(animal)
+  Version { animal, id: track.id, uploads: track.uploads }
+}
+
+// A version comes back from the client in a marker, so it may be old, or someone else's.
+pub fn State.check_version(self, customer: Customer, version: Version) {
+  track = @tracks.get((customer, version.animal)) else fail Refusal.stale_marker(version.animal)
+  if track.id != version.id or track.uploads < version.uploads {
+    fail Refusal.stale_marker(version.animal)
+  }
+}
+
+// Looks at up to `size` rows. Those that are newer than the version are left out, so even an empty
+// page may not be the last.
+pub fn State.page(self, customer: Customer, version: Version, from: Second, size: Size) -> Page {
+  require size > 0
+
+  @check_version(customer, version)
+  var readings = List<Reading>(), seen = 0
+  for row in @readings.all().under(version.id).from((version.id, from)) {
+    time = row.key().1
+    if seen == size { return Page { readings, next: time } }
+    seen += 1
+
+    Row { place, upload } = row.value()
+    if upload <= version.uploads { readings.push(Reading { time, place }) }
+  }
+
+  Page { readings, next: none }
 }
 
 // ## Deleting

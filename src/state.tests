@@ -57,3 +57,30 @@ test "sweeping removes all of a deleted track's readings, and no others" {
   while state.has_leftovers() { state.sweep(batch_size) }
   expect state.readings.all().keys() == [(2, 0), (3, 0), (3, 1), (3, 2), (3, 3)]
 }
+
+test "a version's pages leave out later uploads" {
+  var state = State {}
+  _ = state.add("ann", "elk", [30, 10])
+  earlier = state.latest_version("ann", "elk")
+  _ = state.add("ann", "elk", [10, 20, 40])
+
+  expect state.page("ann", earlier, 0, 2) == Page { readings: readings_at([10]), next: 30 }
+  expect state.page("ann", earlier, 30, 2) == Page { readings: readings_at([30]), next: none }
+  expect state.page("ann", state.latest_version("ann", "elk"), 11, 9)
+    == Page { readings: readings_at([20, 30, 40]), next: none }
+}
+
+test "a version can't be read by another customer, or once its track has been deleted" {
+  var state = State {}
+  for customer in ["ann", "bo"] { _ = state.add(customer, "elk", [10]) }
+  version = state.latest_version("ann", "elk")
+  expect state.page("bo", version, 0, 9) fails Refusal.stale_marker("elk")
+  expect state.page("ann", Version { ..version, uploads: 2 }, 0, 9) fails Refusal.stale_marker(
+    "elk"
+  )
+
+  state.delete("ann", "elk")
+  expect state.page("ann", version, 0, 9) fails Refusal.stale_marker("elk")
+  _ = state.add("ann", "elk", [10])
+  expect state.page("ann", version, 0, 9) fails Refusal.stale_marker("elk")
+}
