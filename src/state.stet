@@ -32,6 +32,8 @@ pub State is store.Tables
 
 pub const database = saved_state.Database<State>.new()
 
+pub fn State.new() -> State { State {} }
+
 pub State is saved_state.Stored {
   fn rules(before: State, after: State, edit tx: saved_state.Tx) {
     are_fixed = after.readings.all_changes(before.readings, (key, old_row, new_row) => {
