@@ -136,3 +136,91 @@ test "a deleted track's name can be used again, and the sweep leaves the new tra
     expect send("tool", "TRACKS") == "OK 1\nTRACK elk 1"
   })
 }
+
+// ## Searches
+
+const criteria = "distance=50 min_duration=0 max_gap=60"
+
+// The elk stays put. The wolf has a reading every minute, and visits it for every other one, so
+// it's within 50 meters for 2 seconds on each side of those.
+fn upload_visits(visits: Int) {
+  minutes = List.filled_by(2 * visits + 1, minute => minute)
+  elk = minutes.map(minute => at(minute * 60, 0.0))
+  wolf = minutes.map(minute => at(minute * 60, if minute % 2 == 1 { 0.0 } else { 0.01 }))
+  expect send("tool", "UPLOAD elk {elk.join(" ")}") == "OK {minutes.size}"
+  expect send("tool", "UPLOAD wolf {wolf.join(" ")}") == "OK {minutes.size}"
+}
+
+fn visit_times(visits: Int) -> List<Text> {
+  List.filled_by(visits, i => "{format_time(i * 120 + 58)} {format_time(i * 120 + 62)}")
+}
+
+// Returns the first and last time of each encounter that one search has sent.
+fn encounters_in(output: Str, id: Str) -> List<Text> {
+  output.lines().filter_map(line => { (try line.strip_prefix("ENCOUNTER {id} ")).cut_last(' ').0 })
+}
+
+test "a search sends its encounters, and then says that it's done" {
+  with_server(() => {
+    upload_visits(2)
+    output = send("tool", "SEARCH s elk wolf {criteria}")
+    expect output.lines().map(line => line.cut('/').0) == [
+      "OK 1970-01-01T00:00:00Z",
+      "ENCOUNTER s 1970-01-01T00:00:58Z 1970-01-01T00:01:02Z 1970-01-01T00:01:29Z",
+      "ENCOUNTER s 1970-01-01T00:02:58Z 1970-01-01T00:03:02Z 1970-01-01T00:03:29Z",
+      "DONE s",
+    ]
+  })
+}
+
+test "each criterion is applied" {
+  with_server(() => {
+    upload_visits(1)
+    (words, expected): (Text, List<Text>) = each(
+      ("max_gap=60 min_duration=4 distance=50", ["1970-01-01T00:00:58Z 1970-01-01T00:01:02Z"]),
+      ("max_gap=60 min_duration=5 distance=50", []),
+      ("max_gap=59 min_duration=0 distance=50", ["1970-01-01T00:01:00Z 1970-01-01T00:01:00Z"]),
+      ("max_gap=60 min_duration=0 distance=18.6", ["1970-01-01T00:00:59Z 1970-01-01T00:01:01Z"]),
+    )
+    expect encounters_in(send("tool", "SEARCH s wolf elk {words}"), "s") == expected
+  })
+}
+
+test "a search that can't be run is refused, and the connection stays open" {
+  with_server(() => {
+    upload_visits(1)
+    for (request, word) in [
+      ("s elk bear {criteria}", "no_track"),
+      ("s elk elk {criteria}", "same_animal"),
+      ("s/1 elk wolf {criteria}", "bad_name"),
+      ("s elk wolf 50 0", "usage"),
+      ("s elk wolf distance=-1 min_duration=0 max_gap=60", "bad_criterion distance"),
+      ("s elk wolf distance=1000000.001 min_duration=0 max_gap=60", "bad_criterion distance"),
+      ("s elk wolf distance=0.0001 min_duration=0 max_gap=60", "bad_criterion distance"),
+      ("s elk wolf distance=1 min_duration=-1 max_gap=60", "bad_criterion min_duration"),
+      ("s elk wolf distance=1 distance=1 max_gap=60", "bad_criterion min_duration"),
+      ("s elk wolf distance=1 min_duration=0 max_gap=0", "bad_criterion max_gap"),
+    ] {
+      expect send("tool", "SEARCH {request}").starts_with("ERR {word} ")
+    }
+
+    sign_in("bo", bo_token)
+    expect send("bo", "SEARCH s elk wolf {criteria}").starts_with("ERR no_track ")
+  })
+}
+
+test "searches on one connection take turns, and each needs its own id" {
+  with_server(() => {
+    upload_visits(1_200)
+    requests = ["s elk wolf", "t wolf elk", "t elk wolf"].map(each => "SEARCH {each} {criteria}")
+    output = send("tool", requests.join("\n"))
+    for id in ["s", "t"] { expect encounters_in(output, id) == visit_times(1_200) }
+
+    before_done = output.cut_text("DONE ").0
+    for words in ["PROGRESS s ", "PROGRESS t ", "ERR id_in_use "] {
+      expect before_done.contains(words)
+    }
+
+    expect output.count("DONE ") == 2
+  })
+}

@@ -1,4 +1,6 @@
 // Parses a line into a request. README.md describes the protocol.
+import ./encounters { Criteria, Millimeters, Seconds }
+import ./estimate { Gap }
 import ./reading { Reading }
 import ./refusal { Refusal }
 
@@ -14,6 +16,7 @@ pub type Request =
   | upload(animal: Name, readings: List<Reading>)
   | list_tracks
   | delete(animal: Name)
+  | search(id: Name, a: Name, b: Name, criteria: Criteria)
 
 // Returns the token, if the line is the one that a connection has to begin with.
 pub fn parse_sign_in(line: [u8]) -> Str? { (try line.utf8()).strip_prefix("AUTH ") }
@@ -27,6 +30,13 @@ pub fn parse(line: [u8]) -> Request {
     ["TRACKS", ..] => fail Refusal.usage("TRACKS")
     ["DELETE", animal] => :delete(parse_name(animal))
     ["DELETE", ..] => fail Refusal.usage("DELETE animal")
+    ["SEARCH", id, a, b, _, _, _] => {
+      if a == b { fail Refusal.same_animal }
+      :search(parse_name(id), parse_name(a), parse_name(b), parse_criteria(words[4..]))
+    }
+    ["SEARCH", ..] => fail Refusal.usage(
+      "SEARCH id animal animal distance=METERS min_duration=SECONDS max_gap=SECONDS"
+    )
     else => fail Refusal.unknown_command
   }
 }
@@ -41,4 +51,32 @@ fn parse_readings(words: [Str]) -> List<Reading> {
   }
 
   readings
+}
+
+// The three words may come in any order.
+fn parse_criteria(words: [Str]) -> Criteria {
+  Criteria {
+    distance: parse_distance(words)
+      else fail Refusal.bad_criterion("distance", "0 to 1000000 meters, with up to 3 decimals"),
+    min_duration: parse_min_duration(words)
+      else fail Refusal.bad_criterion("min_duration", "0 to {reading.last_second} whole seconds"),
+    max_gap: parse_max_gap(words)
+      else fail Refusal.bad_criterion("max_gap", "1 to {reading.last_second} whole seconds"),
+  }
+}
+
+type Meters = Decimal(3)
+
+fn parse_distance(words: [Str]) -> Millimeters? {
+  Millimeters.of((try Meters.read(try value_of(words, "distance="))).units)
+}
+
+fn parse_min_duration(words: [Str]) -> Seconds? {
+  Seconds.of(try value_of(words, "min_duration=")?.to_int())
+}
+
+fn parse_max_gap(words: [Str]) -> Gap? { Gap.of(try value_of(words, "max_gap=")?.to_int()) }
+
+fn value_of(words: [Str], prefix: Str) -> Str? {
+  (try words.first_where(word => word.starts_with(prefix))).strip_prefix(prefix)
 }

@@ -12,6 +12,9 @@ pub type Refusal =
   | quota(Text)
   | no_track(animal: Text)
   | stale_marker(animal: Text)
+  | bad_criterion(name: Text, range: Text)
+  | same_animal
+  | id_in_use
 
 // Returns a word for programs, followed by an explanation for people.
 pub fn Refusal.describe(self) -> Text {
@@ -27,5 +30,8 @@ pub fn Refusal.describe(self) -> Text {
     :quota(limit) => "quota the limit is {limit}"
     :no_track(animal) => "no_track there are no readings for {animal}"
     :stale_marker(animal) => "stale_marker the track of {animal} that was being searched is gone"
+    :bad_criterion(name, range) => "bad_criterion {name} has to be given once, as {range}"
+    :same_animal => "same_animal a search needs two different animals"
+    :id_in_use => "id_in_use a search with that id is running on this connection"
   }
 }

@@ -1,16 +1,20 @@
-// Handles one connection: it reads each line, and sends the reply.
-import error
+// Handles one connection: it signs the client in, and then sends replies and results.
 import net
 import tasks
 import server/auth_throttle
 import server/config
 import server/listener
-import server/rules
 import ./protocol { max_line_size }
 import ./refusal { Refusal }
-import ./state { Customer, database }
+import ./session { Session }
+import ./state { Customer }
 
 const max_sign_in_size = 1_024
+
+// How much a client may send ahead while it isn't reading its results.
+const max_unread_size = 4 * max_line_size
+
+const nothing_else = tasks.Notify.new()
 
 pub const options: listener.Options = listener.Options {
   idle_timeout: 5m,
@@ -26,21 +30,41 @@ pub fn handle_connection(edit connection: listener.Connection, tokens: config.To
     else return connection.send("ERR {Refusal.unauthorized.describe()}\n")
   connection.send("OK\n")
 
+  var session = Session(customer)
+  converse(edit connection, edit session) catch :closed {
+    // A client that has closed only its sending side is still waiting for its results.
+    while session.has_searches() { send_turn(edit connection, edit session) }
+  }
+}
+
+// Requests and turns alternate, so that neither can keep the other waiting.
+fn converse(edit connection: listener.Connection, edit session: Session) {
   loop {
     connection.mark_idle()
-    line = connection.read_line(max_line_size)
-    reply = respond(customer, protocol.parse(line)) catch e {
-      match e {
-        // The client may be speaking another protocol, so its later lines mustn't run as commands.
-        Refusal(:unknown_command) =>
-          return connection.send("ERR {Refusal.unknown_command.describe()}\n")
-        Refusal(reason) => "ERR {reason.describe()}\n"
-        error.Error(failure) => "ERR {report_store_failure(failure)}\n"
-      }
+    if not session.has_searches() or has_line(edit connection) {
+      reply = session.respond(connection.read_line(max_line_size))
+      connection.send_while_reading(reply.lines, max_unread_size)
+      if reply.is_last { return }
     }
 
-    connection.send(reply)
+    if session.has_searches() { send_turn(edit connection, edit session) }
   }
+}
+
+// Returns whether `read_line` would end without waiting.
+fn has_line(edit connection: listener.Connection) -> Bool {
+  if connection.buffered().has('\n') { return true }
+  _ = connection.wait_for_more_input_or(nothing_else, 0s, () => false)
+  connection.buffered().has('\n') or connection.buffered_size() > max_line_size + 1
+}
+
+// The send waits for a client that reads slowly, so results never pile up in memory.
+fn send_turn(edit connection: listener.Connection, edit session: Session) {
+  connection.send_while_reading(session.take_turn(), max_unread_size)
+  connection.mark_idle()
+
+  // A shutdown doesn't wait for searches, since they can be continued from their markers.
+  if not tasks.yield_now() or listener.is_draining() { fail listener.EndReason.draining }
 }
 
 fn sign_in(edit connection: listener.Connection, tokens: config.Tokens) -> Customer? {
@@ -50,43 +74,6 @@ fn sign_in(edit connection: listener.Connection, tokens: config.Tokens) -> Custo
   match auth_throttle.verify_token_text(connection.socket, token, tokens) {
     :valid(customer) => customer
     :invalid | :try_later => none
-  }
-}
-
-// Returns the lines of the reply.
-fn respond(customer: Customer, request: protocol.Request) -> Text {
-  match request {
-    :upload(animal, readings) => {
-      added = database.change(rules.no_caller(), (state, tx) => {
-        state.upload(customer, animal, readings, tx.now)
-      })
-
-      "OK {added}\n"
-    }
-    :list_tracks => {
-      lines = database.state()
-        .reading_counts(customer)
-        .map(((animal, count)) => "TRACK {animal} {count}\n")
-      "OK {lines.size}\n{lines.join("")}"
-    }
-    :delete(animal) => {
-      database.change(rules.no_caller(), (state, tx) => {
-        tx.allow_when_full()
-        state.delete(customer, animal)
-      })
-
-      "OK\n"
-    }
-  }
-}
-
-// Logs the failure, and returns what the client is told of it.
-fn report_store_failure(failure: error.Error) -> Text {
-  Log.line("the store failed: {failure}")
-  if failure.had_no_effect() {
-    "unavailable try again later"
-  } else {
-    "unconfirmed it may have been saved, and is safe to send again"
   }
 }
 

@@ -1,0 +1,138 @@
+// A signed-in client's requests and running searches, as lines in and lines out.
+import error
+import server/rules
+import server/store
+import ./marker { Marker }
+import ./protocol { Name, Request }
+import ./reading { format_time }
+import ./refusal { Refusal }
+import ./search { Search }
+import ./state { Customer, database }
+
+const max_searches = 64
+
+// These keep a turn to about a millisecond.
+const page_size = 1_000
+const steps_per_turn = 2_000
+
+type Running { id: Name, search: Search }
+
+// The search that's first in line has the next turn.
+pub type Session { customer: Customer, searches: List<Running> = [] }
+
+pub fn Session.new(customer: Customer) -> Session { Session { customer } }
+
+// ## Requests
+
+// If `is_last` is set, the connection is closed after this reply.
+pub data Reply { lines: Text, is_last: Bool = false }
+
+pub fn Session.respond(edit self, line: [u8]) -> Reply {
+  lines = @carry_out(protocol.parse(line)) catch e {
+    return match e {
+      // The client may be speaking another protocol, so its later lines mustn't run as commands.
+      Refusal(reason) => Reply {
+        lines: "ERR {reason.describe()}\n",
+        is_last: reason is :unknown_command,
+      }
+      error.Error(failure) => Reply { lines: "ERR {report_store_failure(failure)}\n" }
+    }
+  }
+
+  Reply { lines }
+}
+
+fn Session.carry_out(edit self, request: Request) -> Text {
+  match request {
+    :upload(animal, readings) => {
+      added = database.change(rules.no_caller(), (state, tx) => {
+        state.upload(@customer, animal, readings, tx.now)
+      })
+
+      "OK {added}\n"
+    }
+    :list_tracks => {
+      counts = database.state().reading_counts(@customer)
+      lines = counts.map(((animal, count)) => "TRACK {animal} {count}\n")
+      "OK {lines.size}\n{lines.join("")}"
+    }
+    :delete(animal) => {
+      database.change(rules.no_caller(), (state, tx) => {
+        tx.allow_when_full()
+        state.delete(@customer, animal)
+      })
+
+      "OK\n"
+    }
+    :search(id, a, b, criteria) => {
+      saved = database.state()
+      @start(id, Marker {
+        a: saved.latest_version(@customer, a),
+        b: saved.latest_version(@customer, b),
+        criteria,
+      })
+    }
+  }
+}
+
+// Logs the failure, and returns what the client is told of it.
+fn report_store_failure(failure: error.Error) -> Text {
+  Log.line("the store failed: {failure}")
+  if failure.had_no_effect() {
+    "unavailable try again later"
+  } else {
+    "unconfirmed it may have been saved, and is safe to send again"
+  }
+}
+
+// ## Searches
+
+fn Session.start(edit self, id: Name, from: Marker) -> Text {
+  if @searches.any(running => running.id == id) { fail Refusal.id_in_use }
+  if @searches.size >= max_searches { fail Refusal.quota("{max_searches} searches at once") }
+  @searches.push(Running { id, search: Search(from) })
+  "OK {from.text()}\n"
+}
+
+pub fn Session.has_searches(self) -> Bool { not @searches.is_empty() }
+
+// Gives the next search a turn, and returns its lines.
+pub fn Session.take_turn(edit self) -> Text {
+  require @has_searches()
+
+  var running = @searches.remove(0)
+  lines = running.take_turn(@customer) catch e {
+    reason: Text = match e {
+      Refusal(refusal) => refusal.describe()
+      error.Error(failure) => {
+        Log.line("can't read a track: {failure}")
+        "unavailable continue from the last marker later"
+      }
+    }
+
+    return "FAILED {running.id} {reason}\n"
+  }
+
+  if not running.search.is_finished() { @searches.push(running) }
+  lines
+}
+
+// Each encounter has a marker on its own line, so that a connection can't be lost between the two.
+fn Running.take_turn(edit self, customer: Customer) -> Text {
+  turn = @search.take_turn(steps_per_turn, (version, from) => {
+    store.read_state(database.state(), saved => saved.page(customer, version, from, page_size))
+  })
+
+  var lines = ""
+  for found in turn {
+    (first, last) = (format_time(found.encounter.first), format_time(found.encounter.last))
+    lines.add("ENCOUNTER {@id} {first} {last} {found.marker.text()}\n")
+  }
+
+  lines
+    + if @search.is_finished() {
+      "DONE {@id}\n"
+    } else {
+      "PROGRESS {@id} {@search.marker.text()}\n"
+    }
+}
