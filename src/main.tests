@@ -1,6 +1,8 @@
 // These tests run the real main on a simulated network, disk and clock.
 import tasks
-import server/scenarios { power_loss, set_disk_fault, start, wait, write_bytes }
+import server/scenarios {
+  checkpoint, power_loss, send_sigterm, set_disk_fault, start, wait, write_bytes,
+}
 import server/scenarios_disk { disk_store_rows }
 import ./reading { format_time, Second }
 
@@ -222,5 +224,140 @@ test "searches on one connection take turns, and each needs its own id" {
     }
 
     expect output.count("DONE ") == 2
+  })
+}
+
+// ## Canceling and continuing
+
+// Returns the marker on the last whole line that has one.
+fn last_marker(output: Str) -> Text {
+  whole_lines = output.cut_last('\n').0.lines()
+  line = whole_lines.last_where(each => each.has('/')) else panic("there's no marker")
+  line.cut_last(' ').1 else panic("a marker follows a space")
+}
+
+fn receive(connection: Str) -> Text { write_bytes(connection, "", 10s).bytes().utf8_lossy() }
+
+test "a canceled search sends nothing more, and continues where it stopped" {
+  with_server(() => {
+    upload_visits(2_400)
+    first = send("tool", "SEARCH s elk wolf {criteria}\nCANCEL s")
+    reply = first.lines().last() else panic("there's no reply")
+    from = reply.strip_prefix("OK ") else panic("the search wasn't canceled")
+    expect receive("tool") == ""
+    expect send("tool", "CANCEL s").starts_with("ERR no_search ")
+
+    rest = send("tool", "CONTINUE t {from}")
+    expect 0 < encounters_in(first, "s").size < 2_400
+    expect encounters_in(first, "s") + encounters_in(rest, "t") == visit_times(2_400)
+    expect rest.ends_with("DONE t")
+  })
+}
+
+test "an encounter that's open when a search is canceled is sent once and whole" {
+  with_server(() => {
+    readings = List.filled_by(3_000, minute => at(minute * 60, 0.0)).join(" ")
+    for animal in ["elk", "wolf"] {
+      expect send("tool", "UPLOAD {animal} {readings}") == "OK 3000"
+    }
+
+    first = send("tool", "SEARCH s elk wolf {criteria}\nCANCEL s")
+    from = last_marker("{first}\n")
+    expect from.starts_with("1970-01-01T16:38:59Z/") and encounters_in(first, "s") == []
+    expect encounters_in(send("tool", "CONTINUE s {from}"), "s")
+      == ["{format_time(0)} {format_time(2_999 * 60)}"]
+  })
+}
+
+test "after a restart and more uploads, the last marker that arrived gives just the rest" {
+  with_server(() => {
+    upload_visits(2_400)
+
+    // The client has only some of the output, which stops in the middle of a line.
+    first = copy send("tool", "SEARCH s elk wolf {criteria}")[..100_000]
+    if each(true, false) { power_loss() } else { send_sigterm() }
+    start([])
+
+    // This reading makes the last encounter begin sooner.
+    sign_in("later")
+    expect send("later", "UPLOAD wolf {at(2_399 * 120 + 10, 0.0)}") == "OK 1"
+
+    rest = send("later", "CONTINUE s {last_marker(first)}")
+    expect encounters_in(first.cut_last('\n').0, "s") + encounters_in(rest, "s")
+      == visit_times(2_400)
+    expect encounters_in(send("later", "SEARCH s elk wolf {criteria}"), "s").last()
+      == "{format_time(2_399 * 120 + 10)} {format_time(2_399 * 120 + 62)}"
+  })
+}
+
+test "a marker is refused if it's damaged, another customer's, or for a deleted track" {
+  with_server(() => {
+    upload_visits(1)
+    from = last_marker(send("tool", "SEARCH s elk wolf {criteria}"))
+    expect send("tool", "CONTINUE s {from[1..]}").starts_with("ERR bad_marker ")
+
+    sign_in("bo", bo_token)
+    for animal in ["elk", "wolf"] { expect send("bo", "UPLOAD {animal} {at(0, 0.0)}") == "OK 1" }
+    expect send("bo", "CONTINUE s {from}").starts_with("ERR stale_marker ")
+
+    expect send("tool", "DELETE wolf") == "OK"
+    expect send("tool", "UPLOAD wolf {at(0, 0.0)}") == "OK 1"
+    expect send("tool", "CONTINUE s {from}").starts_with("ERR stale_marker ")
+  })
+}
+
+test "a search fails if its track is deleted, and doesn't pass for complete" {
+  with_server(() => {
+    upload_visits(2_400)
+    output = send("tool", "SEARCH s elk wolf {criteria}\nDELETE wolf")
+    expect output.ends_with(
+      "FAILED s stale_marker the track of wolf that was being searched is gone"
+    )
+    found = encounters_in(output, "s")
+    expect found == visit_times(found.size)
+  })
+}
+
+test "a search that races an upload sees all of it or none" {
+  with_server(() => {
+    upload_visits(1)
+    sign_in("uploader")
+    (output, _) = simulate(
+      only: [],
+      () => tasks.all(
+        () => send("tool", "SEARCH s elk wolf {criteria}"),
+        () => send("uploader", "UPLOAD wolf {at(30, 0.0)} {at(90, 0.0)}"),
+      ),
+    )
+    found = encounters_in(output, "s")
+    expect found == visit_times(1) or found == ["{format_time(29)} {format_time(91)}"]
+  })
+}
+
+test "a connection runs 64 searches at once, and refuses one more" {
+  set_time_limit(120s)
+  with_server(() => {
+    // Each stretch of these flights is a step, so a search takes many turns.
+    flights = List.filled_by(3, i => at(i * 100_000, F64(i % 2) * 170.0)).join(" ")
+    for animal in ["tern", "skua"] { expect send("tool", "UPLOAD {animal} {flights}") == "OK 3" }
+
+    requests = List.filled_by(65, i => {
+      "SEARCH s{i} tern skua distance=1 min_duration=0 max_gap=100000"
+    })
+
+    output = send("tool", requests.join("\n"))
+    expect output.lines().filter(line => line.starts_with("ERR "))
+      == ["ERR quota the limit is 64 searches at once"]
+    expect output.count("DONE ") == 64
+  })
+}
+
+test "a shutdown says goodbye to an idle client, and doesn't wait for it" {
+  with_server(() => {
+    since = checkpoint()
+    send_sigterm()
+    expect since.exit_codes() == [0]
+    expect checkpoint().at - since.at < 1_000
+    expect receive("tool") == "BYE shutdown\n"
   })
 }

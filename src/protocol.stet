@@ -1,6 +1,7 @@
 // Parses a line into a request. README.md describes the protocol.
 import ./encounters { Criteria, Millimeters, Seconds }
 import ./estimate { Gap }
+import ./marker { Marker }
 import ./reading { Reading }
 import ./refusal { Refusal }
 
@@ -17,6 +18,8 @@ pub type Request =
   | list_tracks
   | delete(animal: Name)
   | search(id: Name, a: Name, b: Name, criteria: Criteria)
+  | cancel(id: Name)
+  | resume(id: Name, from: Marker)
 
 // Returns the token, if the line is the one that a connection has to begin with.
 pub fn parse_sign_in(line: [u8]) -> Str? { (try line.utf8()).strip_prefix("AUTH ") }
@@ -37,6 +40,11 @@ pub fn parse(line: [u8]) -> Request {
     ["SEARCH", ..] => fail Refusal.usage(
       "SEARCH id animal animal distance=METERS min_duration=SECONDS max_gap=SECONDS"
     )
+    ["CANCEL", id] => :cancel(parse_name(id))
+    ["CANCEL", ..] => fail Refusal.usage("CANCEL id")
+    ["CONTINUE", id, from] =>
+      :resume(parse_name(id), marker.parse(from) else fail Refusal.bad_marker)
+    ["CONTINUE", ..] => fail Refusal.usage("CONTINUE id marker")
     else => fail Refusal.unknown_command
   }
 }

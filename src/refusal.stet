@@ -15,6 +15,8 @@ pub type Refusal =
   | bad_criterion(name: Text, range: Text)
   | same_animal
   | id_in_use
+  | no_search
+  | bad_marker
 
 // Returns a word for programs, followed by an explanation for people.
 pub fn Refusal.describe(self) -> Text {
@@ -33,5 +35,7 @@ pub fn Refusal.describe(self) -> Text {
     :bad_criterion(name, range) => "bad_criterion {name} has to be given once, as {range}"
     :same_animal => "same_animal a search needs two different animals"
     :id_in_use => "id_in_use a search with that id is running on this connection"
+    :no_search => "no_search no search with that id is running on this connection"
+    :bad_marker => "bad_marker that isn't a whole marker"
   }
 }

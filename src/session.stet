@@ -72,6 +72,15 @@ fn Session.carry_out(edit self, request: Request) -> Text {
         criteria,
       })
     }
+    :cancel(id) => {
+      position = @searches.find_where(running => running.id == id) else fail Refusal.no_search
+      "OK {@searches.remove(position).search.marker.text()}\n"
+    }
+    :resume(id, from) => {
+      saved = database.state()
+      for version in [from.a, from.b] { saved.check_version(@customer, version) }
+      @start(id, from)
+    }
   }
 }
 
