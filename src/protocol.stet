@@ -6,7 +6,7 @@ import ./reading { Reading }
 import ./refusal { Refusal }
 
 pub const max_line_size = 1 << 20
-const max_readings_per_upload = 10_000
+const max_readings_per_upload = 5_000  // An upload is one change, and other writers wait for it.
 
 const name_characters =
   ascii_set_where(c => c is 'a'..='z' | 'A'..='Z' | '0'..='9' | '.' | '-' | '_')
@@ -52,7 +52,10 @@ pub fn parse(line: [u8]) -> Request {
 fn parse_name(word: Str) -> Name { Name.of(word) else fail Refusal.bad_name }
 
 fn parse_readings(words: [Str]) -> List<Reading> {
-  if words.size > max_readings_per_upload { fail Refusal.too_many_readings }
+  if words.size > max_readings_per_upload {
+    fail Refusal.too_many_readings(max_readings_per_upload)
+  }
+
   var readings = List<Reading>()
   for index, word in words {
     readings.push(reading.parse(word) else fail Refusal.bad_reading(index + 1))

@@ -7,7 +7,7 @@ pub type Refusal =
   | usage(Text)
   | bad_name
   | bad_reading(position: Int)
-  | too_many_readings
+  | too_many_readings(limit: Int)
   | conflict(Second)
   | quota(Text)
   | no_track(animal: Text)
@@ -27,7 +27,8 @@ pub fn Refusal.describe(self) -> Text {
     :bad_name => "bad_name a name is 1 to 64 letters, digits, dots, hyphens and underscores"
     :bad_reading(position) =>
       "bad_reading reading {position} isn't TIME,LATITUDE,LONGITUDE in whole seconds and degrees"
-    :too_many_readings => "too_many_readings send the track in several uploads"
+    :too_many_readings(limit) =>
+      "too_many_readings the limit is {limit}, so send the track in several uploads"
     :conflict(time) => "conflict two different places for {reading.format_time(time)}"
     :quota(limit) => "quota the limit is {limit}"
     :no_track(animal) => "no_track there are no readings for {animal}"

@@ -21,7 +21,7 @@ pub const options: listener.Options = listener.Options {
   request_read_timeout: 2m,
   shutdown_timeout: 4s,
   files_per_connection: 0,
-  memory_per_connection: 4 << 20,
+  memory_per_connection: 16 << 20,
   limits: tasks.Limits { cpu: :per_slice(10s), memory: 64 << 20 },
 }
 

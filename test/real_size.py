@@ -1,0 +1,190 @@
+#!/usr/bin/env python3
+"""Checks the built server for what a simulation can't show: real sockets, sizes and timing.
+
+The test runner sets PROGRAM and PORT. UPLOADS is the number of full uploads for each animal.
+"""
+import datetime
+import os
+import socket
+import subprocess
+import time
+
+PORT = int(os.environ["PORT"])
+TOKEN = "0123456789abcdef0123456789abcdef"
+UPLOAD_SIZE = 5_000
+READINGS = int(os.environ.get("UPLOADS", 40)) * UPLOAD_SIZE
+MAX_LINE_SIZE = 1 << 20
+START = datetime.datetime(2020, 1, 1)
+CRITERIA = "distance=50 min_duration=0 max_gap=60"
+
+
+def stamp(second):
+    return (START + datetime.timedelta(seconds=second)).isoformat() + "Z"
+
+
+def start_server():
+    server = subprocess.Popen(
+        [os.environ["PROGRAM"], "--listen", f"127.0.0.1:{PORT}", "--data", "data"],
+        env={**os.environ, "TOKENS": f"ann:{TOKEN}"},
+        stdout=subprocess.PIPE,
+    )
+    assert server.stdout.readline().startswith(b"listening on ")
+    return server
+
+
+class Client:
+    def __init__(self):
+        self.socket = socket.create_connection(("127.0.0.1", PORT), timeout=60)
+        self.lines = self.socket.makefile("r")
+        assert self.ask(f"AUTH {TOKEN}") == "OK"
+
+    def send(self, line):
+        self.socket.sendall(f"{line}\n".encode())
+
+    def ask(self, line):
+        self.send(line)
+        return self.lines.readline().rstrip("\n")
+
+    def read_through(self, prefix):
+        """Returns the lines up to and including the first that begins with `prefix`."""
+        found = []
+        for line in self.lines:
+            found.append(line.rstrip("\n"))
+            if line.startswith(prefix):
+                return found
+        raise AssertionError(f"the connection ended before {prefix!r}: {found[-1:]}")
+
+
+def encounters(lines):
+    return [tuple(line.split()[2:4]) for line in lines if line.startswith("ENCOUNTER ")]
+
+
+def last_marker(lines):
+    return next(line for line in reversed(lines) if "/" in line).split()[-1]
+
+
+# The elk stays put. The wolf's collar records half a minute after the elk's, and it visits at
+# every other reading, so it's within 50 meters for 2 seconds on each side of those.
+VISITS = [(stamp(i * 60 + 28), stamp(i * 60 + 32)) for i in range(1, READINGS - 1, 2)]
+
+
+def upload_tracks():
+    client = Client()
+    for first in range(0, READINGS, UPLOAD_SIZE):
+        minutes = range(first, first + UPLOAD_SIZE)
+        elk = " ".join(f"{stamp(i * 60)},0,0" for i in minutes)
+        wolf = " ".join(f"{stamp(i * 60 + 30)},0,{0 if i % 2 else 0.01}" for i in minutes)
+        assert client.ask(f"UPLOAD elk {elk}") == f"OK {UPLOAD_SIZE}"
+        assert client.ask(f"UPLOAD wolf {wolf}") == f"OK {UPLOAD_SIZE}"
+
+
+def largest_upload_line():
+    client = Client()
+    line = "UPLOAD bear " + " ".join(f"{stamp(i)},0,0" for i in range(UPLOAD_SIZE))
+    assert client.ask(f"{line} {stamp(-1)},0,0").startswith("ERR too_many_readings ")
+    assert client.ask(line.ljust(MAX_LINE_SIZE)) == f"OK {UPLOAD_SIZE}"
+    assert client.ask(line.ljust(MAX_LINE_SIZE + 1)) == "BYE too_long"
+
+
+def most_words_in_a_line():
+    client = Client()
+    assert client.ask("UPLOAD" + " x" * (MAX_LINE_SIZE // 2 - 3)).startswith("ERR too_many_readings ")
+
+
+def search_after_closing_the_sending_side():
+    client = Client()
+    client.send(f"SEARCH s elk wolf {CRITERIA}")
+    client.socket.shutdown(socket.SHUT_WR)
+    assert encounters(client.read_through("DONE s")) == VISITS
+    assert client.lines.read() == ""
+
+
+def cancel_a_running_search():
+    client = Client()
+    assert client.ask(f"SEARCH s elk wolf {CRITERIA}").startswith("OK ")
+    first = client.read_through("PROGRESS s")
+    client.send("CANCEL s")
+    first += client.read_through(("OK ", "DONE "))
+    assert first[-1].startswith("OK "), "the search ran to its end"
+
+    assert client.ask(f"CONTINUE s {last_marker(first)}").startswith("OK ")
+    assert encounters(first + client.read_through("DONE s")) == VISITS
+
+
+def searches_go_on_during_half_a_request():
+    client = Client()
+    client.socket.sendall(f"SEARCH s elk wolf {CRITERIA}\nTRA".encode())
+    assert encounters(client.read_through("DONE s")) == VISITS
+    assert client.ask("CKS") == "OK 3"
+
+
+def upload_without_reading_results():
+    client = Client()
+    client.send(f"SEARCH s elk wolf {CRITERIA}")
+    time.sleep(0.5)  # By now the server is waiting for this client to read.
+    for _ in range(3):
+        client.send(f"UPLOAD bear {stamp(0)},0,0".ljust(MAX_LINE_SIZE))
+    lines = client.read_through("DONE s")
+    assert encounters(lines) == VISITS and lines.count("OK 0") == 3
+
+
+def busy_clients_do_not_block_another():
+    busy = [Client() for _ in range(4)]
+    for client in busy:
+        for i in range(64):
+            client.send(f"SEARCH s{i} elk wolf distance=50 min_duration=9 max_gap=60")
+
+    # Those 256 searches are over a minute's work.
+    began = time.monotonic()
+    other = Client()
+    other.send(f"SEARCH s bear elk {CRITERIA}")
+    assert encounters(other.read_through("DONE s")) == [(stamp(0), stamp(UPLOAD_SIZE - 1))]
+    assert time.monotonic() - began < 10
+
+    for client in busy:
+        client.socket.close()
+        client.lines.close()
+
+
+def shutdown_during_a_search():
+    global server
+    client = Client()
+    client.send(f"SEARCH s elk wolf {CRITERIA}")
+    first = client.read_through("PROGRESS s")
+    server.terminate()
+    first += client.read_through("BYE shutdown")
+    assert server.wait(20) == 0
+
+    server = start_server()
+    client = Client()
+    client.send(f"CONTINUE s {last_marker(first)}")
+    assert encounters(first + client.read_through("DONE s")) == VISITS
+
+
+def kill_and_restart():
+    global server
+    server.kill()
+    server.wait()
+    server = start_server()
+
+
+server = start_server()
+try:
+    for check in [
+        upload_tracks,
+        largest_upload_line,
+        most_words_in_a_line,
+        kill_and_restart,
+        search_after_closing_the_sending_side,
+        cancel_a_running_search,
+        searches_go_on_during_half_a_request,
+        upload_without_reading_results,
+        busy_clients_do_not_block_another,
+        shutdown_during_a_search,
+    ]:
+        began = time.monotonic()
+        check()
+        print(f"{check.__name__}: {time.monotonic() - began:.2f} s", flush=True)
+finally:
+    server.kill()
+    server.wait()
