@@ -41,10 +41,6 @@ pub proof fn swapping_changes_nothing(
 
   prove every time: Int {
     are_close(a, b, criteria, time) == are_close(b, a, criteria, time)
-  } by {
-    if a.get(time) is some(one) and b.get(time) is some(other) {
-      motion.closeness_is_mutual(one, other, criteria.distance * 1_000_000, time)
-    }
   }
 }
 
@@ -77,9 +73,6 @@ pub proof fn no_encounter_enters_a_long_gap(
   }
 
   claim if is_encounter(a, b, criteria, first, last) { last <= from.time or first >= to.time }
-
-  spec inside = max(first, from.time + 1)
-  prove if inside < to.time { not are_close(a, b, criteria, inside) }
 }
 
 // ## Steps

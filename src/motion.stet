@@ -82,7 +82,7 @@ pub fn first_run(a: Motion, b: Motion, distance: Int, from: Int, until: Int) -> 
 }
 
 fn separation(a: Motion, b: Motion, time: Int) -> i128 {
-  claim result == exact_separation(a, b, time) by { unfold exact_separation(a, b, time) }
+  claim result == exact_separation(a, b, time)
 
   squared_distance(a.at(time), b.at(time))
 }
@@ -104,13 +104,6 @@ spec fn exact_separation(a: Motion, b: Motion, time: Int) -> Int {
   x * x + y * y + z * z
 }
 
-pub proof fn closeness_is_mutual(a: Motion, b: Motion, distance: Int, time: Int) {
-  claim are_close(a, b, distance, time) == are_close(b, a, distance, time)
-
-  unfold exact_separation(a, b, time)
-  unfold exact_separation(b, a, time)
-}
-
 // ## Why the binary search works
 
 spec fn change(a: Motion, b: Motion, time: Int) -> Int {
@@ -120,9 +113,6 @@ spec fn change(a: Motion, b: Motion, time: Int) -> Int {
 proof fn change_grows(a: Motion, b: Motion, time: Int) {
   claim change(a, b, time) <= change(a, b, time + 1)
 
-  unfold exact_separation(a, b, time - 1)
-  unfold exact_separation(a, b, time)
-  unfold exact_separation(a, b, time + 1)
   (x, y, z) =
     (a.velocity.x - b.velocity.x, a.velocity.y - b.velocity.y, a.velocity.z - b.velocity.z)
   prove change(a, b, time + 1) - change(a, b, time) == 2 * (x * x + y * y + z * z)
@@ -157,6 +147,7 @@ proof fn was_falling(a: Motion, b: Motion, from: Int, to: Int) {
 proof fn highest_at_an_end(a: Motion, b: Motion, from: Int, to: Int) {
   spec highest = max(exact_separation(a, b, from), exact_separation(a, b, to))
   claim every time in from..=to { exact_separation(a, b, time) <= highest } by {
+    // At each second, the separation either rises from there on, or has been falling until then.
     keeps_rising(a, b, time, to)
     was_falling(a, b, from, time)
   }
