@@ -4,6 +4,7 @@ import ./reading { Second }
 pub type Refusal =
   | unknown_command
   | unauthorized
+  | throttled
   | usage(Text)
   | bad_name
   | bad_reading(position: Int)
@@ -23,6 +24,7 @@ pub fn Refusal.describe(self) -> Text {
   match self {
     :unknown_command => "unknown_command that isn't a command"
     :unauthorized => "unauthorized begin with AUTH and a valid token"
+    :throttled => "throttled too many wrong tokens have come from this address"
     :usage(form) => "usage {form}"
     :bad_name => "bad_name a name is 1 to 64 letters, digits, dots, hyphens and underscores"
     :bad_reading(position) =>

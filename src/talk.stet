@@ -26,8 +26,10 @@ pub const options: listener.Options = listener.Options {
 }
 
 pub fn handle_connection(edit connection: listener.Connection, tokens: config.Tokens) {
-  customer = sign_in(edit connection, tokens)
-    else return connection.send("ERR {Refusal.unauthorized.describe()}\n")
+  customer = sign_in(edit connection, tokens) catch Refusal(reason) {
+    return connection.send("ERR {reason.describe()}\n")
+  }
+
   connection.send("OK\n")
 
   var session = Session(customer)
@@ -67,13 +69,14 @@ fn send_turn(edit connection: listener.Connection, edit session: Session) {
   if not tasks.yield_now() or listener.is_draining() { fail listener.EndReason.draining }
 }
 
-fn sign_in(edit connection: listener.Connection, tokens: config.Tokens) -> Customer? {
+fn sign_in(edit connection: listener.Connection, tokens: config.Tokens) -> Customer {
   connection.mark_idle()
   line = connection.read_line(max_sign_in_size)
-  token = try protocol.parse_sign_in(line)
+  token = protocol.parse_sign_in(line) else fail Refusal.unauthorized
   match auth_throttle.verify_token_text(connection.socket, token, tokens) {
     :valid(customer) => customer
-    :invalid | :try_later => none
+    :invalid => fail Refusal.unauthorized
+    :try_later => fail Refusal.throttled
   }
 }
 
