@@ -100,3 +100,25 @@ test "a search skips the part of one track that's long before the other begins" 
   expect transcript.encounters == [Encounter { first: 998, last: 998 }]
   expect transcript.markers.size < 10
 }
+
+// A client can forge a marker, and upload readings from anywhere at any time.
+test "a search ends from any progress, and only sends encounters that are long enough" (
+  a: [Reading; 2],
+  b: [Reading; 2],
+  criteria: Criteria,
+  progress: encounters.Progress,
+) {
+  var saved = State.new()
+  for (animal, track) in [("a", a), ("b", b)] {
+    add(edit saved, animal, if track[0].time == track[1].time { track[..1] } else { track[..] })
+  }
+
+  var search = Search(Marker { ..first_marker(saved, criteria), progress })
+  while not search.is_finished() {
+    turn = search.take_turn(1_000, (version, from) => saved.page("ann", version, from, 9))
+    for found in turn {
+      Encounter { first, last } = found.encounter
+      expect 0 <= first <= last - criteria.min_duration and last <= reading.last_second
+    }
+  }
+}
