@@ -16,3 +16,16 @@ SPEC.md is a brief, so these were decided here.
 5. When a marker says that a search is complete up to a time, I already have every encounter that ended before then.
 6. An upload is saved whole or not at all, and one that was confirmed is never lost or changed.
 7. No other customer can see or change my tracks.
+
+## Other rules that a user would notice
+- A failed sign-in closes the connection, and so does any line that isn't a command, including a blank line or a second AUTH. A known command with bad arguments doesn't.
+- A connection with no search running is closed after 5 minutes of silence. A request has 2 minutes to arrive, and a client that reads nothing for a minute while results are waiting is dropped.
+- A client may send 4 MiB ahead while it isn't reading its results. Past that, the server waits for it to read.
+- A client that closes only its sending side still gets all of its results.
+- A shutdown doesn't wait for searches. They're continued from their markers.
+- A search needs two different animals, and its id is free again once it has ended. Canceling one that has ended is refused with `no_search`.
+- A search's first marker shows 1970-01-01T00:00:00Z, and one with nothing left to search may show 9999-12-31T23:59:59Z. Two markers in a row may show the same time.
+- Deleting a track fails a running search when it next needs to read that track. One that has read enough already finishes normally.
+- A deleted track stops counting toward the quota at once, and its readings leave the disk later.
+- To correct a wrong reading, delete the track and upload it again.
+- Between two readings on exactly opposite sides of the Earth, the animal sets off due east.

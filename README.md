@@ -1,2 +1,65 @@
 # Collar Encounter Finder
-A TCP server that searches animal collar tracks for meetings. So far it only stores the tracks.
+A TCP server that finds when two collared animals met, even though their collars record at different times. Research tools upload tracks and run several searches at once on one connection. Encounters stream out with markers, from which a stopped search can go on later.
+
+## Running it
+    stet build
+    TOKENS=ann:change-me-0123456789 tmp/main --listen 127.0.0.1:7400 --data data
+
+`TOKENS` has a `name:token` pair for each customer, separated by commas. Make each token from 16 random bytes. Tracks are saved in the `--data` folder under the customer's name, so a token can be replaced. Nothing is encrypted, so put a TLS proxy in front of it for remote clients.
+
+## An example
+An elk stands still, and a wolf walks past it between two readings. Lines with `>` are the client's, and markers are shortened.
+
+    > AUTH change-me-0123456789
+    OK
+    > UPLOAD elk 2026-05-01T06:00:00Z,44.9,-110.2 2026-05-01T07:00:00Z,44.9,-110.2
+    OK 2
+    > UPLOAD wolf 2026-05-01T06:10:00Z,44.896,-110.2 2026-05-01T06:50:00Z,44.904,-110.2
+    OK 2
+    > SEARCH s1 elk wolf distance=100 min_duration=300 max_gap=3600
+    OK 1970-01-01T00:00:00Z/…
+    ENCOUNTER s1 2026-05-01T06:25:31Z 2026-05-01T06:34:29Z 2026-05-01T06:49:59Z/…
+    DONE s1
+
+## What an encounter is
+- An animal has a position at each of its readings, and in each second between two consecutive readings that are at most `max_gap` seconds apart. It's taken to travel between them along a great circle at a steady pace. It has no position at any other time.
+- Two animals are close in a second if both have a position, and those are at most `distance` meters apart in a straight line. Positions are on the WGS 84 ellipsoid, with no altitude, and are computed to within a few centimeters.
+- An encounter is an unbroken run of close seconds, as long as it can be, whose last second is at least `min_duration` after its first.
+
+## The protocol
+A request is a line of words, and gets one reply, `OK …` or `ERR word explanation`, in order. [refusal.stet](src/refusal.stet) lists the words for a refusal, which changes nothing. If the disk fails, the word is `unavailable` when nothing was saved, and `unconfirmed` when it may have been.
+
+| Request | Reply | |
+|-|-|-|
+| `AUTH token` | `OK` | This has to be the first line. |
+| `UPLOAD animal time,latitude,longitude …` | `OK added` | Saves all of the readings or none. They may be in any order, and may fall between older ones. Repeats are ignored, and another place for the same time is a `conflict`. |
+| `TRACKS` | `OK n`, and n lines of `TRACK animal readings` | |
+| `DELETE animal` | `OK` | Removes the whole track. |
+| `SEARCH id animal animal distance=M min_duration=S max_gap=S` | `OK marker` | Searches the two tracks as they are now. The client chooses the id. |
+| `CANCEL id` | `OK marker` | The search sends nothing after this reply. |
+| `CONTINUE id marker` | `OK marker` | Sends all that would have followed the marker. |
+
+These lines can come between replies. Each search sends its encounters in order of time.
+
+| Line | |
+|-|-|
+| `ENCOUNTER id first last marker` | The first and last second of an encounter. |
+| `PROGRESS id marker` | How far the search has got. |
+| `DONE id` | The search is complete. |
+| `FAILED id word explanation` | It ended early, because a track was deleted (`stale_marker`) or couldn't be read (`unavailable`). |
+| `BYE reason` | The server is closing the connection: `idle`, `full`, `too_long` or `shutdown`. |
+
+**A marker** is one word, which begins with a time and a slash. Every encounter that ended before that time has been sent, on that line or earlier. One that's still open is sent later, whole. Keep the marker from a search's last complete line. It works on any of that customer's connections, and after a restart, until either track is deleted. A continued search doesn't see readings that were uploaded after the original began.
+
+**Formats and limits.** A time is RFC 3339, in whole seconds, from 1970 to 9999. Degrees are rounded to 7 decimals. An animal or an id is 1 to 64 letters, digits, dots, hyphens and underscores. A distance is 0 to 1,000,000 meters, with up to 3 decimals, and `max_gap` is at least 1. A line may have 1 MiB, an upload 5,000 readings and a connection 64 searches. A customer may store 10,000 tracks and 100 million readings.
+
+## What's proved and what's tested
+These are proved, in [guarantees.stet](src/guarantees.stet). They assume that nothing panics, as on an overflow, and that's only tested.
+- Given the two animals' estimated positions, each step of a search reports exactly the encounter that has just ended, if there is one, from its true start. It leaves a place to go on from for which the same holds. So the steps, wherever they're paused, never repeat, split or miss an encounter.
+- An animal has a position exactly at its readings and in gaps that are no longer than `max_gap`, and no encounter enters or crosses a longer gap.
+- Swapping the two animals gives the same encounters.
+- The position for a second doesn't depend on where a search started.
+
+The store checks on every change that a reading is never altered, and is only removed after its track is deleted.
+
+The rest is only tested. That includes the accuracy of positions, fetching the right readings for each step and hiding later uploads, writing and reading markers, the protocol, keeping customers apart, and that confirmed uploads survive a crash. Whole searches are compared with a plain second-by-second model, and continued from every one of their markers.
