@@ -3,7 +3,6 @@ import tasks
 import server/scenarios {
   checkpoint, power_loss, send_sigterm, set_disk_fault, start, wait, write_bytes,
 }
-import server/scenarios_disk { disk_store_rows }
 import ./reading { format_time, Second }
 
 with scenarios
@@ -128,12 +127,13 @@ test "whatever fails, an upload is saved whole or not at all, and a confirmed on
 test "a deleted track's name can be used again, and the sweep leaves the new track alone" {
   with_server(() => {
     expect send("tool", "UPLOAD elk {at(0, 1.0)} {at(60, 1.0)}") == "OK 2"
+    since = checkpoint()
     expect send("tool", "DELETE elk") == "OK"
     expect send("tool", "TRACKS") == "OK 0"
     expect send("tool", "UPLOAD elk {at(0, 2.0)}") == "OK 1"
 
     wait(1m)
-    expect disk_store_rows("readings").size == 1
+    expect since.was_logged("the readings of deleted tracks have been removed")
     expect send("tool", "UPLOAD elk {at(0, 2.0)}") == "OK 0"
     expect send("tool", "TRACKS") == "OK 1\nTRACK elk 1"
   })

@@ -19,6 +19,9 @@ fn sweep_all() {
     database.change(rules.no_caller(), (state, tx) => {
       tx.allow_when_full()
       state.sweep(batch_size)
+      if not state.has_leftovers() {
+        tx.log_after_commit("the readings of deleted tracks have been removed")
+      }
     })
   }
 }
