@@ -23,7 +23,7 @@ An elk stands still, and a wolf walks past it between two readings. Lines with `
 
 ## What an encounter is
 - An animal has a position at each of its readings, and in each second between two consecutive readings that are at most `max_gap` seconds apart. It's taken to travel between them along a great circle at a steady pace. It has no position at any other time.
-- Two animals are close in a second if both have a position, and those are at most `distance` meters apart in a straight line. Positions are on the WGS 84 ellipsoid, with no altitude, and are computed to within a few centimeters.
+- Two animals are close in a second if both have a position, and those are at most `distance` meters apart in a straight line. Positions are on the WGS 84 ellipsoid, with no altitude, and are computed to within a few centimeters for gaps of up to a year.
 - An encounter is an unbroken run of close seconds, as long as it can be, whose last second is at least `min_duration` after its first.
 
 ## The protocol
