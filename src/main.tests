@@ -1,4 +1,5 @@
 // These tests run the real main on a simulated network, disk and clock.
+import fake_net
 import tasks
 import server/scenarios {
   checkpoint, power_loss, send_sigterm, set_disk_fault, start, wait, write_bytes,
@@ -39,6 +40,35 @@ test "without a valid token, the connection is closed and nothing is run" {
     reply = write_bytes("stranger", "{first_line}\nTRACKS\n", 1s)
     expect reply.bytes() == "ERR unauthorized begin with AUTH and a valid token\n"
     expect reply.is_closed()
+  })
+}
+
+// A scene's own connections come from a local address, and those aren't limited.
+fn sign_in_from(address: Str, token: Str) -> Text {
+  fake_net.at(address)
+  :ok(socket) = Net.connect("127.0.0.1", 8090) else panic("the server is listening")
+  expect Net.write(socket, "AUTH {token}\n") is :sent
+
+  var reply = List<u8>()
+  expect Net.read(socket, edit reply, 1_000) is :ok(_)
+  reply.utf8_lossy()
+}
+
+const guesser = "93.184.216.34"
+
+test "after 30 wrong tokens, an address has to wait to guess, but a long token still signs in" {
+  with_server(() => {
+    for _ in 0..30 {
+      expect sign_in_from(guesser, "guess").starts_with("ERR unauthorized ")
+    }
+
+    expect sign_in_from(guesser, "guess")
+      == "ERR throttled too many wrong tokens have come from this address\n"
+    expect sign_in_from(guesser, ann_token) == "OK\n"
+    expect sign_in_from("93.184.216.35", "guess").starts_with("ERR unauthorized ")
+
+    wait(2s)
+    expect sign_in_from(guesser, "guess").starts_with("ERR unauthorized ")
   })
 }
 
@@ -106,6 +136,30 @@ test "an upload to a full disk is refused, and works once there's room" {
     expect send("tool", "UPLOAD elk {at(0, 1.0)}") == "ERR unavailable try again later"
     set_disk_fault(:ok)
     expect send("tool", "UPLOAD elk {at(0, 1.0)}") == "OK 1"
+  })
+}
+
+test "a change that can't be synced is unconfirmed, isn't shown, and is safe to send again" {
+  with_server(() => {
+    expect send("tool", "UPLOAD elk {at(0, 1.0)}") == "OK 1"
+    (request, reply, tracks) = each(
+      ("UPLOAD elk {at(60, 1.0)} {at(120, 1.0)}", "OK 2", "OK 1\nTRACK elk 3"),
+      ("DELETE elk", "OK", "OK 0"),
+    )
+
+    set_disk_fault(:error)
+    expect send("tool", request)
+      == "ERR unconfirmed it may have been saved, and is safe to send again"
+    expect send("tool", "TRACKS") == "OK 1\nTRACK elk 1"
+
+    set_disk_fault(:ok)
+    wait(10s)
+    expect send("tool", request) == reply
+
+    power_loss()
+    start([])
+    sign_in("after")
+    expect send("after", "TRACKS") == tracks
   })
 }
 
@@ -352,6 +406,8 @@ test "a connection runs 64 searches at once, and refuses one more" {
   })
 }
 
+// ## Ending a connection
+
 test "a shutdown says goodbye to an idle client, and doesn't wait for it" {
   with_server(() => {
     since = checkpoint()
@@ -359,5 +415,23 @@ test "a shutdown says goodbye to an idle client, and doesn't wait for it" {
     expect since.exit_codes() == [0]
     expect checkpoint().at - since.at < 1_000
     expect receive("tool") == "BYE shutdown\n"
+  })
+}
+
+test "a client is told goodbye after 5 minutes of silence, and no sooner" {
+  with_server(() => {
+    wait(4m + 59s)
+    expect send("tool", "TRACKS") == "OK 0"
+    wait(5m + 1s)
+    reply = write_bytes("tool", "", 1s)
+    expect reply.bytes() == "BYE idle\n" and reply.is_closed()
+  })
+}
+
+test "a line that's too long ends the connection, before or after signing in" {
+  with_server(() => {
+    (connection, size) = each(("stranger", 1_025), ("tool", (1 << 20) + 1))
+    reply = write_bytes(connection, "{"x".repeat(size)}\n", 10s)
+    expect reply.bytes() == "BYE too_long\n" and reply.is_closed()
   })
 }

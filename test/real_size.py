@@ -22,10 +22,10 @@ def stamp(second):
     return (START + datetime.timedelta(seconds=second)).isoformat() + "Z"
 
 
-def start_server():
+def start_server(**settings):
     server = subprocess.Popen(
         [os.environ["PROGRAM"], "--listen", f"127.0.0.1:{PORT}", "--data", "data"],
-        env={**os.environ, "TOKENS": f"ann:{TOKEN}"},
+        env={**os.environ, "TOKENS": f"ann:{TOKEN}", **settings},
         stdout=subprocess.PIPE,
     )
     assert server.stdout.readline().startswith(b"listening on ")
@@ -33,10 +33,11 @@ def start_server():
 
 
 class Client:
-    def __init__(self):
+    def __init__(self, sign_in=True):
         self.socket = socket.create_connection(("127.0.0.1", PORT), timeout=60)
         self.lines = self.socket.makefile("r")
-        assert self.ask(f"AUTH {TOKEN}") == "OK"
+        if sign_in:
+            assert self.ask(f"AUTH {TOKEN}") == "OK"
 
     def send(self, line):
         self.socket.sendall(f"{line}\n".encode())
@@ -161,11 +162,20 @@ def shutdown_during_a_search():
     assert encounters(first + client.read_through("DONE s")) == VISITS
 
 
-def kill_and_restart():
+def kill_and_restart(**settings):
     global server
     server.kill()
     server.wait()
-    server = start_server()
+    server = start_server(**settings)
+
+
+def a_full_server_turns_away_only_the_newcomer():
+    kill_and_restart(STET_MEMORY="256M")  # Half of that is room for 8 connections.
+    admitted = [Client() for _ in range(8)]
+    newcomer = Client(sign_in=False)
+    assert newcomer.ask(f"AUTH {TOKEN}") == "BYE full"
+    for client in admitted:
+        assert client.ask("TRACKS") == "OK 3"
 
 
 server = start_server()
@@ -181,6 +191,7 @@ try:
         upload_without_reading_results,
         busy_clients_do_not_block_another,
         shutdown_during_a_search,
+        a_full_server_turns_away_only_the_newcomer,
     ]:
         began = time.monotonic()
         check()
