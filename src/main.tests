@@ -1,8 +1,9 @@
 // These tests run the real main on a simulated network, disk and clock.
 import fake_net
+import sim
 import tasks
 import server/scenarios {
-  checkpoint, power_loss, send_sigterm, set_disk_fault, start, wait, write_bytes,
+  checkpoint, main_host, power_loss, send_sigterm, set_disk_fault, start, wait, write_bytes,
 }
 import ./reading { format_time, Second }
 
@@ -403,6 +404,75 @@ test "a connection runs 64 searches at once, and refuses one more" {
     expect output.lines().filter(line => line.starts_with("ERR "))
       == ["ERR quota the limit is 64 searches at once"]
     expect output.count("DONE ") == 64
+  })
+}
+
+// ## A disk that can't be read
+
+// Uploads the visits, and signs in on "later" once their readings are only in the store's files.
+// The store gives up on a read by panicking, and each test here makes it give up once.
+fn move_visits_to_disk(visits: Int) {
+  upload_visits(visits)
+  start([])
+  wait(1m)
+  start([])
+  sign_in("later")
+  sim.allow_panics(1)
+}
+
+// The store tries a read twice.
+fn fail_the_next_read() {
+  for _ in 0..2 { Disk.read_at_yielding.answer_next(:failed(:other)) }
+}
+
+// Flips a bit part of the way through the file of readings. Doing that again repairs it.
+fn flip_a_bit(percent: Int) {
+  main_host().edit_disk(disk => {
+    [name] = disk.files.keys().filter(name => name.ends_with(".table")) else panic("one file")
+    at = disk.files[name].size * percent / 100
+    disk.files[name][at] ^= 1
+  })
+}
+
+test "a search that can't read a track fails, and its last marker gives exactly the rest" {
+  with_server(() => {
+    move_visits_to_disk(2_400)
+
+    // The damage is in the elk's first page, a later one, the wolf's first page or a later one.
+    (place, is_partway) = each((15, false), (25, true), (40, false), (75, true))
+    flip_a_bit(place)
+    first = send("later", "SEARCH s elk wolf {criteria}")
+    expect first.ends_with("\nFAILED s unavailable continue from the last marker later")
+    expect (0 < encounters_in(first, "s").size < 2_400) == is_partway
+
+    flip_a_bit(place)
+    rest = send("later", "CONTINUE s {last_marker(first)}")
+    expect encounters_in(first, "s") + encounters_in(rest, "s") == visit_times(2_400)
+    expect rest.ends_with("DONE s")
+  })
+}
+
+test "an upload that can't read its track is refused, and the connection stays open" {
+  with_server(() => {
+    move_visits_to_disk(2_400)
+    upload = "UPLOAD elk {at(1, 0.0)} {at(120_000, 0.0)}"
+    fail_the_next_read()
+    expect send("later", upload) == "ERR unavailable try again later"
+    expect send("later", upload) == "OK 1"
+  })
+}
+
+test "a sweep that can't read a deleted track is tried again, and doesn't end the server" {
+  with_server(() => {
+    move_visits_to_disk(2_400)
+    since = checkpoint()
+    fail_the_next_read()
+    expect send("later", "DELETE elk") == "OK"
+
+    wait(1m)
+    expect since.was_logged("can't remove a deleted track's readings yet")
+    expect since.was_logged("the readings of deleted tracks have been removed")
+    expect send("later", "TRACKS") == "OK 1\nTRACK wolf 4801"
   })
 }
 

@@ -1,6 +1,5 @@
 // A signed-in client's requests and running searches, as lines in and lines out.
 import error
-import server/rules
 import server/store
 import ./marker { Marker }
 import ./protocol { Name, Request }
@@ -45,9 +44,7 @@ pub fn Session.respond(edit self, line: [u8]) -> Reply {
 fn Session.carry_out(edit self, request: Request) -> Text {
   match request {
     :upload(animal, readings) => {
-      added = database.change(rules.no_caller(), (state, tx) => {
-        state.upload(@customer, animal, readings, tx.now)
-      })
+      added = state.change((saved, tx) => { saved.upload(@customer, animal, readings, tx.now) })
 
       "OK {added}\n"
     }
@@ -57,9 +54,9 @@ fn Session.carry_out(edit self, request: Request) -> Text {
       "OK {lines.size}\n{lines.join("")}"
     }
     :delete(animal) => {
-      database.change(rules.no_caller(), (state, tx) => {
+      state.change((saved, tx) => {
         tx.allow_when_full()
-        state.delete(@customer, animal)
+        saved.delete(@customer, animal)
       })
 
       "OK\n"

@@ -1,5 +1,8 @@
 // The stored tracks. The tables are private, and a track can only be reached by its customer's
 // name.
+import error
+import tasks
+import server/rules
 import server/saved_state
 import server/store
 import ./protocol { Name }
@@ -31,6 +34,21 @@ pub type State {
 pub State is store.Tables
 
 pub const database = saved_state.Database<State>.new()
+
+// Saves a change. One that can't read the disk stops its whole task, so it's given one of its own.
+pub fn change<T: Copy + Owned, E: Copy + Owned>(edit_state: saved_state.Edit<State, T, E>) -> T
+    fails E | error.Error {
+  tasks.isolated(
+    count_frozen: false,
+    () => database.change(rules.no_caller(), edit_state),
+  ) catch tasks.StopReport(stop) {
+    fail if stop.had_side_effect {
+      error.outcome_unknown("the change was stopped", :stopped, :store)
+    } else {
+      error.unavailable("the change was stopped")
+    }
+  }
+}
 
 pub fn State.new() -> State { State {} }
 

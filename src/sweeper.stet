@@ -1,7 +1,6 @@
 // Removes the readings of deleted tracks in the background.
 import tasks
 import server/listener
-import server/rules
 import ./state { database }
 
 const batch_size = 5_000
@@ -16,10 +15,10 @@ pub fn run() {
 
 fn sweep_all() {
   while database.state().has_leftovers() and not listener.is_stopping() {
-    database.change(rules.no_caller(), (state, tx) => {
+    state.change((saved, tx) => {
       tx.allow_when_full()
-      state.sweep(batch_size)
-      if not state.has_leftovers() {
+      saved.sweep(batch_size)
+      if not saved.has_leftovers() {
         tx.log_after_commit("the readings of deleted tracks have been removed")
       }
     })
