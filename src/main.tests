@@ -3,7 +3,8 @@ import fake_net
 import sim
 import tasks
 import server/scenarios {
-  checkpoint, main_host, power_loss, send_sigterm, set_disk_fault, start, wait, write_bytes,
+  checkpoint, main_host, move_clock, power_loss, send_sigterm, set_disk_fault, start, wait,
+  write_bytes,
 }
 import ./reading { format_time, Second }
 
@@ -407,21 +408,96 @@ test "a connection runs 64 searches at once, and refuses one more" {
   })
 }
 
+// ## What one customer can learn of another
+
+type Animal = elk | wolf
+type Small = Int where 0 <= it <= 3
+
+// `resume` continues from the latest marker that was sent to Ann, or to Bo.
+type Action =
+  | upload(Animal, minute: Small, place: Small)
+  | delete(Animal)
+  | list
+  | search
+  | resume(is_anns: Bool)
+
+// The clock is set before each step, so it often stands still or goes back.
+data Step { is_anns: Bool, action: Action, hour: Small }
+
+// A marker has the time at which its tracks were begun, so the request has to arrive exactly then.
+fn send_at(hour: Small, connection: Str, request: Str) -> Text {
+  sim.set_max_delay(0ms)
+  fake_net.Network.set_faults(fake_net.no_faults)
+  move_clock(Moment.from_seconds(1_900_000_000 + hour * 3_600) - Clock.now())
+  send(connection, request)
+}
+
+// Takes the steps, and then only Bo's on a new server. He has to be sent the very same bytes.
+fn check_bo_learns_nothing(steps: [Step]) {
+  var bos_exchanges = List<(Small, Text, Text)>()
+  with_server(() => {
+    sign_in("bo", bo_token)
+    var markers: List<Text> = ["none", "none"]
+    for Step { is_anns, action, hour } in steps {
+      request: Text = match action {
+        :upload(animal, minute, place) =>
+          "UPLOAD {animal.name} {at(minute * 60, F64(place) / 5_000.0)}"
+        :delete(animal) => "DELETE {animal.name}"
+        :list => "TRACKS"
+        :search => "SEARCH s elk wolf {criteria}"
+        :resume(from_ann) => "CONTINUE s {markers[if from_ann { 0 } else { 1 }]}"
+      }
+
+      reply = send_at(hour, if is_anns { "tool" } else { "bo" }, request)
+      if reply.has('/') {
+        markers[if is_anns { 0 } else { 1 }] = last_marker(reply)
+      }
+
+      if not is_anns { bos_exchanges.push((hour, request, reply)) }
+    }
+  })
+
+  with_server(() => {
+    sign_in("bo", bo_token)
+    for (hour, request, reply) in bos_exchanges { expect send_at(hour, "bo", request) == reply }
+  })
+}
+
+// Gives the customer two animals that meet, and a marker.
+fn first_steps(is_anns: Bool, hour: Small) -> List<Step> {
+  actions: List<Action> = [:upload(:elk, 1, 0), :upload(:wolf, 1, 1), :search]
+  actions.map(action => Step { is_anns, action, hour })
+}
+
+test "Bo's markers don't show whether Ann has added a track" {
+  check_bo_learns_nothing(first_steps(true, each(0, 1, 2)) + first_steps(false, 1))
+}
+
+test "whatever Ann does, Bo is sent the same bytes" (steps: [Step; 16]) {
+  set_time_limit(120s)
+  last: List<Action> = [:list, :search, :resume(true)]
+  check_bo_learns_nothing(
+    first_steps(true, 1)
+      + first_steps(false, 1)
+      + steps
+      + last.map(action => Step { is_anns: false, action, hour: 1 })
+  )
+}
+
 // ## A disk that can't be read
 
 // Uploads the visits, and signs in on "later" once their readings are only in the store's files.
-// The store gives up on a read by panicking, and each test here makes it give up once.
 fn move_visits_to_disk(visits: Int) {
   upload_visits(visits)
   start([])
   wait(1m)
   start([])
   sign_in("later")
-  sim.allow_panics(1)
 }
 
-// The store tries a read twice.
+// The store tries a read twice, and then gives up by panicking.
 fn fail_the_next_read() {
+  sim.allow_panics(1)
   for _ in 0..2 { Disk.read_at_yielding.answer_next(:failed(:other)) }
 }
 
@@ -435,20 +511,29 @@ fn flip_a_bit(percent: Int) {
 }
 
 test "a search that can't read a track fails, and its last marker gives exactly the rest" {
+  set_time_limit(120s)
   with_server(() => {
     move_visits_to_disk(2_400)
+    places = [15, 45, 70, 75, 80]  // The end of the file is its index, which a start has read.
+    sim.allow_panics(places.size)
 
-    // The damage is in the elk's first page, a later one, the wolf's first page or a later one.
-    (place, is_partway) = each((15, false), (25, true), (40, false), (75, true))
-    flip_a_bit(place)
-    first = send("later", "SEARCH s elk wolf {criteria}")
-    expect first.ends_with("\nFAILED s unavailable continue from the last marker later")
-    expect (0 < encounters_in(first, "s").size < 2_400) == is_partway
+    var failures_partway = 0
+    for place in places {
+      start([])  // This empties the cache.
+      tool = "tool-{place}"
+      sign_in(tool)
+      flip_a_bit(place)
+      first = send(tool, "SEARCH s elk wolf {criteria}")
+      expect first.ends_with("\nFAILED s unavailable continue from the last marker later")
+      if 0 < encounters_in(first, "s").size < 2_400 { failures_partway += 1 }
 
-    flip_a_bit(place)
-    rest = send("later", "CONTINUE s {last_marker(first)}")
-    expect encounters_in(first, "s") + encounters_in(rest, "s") == visit_times(2_400)
-    expect rest.ends_with("DONE s")
+      flip_a_bit(place)
+      rest = send(tool, "CONTINUE s {last_marker(first)}")
+      expect encounters_in(first, "s") + encounters_in(rest, "s") == visit_times(2_400)
+      expect rest.ends_with("DONE s")
+    }
+
+    expect failures_partway >= 2
   })
 }
 

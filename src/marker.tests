@@ -1,6 +1,6 @@
 const sample = Marker {
-  a: Version { animal: "elk", id: 7, uploads: 1 },
-  b: Version { animal: "wolf", id: 8, uploads: 2 },
+  a: Version { animal: "elk", serial: 7, uploads: 1 },
+  b: Version { animal: "wolf", serial: 8, uploads: 2 },
   criteria: Criteria { distance: 50_000, min_duration: 60, max_gap: 3_600 },
   progress: Progress { next: 91, close_since: 30 },
 }

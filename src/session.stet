@@ -44,8 +44,9 @@ pub fn Session.respond(edit self, line: [u8]) -> Reply {
 fn Session.carry_out(edit self, request: Request) -> Text {
   match request {
     :upload(animal, readings) => {
-      added = state.change((saved, tx) => { saved.upload(@customer, animal, readings, tx.now) })
-
+      // While the clock is set back, `tx.now` is the time of the last change by any customer.
+      now = Clock.now()
+      added = state.change((saved, _) => saved.upload(@customer, animal, readings, now))
       "OK {added}\n"
     }
     :list_tracks => {

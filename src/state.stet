@@ -1,5 +1,6 @@
 // The stored tracks. The tables are private, and a track can only be reached by its customer's
 // name.
+import bytes { Bytes }
 import error
 import tasks
 import server/rules
@@ -14,9 +15,24 @@ pub data Quota { tracks: Size = 10_000, readings: Size = 100_000_000 }
 
 pub type Customer = Text
 
+// Says where a track's readings are. All customers share the counter, so an id is never shown.
 type TrackId = Int
 
-data Track { id: TrackId, uploads: Size = 0, reading_count: Size = 0 }
+// Tells a track from those that its customer has deleted. It depends on no other customer.
+pub type Serial = Int
+
+data Track { id: TrackId, serial: Serial, uploads: Size = 0, reading_count: Size = 0 }
+
+Track is store.Row {
+  version = 2
+
+  // The markers that were given out for these tracks have their ids.
+  fn upgrade(take old: TrackV1) -> Track {
+    Track { id: old.id, serial: old.id, uploads: old.uploads, reading_count: old.reading_count }
+  }
+}
+
+data TrackV1 { id: TrackId, uploads: Size = 0, reading_count: Size = 0 }
 
 // `upload` is the number of the track's upload that first had this reading, counting from 1.
 data Row { place: Place, upload: Size }
@@ -29,6 +45,7 @@ pub type State {
   readings: store.Table<(TrackId, Second), Row, store.OnDisk> = store.Table(),
   leftovers: store.Table<TrackId, Leftover> = store.Table(),
   last_track_id: TrackId = 0,
+  highest_deleted: store.Table<Customer, Serial> = store.Table(),
 }
 
 pub State is store.Tables
@@ -77,7 +94,7 @@ pub fn State.upload(
   now: Moment,
   quota: Quota = Quota {},
 ) -> Size {
-  var track = @tracks.get((customer, animal)) else Track { id: @new_track_id(now) }
+  var track = @tracks.get((customer, animal)) else @new_track(customer, now)
   track.uploads += 1
 
   var added: Size = 0
@@ -96,10 +113,13 @@ pub fn State.upload(
   added
 }
 
-// Ids follow the clock, so that none is used again even after a restore from a backup.
-fn State.new_track_id(edit self, now: Moment) -> TrackId {
-  @last_track_id = max(@last_track_id + 1, now.micros())
-  @last_track_id
+// Serials follow the clock, so that none is used again even after a restore from a backup.
+fn State.new_track(edit self, customer: Customer, now: Moment) -> Track {
+  @last_track_id += 1
+  Track {
+    id: @last_track_id,
+    serial: max((@highest_deleted.get(customer) else 0) + 1, now.micros()),
+  }
 }
 
 fn State.check_quota(self, customer: Customer, quota: Quota) {
@@ -111,22 +131,30 @@ fn State.check_quota(self, customer: Customer, quota: Quota) {
 // ## Reading a track as it was
 
 // A track as it stood after some upload. Readings are only ever added, so that never changes.
-pub data Version { animal: Name, id: TrackId, uploads: Size }
+pub data Version { animal: Name, serial: Serial, uploads: Size }
+
+pub Version is Bytes { serial as "id" }
 
 // Some readings in order of time, and where the next page starts, if there may be one.
 pub data Page { readings: List<Reading>, next: Second? }
 
 pub fn State.latest_version(self, customer: Customer, animal: Name) -> Version {
   track = @tracks.get((customer, animal)) else fail Refusal.no_track(animal)
-  Version { animal, id: track.id, uploads: track.uploads }
+  Version { animal, serial: track.serial, uploads: track.uploads }
 }
 
 // A version comes back from the client in a marker, so it may be old, or someone else's.
 pub fn State.check_version(self, customer: Customer, version: Version) {
+  _ = @track_id(customer, version)
+}
+
+fn State.track_id(self, customer: Customer, version: Version) -> TrackId {
   track = @tracks.get((customer, version.animal)) else fail Refusal.stale_marker(version.animal)
-  if track.id != version.id or track.uploads < version.uploads {
+  if track.serial != version.serial or track.uploads < version.uploads {
     fail Refusal.stale_marker(version.animal)
   }
+
+  track.id
 }
 
 // Looks at up to `size` rows. Those that are newer than the version are left out, so even an empty
@@ -134,9 +162,9 @@ pub fn State.check_version(self, customer: Customer, version: Version) {
 pub fn State.page(self, customer: Customer, version: Version, from: Second, size: Size) -> Page {
   require size > 0
 
-  @check_version(customer, version)
+  id = @track_id(customer, version)
   var readings = List<Reading>(), seen = 0
-  for row in @readings.all().under(version.id).from((version.id, from)) {
+  for row in @readings.all().under(id).from((id, from)) {
     time = row.key().1
     if seen == size { return Page { readings, next: time } }
     seen += 1
@@ -155,6 +183,7 @@ pub fn State.delete(edit self, customer: Customer, animal: Name) {
   track = @tracks.get((customer, animal)) else fail Refusal.no_track(animal)
   @tracks.remove((customer, animal))
   @leftovers.insert(track.id, Leftover { from: 0 })
+  @highest_deleted.put(customer, max(@highest_deleted.get(customer) else 0, track.serial))
 }
 
 pub fn State.has_leftovers(self) -> Bool { @leftovers.size() > 0 }

@@ -72,7 +72,8 @@ test "a version's pages leave out later uploads" {
 
 test "a version can't be read by another customer, or once its track has been deleted" {
   var state = State {}
-  for customer in ["ann", "bo"] { _ = state.add(customer, "elk", [10]) }
+  _ = state.add("ann", "elk", [10])
+  _ = state.upload("bo", "elk", readings_at([10]), Moment.epoch() + 2us)
   version = state.latest_version("ann", "elk")
   expect state.page("bo", version, 0, 9) fails Refusal.stale_marker("elk")
   expect state.page("ann", Version { ..version, uploads: 2 }, 0, 9) fails Refusal.stale_marker(
@@ -83,4 +84,13 @@ test "a version can't be read by another customer, or once its track has been de
   expect state.page("ann", version, 0, 9) fails Refusal.stale_marker("elk")
   _ = state.add("ann", "elk", [10])
   expect state.page("ann", version, 0, 9) fails Refusal.stale_marker("elk")
+}
+
+test "if two customers' tracks have the same serial, each still reads only their own" {
+  var state = State {}
+  _ = state.add("ann", "elk", [10])
+  _ = state.add("bo", "elk", [20])
+  version = state.latest_version("ann", "elk")
+  expect version == state.latest_version("bo", "elk")
+  expect state.page("bo", version, 0, 9).readings == readings_at([20])
 }
