@@ -3,27 +3,64 @@
 import ./encounters { Criteria, Progress }
 import ./estimate { end_of_time, Gap, Leg, Stretch }
 import ./motion { Motion }
-import ./reading { Reading }
+import ./reading { last_second, Place, Reading }
+
+// ## Where an animal is
+
+// A track: the place for each second that has a reading.
+pub type Places = SpecMap<Int, Place>
+
+pub spec fn last_reading(track: Places, time: Int) -> Reading? {
+  opaque
+
+  claim if result is some(found) { found.time <= time and track.get(found.time) == found.place }
+  claim every later in (result?.time else -1) + 1..=min(time, last_second) { not track.has(later) }
+  decreases time + 1
+
+  if time < 0 { return none }
+  if time <= last_second and track.get(time) is some(place) { return Reading { time, place } }
+  last_reading(track, time - 1)
+}
+
+pub spec fn next_reading(track: Places, time: Int) -> Reading? {
+  opaque
+
+  claim if result is some(found) { time < found.time and track.get(found.time) == found.place }
+  claim every earlier in max(time + 1, 0)..(result?.time else last_second + 1) {
+    not track.has(earlier)
+  }
+
+  decreases last_second - time
+
+  if time >= last_second { return none }
+  if time >= -1 and track.get(time + 1) is some(place) { return Reading { time: time + 1, place } }
+  next_reading(track, time + 1)
+}
+
+pub spec fn leg_at(track: Places, time: Int) -> Leg {
+  Leg { from: last_reading(track, time), to: next_reading(track, time) }
+}
+
+// How the animal is moving in one second, if it has a position then. This asks about that second
+// alone, so it owes nothing to pages, or to where a search started.
+pub spec fn motion_at(track: Places, max_gap: Gap, time: Int) -> Motion? {
+  opaque
+
+  if not 0 <= time < end_of_time { return none }
+  leg = leg_at(track, time)
+  if leg.stretch_at(time, max_gap) returns _ { leg.stretch_at(time, max_gap).motion } else { none }
+}
 
 // ## What an encounter is
 
-// How one animal is moving in each second for which it has a position.
-pub type Estimates = Map<Int, Motion>
-
-pub spec fn are_close(a: Estimates, b: Estimates, criteria: Criteria, time: Int) -> Bool {
-  a.get(time) is some(first)
-    and b.get(time) is some(second)
+pub spec fn are_close(a: Places, b: Places, criteria: Criteria, time: Int) -> Bool {
+  motion_at(a, criteria.max_gap, time) is some(first)
+    and motion_at(b, criteria.max_gap, time) is some(second)
     and motion.are_close(first, second, criteria.distance * 1_000_000, time)
 }
 
 // The animals were close for long enough, and weren't just before or just after.
-pub spec fn is_encounter(
-  a: Estimates,
-  b: Estimates,
-  criteria: Criteria,
-  first: Int,
-  last: Int,
-) -> Bool {
+pub spec fn is_encounter(a: Places, b: Places, criteria: Criteria, first: Int, last: Int) -> Bool {
   last - first >= criteria.min_duration
     and every time in first..=last { are_close(a, b, criteria, time) }
     and not are_close(a, b, criteria, first - 1)
@@ -31,8 +68,8 @@ pub spec fn is_encounter(
 }
 
 pub proof fn swapping_changes_nothing(
-  a: Estimates,
-  b: Estimates,
+  a: Places,
+  b: Places,
   criteria: Criteria,
   first: Int,
   last: Int,
@@ -57,33 +94,48 @@ pub proof fn only_short_gaps_are_filled(leg: Leg, max_gap: Gap, time: Int) {
   }
 }
 
-// By swapping, this holds for the second animal's gaps too.
+// No reading comes between `from` and `to`. By swapping, this holds for the second animal too.
 pub proof fn no_encounter_enters_a_long_gap(
-  a: Estimates,
-  b: Estimates,
+  a: Places,
+  b: Places,
   criteria: Criteria,
-  from: Reading,
-  to: Reading,
+  from: Int,
+  to: Int,
   first: Int,
   last: Int,
 ) {
-  require to.time - from.time > criteria.max_gap
-  require every time in from.time..to.time {
-    a.get(time) == Leg { from, to }.stretch_at(time, criteria.max_gap).motion
-  }
+  require to - from > criteria.max_gap
+  require every time in from + 1..to { not a.has(time) }
 
-  claim if is_encounter(a, b, criteria, first, last) { last <= from.time or first >= to.time }
+  claim if is_encounter(a, b, criteria, first, last) { last <= from or first >= to }
+
+  prove motion_at(a, criteria.max_gap, max(first, from + 1)) is none or first >= to
 }
 
 // ## Steps
 
 // The stretch is true of the animal from `time` to its end.
-pub spec fn describes(stretch: Stretch, estimates: Estimates, time: Int) -> Bool {
+pub spec fn describes(stretch: Stretch, track: Places, max_gap: Gap, time: Int) -> Bool {
   time < stretch.until
-    and every later in time..stretch.until { estimates.get(later) == stretch.motion }
+    and every later in time..stretch.until { motion_at(track, max_gap, later) == stretch.motion }
 }
 
-// So a stretch describes the estimates that are made by asking its leg about each second alone.
+pub proof fn a_stretch_describes_its_track(track: Places, max_gap: Gap, time: Int) {
+  require 0 <= time < end_of_time
+
+  spec leg = leg_at(track, time)
+  claim if leg.stretch_at(time, max_gap) returns stretch {
+    describes(stretch, track, max_gap, time)
+  }
+
+  prove every later in time..(leg.to?.time else end_of_time) { leg_at(track, later) == leg }
+  prove if leg.stretch_at(time, max_gap) returns stretch {
+    every later in time..stretch.until { motion_at(track, max_gap, later) == stretch.motion }
+  } by {
+    stretches_ignore_where_a_search_starts(leg, max_gap, time, time)
+  }
+}
+
 pub proof fn stretches_ignore_where_a_search_starts(leg: Leg, max_gap: Gap, time: Int, later: Int) {
   require (leg.from?.time else 0) <= time < (leg.to?.time else end_of_time)
 
@@ -92,19 +144,18 @@ pub proof fn stretches_ignore_where_a_search_starts(leg: Leg, max_gap: Gap, time
   }
 
   claim if leg.stretch_at(time, max_gap) returns stretch and time <= later < stretch.until {
-    if leg.stretch_at(later, max_gap) returns same { same == stretch }
+    leg.stretch_at(later, max_gap) returns _ and leg.stretch_at(later, max_gap) == stretch
   }
 }
 
 // A marker's progress has the true start of the encounter that's open, if there is one.
-pub spec fn is_true_to(progress: Progress, a: Estimates, b: Estimates, criteria: Criteria) -> Bool {
+pub spec fn is_true_to(progress: Progress, a: Places, b: Places, criteria: Criteria) -> Bool {
   start = progress.close_since else progress.next
   not are_close(a, b, criteria, start - 1)
     and every time in start..progress.next { are_close(a, b, criteria, time) }
 }
 
-pub proof fn a_search_starts_true(a: Estimates, b: Estimates, criteria: Criteria) {
-  require not a.has(-1)
+pub proof fn a_search_starts_true(a: Places, b: Places, criteria: Criteria) {
   claim is_true_to(Progress {}, a, b, criteria)
 }
 
@@ -112,8 +163,8 @@ pub proof fn a_search_starts_true(a: Estimates, b: Estimates, criteria: Criteria
 // else is reported. A step depends on no earlier one except through its progress, so it makes no
 // difference whether that came from the last step or from a marker.
 pub proof fn a_step_is_exact(
-  a: Estimates,
-  b: Estimates,
+  a: Places,
+  b: Places,
   criteria: Criteria,
   progress: Progress,
   stretch_a: Stretch,
@@ -122,7 +173,8 @@ pub proof fn a_step_is_exact(
   last: Int,
 ) {
   require is_true_to(progress, a, b, criteria)
-  require describes(stretch_a, a, progress.next), describes(stretch_b, b, progress.next)
+  require describes(stretch_a, a, criteria.max_gap, progress.next)
+  require describes(stretch_b, b, criteria.max_gap, progress.next)
 
   claim if progress.step(stretch_a, stretch_b, criteria) returns step {
     step.progress.next > progress.next and is_true_to(step.progress, a, b, criteria)
