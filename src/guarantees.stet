@@ -4,6 +4,7 @@ import ./encounters { Criteria, Progress }
 import ./estimate { end_of_time, Gap, Leg, Stretch }
 import ./motion { Motion }
 import ./reading { last_second, Place, Reading }
+import ./state { Page }
 
 // ## Where an animal is
 
@@ -110,6 +111,34 @@ pub proof fn no_encounter_enters_a_long_gap(
   claim if is_encounter(a, b, criteria, first, last) { last <= from or first >= to }
 
   prove motion_at(a, criteria.max_gap, max(first, from + 1)) is none or first >= to
+}
+
+// ## Pages
+
+// They're the track's own, from that span of time, and in order.
+pub spec fn are_readings_of(readings: [Reading], track: Places, from: Int, until: Int) -> Bool {
+  (every each in readings {
+    from <= each.time < until and track.get(each.time) == each.place
+  })
+    and every j in 0..readings.size {
+      every i in 0..j { readings[i].time < readings[j].time }
+    }
+}
+
+pub spec fn has_every_reading(readings: [Reading], track: Places, from: Int, until: Int) -> Bool {
+  every time in from..until {
+    if track.has(time) {
+      any each in readings { each.time == time }
+    }
+  }
+}
+
+// The page has just the track's readings from that time up to where the next page starts.
+pub spec fn is_page_of(page: Page, track: Places, from: Int) -> Bool {
+  until = page.next else last_second + 1
+  from < until
+    and are_readings_of(page.readings, track, from, until)
+    and has_every_reading(page.readings, track, from, until)
 }
 
 // ## Steps

@@ -1,18 +1,50 @@
 // Runs a search a turn at a time. It holds only a page of each track, however long they are.
-import ./encounters { Encounter }
-import ./estimate { Gap, Leg, Stretch }
+part search_proof
+
+import ./encounters { Encounter, Step }
+import ./estimate { end_of_time, Gap, Leg, Stretch }
+import ./guarantees { Places }
 import ./marker { Marker }
-import ./reading { Reading, Second }
+import ./reading { last_second, Reading, Second }
 import ./state { Page, Version }
 
 // The part of one track that has been read. `behind` is the latest reading that the search has
 // reached, and `ahead` has those that follow it, up to the time `unread_from`.
 type Reader { behind: Reading? = none, ahead: Deque<Reading> = Deque(), unread_from: Second? = 0 }
 
+fn Reader.is_used_up(self) -> Bool { @ahead.is_empty() and @unread_from is not none }
+
 // Returns none if it takes another page to know.
 fn Reader.stretch_at(edit self, time: Int, max_gap: Gap) -> Stretch? {
-  while @ahead.first() is some(first) and first.time <= time { @behind = @ahead.pop_front() }
-  if @ahead.is_empty() and @unread_from is not none { return none }
+  require 0 <= time < end_of_time
+  claim (result is none) == @is_used_up()
+  claim @unread_from == old @unread_from and @ahead.size <= old @ahead.size
+  claim every track: Places {
+    if (old self).is_true_to(track, max_gap, time) {
+      @is_true_to(track, max_gap, time)
+        and if result is some(stretch) { guarantees.describes(stretch, track, max_gap, time) }
+    }
+  }
+
+  while @ahead.first() is some(first) and first.time <= time {
+    invariant every track: Places {
+      if (old self).is_true_to(track, max_gap, time) { @is_true_to(track, max_gap, time) }
+    }
+
+    @behind = @ahead.pop_front()
+  }
+
+  prove every track: Places {
+    if @is_true_to(track, max_gap, time) and not @is_used_up() {
+      if Leg { from: @behind, to: @ahead.first() }.stretch_at(time, max_gap) returns stretch {
+        guarantees.describes(stretch, track, max_gap, time)
+      }
+    }
+  } by {
+    gives_the_tracks_stretch(self, track, max_gap, time)
+  }
+
+  if @is_used_up() { return none }
   Leg { from: @behind, to: @ahead.first() }.stretch_at(time, max_gap)
 }
 
@@ -23,14 +55,28 @@ fn Reader.page_wanted(self, time: Int, max_gap: Gap) -> Second? {
 }
 
 fn Reader.add(edit self, page: Page) {
+  claim @behind == old @behind and @unread_from == page.next
+  claim @ahead.items() == (old @ahead).items() + page.readings
+
   for each in page.readings { @ahead.push_back(each) }
   @unread_from = page.next
+}
+
+// The claims about a turn name this function, since they can't name a parameter's calls.
+fn fetch<E>(version: Version, from: Second, read_page: fn(Version, Second) -> Page fails E) -> Page
+    fails E {
+  read_page(version, from)
 }
 
 // The readers are only a cache. A search that's made from another's marker goes on in the same way.
 pub type Search { pub readonly marker: Marker, a: Reader = Reader {}, b: Reader = Reader {} }
 
-pub fn Search.new(marker: Marker) -> Search { Search { marker } }
+pub fn Search.new(marker: Marker) -> Search {
+  claim result.marker == marker
+  claim every tracks: Tracks { result.is_true_to(tracks) == is_true_marker(marker, tracks) }
+
+  Search { marker }
+}
 
 pub fn Search.is_finished(self) -> Bool { @marker.progress.is_finished() }
 
@@ -43,21 +89,67 @@ pub fn Search.take_turn<E>(
   max_steps: Size,
   read_page: fn(Version, Second) -> Page fails E,
 ) -> List<Found> fails E {
+  // Given true pages, a turn finds just the encounters that have ended, each with a marker that
+  // comes after it and before the next. And it gets further, unless the search is finished.
+  claim every tracks: Tracks {
+    if succeeds and (old self).is_true_to(tracks) and pages_are_from(old @marker, tracks) {
+      @is_true_to(tracks)
+        and is_exact(old @marker, result, @marker, tracks)
+        and (max_steps == 0 or (old self).is_finished() or @work_done() > (old self).work_done())
+    }
+  }
+
   if @is_finished() { return [] }
 
   (start, max_gap) = (@marker.progress.next, @marker.criteria.max_gap)
-  if @a.page_wanted(start, max_gap) is some(from) { @a.add(read_page(@marker.a, from)) }
-  if @b.page_wanted(start, max_gap) is some(from) { @b.add(read_page(@marker.b, from)) }
+  if @a.page_wanted(start, max_gap) is some(from) { @a.add(fetch(@marker.a, from, read_page)) }
+  if @b.page_wanted(start, max_gap) is some(from) { @b.add(fetch(@marker.b, from, read_page)) }
+  @take_steps(max_steps)
+}
 
+fn Search.take_steps(edit self, max_steps: Size) -> List<Found> {
+  spec is_stuck =
+    max_steps == 0 or (old self).is_finished() or (old @a).is_used_up() or (old @b).is_used_up()
+  claim every tracks: Tracks {
+    if (old self).is_true_to(tracks) {
+      @is_true_to(tracks)
+        and is_exact(old @marker, result, @marker, tracks)
+        and @work_done() >= (old self).work_done() + if is_stuck { 0 } else { 1 }
+    }
+  }
+
+  max_gap = @marker.criteria.max_gap
   var found = List<Found>()
-  for _ in 0..max_steps {
+  for steps in 0..max_steps {
+    invariant steps > 0 or identical(self, old self)
+    invariant @marker.criteria == old @marker.criteria
+    invariant every tracks: Tracks {
+      if (old self).is_true_to(tracks) {
+        @is_true_to(tracks)
+          and is_exact(old @marker, found, @marker, tracks)
+          and @work_done() >= (old self).work_done() + steps
+      }
+    }
+
     if @is_finished() { break }
     time = @marker.progress.next
     (some(a), some(b)) = (@a.stretch_at(time, max_gap), @b.stretch_at(time, max_gap)) else break
 
+    spec (earlier, found_earlier) = (@marker, found)
     step = @marker.progress.step(a, b, @marker.criteria)
     @marker.progress = step.progress
     if step.encounter is some(encounter) { found.push(Found { encounter, marker: @marker }) }
+
+    prove every tracks: Tracks {
+      if (old self).is_true_to(tracks) {
+        @is_true_to(tracks) and is_exact(old @marker, found, @marker, tracks)
+      }
+    } by {
+      spec added = found[found_earlier.size..]
+      a_step_leads_on(earlier, a, b, step, @marker, added, tracks)
+      stays_exact(old @marker, found_earlier, earlier, added, @marker, tracks)
+      prove found_earlier + added == found
+    }
   }
 
   found

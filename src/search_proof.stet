@@ -1,0 +1,187 @@
+// What the claims about a turn mean, and why they hold. Nothing here is built into the server.
+part of search
+
+// ## What a turn promises
+
+// The tracks that a marker's two versions stand for.
+pub spec data Tracks { a: Places, b: Places }
+
+// It's safe to go on from this marker.
+pub spec fn is_true_marker(marker: Marker, tracks: Tracks) -> Bool {
+  guarantees.is_true_to(marker.progress, tracks.a, tracks.b, marker.criteria)
+}
+
+// Each page that has been fetched for one of the marker's versions was a true page of that track.
+spec fn pages_are_from(marker: Marker, tracks: Tracks) -> Bool {
+  every fetch(version, from, _) returned page {
+    (version != marker.a or guarantees.is_page_of(page, tracks.a, from))
+      and (version != marker.b or guarantees.is_page_of(page, tracks.b, from))
+  }
+}
+
+// `to` is a place in the same search as `from`, and is safe to go on from. `found` has each
+// encounter that ended between the two exactly once, and nothing else.
+pub spec fn leads_to(from: Marker, found: [Found], to: Marker, tracks: Tracks) -> Bool {
+  opaque
+
+  to.a == from.a
+    and to.b == from.b
+    and to.criteria == from.criteria
+    and from.progress.next <= to.progress.next
+    and is_true_marker(to, tracks)
+    and every wanted: Encounter {
+      count_of(found, wanted) == times_due(wanted, from, to, tracks)
+    }
+}
+
+pub spec fn count_of(found: [Found], wanted: Encounter) -> Int {
+  found.count(each => each.encounter == wanted)
+}
+
+spec fn times_due(wanted: Encounter, from: Marker, to: Marker, tracks: Tracks) -> Int {
+  is_real = guarantees.is_encounter(tracks.a, tracks.b, from.criteria, wanted.first, wanted.last)
+  if is_real and from.progress.next <= wanted.last + 1 < to.progress.next { 1 } else { 0 }
+}
+
+// That holds of the last marker, and of the marker beside each encounter.
+pub spec fn is_exact(from: Marker, found: [Found], to: Marker, tracks: Tracks) -> Bool {
+  opaque
+
+  leads_to(from, found, to, tracks)
+    and every i in 0..found.size { leads_to(from, found[..i + 1], found[i].marker, tracks) }
+}
+
+// This has an upper limit, so a search ends if every turn raises it.
+pub spec fn Search.work_done(self) -> Int {
+  claim result <= 5 * end_of_time
+
+  @marker.progress.next + @a.work_done() + @b.work_done()
+}
+
+spec fn Reader.work_done(self) -> Int {
+  2 * (@unread_from else last_second + 1) + if @ahead.is_empty() { 1 } else { 0 }
+}
+
+// ## Why it holds
+
+proof fn a_step_leads_on(
+  from: Marker,
+  a: Stretch,
+  b: Stretch,
+  step: Step,
+  to: Marker,
+  found: [Found],
+  tracks: Tracks,
+) {
+  require is_true_marker(from, tracks)
+  require guarantees.describes(a, tracks.a, from.criteria.max_gap, from.progress.next)
+  require guarantees.describes(b, tracks.b, from.criteria.max_gap, from.progress.next)
+  require from.progress.step(a, b, from.criteria) returns _
+  require from.progress.step(a, b, from.criteria) == step
+  require to == Marker { ..from, progress: step.progress }
+  require if step.encounter is some(encounter) {
+    found == [Found { encounter, marker: to }]
+  } else {
+    found.size == 0
+  }
+
+  claim is_exact(from, found, to, tracks)
+    and from.progress.next < to.progress.next
+    and is_true_marker(to, tracks)
+
+  guarantees.a_step_is_exact(tracks.a, tracks.b, from.criteria, from.progress, a, b, 0, 0)
+  prove every wanted: Encounter {
+    count_of(found, wanted) == times_due(wanted, from, to, tracks)
+  } by {
+    guarantees.a_step_is_exact(
+      tracks.a, tracks.b, from.criteria, from.progress, a, b, wanted.first, wanted.last,
+    )
+  }
+
+  prove leads_to(from, found, to, tracks)
+  prove if found.size == 1 { found[..1] == found }
+}
+
+proof fn leads_further(
+  from: Marker,
+  first: [Found],
+  middle: Marker,
+  rest: [Found],
+  to: Marker,
+  tracks: Tracks,
+) {
+  require leads_to(from, first, middle, tracks), leads_to(middle, rest, to, tracks)
+  claim leads_to(from, first + rest, to, tracks)
+
+  prove every wanted: Encounter {
+    count_of(first + rest, wanted) == times_due(wanted, from, to, tracks)
+  } by {
+    prove count_of(first, wanted) == times_due(wanted, from, middle, tracks)
+    prove count_of(rest, wanted) == times_due(wanted, middle, to, tracks)
+  }
+}
+
+// Going on from a marker, in the next turn or on another day, is as good as never having stopped.
+pub proof fn stays_exact(
+  from: Marker,
+  first: [Found],
+  middle: Marker,
+  rest: [Found],
+  to: Marker,
+  tracks: Tracks,
+) {
+  require is_exact(from, first, middle, tracks), is_exact(middle, rest, to, tracks)
+  claim is_exact(from, first + rest, to, tracks)
+
+  spec all = first + rest
+  leads_further(from, first, middle, rest, to, tracks)
+  prove every i in 0..all.size { leads_to(from, all[..i + 1], all[i].marker, tracks) } by {
+    if i < first.size {
+      prove all[..i + 1] == first[..i + 1]
+    } else {
+      spec j = i - first.size
+      leads_further(from, first, middle, rest[..j + 1], rest[j].marker, tracks)
+      prove all[..i + 1] == first + rest[..j + 1]
+    }
+  }
+}
+
+// ## What the readers hold
+
+pub spec fn Search.is_true_to(self, tracks: Tracks) -> Bool {
+  (max_gap, time) = (@marker.criteria.max_gap, @marker.progress.next)
+  is_true_marker(@marker, tracks)
+    and @a.is_true_to(tracks.a, max_gap, time)
+    and @b.is_true_to(tracks.b, max_gap, time)
+}
+
+// The reader has only the track's readings. It may have skipped those that are too old to matter.
+spec fn Reader.is_true_to(self, track: Places, max_gap: Gap, time: Int) -> Bool {
+  opaque
+
+  (reached, unread) = (@behind?.time else -1, @unread_from else last_second + 1)
+  (if @behind is some(behind) {
+    behind.time <= time and track.get(behind.time) == behind.place
+  })
+    and reached < unread
+    and guarantees.are_readings_of(@ahead.items(), track, reached + 1, unread)
+    and guarantees.has_every_reading(
+      @ahead.items(),
+      track,
+      max(reached + 1, time - max_gap),
+      unread,
+    )
+}
+
+proof fn gives_the_tracks_stretch(reader: Reader, track: Places, max_gap: Gap, time: Int) {
+  require 0 <= time < end_of_time
+
+  spec leg = Leg { from: reader.behind, to: reader.ahead.first() }
+  claim if reader.is_true_to(track, max_gap, time)
+      and (leg.to is some(to) and to.time > time or leg.to is none and reader.unread_from is none)
+      and leg.stretch_at(time, max_gap) returns stretch {
+    guarantees.describes(stretch, track, max_gap, time)
+  }
+
+  guarantees.a_stretch_describes_its_track(track, max_gap, time)
+}
