@@ -82,6 +82,21 @@ pub proof fn swapping_changes_nothing(
   }
 }
 
+pub proof fn an_encounter_is_within_time(
+  a: Places,
+  b: Places,
+  criteria: Criteria,
+  first: Int,
+  last: Int,
+) {
+  claim if is_encounter(a, b, criteria, first, last) { 0 <= first <= last <= last_second }
+
+  prove motion_at(a, criteria.max_gap, last_second + 1) is none
+  prove if is_encounter(a, b, criteria, first, last) {
+    are_close(a, b, criteria, first) and are_close(a, b, criteria, last)
+  }
+}
+
 // ## Gaps
 
 // An animal has a position at each reading, and between two that are near enough in time.

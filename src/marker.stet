@@ -12,18 +12,49 @@ pub data Marker { a: Version, b: Version, criteria: Criteria, progress: Progress
 Marker is Bytes
 
 // Every encounter that ended before this time comes before the marker.
-fn Marker.complete_before(self) -> Second { (@progress.next - 1).clamp(0, last_second) }
+pub fn Marker.complete_before(self) -> Second { (@progress.next - 1).clamp(0, last_second) }
 
 // The time is for the client to read. The checksum catches damage, but not forgery, which could
 // only spoil the forger's own search.
 pub fn Marker.text(self) -> Text {
+  claim result.starts_with("{format_time(@complete_before())}/")
+
   contents = bytes.encode(self)
   checksum = crc.crc32(0, contents).hex(8)
   "{format_time(@complete_before())}/{codec.base64_url(contents)}/{checksum}"
 }
 
 pub fn parse(text: Str) -> Marker? {
-  contents = try codec.from_base64_exact(try text.split('/').get(1), codec.base64_url_safe)
-  marker = try bytes.try_decode<Marker>(contents)
+  claim if result is some(marker) { marker.text() == text }
+
+  marker = try bytes.try_decode<Marker>(try contents_of(text))
   if marker.text() == text { marker } else { none }
+}
+
+fn contents_of(text: Str) -> List<u8>? {
+  claim if text.parts('/').get(1) is some(word) {
+    result == codec.base64_decoded_strict(word, codec.base64_url_safe)
+  }
+
+  codec.from_base64_exact(try text.split('/').get(1), codec.base64_url_safe)
+}
+
+// That a time is written without a slash is only tested.
+pub proof fn a_marker_reads_back(marker: Marker) {
+  spec time = format_time(marker.complete_before())
+  claim if not time.has('/') { parse(marker.text()) == marker }
+
+  spec contents = bytes.encode(marker)
+  spec word = codec.base64_url(contents)
+  spec checksum = crc.crc32(0, contents).hex(8)
+  prove not word.has('/')
+  prove marker.text() == time + ['/'] + (word + ['/'] + checksum)
+  parts_join(time, '/', word + ['/'] + checksum)
+  parts_join(word, '/', checksum)
+  prove if not time.has('/') { marker.text().parts('/').get(1) == word }
+  codec.base64_round_trip(contents, codec.base64_url_safe)
+  prove codec.from_base64_exact(word, codec.base64_url_safe) == contents
+  prove bytes.try_decode<Marker>(contents) == marker
+  prove identical(bytes.try_decode<Marker>(contents), some(marker))
+  prove if not time.has('/') { contents_of(marker.text()) == contents }
 }

@@ -1,7 +1,7 @@
 // Runs a search a turn at a time. It holds only a page of each track, however long they are.
 part search_proof
 
-import ./encounters { Encounter, Step }
+import ./encounters { Encounter, Progress, Step }
 import ./estimate { end_of_time, Gap, Leg, Stretch }
 import ./guarantees { Places }
 import ./marker { Marker }

@@ -62,6 +62,66 @@ spec fn Reader.work_done(self) -> Int {
   2 * (@unread_from else last_second + 1) + if @ahead.is_empty() { 1 } else { 0 }
 }
 
+// ## What a client can rely on
+// In these, `found` is all that a search has sent since it began, over any number of turns and
+// continuations. `stays_exact` joins those up.
+
+// At any marker, each encounter that ended before the time that it shows has been sent.
+pub proof fn a_markers_time_is_true(
+  start: Marker,
+  found: [Found],
+  to: Marker,
+  tracks: Tracks,
+  wanted: Encounter,
+) {
+  require start.progress == Progress {}, is_exact(start, found, to, tracks)
+  require guarantees.is_encounter(tracks.a, tracks.b, start.criteria, wanted.first, wanted.last)
+
+  claim if wanted.last < to.complete_before() { count_of(found, wanted) == 1 }
+  claim every i in 0..found.size {
+    if wanted.last < found[i].marker.complete_before() { count_of(found[..i + 1], wanted) == 1 }
+  }
+
+  guarantees.an_encounter_is_within_time(
+    tracks.a, tracks.b, start.criteria, wanted.first, wanted.last,
+  )
+}
+
+// A finished search has sent every encounter once, and nothing else.
+pub proof fn a_finished_search_is_complete(
+  start: Marker,
+  found: [Found],
+  to: Marker,
+  tracks: Tracks,
+  wanted: Encounter,
+) {
+  require start.progress == Progress {}, is_exact(start, found, to, tracks)
+  require to.progress.is_finished()
+
+  spec is_real =
+    guarantees.is_encounter(tracks.a, tracks.b, start.criteria, wanted.first, wanted.last)
+  claim count_of(found, wanted) == if is_real { 1 } else { 0 }
+
+  guarantees.an_encounter_is_within_time(
+    tracks.a, tracks.b, start.criteria, wanted.first, wanted.last,
+  )
+}
+
+// A client that lost its connection partway through a turn can go on from its last whole line.
+pub proof fn any_line_can_be_the_last(
+  from: Marker,
+  found: [Found],
+  to: Marker,
+  tracks: Tracks,
+  i: Int,
+) {
+  require is_exact(from, found, to, tracks), 0 <= i < found.size
+  claim is_exact(from, found[..i + 1], found[i].marker, tracks)
+  claim is_true_marker(found[i].marker, tracks)
+
+  prove every j in 0..=i { found[..i + 1][..j + 1] == found[..j + 1] }
+}
+
 // ## Why it holds
 
 proof fn a_step_leads_on(
