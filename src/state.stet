@@ -1,13 +1,16 @@
 // The stored tracks. The tables are private, and a track can only be reached by its customer's
 // name.
+part state_proof
+
 import bytes { Bytes }
 import error
 import tasks
 import server/rules
 import server/saved_state
 import server/store
+import ./guarantees { Places }
 import ./protocol { Name }
-import ./reading { Place, Reading, Second }
+import ./reading { last_second, Place, Reading, Second }
 import ./refusal { Refusal }
 
 // What one customer may store.
@@ -161,13 +164,35 @@ fn State.track_id(self, customer: Customer, version: Version) -> TrackId {
 // page may not be the last.
 pub fn State.page(self, customer: Customer, version: Version, from: Second, size: Size) -> Page {
   require size > 0
+  claim fails == not @has_version(customer, version)
+  claim every track: Places {
+    if succeeds and @stands_for(customer, version, track) {
+      guarantees.is_page_of(result, track, from)
+    }
+  }
 
   id = @track_id(customer, version)
   var readings = List<Reading>(), seen = 0
+  spec var done_until: Int = from
   for row in @readings.all().under(id).from((id, from)) {
+    invariant 0 <= seen <= size
+    invariant every time: Second {
+      _rest.rows_left().has((id, time))
+        == (done_until <= time and @readings.row((id, time)) is not none)
+    }
+
+    invariant from <= done_until <= last_second + 1 and (seen == 0 or from < done_until)
+    invariant every track: Places {
+      if @stands_for(customer, version, track) {
+        guarantees.are_readings_of(readings, track, from, done_until)
+          and guarantees.has_every_reading(readings, track, from, done_until)
+      }
+    }
+
     time = row.key().1
     if seen == size { return Page { readings, next: time } }
     seen += 1
+    spec done_until = time + 1
 
     Row { place, upload } = row.value()
     if upload <= version.uploads { readings.push(Reading { time, place }) }
