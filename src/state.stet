@@ -79,6 +79,12 @@ pub State is saved_state.Stored {
     })
 
     tx.guard_rule("a reading never changes, and is kept until its track is deleted", are_fixed)
+
+    // These are proved for every change that the server makes.
+    if not tx.skips_proof {
+      proved require if before.is_valid() { after.is_valid() }
+      proved require if before.is_valid() { keeps_versions(before, after) }
+    }
   }
 }
 
@@ -97,11 +103,42 @@ pub fn State.upload(
   now: Moment,
   quota: Quota = Quota {},
 ) -> Size {
+  claim if succeeds and (old self).is_valid() { @is_valid() and keeps_versions(old self, self) }
+
+  // Nothing is deleted, and the track gains just these readings.
+  claim every version: Version {
+    if succeeds and (old self).has_version(customer, version) { @has_version(customer, version) }
+  }
+
+  claim if succeeds and (old self).is_valid() {
+    every time: Second {
+      (@latest_place(customer, animal, time) is not none)
+        == ((old self).latest_place(customer, animal, time) is not none
+          or any each in readings { each.time == time })
+    }
+  }
+
+  claim if succeeds and (old self).is_valid() {
+    every each in readings { @latest_place(customer, animal, each.time) == each.place }
+  }
+
   var track = @tracks.get((customer, animal)) else @new_track(customer, now)
   track.uploads += 1
 
   var added: Size = 0
-  for each in readings {
+  for done, each in readings {
+    invariant every key: (TrackId, Second) {
+      @readings.row(key) == (old @readings).row(key)
+        or ((old @readings).row(key) is none
+          and key.0 == track.id
+          and @readings.row(key)?.upload == track.uploads
+          and any i in 0..done { readings[i].time == key.1 })
+    }
+
+    invariant every i in 0..done {
+      @readings.row((track.id, readings[i].time))?.place == readings[i].place
+    }
+
     if @readings.get((track.id, each.time)) is some(row) {
       if row.place != each.place { fail Refusal.conflict(each.time) }
     } else {
@@ -205,6 +242,8 @@ pub fn State.page(self, customer: Customer, version: Version, from: Second, size
 
 // The track is gone at once. It may have too many readings for one change, so `sweep` removes them.
 pub fn State.delete(edit self, customer: Customer, animal: Name) {
+  claim if succeeds and (old self).is_valid() { @is_valid() and keeps_versions(old self, self) }
+
   track = @tracks.get((customer, animal)) else fail Refusal.no_track(animal)
   @tracks.remove((customer, animal))
   @leftovers.insert(track.id, Leftover { from: 0 })
@@ -215,11 +254,20 @@ pub fn State.has_leftovers(self) -> Bool { @leftovers.size() > 0 }
 
 // Removes up to `limit` readings of a deleted track.
 pub fn State.sweep(edit self, limit: Size) {
+  claim if (old self).is_valid() { @is_valid() and keeps_versions(old self, self) }
+
   [(id, leftover)] = @leftovers.all().limit(1).to_list() else return
 
   // Starting where the last batch ended saves stepping over all that has been removed.
   keys = @readings.all().under(id).from((id, leftover.from)).limit(limit).keys()
-  for key in keys { @readings.remove(key) }
+  for key in keys {
+    invariant every other: (TrackId, Second) {
+      @readings.row(other) == (old @readings).row(other)
+        or (other.0 == id and @readings.row(other) is none)
+    }
+
+    @readings.remove(key)
+  }
 
   if keys.last() is some((_, time)) {
     @leftovers.put(id, Leftover { from: time })

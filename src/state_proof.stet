@@ -20,3 +20,65 @@ pub spec fn State.place_at(self, customer: Customer, version: Version, time: Sec
 pub spec fn State.stands_for(self, customer: Customer, version: Version, track: Places) -> Bool {
   every time: Second { track.get(time) == @place_at(customer, version, time) }
 }
+
+pub spec fn State.latest_place(self, customer: Customer, animal: Name, time: Second) -> Place? {
+  track = try @tracks.row((customer, animal))
+  @place_at(customer, Version { animal, serial: track.serial, uploads: track.uploads }, time)
+}
+
+// The version's track has been deleted, and no later one can be taken for it.
+spec fn State.has_deleted(self, customer: Customer, version: Version) -> Bool {
+  @tracks.row((customer, version.animal))?.serial != version.serial
+    and @highest_deleted.row(customer) is some(highest)
+    and version.serial <= highest
+}
+
+// A version has the same readings until its track is deleted, and is then gone for good.
+pub spec fn keeps_versions(before: State, after: State) -> Bool {
+  every customer: Customer {
+    every version: Version {
+      (if before.has_deleted(customer, version) { after.has_deleted(customer, version) })
+        and if before.has_version(customer, version) and not after.has_deleted(customer, version) {
+          after.has_version(customer, version) and every time: Second {
+            after.place_at(customer, version, time) == before.place_at(customer, version, time)
+          }
+        }
+    }
+  }
+}
+
+// ## What's true of every saved state
+
+pub spec fn State.is_valid(self) -> Bool {
+  @tracks_are_apart() and @ids_are_used_once() and @rows_are_in_the_latest_version()
+}
+
+// No two tracks share their readings, and no track's are being swept.
+spec fn State.tracks_are_apart(self) -> Bool {
+  every key: (Customer, Name) {
+    if @tracks.row(key) is some(track) {
+      @leftovers.row(track.id) is none
+        and every other: (Customer, Name) { other == key or @tracks.row(other)?.id != track.id }
+    }
+  }
+}
+
+spec fn State.ids_are_used_once(self) -> Bool {
+  (every key: (Customer, Name) {
+    if @tracks.row(key) is some(track) { track.id <= @last_track_id }
+  })
+    and (every key: (TrackId, Second) { @readings.row(key) is none or key.0 <= @last_track_id })
+    and every id: TrackId { @leftovers.row(id) is none or id <= @last_track_id }
+}
+
+spec fn State.rows_are_in_the_latest_version(self) -> Bool {
+  every key: (Customer, Name) {
+    every time: Second {
+      if @tracks.row(key) is some(track) and @readings.row((track.id, time)) is some(row) {
+        row.upload <= track.uploads
+      }
+    }
+  }
+}
+
+pub proof fn a_new_state_is_valid() { claim State {}.is_valid() }
