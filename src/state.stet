@@ -1,6 +1,6 @@
 // The stored tracks. The tables are private, and a track can only be reached by its customer's
 // name.
-part state_proof
+part privacy, state_proof
 
 import bytes { Bytes }
 import error
@@ -90,7 +90,25 @@ pub State is saved_state.Stored {
 
 // Lists the customer's animals in order of name.
 pub fn State.reading_counts(self, customer: Customer) -> List<(Name, Size)> {
-  @tracks.all().under(customer).map(row => (row.key().1, row.value().reading_count))
+  claim @are_counts_of(customer, result)
+
+  rows = @tracks.all().under(customer).to_list()
+  counts = rows.map(((key, track)) => (key.1, track.reading_count))
+  prove every j in 0..rows.size {
+    every i in 0..j { rows[i].0 < rows[j].0 }
+  }
+
+  prove every i in 0..rows.size {
+    rows[i].0.0 == customer and counts[i] == (rows[i].0.1, rows[i].1.reading_count)
+  }
+
+  prove every animal: Name {
+    if @tracks.row((customer, animal)) is not none {
+      any i in 0..rows.size { rows[i].0 == (customer, animal) }
+    }
+  }
+
+  counts
 }
 
 // Adds readings in any order, and returns how many were new. Those that the track already has are
@@ -104,6 +122,11 @@ pub fn State.upload(
   quota: Quota = Quota {},
 ) -> Size {
   claim if succeeds and (old self).is_valid() { @is_valid() and keeps_versions(old self, self) }
+  claim every other: Customer {
+    if succeeds and (old self).is_valid() and other != customer {
+      look_the_same(old self, self, other)
+    }
+  }
 
   // Nothing is deleted, and the track gains just these readings.
   claim every version: Version {
@@ -243,6 +266,11 @@ pub fn State.page(self, customer: Customer, version: Version, from: Second, size
 // The track is gone at once. It may have too many readings for one change, so `sweep` removes them.
 pub fn State.delete(edit self, customer: Customer, animal: Name) {
   claim if succeeds and (old self).is_valid() { @is_valid() and keeps_versions(old self, self) }
+  claim every other: Customer {
+    if succeeds and (old self).is_valid() and other != customer {
+      look_the_same(old self, self, other)
+    }
+  }
 
   track = @tracks.get((customer, animal)) else fail Refusal.no_track(animal)
   @tracks.remove((customer, animal))
@@ -255,6 +283,9 @@ pub fn State.has_leftovers(self) -> Bool { @leftovers.size() > 0 }
 // Removes up to `limit` readings of a deleted track.
 pub fn State.sweep(edit self, limit: Size) {
   claim if (old self).is_valid() { @is_valid() and keeps_versions(old self, self) }
+  claim every customer: Customer {
+    if (old self).is_valid() { look_the_same(old self, self, customer) }
+  }
 
   [(id, leftover)] = @leftovers.all().limit(1).to_list() else return
 

@@ -94,3 +94,58 @@ test "if two customers' tracks have the same serial, each still reads only their
   expect version == state.latest_version("bo", "elk")
   expect state.page("bo", version, 0, 9).readings == readings_at([20])
 }
+
+// ## Other customers
+
+type Animal = elk | wolf | bear
+type Few = Int where 0 <= it <= 3
+type Change = upload(Animal, times: [Few; 2], latitude: Few) | delete(Animal) | sweep
+
+data Step { is_anns: Bool, change: Change, clock: Few }
+
+// Returns the reply. The quota is tiny, since one that counted others' tracks would only show
+// there.
+fn State.apply(edit self, customer: Customer, step: Step) -> Outcome<Size> {
+  var draft = copy self
+  reply = outcome(() => match step.change {
+    :upload(animal, times, latitude) => {
+      readings = times.map(time => Reading { time, place: Place { latitude, longitude: 0 } })
+      now = Moment.from_seconds(step.clock)
+      draft.upload(customer, animal.name, readings, now, Quota { tracks: 2, readings: 4 })
+    }
+    :delete(animal) => {
+      draft.delete(customer, animal.name)
+      0
+    }
+    :sweep => {
+      draft.sweep(1)
+      0
+    }
+  })
+
+  if reply is :replied(_) { self = draft }
+  reply
+}
+
+fn State.first_pages(self, customer: Customer, size: Size) -> List<(Version, Page)> {
+  @reading_counts(customer).map(((animal, _)) => {
+    version = @latest_version(customer, animal)
+    (version, @page(customer, version, 0, size))
+  })
+}
+
+test "no upload's reply, and no page, depends on another customer" (steps: [Step; 24]) {
+  // One name begins with the other, so their keys are side by side.
+  var together = State {}, alone = State {}
+  for step in steps {
+    if step.is_anns {
+      _ = together.apply("ann", step)
+    } else {
+      expect together.apply("an", step) == alone.apply("an", step)
+    }
+
+    for size in 1..=3 {
+      expect together.first_pages("an", size) == alone.first_pages("an", size)
+    }
+  }
+}
