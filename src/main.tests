@@ -114,7 +114,8 @@ test "an upload with a bad or conflicting reading saves nothing" {
 test "a line that isn't a command closes the connection, and the lines after it aren't run" {
   with_server(() => {
     sign_in("confused")
-    reply = write_bytes("confused", "HELLO\nUPLOAD elk {at(0, 1.0)}\n", 1s)
+    line: List<u8> = each(concat(["HELLO"]), [], concat(["AUTH {bo_token}"]), [0xff])
+    reply = write_bytes("confused", concat([line, "\nUPLOAD elk {at(0, 1.0)}\n"]), 1s)
     expect reply.bytes() == "ERR unknown_command that isn't a command\n"
     expect reply.is_closed()
     expect send("tool", "UPLOAD elk {at(0, 1.0)}") == "OK 1"
@@ -293,6 +294,23 @@ fn last_marker(output: Str) -> Text {
 }
 
 fn receive(connection: Str) -> Text { write_bytes(connection, "", 10s).bytes().utf8_lossy() }
+
+test "each line's marker shows a time that covers just the encounters that have been sent" {
+  with_server(() => {
+    upload_visits(1_200)
+    lines = send("tool", "SEARCH s elk wolf {criteria}").lines()
+    expect lines.count(line => line.starts_with("PROGRESS ")) >= 2
+
+    var sent = 0
+    for line in lines[1..lines.size - 1] {
+      if line.starts_with("ENCOUNTER ") { sent += 1 }
+      shown = last_marker("{line}\n").cut('/').0
+      expect format_time(sent * 120 - 58) < shown <= format_time(sent * 120 + 62)
+    }
+
+    expect sent == 1_200
+  })
+}
 
 test "a canceled search sends nothing more, and continues where it stopped" {
   with_server(() => {
@@ -588,5 +606,13 @@ test "a line that's too long ends the connection, before or after signing in" {
     (connection, size) = each(("stranger", 1_025), ("tool", (1 << 20) + 1))
     reply = write_bytes(connection, "{"x".repeat(size)}\n", 10s)
     expect reply.bytes() == "BYE too_long\n" and reply.is_closed()
+  })
+}
+
+test "a request has 2 minutes to arrive, however steadily it trickles in" {
+  with_server(() => {
+    for _ in 0..4 { expect write_bytes("tool", "x", 29s).bytes() == "" }
+    reply = write_bytes("tool", "x", 10s)
+    expect reply.bytes() == "BYE idle\n" and reply.is_closed()
   })
 }
