@@ -91,7 +91,6 @@ pub proof fn an_encounter_is_within_time(
 ) {
   claim if is_encounter(a, b, criteria, first, last) { 0 <= first <= last <= last_second }
 
-  prove motion_at(a, criteria.max_gap, last_second + 1) is none
   prove if is_encounter(a, b, criteria, first, last) {
     are_close(a, b, criteria, first) and are_close(a, b, criteria, last)
   }

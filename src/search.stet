@@ -26,13 +26,7 @@ fn Reader.stretch_at(edit self, time: Int, max_gap: Gap) -> Stretch? {
     }
   }
 
-  while @ahead.first() is some(first) and first.time <= time {
-    invariant every track: Places {
-      if (old self).is_true_to(track, max_gap, time) { @is_true_to(track, max_gap, time) }
-    }
-
-    @behind = @ahead.pop_front()
-  }
+  while @ahead.first() is some(first) and first.time <= time { @behind = @ahead.pop_front() }
 
   prove every track: Places {
     if @is_true_to(track, max_gap, time) and not @is_used_up() {
@@ -122,7 +116,6 @@ fn Search.take_steps(edit self, max_steps: Size) -> List<Found> {
   var found = List<Found>()
   for steps in 0..max_steps {
     invariant steps > 0 or identical(self, old self)
-    invariant @marker.criteria == old @marker.criteria
     invariant every tracks: Tracks {
       if (old self).is_true_to(tracks) {
         @is_true_to(tracks)

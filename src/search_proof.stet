@@ -102,6 +102,7 @@ pub proof fn a_finished_search_is_complete(
     guarantees.is_encounter(tracks.a, tracks.b, start.criteria, wanted.first, wanted.last)
   claim count_of(found, wanted) == if is_real { 1 } else { 0 }
 
+  // The search has looked at the second after the last that an encounter can have.
   guarantees.an_encounter_is_within_time(
     tracks.a, tracks.b, start.criteria, wanted.first, wanted.last,
   )
@@ -118,8 +119,6 @@ pub proof fn any_line_can_be_the_last(
   require is_exact(from, found, to, tracks), 0 <= i < found.size
   claim is_exact(from, found[..i + 1], found[i].marker, tracks)
   claim is_true_marker(found[i].marker, tracks)
-
-  prove every j in 0..=i { found[..i + 1][..j + 1] == found[..j + 1] }
 }
 
 // ## Why it holds
@@ -149,7 +148,6 @@ proof fn a_step_leads_on(
     and from.progress.next < to.progress.next
     and is_true_marker(to, tracks)
 
-  guarantees.a_step_is_exact(tracks.a, tracks.b, from.criteria, from.progress, a, b, 0, 0)
   prove every wanted: Encounter {
     count_of(found, wanted) == times_due(wanted, from, to, tracks)
   } by {
@@ -157,9 +155,6 @@ proof fn a_step_leads_on(
       tracks.a, tracks.b, from.criteria, from.progress, a, b, wanted.first, wanted.last,
     )
   }
-
-  prove leads_to(from, found, to, tracks)
-  prove if found.size == 1 { found[..1] == found }
 }
 
 proof fn leads_further(
@@ -172,13 +167,6 @@ proof fn leads_further(
 ) {
   require leads_to(from, first, middle, tracks), leads_to(middle, rest, to, tracks)
   claim leads_to(from, first + rest, to, tracks)
-
-  prove every wanted: Encounter {
-    count_of(first + rest, wanted) == times_due(wanted, from, to, tracks)
-  } by {
-    prove count_of(first, wanted) == times_due(wanted, from, middle, tracks)
-    prove count_of(rest, wanted) == times_due(wanted, middle, to, tracks)
-  }
 }
 
 // Going on from a marker, in the next turn or on another day, is as good as never having stopped.
@@ -194,14 +182,10 @@ pub proof fn stays_exact(
   claim is_exact(from, first + rest, to, tracks)
 
   spec all = first + rest
-  leads_further(from, first, middle, rest, to, tracks)
   prove every i in 0..all.size { leads_to(from, all[..i + 1], all[i].marker, tracks) } by {
-    if i < first.size {
-      prove all[..i + 1] == first[..i + 1]
-    } else {
+    if i >= first.size {
       spec j = i - first.size
       leads_further(from, first, middle, rest[..j + 1], rest[j].marker, tracks)
-      prove all[..i + 1] == first + rest[..j + 1]
     }
   }
 }

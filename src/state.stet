@@ -94,9 +94,6 @@ pub fn State.reading_counts(self, customer: Customer) -> List<(Name, Size)> {
 
   rows = @tracks.all().under(customer).to_list()
   counts = rows.map(((key, track)) => (key.1, track.reading_count))
-  prove every j in 0..rows.size {
-    every i in 0..j { rows[i].0 < rows[j].0 }
-  }
 
   prove every i in 0..rows.size {
     rows[i].0.0 == customer and counts[i] == (rows[i].0.1, rows[i].1.reading_count)
