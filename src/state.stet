@@ -199,12 +199,21 @@ pub Version is Bytes { serial as "id" }
 pub data Page { readings: List<Reading>, next: Second? }
 
 pub fn State.latest_version(self, customer: Customer, animal: Name) -> Version {
+  claim fails == (@tracks.row((customer, animal)) is none)
+  claim if succeeds {
+    @has_version(customer, result) and every time: Second {
+      @place_at(customer, result, time) == @latest_place(customer, animal, time)
+    }
+  }
+
   track = @tracks.get((customer, animal)) else fail Refusal.no_track(animal)
   Version { animal, serial: track.serial, uploads: track.uploads }
 }
 
 // A version comes back from the client in a marker, so it may be old, or someone else's.
 pub fn State.check_version(self, customer: Customer, version: Version) {
+  claim fails == not @has_version(customer, version)
+
   _ = @track_id(customer, version)
 }
 
@@ -262,6 +271,14 @@ pub fn State.page(self, customer: Customer, version: Version, from: Second, size
 
 // The track is gone at once. It may have too many readings for one change, so `sweep` removes them.
 pub fn State.delete(edit self, customer: Customer, animal: Name) {
+  claim fails == ((old @tracks).row((customer, animal)) is none)
+  claim every version: Version {
+    if succeeds {
+      @has_version(customer, version)
+        == ((old self).has_version(customer, version) and version.animal != animal)
+    }
+  }
+
   claim if succeeds and (old self).is_valid() { @is_valid() and keeps_versions(old self, self) }
   claim every other: Customer {
     if succeeds and (old self).is_valid() and other != customer {
