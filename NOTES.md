@@ -7,6 +7,7 @@ SPEC.md is a brief, so these were decided here.
 - **May a brief parting be joined into one encounter?** No. One second apart, or without a position, ends an encounter.
 - **Do any collars need times finer than a second?** Such a reading is refused, and not rounded.
 - **Do customers share tracks?** No. Each signs in with a token, and has animals of their own.
+- **Does a marker have to survive restoring a backup?** No. If the restore loses uploads to a track, and as many others then arrive, an older marker is accepted and searches the new readings. Start searches again after a restore.
 
 ## Rules that must always hold
 1. I'm told of every time that my two animals stayed within my distance for my minimum duration, and of nothing else.
@@ -19,6 +20,7 @@ SPEC.md is a brief, so these were decided here.
 
 ## Other rules that a user would notice
 - A failed sign-in closes the connection, and so does any line that isn't a command, including a blank line or a second AUTH. A known command with bad arguments doesn't.
+- After 30 wrong tokens, a public address is told `throttled`, and gets one more try every 2 seconds. A right token of 16 bytes or more still signs in.
 - A connection with no search running is closed after 5 minutes of silence. A request has 2 minutes to arrive, and a client that reads nothing for a minute while results are waiting is dropped.
 - A client may send 4 MiB ahead while it isn't reading its results. Past that, the server waits for it to read.
 - A client that closes only its sending side still gets all of its results.
@@ -26,6 +28,7 @@ SPEC.md is a brief, so these were decided here.
 - A search needs two different animals, and its id is free again once it has ended. Canceling one that has ended is refused with `no_search`.
 - A search's first marker shows 1970-01-01T00:00:00Z, and one with nothing left to search may show 9999-12-31T23:59:59Z. Two markers in a row may show the same time.
 - Deleting a track fails a running search when it next needs to read that track. One that has read enough already finishes normally.
+- Another customer's marker is refused, unless you have two animals of the same names whose tracks began in the same microseconds as theirs. It then searches your own.
 - A deleted track stops counting toward the quota at once, and its readings leave the disk later.
 - To correct a wrong reading, delete the track and upload it again.
 - Between two readings on exactly opposite sides of the Earth, the animal sets off due east.

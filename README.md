@@ -54,12 +54,31 @@ These lines can come between replies. Each search sends its encounters in order 
 **Formats and limits.** A time is RFC 3339, in whole seconds, from 1970 to 9999. Degrees are rounded to 7 decimals. An animal or an id is 1 to 64 letters, digits, dots, hyphens and underscores. A distance is 0 to 1,000,000 meters, with up to 3 decimals, and `max_gap` is at least 1. A line may have 1 MiB, an upload 5,000 readings and a connection 64 searches. A customer may store 10,000 tracks and 100 million readings.
 
 ## What's proved and what's tested
-These are proved, in [guarantees.stet](src/guarantees.stet). They assume that nothing panics, as on an overflow, and that's only tested.
-- Given the two animals' estimated positions, each step of a search reports exactly the encounter that has just ended, if there is one, from its true start. It leaves a place to go on from for which the same holds. So the steps, wherever they're paused, never repeat, split or miss an encounter.
+The proofs assume that nothing panics, as on an overflow, and that Stet's store and libraries do what they claim. `stet prove --list-claims` lists them.
+
+**Searches** ([guarantees.stet](src/guarantees.stet), [search.stet](src/search.stet), [search_proof.stet](src/search_proof.stet), [marker.stet](src/marker.stet)). Given true pages of two tracks, these are proved of the turns that the server runs:
+- A search finishes, and by then has found every encounter once, whole, and nothing else. That holds however it's split into pages and turns, and from whichever of its own markers it's continued.
+- At each marker, including the one beside an encounter, every encounter that ended before the time that it shows has been found.
 - An animal has a position exactly at its readings and in gaps that are no longer than `max_gap`, and no encounter enters or crosses a longer gap.
 - Swapping the two animals gives the same encounters.
-- The position for a second doesn't depend on where a search started.
+- A marker's text begins with that time, and reads back as the same marker.
 
-The store checks on every change that a reading is never altered, and is only removed after its track is deleted.
+These proofs use the server's own code to place an animal between two readings and to write a time, so the accuracy of positions and the spelling of times are only tested. They say nothing of a forged marker.
 
-The rest is only tested. That includes the accuracy of positions, fetching the right readings for each step and hiding later uploads, writing and reading markers, the protocol, keeping customers apart, and that confirmed uploads survive a crash. Whole searches are compared with a plain second-by-second model, and continued from every one of their markers.
+**Stored tracks** ([state.stet](src/state.stet), [state_proof.stet](src/state_proof.stet)). These are proved:
+- A search starts from all of a track's readings, and each page has just the readings that the track had then, in order.
+- No change that the server makes, including any that's added later, alters what an earlier marker searches. Once its track is deleted, the marker is refused for good.
+- An upload that succeeds adds all of its readings to the track, and no others. A delete removes only the track that it names.
+
+The proofs about changes start from an empty store, and take it that data from earlier releases is as consistent. They don't cover restoring a backup. The store also checks, on every change, that a reading is never altered, and is only removed after its track is deleted.
+
+**Privacy** ([privacy.stet](src/privacy.stet)). It's proved that an upload or a delete leaves other customers' tracks as they were, and that clearing away deleted readings leaves everyone's. It's also proved that these depend only on your own tracks and the clock: your list of tracks, your searches' first markers and encounters, and whether a delete succeeds or a marker's tracks are found.
+
+The reply to an upload and the placing of PROGRESS lines are only tested, by giving one customer the same requests with and without another's, and comparing what they get. Nothing hides how busy or full the server is, and the markers of a track that the first release saved still have a number from a counter that all customers shared.
+
+**Only tested.** The proofs stop at [session.stet](src/session.stet), which passes the signed-in customer to the store, hands its pages to a search, and writes the lines. So these are only tested:
+- Signing in, the protocol, the limits, and when an upload is accepted or refused.
+- That an upload is saved whole or not at all, and that a confirmed one survives a crash.
+- What a client is told when the disk fails, and that a search which fails that way can be continued for exactly the rest.
+
+Whole searches are also compared with a plain second-by-second model, and continued from every one of their markers. [real_size.py](test/real_size.py) tries the built server with large tracks, and when it's full.
