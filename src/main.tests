@@ -12,11 +12,11 @@ with scenarios
 
 const ann_token = "0123456789abcdef-ann"
 const bo_token = "0123456789abcdef-bo"
+const settings: [Str] = ["--listen", "127.0.0.1:8090", "TOKENS=ann:{ann_token},bo:{bo_token}"]
 
 // Starts the server, and signs in as Ann on the connection "tool".
 fn with_server(scene: fn()) {
-  tokens = "TOKENS=ann:{ann_token},bo:{bo_token}"
-  scenarios.run(main, settings: ["--listen", "127.0.0.1:8090", tokens], () => {
+  scenarios.run(main, settings: settings, () => {
     sign_in("tool")
     scene()
   })
@@ -440,23 +440,40 @@ type Action =
   | resume(is_anns: Bool)
 
 // The clock is set before each step, so it often stands still or goes back.
-data Step { is_anns: Bool, action: Action, hour: Small }
+data Step { is_anns: Bool, action: Action, tick: Small }
 
-// A marker has the time at which its tracks were begun, so the request has to arrive exactly then.
-fn send_at(hour: Small, connection: Str, request: Str) -> Text {
-  sim.set_max_delay(0ms)
-  fake_net.Network.set_faults(fake_net.no_faults)
-  move_clock(Moment.from_seconds(1_900_000_000 + hour * 3_600) - Clock.now())
+// A marker has the time at which its tracks were begun. A simulated request may arrive a
+// millisecond late, so these tests give the server a clock that only shows seconds.
+data WholeSeconds {}
+
+WholeSeconds is Clock {
+  fn now(self) -> Moment { Moment.from_seconds(Clock.now().seconds()) }
+  forward monotonic, monotonic_micros
+}
+
+fn main_in_whole_seconds() -> u8 {
+  with Clock = WholeSeconds {} { main() }
+}
+
+fn with_ann_and_bo(scene: fn()) {
+  scenarios.run(main_in_whole_seconds, settings: settings, () => {
+    sign_in("tool")
+    sign_in("bo", bo_token)
+    scene()
+  })
+}
+
+fn send_at(tick: Small, connection: Str, request: Str) -> Text {
+  move_clock(Duration.from_ms(1_900_000_000_500 + tick * 30_000 - checkpoint().at))
   send(connection, request)
 }
 
 // Takes the steps, and then only Bo's on a new server. He has to be sent the very same bytes.
 fn check_bo_learns_nothing(steps: [Step]) {
   var bos_exchanges = List<(Small, Text, Text)>()
-  with_server(() => {
-    sign_in("bo", bo_token)
+  with_ann_and_bo(() => {
     var markers: List<Text> = ["none", "none"]
-    for Step { is_anns, action, hour } in steps {
+    for Step { is_anns, action, tick } in steps {
       request: Text = match action {
         :upload(animal, minute, place) =>
           "UPLOAD {animal.name} {at(minute * 60, F64(place) / 5_000.0)}"
@@ -466,25 +483,24 @@ fn check_bo_learns_nothing(steps: [Step]) {
         :resume(from_ann) => "CONTINUE s {markers[if from_ann { 0 } else { 1 }]}"
       }
 
-      reply = send_at(hour, if is_anns { "tool" } else { "bo" }, request)
+      reply = send_at(tick, if is_anns { "tool" } else { "bo" }, request)
       if reply.has('/') {
         markers[if is_anns { 0 } else { 1 }] = last_marker(reply)
       }
 
-      if not is_anns { bos_exchanges.push((hour, request, reply)) }
+      if not is_anns { bos_exchanges.push((tick, request, reply)) }
     }
   })
 
-  with_server(() => {
-    sign_in("bo", bo_token)
-    for (hour, request, reply) in bos_exchanges { expect send_at(hour, "bo", request) == reply }
+  with_ann_and_bo(() => {
+    for (tick, request, reply) in bos_exchanges { expect send_at(tick, "bo", request) == reply }
   })
 }
 
 // Gives the customer two animals that meet, and a marker.
-fn first_steps(is_anns: Bool, hour: Small) -> List<Step> {
+fn first_steps(is_anns: Bool, tick: Small) -> List<Step> {
   actions: List<Action> = [:upload(:elk, 1, 0), :upload(:wolf, 1, 1), :search]
-  actions.map(action => Step { is_anns, action, hour })
+  actions.map(action => Step { is_anns, action, tick })
 }
 
 test "Bo's markers don't show whether Ann has added a track" {
@@ -498,7 +514,7 @@ test "whatever Ann does, Bo is sent the same bytes" (steps: [Step; 16]) {
     first_steps(true, 1)
       + first_steps(false, 1)
       + steps
-      + last.map(action => Step { is_anns: false, action, hour: 1 })
+      + last.map(action => Step { is_anns: false, action, tick: 1 })
   )
 }
 
