@@ -426,6 +426,49 @@ test "a connection runs 64 searches at once, and refuses one more" {
   })
 }
 
+// ## Restoring a backup
+
+// Backs the data up, runs `lose`, and restores the backup. Each start has a connection of its own:
+// "lost" during `lose`, and "restored" afterwards.
+fn restore_after(lose: fn() -> Text) -> Text {
+  send_sigterm()
+  backup = main_host().edit_disk(disk => copy disk.files)
+  start([])
+  sign_in("lost")
+  output = lose()
+
+  send_sigterm()
+  main_host().edit_disk(disk => { disk.files = backup })
+  start([])
+  sign_in("restored")
+  output
+}
+
+test "after a restore, a marker is refused if its upload was lost, and works if it was kept" {
+  with_server(() => {
+    upload_wolf = "UPLOAD wolf {at(0, 0.0)} {at(60, 0.0)}"
+    expect send("tool", "UPLOAD elk {at(0, 0.0)} {at(60, 0.0)} {at(120, 0.0)}") == "OK 3"
+    expect send("tool", upload_wolf) == "OK 2"
+    kept = send("tool", "SEARCH s elk wolf {criteria}").lines()[0].trim_prefix("OK ")
+
+    output = restore_after(() => {
+      expect send("lost", "UPLOAD wolf {at(120, 0.0)}") == "OK 1"
+      send("lost", "SEARCH s elk wolf {criteria}")
+    })
+
+    expect encounters_in(output, "s") == ["{format_time(0)} {format_time(120)}"]
+    lost = output.lines()[0].trim_prefix("OK ")
+
+    // The tool sends its readings again, and then some new ones.
+    for (upload, reply) in [(upload_wolf, "OK 0"), ("UPLOAD wolf {at(600, 0.0)}", "OK 1")] {
+      expect send("restored", upload) == reply
+      expect send("restored", "CONTINUE s {lost}").starts_with("ERR stale_marker ")
+      expect encounters_in(send("restored", "CONTINUE s {kept}"), "s")
+        == ["{format_time(0)} {format_time(60)}"]
+    }
+  })
+}
+
 // ## What one customer can learn of another
 
 type Animal = elk | wolf
