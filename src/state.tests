@@ -105,12 +105,12 @@ data Step { is_anns: Bool, change: Change, clock: Few }
 
 // Returns the reply. The quota is tiny, since one that counted others' tracks would only show
 // there.
-fn State.apply(edit self, customer: Customer, step: Step) -> Outcome<Size> {
+fn State.apply(edit self, customer: Customer, step: Step, late_by: Duration = 0s) -> Outcome<Size> {
   var draft = copy self
   reply = outcome(() => match step.change {
     :upload(animal, times, latitude) => {
       readings = times.map(time => Reading { time, place: Place { latitude, longitude: 0 } })
-      now = Moment.from_seconds(step.clock)
+      now = Moment.from_seconds(step.clock) + late_by
       draft.upload(customer, animal.name, readings, now, Quota { tracks: 2, readings: 4 })
     }
     :delete(animal) => {
@@ -146,6 +146,40 @@ test "no upload's reply, and no page, depends on another customer" (steps: [Step
 
     for size in 1..=3 {
       expect together.first_pages("an", size) == alone.first_pages("an", size)
+    }
+  }
+}
+
+// ## Restoring a backup
+
+// Returns the readings that Ann's marker for this version would search, unless it's refused.
+fn State.readings_of(self, version: Version) -> List<Reading>? {
+  page = @page("ann", version, 0, 9) catch _ { return none }
+  page.readings
+}
+
+test "across a restore, a version keeps its readings, or is refused if it was lost or deleted" (
+  kept: [Step; 4],
+  lost: [Step; 4],
+  later: [Step; 8],
+) {
+  var state = State {}, backup = State {}
+  var given = List<(Version, Page)>(), still_there = List<Version>(), in_backup = List<Version>()
+  for count, step in kept[..] + lost[..] + later[..] {
+    if count == kept.size { (backup, in_backup) = (copy state, copy still_there) }
+    if count == kept.size + lost.size { (state, still_there) = (copy backup, copy in_backup) }
+
+    // The clock may go back, but no two steps have the same microsecond.
+    _ = state.apply("ann", step, late_by: 1us * count)
+    if step.change is :delete(animal) { still_there.retain(each => each.animal != animal.name) }
+    for (version, page) in state.first_pages("ann", 9) {
+      given.push((version, page))
+      still_there.push(version)
+    }
+
+    for (version, page) in given {
+      found = state.readings_of(version)
+      expect found == page.readings or (found is none and not still_there.has(version))
     }
   }
 }
