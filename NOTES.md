@@ -7,13 +7,12 @@ SPEC.md is a brief, so these were decided here.
 - **May a brief parting be joined into one encounter?** No. One second apart, or without a position, ends an encounter.
 - **Do any collars need times finer than a second?** Such a reading is refused, and not rounded.
 - **Do customers share tracks?** No. Each signs in with a token, and has animals of their own.
-- **Does a marker have to survive restoring a backup?** No. If the restore loses uploads to a track, and as many others then arrive, an older marker is accepted and searches the new readings. Start searches again after a restore.
 
 ## Rules that must always hold
 1. I'm told of every time that my two animals stayed within my distance for my minimum duration, and of nothing else.
 2. No encounter is inferred across a gap longer than I allow.
 3. Swapping the two animals gives me the same encounters.
-4. Continuing from a marker never repeats, splits or loses an encounter, whatever was uploaded meanwhile.
+4. Continuing from a marker never repeats, splits or loses an encounter, whatever was uploaded or restored meanwhile. If it can't be continued, it's refused.
 5. When a marker says that a search is complete up to a time, I already have every encounter that ended before then.
 6. An upload is saved whole or not at all, and one that was confirmed is never lost or changed.
 7. No other customer can see or change my tracks.
@@ -28,7 +27,8 @@ SPEC.md is a brief, so these were decided here.
 - A search needs two different animals, and its id is free again once it has ended. Canceling one that has ended is refused with `no_search`.
 - A search's first marker shows 1970-01-01T00:00:00Z, and one with nothing left to search may show 9999-12-31T23:59:59Z. Two markers in a row may show the same time.
 - Deleting a track fails a running search when it next needs to read that track. One that has read enough already finishes normally.
-- Another customer's marker is refused, unless you have two animals of the same names whose tracks began in the same microseconds as theirs. It then searches your own.
+- Another customer's marker is refused, unless you have two animals of the same names whose tracks were begun and added to in the same microseconds as theirs. It then searches your own.
+- A marker whose upload was lost by restoring a backup stays refused, even if the same readings are sent again. Start the search again.
 - A deleted track stops counting toward the quota at once, and its readings leave the disk later.
 - To correct a wrong reading, delete the track and upload it again.
 - Between two readings on exactly opposite sides of the Earth, the animal sets off due east.

@@ -49,7 +49,7 @@ These lines can come between replies. Each search sends its encounters in order 
 | `FAILED id word explanation` | It ended early, because a track was deleted (`stale_marker`) or couldn't be read (`unavailable`). |
 | `BYE reason` | The server is closing the connection: `idle`, `full`, `too_long` or `shutdown`. |
 
-**A marker** is one word, which begins with a time and a slash. Every encounter that ended before that time has been sent, on that line or earlier. One that's still open is sent later, whole. Keep the marker from a search's last complete line. It works on any of that customer's connections, and after a restart, until either track is deleted. A continued search doesn't see readings that were uploaded after the original began.
+**A marker** is one word, which begins with a time and a slash. Every encounter that ended before that time has been sent, on that line or earlier. One that's still open is sent later, whole. Keep the marker from a search's last complete line. It works on any of that customer's connections, and after a restart, until either track is deleted or a restored backup lacks an upload that it searches. It's then refused with `stale_marker`. A continued search doesn't see readings that were uploaded after the original began.
 
 **Formats and limits.** A time is RFC 3339, in whole seconds, from 1970 to 9999. Degrees are rounded to 7 decimals. An animal or an id is 1 to 64 letters, digits, dots, hyphens and underscores. A distance is 0 to 1,000,000 meters, with up to 3 decimals, and `max_gap` is at least 1. A line may have 1 MiB, an upload 5,000 readings and a connection 64 searches. A customer may store 10,000 tracks and 100 million readings.
 
@@ -68,9 +68,10 @@ These proofs use the server's own code to place an animal between two readings a
 **Stored tracks** ([state.stet](src/state.stet), [state_proof.stet](src/state_proof.stet)). These are proved:
 - A search starts from all of a track's readings, and each page has just the readings that the track had then, in order.
 - No change that the server makes, including any that's added later, alters what an earlier marker searches. Once its track is deleted, the marker is refused for good.
+- An upload doesn't make a refused marker work again, unless the clock shows the very microsecond of the upload that the marker names.
 - An upload that succeeds adds all of its readings to the track, and no others. A delete removes only the track that it names.
 
-The proofs about changes start from an empty store, and take it that data from earlier releases is as consistent. They don't cover restoring a backup. The store also checks, on every change, that a reading is never altered, and is only removed after its track is deleted.
+The proofs about changes start from an empty store, and take it that data from earlier releases is as consistent. Restoring a backup is only tested. The store also checks, on every change, that a reading is never altered, and is only removed after its track is deleted.
 
 **Privacy** ([privacy.stet](src/privacy.stet)). It's proved that an upload or a delete leaves other customers' tracks as they were, and that clearing away deleted readings leaves everyone's. It's also proved that these depend only on your own tracks and the clock: your list of tracks, your searches' first markers and encounters, and whether a delete succeeds or a marker's tracks are found.
 

@@ -563,9 +563,13 @@ test "whatever Ann does, Bo is sent the same bytes" (steps: [Step; 16]) {
 
 // ## A disk that can't be read
 
-// Uploads the visits, and signs in on "later" once their readings are only in the store's files.
 fn move_visits_to_disk(visits: Int) {
   upload_visits(visits)
+  move_to_disk()
+}
+
+// Signs in on "later", once all that has been uploaded is only in the store's files.
+fn move_to_disk() {
   start([])
   wait(1m)
   start([])
@@ -621,6 +625,30 @@ test "an upload that can't read its track is refused, and the connection stays o
     fail_the_next_read()
     expect send("later", upload) == "ERR unavailable try again later"
     expect send("later", upload) == "OK 1"
+  })
+}
+
+fn upload_one_by_one(animal: Str) {
+  uploads = List.filled_by(1_000, time => "UPLOAD {animal} {at(time, 0.0)}")
+  expect send("tool", uploads.join("\n")).count("OK 1") == uploads.size
+}
+
+test "a search that can't read its tracks' versions is refused, and can be sent again" {
+  with_server(() => {
+    // A start reads both ends of a table, so these put the elk's and wolf's stamps in the middle.
+    upload_one_by_one("fox")
+    upload_visits(2_400)
+    upload_one_by_one("bear")
+    move_to_disk()
+
+    from = last_marker(send("later", "SEARCH s elk wolf {criteria}"))
+    request = each("SEARCH s elk wolf {criteria}", "CONTINUE s {from}")
+    start([])  // This empties the cache.
+    sign_in("again")
+
+    fail_the_next_read()
+    expect send("again", request) == "ERR unavailable try again later"
+    expect send("again", request).ends_with("DONE s")
   })
 }
 

@@ -14,21 +14,25 @@ Marker is Bytes
 // Every encounter that ended before this time comes before the marker.
 pub fn Marker.complete_before(self) -> Second { (@progress.next - 1).clamp(0, last_second) }
 
-// The time is for the client to read. The checksum catches damage, but not forgery, which could
-// only spoil the forger's own search.
 pub fn Marker.text(self) -> Text {
   claim result.starts_with("{format_time(@complete_before())}/")
 
-  contents = bytes.encode(self)
-  checksum = crc.crc32(0, contents).hex(8)
-  "{format_time(@complete_before())}/{codec.base64_url(contents)}/{checksum}"
+  spell(@complete_before(), bytes.encode(self))
 }
 
-pub fn parse(text: Str) -> Marker? {
-  claim if result is some(marker) { marker.text() == text }
+// The time is for the client to read. The checksum catches damage, but not forgery, which could
+// only spoil the forger's own search.
+fn spell(time: Second, contents: [u8]) -> Text {
+  "{format_time(time)}/{codec.base64_url(contents)}/{crc.crc32(0, contents).hex(8)}"
+}
 
-  marker = try bytes.try_decode<Marker>(try contents_of(text))
-  if marker.text() == text { marker } else { none }
+// An earlier release's marker has fewer fields, so it's checked against its own bytes.
+pub fn parse(text: Str) -> Marker? {
+  claim if result is some(marker) { text.starts_with("{format_time(marker.complete_before())}/") }
+
+  contents = try contents_of(text)
+  marker = try bytes.try_decode<Marker>(contents)
+  if spell(marker.complete_before(), contents) == text { marker } else { none }
 }
 
 fn contents_of(text: Str) -> List<u8>? {

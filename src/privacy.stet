@@ -8,9 +8,13 @@ part of state
 pub spec fn look_the_same(one: State, other: State, customer: Customer) -> Bool {
   one.highest_deleted.row(customer) == other.highest_deleted.row(customer) and every animal: Name {
     match (one.tracks.row((customer, animal)), other.tracks.row((customer, animal))) {
-      (some(a), some(b)) => a == Track { ..b, id: a.id } and every time: Second {
-        one.readings.row((a.id, time)) == other.readings.row((b.id, time))
-      }
+      (some(a), some(b)) => a == Track { ..b, id: a.id }
+        and (every time: Second {
+          one.readings.row((a.id, time)) == other.readings.row((b.id, time))
+        })
+        and every upload: Size {
+          one.stamps.row((a.id, upload)) == other.stamps.row((b.id, upload))
+        }
       (none, none) => true
       else => false
     }
@@ -47,8 +51,29 @@ pub proof fn the_list_is_private(one: State, other: State, customer: Customer) {
   )
 }
 
-// SEARCH and CONTINUE are refused in the same way, or search the same readings under the same
-// marker.
+// SEARCH and CONTINUE are refused in the same way, or start from the same marker.
+pub fn starting_is_private(
+  one: State,
+  other: State,
+  customer: Customer,
+  version: Version,
+) -> ProofOnly<Bool> fails nothing {
+  claim if look_the_same(one, other, customer) { result }
+
+  searches = [
+    outcome(() => one.latest_version(customer, version.animal)),
+    outcome(() => other.latest_version(customer, version.animal)),
+  ]
+
+  continues = [
+    outcome(() => one.check_version(customer, version)),
+    outcome(() => other.check_version(customer, version)),
+  ]
+
+  proof_only(searches[0] == searches[1] and continues[0] == continues[1])
+}
+
+// They then search the same readings.
 pub proof fn a_search_is_private(
   one: State,
   other: State,
@@ -57,10 +82,6 @@ pub proof fn a_search_is_private(
   track: Places,
 ) {
   require look_the_same(one, other, customer)
-  claim outcome(() => one.latest_version(customer, version.animal))
-    == outcome(() => other.latest_version(customer, version.animal))
-  claim outcome(() => one.check_version(customer, version))
-    == outcome(() => other.check_version(customer, version))
   claim one.stands_for(customer, version, track) == other.stands_for(customer, version, track)
 }
 

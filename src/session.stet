@@ -63,20 +63,23 @@ fn Session.carry_out(edit self, request: Request) -> Text {
       "OK\n"
     }
     :search(id, a, b, criteria) => {
-      saved = database.state()
-      @start(id, Marker {
+      from = store.read_state(database.state(), saved => Marker {
         a: saved.latest_version(@customer, a),
         b: saved.latest_version(@customer, b),
         criteria,
       })
+
+      @start(id, from)
     }
     :cancel(id) => {
       position = @searches.find_where(running => running.id == id) else fail Refusal.no_search
       "OK {@searches.remove(position).search.marker.text()}\n"
     }
     :resume(id, from) => {
-      saved = database.state()
-      for version in [from.a, from.b] { saved.check_version(@customer, version) }
+      store.read_state(database.state(), saved => {
+        for version in [from.a, from.b] { saved.check_version(@customer, version) }
+      })
+
       @start(id, from)
     }
   }

@@ -24,6 +24,10 @@ type TrackId = Int
 // Tells a track from those that its customer has deleted. It depends on no other customer.
 pub type Serial = Int
 
+// When an upload was made, in microseconds. It tells the upload from one with the same number that
+// was lost when a backup was restored.
+pub type Stamp = Int
+
 data Track { id: TrackId, serial: Serial, uploads: Size = 0, reading_count: Size = 0 }
 
 Track is store.Row {
@@ -46,6 +50,7 @@ data Leftover { from: Second }
 pub type State {
   tracks: store.Table<(Customer, Name), Track> = store.Table(),
   readings: store.Table<(TrackId, Second), Row, store.OnDisk> = store.Table(),
+  stamps: store.Table<(TrackId, Size), Stamp, store.OnDisk> = store.Table(),  // by upload number
   leftovers: store.Table<TrackId, Leftover> = store.Table(),
   last_track_id: TrackId = 0,
   highest_deleted: store.Table<Customer, Serial> = store.Table(),
@@ -127,7 +132,19 @@ pub fn State.upload(
 
   // Nothing is deleted, and the track gains just these readings.
   claim every version: Version {
-    if succeeds and (old self).has_version(customer, version) { @has_version(customer, version) }
+    if succeeds and (old self).is_valid() and (old self).has_version(customer, version) {
+      @has_version(customer, version)
+    }
+  }
+
+  // A version that was refused, as one that a restore lost is, stays refused. The exceptions are
+  // one that was stamped in this very microsecond, and one with no uploads, which nobody is given.
+  claim every version: Version {
+    if succeeds
+        and @has_version(customer, version)
+        and not (old self).has_version(customer, version) {
+      version.stamp == now.micros() or version.uploads == 0
+    }
   }
 
   claim if succeeds and (old self).is_valid() {
@@ -143,15 +160,16 @@ pub fn State.upload(
   }
 
   var track = @tracks.get((customer, animal)) else @new_track(customer, now)
-  track.uploads += 1
+  number = track.uploads + 1
 
   var added: Size = 0
   for done, each in readings {
     invariant every key: (TrackId, Second) {
       @readings.row(key) == (old @readings).row(key)
         or ((old @readings).row(key) is none
+          and added > 0
           and key.0 == track.id
-          and @readings.row(key)?.upload == track.uploads
+          and @readings.row(key)?.upload == number
           and any i in 0..done { readings[i].time == key.1 })
     }
 
@@ -162,12 +180,18 @@ pub fn State.upload(
     if @readings.get((track.id, each.time)) is some(row) {
       if row.place != each.place { fail Refusal.conflict(each.time) }
     } else {
-      @readings.insert((track.id, each.time), Row { place: each.place, upload: track.uploads })
+      @readings.insert((track.id, each.time), Row { place: each.place, upload: number })
       added += 1
     }
   }
 
-  track.reading_count += added
+  // Only an upload that adds a reading makes a version, so the quota limits the stamps too.
+  if added > 0 {
+    track.uploads = number
+    track.reading_count += added
+    @stamps.put((track.id, number), now.micros())
+  }
+
   @tracks.put((customer, animal), track)
   @check_quota(customer, quota)
   added
@@ -191,7 +215,8 @@ fn State.check_quota(self, customer: Customer, quota: Quota) {
 // ## Reading a track as it was
 
 // A track as it stood after some upload. Readings are only ever added, so that never changes.
-pub data Version { animal: Name, serial: Serial, uploads: Size }
+// Uploads that earlier releases saved have no stamp.
+pub data Version { animal: Name, serial: Serial, uploads: Size, stamp: Stamp? = none }
 
 pub Version is Bytes { serial as "id" }
 
@@ -207,10 +232,11 @@ pub fn State.latest_version(self, customer: Customer, animal: Name) -> Version {
   }
 
   track = @tracks.get((customer, animal)) else fail Refusal.no_track(animal)
-  Version { animal, serial: track.serial, uploads: track.uploads }
+  stamp = @stamps.get((track.id, track.uploads))
+  Version { animal, serial: track.serial, uploads: track.uploads, stamp }
 }
 
-// A version comes back from the client in a marker, so it may be old, or someone else's.
+// A version comes back from the client in a marker, so it may be old, lost, or someone else's.
 pub fn State.check_version(self, customer: Customer, version: Version) {
   claim fails == not @has_version(customer, version)
 
@@ -219,7 +245,9 @@ pub fn State.check_version(self, customer: Customer, version: Version) {
 
 fn State.track_id(self, customer: Customer, version: Version) -> TrackId {
   track = @tracks.get((customer, version.animal)) else fail Refusal.stale_marker(version.animal)
-  if track.serial != version.serial or track.uploads < version.uploads {
+  if track.serial != version.serial
+      or track.uploads < version.uploads
+      or @stamps.get((track.id, version.uploads)) != version.stamp {
     fail Refusal.stale_marker(version.animal)
   }
 
@@ -294,7 +322,7 @@ pub fn State.delete(edit self, customer: Customer, animal: Name) {
 
 pub fn State.has_leftovers(self) -> Bool { @leftovers.size() > 0 }
 
-// Removes up to `limit` readings of a deleted track.
+// Removes up to `limit` readings of a deleted track, and the stamps of their uploads.
 pub fn State.sweep(edit self, limit: Size) {
   claim if (old self).is_valid() { @is_valid() and keeps_versions(old self, self) }
   claim every customer: Customer {
@@ -304,17 +332,22 @@ pub fn State.sweep(edit self, limit: Size) {
   [(id, leftover)] = @leftovers.all().limit(1).to_list() else return
 
   // Starting where the last batch ended saves stepping over all that has been removed.
-  keys = @readings.all().under(id).from((id, leftover.from)).limit(limit).keys()
-  for key in keys {
+  rows = @readings.all().under(id).from((id, leftover.from)).limit(limit).to_list()
+  for (key, row) in rows {
     invariant every other: (TrackId, Second) {
       @readings.row(other) == (old @readings).row(other)
         or (other.0 == id and @readings.row(other) is none)
     }
 
+    invariant every other: (TrackId, Size) {
+      other.0 == id or @stamps.row(other) == (old @stamps).row(other)
+    }
+
     @readings.remove(key)
+    @stamps.remove((id, row.upload))
   }
 
-  if keys.last() is some((_, time)) {
+  if rows.last() is some(((_, time), _)) {
     @leftovers.put(id, Leftover { from: time })
   } else {
     @leftovers.remove(id)

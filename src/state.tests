@@ -49,6 +49,7 @@ test "the store lets only a deleted track's readings be removed" {
 test "sweeping removes all of a deleted track's readings, and no others" {
   var state = State {}
   _ = state.add("ann", "elk", [0, 5, reading.last_second])
+  for _ in 0..2 { _ = state.add("ann", "elk", [3]) }
   _ = state.add("bo", "elk", [0])
   state.delete("ann", "elk")
   expect state.add("ann", "elk", [0, 1, 2, 3]) == 4
@@ -56,6 +57,7 @@ test "sweeping removes all of a deleted track's readings, and no others" {
   batch_size = each(1, 2, 3, 4)
   while state.has_leftovers() { state.sweep(batch_size) }
   expect state.readings.all().keys() == [(2, 0), (3, 0), (3, 1), (3, 2), (3, 3)]
+  expect state.stamps.all().keys() == [(2, 1), (3, 1)]
 }
 
 test "a version's pages leave out later uploads" {

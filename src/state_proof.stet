@@ -8,6 +8,7 @@ pub spec fn State.has_version(self, customer: Customer, version: Version) -> Boo
   @tracks.row((customer, version.animal)) is some(track)
     and track.serial == version.serial
     and version.uploads <= track.uploads
+    and @stamps.row((track.id, version.uploads)) == version.stamp
 }
 
 // Where the version has the animal in that second, if it has a reading for it.
