@@ -58,7 +58,7 @@ The proofs assume that nothing panics, as on an overflow, and that Stet's store 
 
 **Searches** ([guarantees.stet](src/guarantees.stet), [search.stet](src/search.stet), [search_proof.stet](src/search_proof.stet), [marker.stet](src/marker.stet)). Given true pages of two tracks, these are proved of the turns that the server runs:
 - A search finishes, and by then has found every encounter once, whole, and nothing else. That holds however it's split into pages and turns, and from whichever of its own markers it's continued.
-- At each marker, including the one beside an encounter, every encounter that ended before the time that it shows has been found.
+- At each marker, including the one beside an encounter, every encounter that ended before the time that it shows has been found. That the time keeps up with the search is only tested.
 - An animal has a position exactly at its readings and in gaps that are no longer than `max_gap`, and no encounter enters or crosses a longer gap.
 - Swapping the two animals gives the same encounters.
 - A marker's text begins with that time, and reads back as the same marker.
@@ -73,12 +73,13 @@ These proofs use the server's own code to place an animal between two readings a
 
 The proofs about changes start from an empty store, and take it that data from earlier releases is as consistent. Restoring a backup is only tested. The store also checks, on every change, that a reading is never altered, and is only removed after its track is deleted.
 
-**Privacy** ([privacy.stet](src/privacy.stet)). It's proved that an upload or a delete leaves other customers' tracks as they were, and that clearing away deleted readings leaves everyone's. It's also proved that these depend only on your own tracks and the clock: your list of tracks, your searches' first markers and encounters, and whether a delete succeeds or a marker's tracks are found.
+**Privacy** ([privacy.stet](src/privacy.stet)). It's proved that an upload or a delete leaves other customers' tracks as they were, and that clearing away deleted readings leaves everyone's. It's also proved that these depend only on what's stored for you: your list of tracks, your searches' first markers and encounters, and whether a delete succeeds or a marker's tracks are found.
 
-The reply to an upload and the placing of PROGRESS lines are only tested, by giving one customer the same requests with and without another's, and comparing what they get. Nothing hides how busy or full the server is, and the markers of a track that the first release saved still have a number from a counter that all customers shared.
+That other customers make no difference to what your own upload stores, to its reply, or to where PROGRESS lines fall is only tested, by giving one customer the same requests with and without another's, and comparing what they get. Nothing hides how busy or full the server is, and the markers of a track that the first release saved still have a number from a counter that all customers shared.
 
 **Only tested.** The proofs stop at [session.stet](src/session.stet), which passes the signed-in customer to the store, hands its pages to a search, and writes the lines. So these are only tested:
 - Signing in, the protocol, the limits, and when an upload is accepted or refused.
+- That a deleted track's readings leave the disk.
 - That an upload is saved whole or not at all, and that a confirmed one survives a crash.
 - What a client is told when the disk fails, and that a search which fails that way can be continued for exactly the rest.
 
