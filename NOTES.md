@@ -7,6 +7,8 @@ SPEC.md is a brief, so these were decided here.
 - **May a brief parting be joined into one encounter?** No. One second apart, or without a position, ends an encounter.
 - **Do any collars need times finer than a second?** Such a reading is refused, and not rounded.
 - **Do customers share tracks?** No. Each signs in with a token, and has animals of their own.
+- **Should a customer's connections be limited?** They aren't, so one customer can take them all (32 for each GB of memory), and the others get `BYE full`. The limit for one address doesn't help behind a local TLS proxy. A limit for each customer would stop that, but could refuse a large lab.
+- **Should deleted readings count toward the quota until they've left the disk?** They don't, so a customer who keeps uploading and deleting on several connections outruns their removal, and can fill the disk. Counting them would stop that, but could refuse a corrected track for some minutes.
 
 ## Rules that must always hold
 1. I'm told of every time that my two animals stayed within my distance for my minimum duration, and of nothing else.
@@ -30,5 +32,6 @@ SPEC.md is a brief, so these were decided here.
 - Another customer's marker is refused, unless you have two animals of the same names whose tracks were begun and added to in the same microseconds as theirs. It then searches your own.
 - A marker whose upload was lost by restoring a backup stays refused, even if the same readings are sent again. Start the search again.
 - A deleted track stops counting toward the quota at once, and its readings leave the disk later.
+- A leap second is taken as the second after it, so different places for the two are a `conflict`. So are two spellings of one place, such as longitudes 180 and -180.
 - To correct a wrong reading, delete the track and upload it again.
 - Between two readings on exactly opposite sides of the Earth, the animal sets off due east.
