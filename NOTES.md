@@ -2,11 +2,6 @@
 
 ## Open questions
 SPEC.md is a brief, so these were decided here.
-- **Should a continued search see readings that were uploaded after it began?** It doesn't. A late reading can fill a gap behind the marker and join an encounter that was already sent to the next one, so a search keeps the tracks as they were when it began.
-- **Is a search for one pair of animals, or for a herd?** One pair, since the spec speaks of "the two animals". A tool starts a search for each pair that it wants.
-- **May a brief parting be joined into one encounter?** No. One second apart, or without a position, ends an encounter.
-- **Do any collars need times finer than a second?** Such a reading is refused, and not rounded.
-- **Do customers share tracks?** No. Each signs in with a token, and has animals of their own.
 - **Should a customer's connections be limited?** They aren't, so one customer can take them all (32 for each GB of memory), and the others get `BYE full`. The limit for one address doesn't help behind a local TLS proxy. A limit for each customer would stop that, but could refuse a large lab.
 - **Should deleted readings count toward the quota until they've left the disk?** They don't, so a customer who keeps uploading and deleting on several connections outruns their removal, and can fill the disk. Counting them would stop that, but could refuse a corrected track for some minutes.
 
@@ -20,6 +15,11 @@ SPEC.md is a brief, so these were decided here.
 7. No other customer can see or change my tracks.
 
 ## Other rules that a user would notice
+- A continued search doesn't see later uploads, since a late reading could join an encounter that was already sent to the next one.
+- A search is for one pair of animals. A tool starts a search for each pair that it wants.
+- A brief parting ends an encounter, even one second apart or without a position.
+- Times are whole seconds. A finer one is refused, and not rounded.
+- Customers don't share tracks. Each signs in with a token, and has animals of their own.
 - A failed sign-in closes the connection, and so does any line that isn't a command, including a blank line or a second AUTH. A known command with bad arguments doesn't.
 - After 30 wrong tokens, a public address is told `throttled`, and gets one more try every 2 seconds. A right token of 16 bytes or more still signs in.
 - A connection with no search running is closed after 5 minutes of silence. A request has 2 minutes to arrive, and a client that reads nothing for a minute while results are waiting is dropped.
