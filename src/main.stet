@@ -10,7 +10,7 @@ import server/config
 import server/listener
 import server/saved_state
 import server/saved_state_disk
-import ./state { database }
+import ./state { database, Quota }
 import ./sweeper
 import ./talk
 
@@ -19,25 +19,28 @@ data Options is cli.Cli {
   data: cli.File?,      // the folder that holds the tracks (data by default)
 }
 
-fn serve(address: net.Address, tokens: config.Tokens) {
+fn serve(address: net.Address, tokens: config.Tokens, listening: listener.Options, quota: Quota) {
   has_listened = listener.serve(
     address.host,
     address.port,
-    talk.options,
+    listening,
     port => Console.line("listening on {address.line_with_port(port)}"),
-    connection => talk.handle_connection(edit connection, tokens),
+    connection => talk.handle_connection(edit connection, tokens, quota),
     talk.send_goodbye,
     background: sweeper.run,
   )
   if not has_listened { tasks.quit(1) }
 }
 
-fn main() {
+// The tests pass limits that are small enough to reach.
+fn run(listening: listener.Options, quota: Quota) {
   system.private_file_modes()  // so that this machine's other users can't read the tracks
   options = cli.read<Options>("encounters")
   tokens = config.tokens_from_env("TOKENS")
   data: Path = options.data?.path() else "data"
   with saved_state.Store = saved_state_disk.open_in(database, data) {
-    database.upkeep().run(() => serve(options.listen, tokens))
+    database.upkeep().run(() => serve(options.listen, tokens, listening, quota))
   }
 }
+
+fn main() { run(talk.options, Quota {}) }

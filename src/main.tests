@@ -703,3 +703,20 @@ test "a request has 2 minutes to arrive, however steadily it trickles in" {
     expect reply.bytes() == "BYE idle\n" and reply.is_closed()
   })
 }
+
+// ## Sharing the connections
+
+// Room for 8 connections is what STET_MEMORY=256M gives the built server.
+fn main_with_limits(room: Int = 8, quota: Quota = Quota {}) -> u8 {
+  run(listener.Options { ..talk.options, max_connections: room }, quota) catch _ { return 1 }
+  0
+}
+
+test "the only customer may have every connection, even with two tokens" {
+  tokens = each("ann:{ann_token}", "ann:{ann_token},ann:{bo_token}")
+  only_ann = ["--listen", "127.0.0.1:8090", "TOKENS={tokens}"]
+  scenarios.run(() => main_with_limits(), settings: only_ann, () => {
+    for i in 0..8 { sign_in("ann-{i}") }
+    expect send("ninth", "AUTH {ann_token}") == "BYE full"
+  })
+}

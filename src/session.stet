@@ -6,7 +6,7 @@ import ./protocol { Name, Request }
 import ./reading { format_time }
 import ./refusal { Refusal }
 import ./search { Search }
-import ./state { Customer, database }
+import ./state { Customer, database, Quota }
 
 const max_searches = 64
 
@@ -17,9 +17,9 @@ const steps_per_turn = 2_000
 type Running { id: Name, search: Search }
 
 // The search that's first in line has the next turn.
-pub type Session { customer: Customer, searches: List<Running> = [] }
+pub type Session { customer: Customer, quota: Quota, searches: List<Running> = [] }
 
-pub fn Session.new(customer: Customer) -> Session { Session { customer } }
+pub fn Session.new(customer: Customer, quota: Quota) -> Session { Session { customer, quota } }
 
 // ## Requests
 
@@ -46,7 +46,7 @@ fn Session.carry_out(edit self, request: Request) -> Text {
     :upload(animal, readings) => {
       // While the clock is set back, `tx.now` is the time of the last change by any customer.
       now = Clock.now()
-      added = state.change((saved, _) => saved.upload(@customer, animal, readings, now))
+      added = state.change((saved, _) => saved.upload(@customer, animal, readings, now, @quota))
       "OK {added}\n"
     }
     :list_tracks => {

@@ -7,7 +7,7 @@ import server/listener
 import ./protocol { max_line_size }
 import ./refusal { Refusal }
 import ./session { Session }
-import ./state { Customer }
+import ./state { Customer, Quota }
 
 const max_sign_in_size = 1_024
 
@@ -25,14 +25,18 @@ pub const options: listener.Options = listener.Options {
   limits: tasks.Limits { cpu: :per_slice(10s), memory: 64 << 20 },
 }
 
-pub fn handle_connection(edit connection: listener.Connection, tokens: config.Tokens) {
+pub fn handle_connection(
+  edit connection: listener.Connection,
+  tokens: config.Tokens,
+  quota: Quota,
+) {
   customer = sign_in(edit connection, tokens) catch Refusal(reason) {
     return connection.send("ERR {reason.describe()}\n")
   }
 
   connection.send("OK\n")
 
-  var session = Session(customer)
+  var session = Session(customer, quota)
   converse(edit connection, edit session) catch :closed {
     // A client that has closed only its sending side is still waiting for its results.
     while session.has_searches() { send_turn(edit connection, edit session) }
