@@ -3,7 +3,7 @@ import fake_net
 import sim
 import tasks
 import server/scenarios {
-  checkpoint, main_host, move_clock, power_loss, send_sigterm, set_disk_fault, start, wait,
+  checkpoint, close, main_host, move_clock, power_loss, send_sigterm, set_disk_fault, start, wait,
   write_bytes,
 }
 import ./reading { format_time, Second }
@@ -718,5 +718,53 @@ test "the only customer may have every connection, even with two tokens" {
   scenarios.run(() => main_with_limits(), settings: only_ann, () => {
     for i in 0..8 { sign_in("ann-{i}") }
     expect send("ninth", "AUTH {ann_token}") == "BYE full"
+  })
+}
+
+fn with_room_for(room: Int, scene: fn()) {
+  scenarios.run(() => main_with_limits(room), settings: settings, scene)
+}
+
+const over_4 = "ERR quota the limit is 4 connections"
+
+test "a customer gets half of the connections, and the rest are left for the others" {
+  (room, limit) = each((8, 4), (7, 3), (3, 1), (2, 1))
+  with_room_for(room, () => {
+    for i in 0..limit { sign_in("ann-{i}") }
+    reply = write_bytes("extra", "AUTH {ann_token}\nUPLOAD elk {at(0, 1.0)}\n", 1s)
+    expect reply.bytes() == "ERR quota the limit is {limit} connections\n" and reply.is_closed()
+
+    close("extra")
+    sign_in("bo", bo_token)
+    for i in 0..limit { expect send("ann-{i}", "TRACKS") == "OK 0" }
+  })
+}
+
+test "a customer may sign in on a server that has room for just one connection" {
+  with_room_for(1, () => sign_in("tool"))
+}
+
+test "of 6 sign-ins at once, just 4 succeed" {
+  with_room_for(8, () => simulate(only: [], () => {
+    replies = tasks.map_index(6, i => send("ann-{i}", "AUTH {ann_token}"))
+    expect replies.sorted() == [over_4, over_4, "OK", "OK", "OK", "OK"]
+  }))
+}
+
+test "a customer's tokens share one limit, and passing it isn't a wrong try" {
+  tokens = "TOKENS=ann:{ann_token},ann:short,bo:{bo_token}"
+  scenarios.run(() => main_with_limits(), settings: ["--listen", "127.0.0.1:8090", tokens], () => {
+    for i in 0..4 { sign_in("ann-{i}") }
+    for _ in 0..40 { expect sign_in_from(guesser, "short") == "{over_4}\n" }
+    expect sign_in_from(guesser, "guess").starts_with("ERR unauthorized ")
+  })
+}
+
+test "refused connections that are left open don't keep another customer out" {
+  with_room_for(8, () => {
+    for i in 0..4 { sign_in("ann-{i}") }
+    for i in 4..32 { expect send("ann-{i}", "AUTH {ann_token}") == over_4 }
+    for i in 0..4 { sign_in("bo-{i}", bo_token) }
+    expect send("newcomer", "AUTH {bo_token}") == "BYE full"
   })
 }
