@@ -48,7 +48,7 @@ test "without a valid token, the connection is closed and nothing is run" {
 // A scene's own connections come from a local address, and those aren't limited.
 fn sign_in_from(address: Str, token: Str) -> Text {
   fake_net.at(address)
-  :ok(socket) = Net.connect("127.0.0.1", 8090) else panic("the server is listening")
+  socket = connect()
   expect Net.write(socket, "AUTH {token}\n") is :sent
 
   var reply = List<u8>()
@@ -766,5 +766,147 @@ test "refused connections that are left open don't keep another customer out" {
     for i in 4..32 { expect send("ann-{i}", "AUTH {ann_token}") == over_4 }
     for i in 0..4 { sign_in("bo-{i}", bo_token) }
     expect send("newcomer", "AUTH {bo_token}") == "BYE full"
+  })
+}
+
+// A scene's named connections can't be reset or half closed, so the tests below use sockets.
+fn connect() -> net.Conn {
+  :ok(socket) = Net.connect("127.0.0.1", 8090) else panic("the server is listening")
+  socket
+}
+
+// Returns the first of what comes back.
+fn ask(socket: net.Conn, request: Str) -> Text {
+  expect Net.write(socket, "{request}\n") is :sent
+
+  var reply = List<u8>()
+  expect Net.read(socket, edit reply, 1_000) is :ok(_)
+  reply.utf8_lossy().trim_end()
+}
+
+fn read_to_the_end(socket: net.Conn) -> Text {
+  var output = List<u8>()
+  while Net.read(socket, edit output, 1 << 20) is :ok(_) {}
+  output.utf8_lossy()
+}
+
+// A client can leave 64 KB unread, so these searches last until it reads them.
+fn start_searches(socket: net.Conn) {
+  requests = List.filled_by(8, i => "SEARCH s{i} elk wolf {criteria}")
+  expect ask(socket, requests.join("\n")).starts_with("OK ")
+}
+
+type Ending = close | reset | not_a_command | too_long | close_in_a_search | reset_in_a_search
+
+// Returns once the server has had time to see the connection end.
+fn end(take socket: net.Conn, ending: Ending) {
+  match ending {
+    :close => {}
+    :reset => Net.reset_on_close(socket)
+    :not_a_command => expect ask(socket, "HELLO").starts_with("ERR unknown_command ")
+    :too_long => expect ask(socket, "x".repeat((1 << 20) + 1)) == "BYE too_long"
+    :close_in_a_search => start_searches(socket)
+    :reset_in_a_search => {
+      start_searches(socket)
+      Net.reset_on_close(socket)
+    }
+  }
+
+  Net.close(socket)
+  wait(100ms)
+}
+
+// Without an ending, the customer opens a connection. With one, they end their oldest.
+data Move { is_anns: Bool, ending: Ending? }
+
+test "a customer gets in just when they have under half of the room, whatever came before" (
+  room: Small,
+  moves: [Move; 16],
+) {
+  set_time_limit(120s)
+  with_room_for(room + 2, () => {
+    tokens = [ann_token, bo_token]
+    for token in tokens {
+      sign_in("tool", token)
+      upload_visits(80)
+      close("tool")
+      wait(100ms)
+    }
+
+    limit = (room + 2) / 2
+    var open = [List<net.Conn>(), List<net.Conn>()]
+    for Move { is_anns, ending } in moves {
+      who = if is_anns { 0 } else { 1 }
+      if ending is some(how) and not open[who].is_empty() {
+        end(open[who].remove(0), how)
+        continue
+      }
+
+      expected: Text = if open[0].size + open[1].size == room + 2 {
+        "BYE full"
+      } else if open[who].size == limit {
+        "ERR quota the limit is {limit} connections"
+      } else {
+        "OK"
+      }
+
+      socket = connect()
+      expect ask(socket, "AUTH {tokens[who]}") == expected
+      if expected == "OK" { open[who].push(socket) } else { end(socket, :close) }
+    }
+
+    for sockets in open {
+      for socket in sockets { expect ask(socket, "TRACKS").starts_with("OK 2\n") }
+    }
+  })
+}
+
+test "a connection that ends 100 times over leaves its customer's limit as it was" {
+  set_time_limit(120s)
+  with_room_for(8, () => {
+    for name in ["tool", "second", "third"] { sign_in(name) }
+    upload_visits(80)
+    for i in 0..100 {
+      socket = connect()
+      expect ask(socket, "AUTH {ann_token}") == "OK"
+      end(socket, Ending.all[i % Ending.all.size])
+    }
+
+    sign_in("fourth")
+    expect send("fifth", "AUTH {ann_token}") == over_4
+  })
+}
+
+test "a connection that's half closed counts until its results have been sent" {
+  with_room_for(8, () => {
+    for name in ["tool", "second", "third"] { sign_in(name) }
+    upload_visits(80)
+    socket = connect()
+    expect ask(socket, "AUTH {ann_token}") == "OK"
+    start_searches(socket)
+    Net.shutdown(socket)
+
+    wait(30s)
+    expect send("too-soon", "AUTH {ann_token}") == over_4
+    expect read_to_the_end(socket).count("DONE ") == 8
+    sign_in("fourth")
+  })
+}
+
+test "a connection stops counting when it's dropped for its silence, or for not reading" {
+  with_room_for(2, () => {
+    sign_in("tool")
+    upload_visits(80)
+    close("tool")
+    wait(100ms)
+
+    socket = connect()
+    expect ask(socket, "AUTH {ann_token}") == "OK"
+    is_searching = each(false, true)
+    if is_searching { start_searches(socket) }
+    wait(50s)
+    expect send("too-soon", "AUTH {ann_token}") == "ERR quota the limit is 1 connections"
+    wait(if is_searching { 90s } else { 5m })
+    sign_in("later")
   })
 }
