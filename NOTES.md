@@ -2,7 +2,6 @@
 
 ## Open questions
 SPEC.md is a brief, so these were decided here.
-- **Should a customer's connections be limited?** They aren't, so one customer can take them all (32 for each GB of memory), and the others get `BYE full`. The limit for one address doesn't help behind a local TLS proxy. A limit for each customer would stop that, but could refuse a large lab.
 - **Should deleted readings count toward the quota until they've left the disk?** They don't, so a customer who keeps uploading and deleting on several connections outruns their removal, and can fill the disk. Counting them would stop that, but could refuse a corrected track for some minutes.
 
 ## Rules that must always hold
@@ -13,6 +12,7 @@ SPEC.md is a brief, so these were decided here.
 5. When a marker says that a search is complete up to a time, I already have every encounter that ended before then.
 6. An upload is saved whole or not at all, and one that was confirmed is never lost or changed.
 7. No other customer can see or change my tracks.
+8. No one customer can take the connections that the others need, and a connection that has ended never counts against me.
 
 ## Other rules that a user would notice
 - A continued search doesn't see later uploads, since a late reading could join an encounter that was already sent to the next one.
@@ -24,7 +24,8 @@ SPEC.md is a brief, so these were decided here.
 - After 30 wrong tokens, a public address is told `throttled`, and gets one more try every 2 seconds. A right token of 16 bytes or more still signs in.
 - A connection with no search running is closed after 5 minutes of silence. A request has 2 minutes to arrive, and a client that reads nothing for a minute while results are waiting is dropped.
 - A client may send 4 MiB ahead while it isn't reading its results. Past that, the server waits for it to read.
-- A client that closes only its sending side still gets all of its results.
+- A client that closes only its sending side still gets all of its results, and its connection counts toward the customer's limit until they've been sent.
+- A customer's tokens all share one limit on connections. A sign-in past it isn't a wrong token, and doesn't disturb the customer's other connections.
 - A shutdown doesn't wait for searches. They're continued from their markers.
 - A search needs two different animals, and its id is free again once it has ended. Canceling one that has ended is refused with `no_search`.
 - A search's first marker shows 1970-01-01T00:00:00Z, and one with nothing left to search may show 9999-12-31T23:59:59Z. Two markers in a row may show the same time.

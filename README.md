@@ -53,6 +53,8 @@ These lines can come between replies. Each search sends its encounters in order 
 
 **Formats and limits.** A time is RFC 3339, in whole seconds, from 1970 to 9999. Degrees are rounded to 7 decimals. An animal or an id is 1 to 64 letters, digits, dots, hyphens and underscores. A distance is 0 to 1,000,000 meters, with up to 3 decimals, and `max_gap` is at least 1. A line may have 1 MiB, an upload 5,000 readings and a connection 64 searches. A customer may store 10,000 tracks and 100 million readings.
 
+**Connections.** The server has room for 32 connections for each GB of its memory (`STET_MEMORY`). A customer may be signed in on half of them, rounded down, and on at least one. Past that, `AUTH` gets `ERR quota the limit is N connections`, and the connection is closed. If `TOKENS` names only one customer, that customer may have them all. Several customers together can still fill the server, and a newcomer then gets `BYE full`.
+
 ## What's proved and what's tested
 The proofs assume that nothing panics, as on an overflow, and that Stet's store and libraries do what they claim. `stet prove --list-claims` lists them.
 
@@ -76,6 +78,8 @@ The proofs about changes start from an empty store, and take it that data from e
 **Privacy** ([privacy.stet](src/privacy.stet)). It's proved that an upload or a delete leaves other customers' tracks as they were, and that clearing away deleted readings leaves everyone's. It's also proved that these depend only on what's stored for you: your list of tracks, your searches' first markers and encounters, and whether a delete succeeds or a marker's tracks are found.
 
 That other customers make no difference to what your own upload stores, to its reply, or to where PROGRESS lines fall is only tested, by giving one customer the same requests with and without another's, and comparing what they get. Nothing hides how busy or full the server is, and the markers of a track that the first release saved still have a number from a counter that all customers shared.
+
+**Connections** ([admission.stet](src/admission.stet)). It's proved that no customer is counted for more connections than the limit above, that one is refused only at that limit, and that one customer's signing in or leaving never changes another's count. That the server's room is read correctly, and that each connection is counted from its sign-in until it ends, are only tested.
 
 **Only tested.** The proofs stop at [session.stet](src/session.stet), which passes the signed-in customer to the store, hands its pages to a search, and writes the lines. So these are only tested:
 - Signing in, the protocol, the limits, and when an upload is accepted or refused.

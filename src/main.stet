@@ -10,6 +10,7 @@ import server/config
 import server/listener
 import server/saved_state
 import server/saved_state_disk
+import ./admission { Roster, SignedIn }
 import ./state { database, Quota }
 import ./sweeper
 import ./talk
@@ -38,7 +39,8 @@ fn run(listening: listener.Options, quota: Quota) {
   options = cli.read<Options>("encounters")
   tokens = config.tokens_from_env("TOKENS")
   data: Path = options.data?.path() else "data"
-  with saved_state.Store = saved_state_disk.open_in(database, data) {
+  roster = Roster(listening.effective_max_connections(), tokens.names().size)
+  with saved_state.Store = saved_state_disk.open_in(database, data), SignedIn = take roster {
     database.upkeep().run(() => serve(options.listen, tokens, listening, quota))
   }
 }

@@ -4,10 +4,11 @@ import tasks
 import server/auth_throttle
 import server/config
 import server/listener
+import ./admission { Pass, SignedIn }
 import ./protocol { max_line_size }
 import ./refusal { Refusal }
 import ./session { Session }
-import ./state { Customer, Quota }
+import ./state { Quota }
 
 const max_sign_in_size = 1_024
 
@@ -30,13 +31,13 @@ pub fn handle_connection(
   tokens: config.Tokens,
   quota: Quota,
 ) {
-  customer = sign_in(edit connection, tokens) catch Refusal(reason) {
+  pass = sign_in(edit connection, tokens) catch Refusal(reason) {
     return connection.send("ERR {reason.describe()}\n")
   }
 
   connection.send("OK\n")
 
-  var session = Session(customer, quota)
+  var session = Session(pass.customer, quota)
   converse(edit connection, edit session) catch :closed {
     // A client that has closed only its sending side is still waiting for its results.
     while session.has_searches() { send_turn(edit connection, edit session) }
@@ -73,12 +74,12 @@ fn send_turn(edit connection: listener.Connection, edit session: Session) {
   if not tasks.yield_now() or listener.is_draining() { fail listener.EndReason.draining }
 }
 
-fn sign_in(edit connection: listener.Connection, tokens: config.Tokens) -> Customer {
+fn sign_in(edit connection: listener.Connection, tokens: config.Tokens) -> Pass {
   connection.mark_idle()
   line = connection.read_line(max_sign_in_size)
   token = protocol.parse_sign_in(line) else fail Refusal.unauthorized
   match auth_throttle.verify_token_text(connection.socket, token, tokens) {
-    :valid(customer) => customer
+    :valid(customer) => SignedIn.enter(customer)
     :invalid => fail Refusal.unauthorized
     :try_later => fail Refusal.throttled
   }

@@ -6,16 +6,19 @@ The test runner sets PROGRAM and PORT. UPLOADS is the number of full uploads for
 import datetime
 import os
 import socket
+import struct
 import subprocess
 import time
 
 PORT = int(os.environ["PORT"])
 TOKEN = "0123456789abcdef0123456789abcdef"
+BO_TOKEN = "fedcba9876543210fedcba9876543210"
 UPLOAD_SIZE = 5_000
 READINGS = int(os.environ.get("UPLOADS", 40)) * UPLOAD_SIZE
 MAX_LINE_SIZE = 1 << 20
 START = datetime.datetime(2020, 1, 1)
 CRITERIA = "distance=50 min_duration=0 max_gap=60"
+OVER_4 = "ERR quota the limit is 4 connections"
 
 
 def stamp(second):
@@ -45,6 +48,10 @@ class Client:
     def ask(self, line):
         self.send(line)
         return self.lines.readline().rstrip("\n")
+
+    def close(self):
+        self.socket.close()
+        self.lines.close()
 
     def read_through(self, prefix):
         """Returns the lines up to and including the first that begins with `prefix`."""
@@ -143,8 +150,7 @@ def busy_clients_do_not_block_another():
     assert time.monotonic() - began < 10
 
     for client in busy:
-        client.socket.close()
-        client.lines.close()
+        client.close()
 
 
 def shutdown_during_a_search():
@@ -178,6 +184,54 @@ def a_full_server_turns_away_only_the_newcomer():
         assert client.ask("TRACKS") == "OK 3"
 
 
+def one_customer_gets_half_of_the_connections():
+    kill_and_restart(STET_MEMORY="256M", TOKENS=f"ann:{TOKEN},bo:{BO_TOKEN}")
+    clients = [Client(sign_in=False) for _ in range(6)]
+    for client in clients:
+        client.send(f"AUTH {TOKEN}")
+    replies = [client.lines.readline().rstrip("\n") for client in clients]
+    assert sorted(replies) == [OVER_4] * 2 + ["OK"] * 4
+
+    bo = Client(sign_in=False)
+    assert bo.ask(f"AUTH {BO_TOKEN}") == "OK"
+    for client, reply in zip(clients, replies):
+        if reply == "OK":
+            assert client.ask("TRACKS") == "OK 3"
+        else:
+            assert client.lines.read() == ""
+
+
+def sign_in_once_the_last_has_ended():
+    deadline = time.monotonic() + 10
+    while True:
+        client = Client(sign_in=False)
+        reply = client.ask(f"AUTH {TOKEN}")
+        if reply == "OK":
+            return client
+        assert reply == OVER_4 and time.monotonic() < deadline, reply
+        client.close()
+        time.sleep(0.01)
+
+
+def an_ended_connection_stops_counting():
+    kill_and_restart(STET_MEMORY="256M", TOKENS=f"ann:{TOKEN},bo:{BO_TOKEN}")
+    kept = [Client() for _ in range(3)]
+    for ending in ["close", "not a command", "too long", "reset"] * 25:
+        client = sign_in_once_the_last_has_ended()
+        if ending == "not a command":
+            assert client.ask("HELLO").startswith("ERR unknown_command ")
+        elif ending == "too long":
+            assert client.ask("x" * (MAX_LINE_SIZE + 1)) == "BYE too_long"
+        elif ending == "reset":
+            client.send(f"SEARCH s elk wolf {CRITERIA}")
+            client.read_through("PROGRESS s")
+            client.socket.setsockopt(socket.SOL_SOCKET, socket.SO_LINGER, struct.pack("ii", 1, 0))
+        client.close()
+
+    kept.append(sign_in_once_the_last_has_ended())
+    assert Client(sign_in=False).ask(f"AUTH {TOKEN}") == OVER_4
+
+
 server = start_server()
 try:
     for check in [
@@ -192,6 +246,8 @@ try:
         busy_clients_do_not_block_another,
         shutdown_during_a_search,
         a_full_server_turns_away_only_the_newcomer,
+        one_customer_gets_half_of_the_connections,
+        an_ended_connection_stops_counting,
     ]:
         began = time.monotonic()
         check()
