@@ -910,3 +910,85 @@ test "a connection stops counting when it's dropped for its silence, or for not 
     sign_in("later")
   })
 }
+
+// ## Deleted tracks and the limits
+
+const clearing = "ERR clearing deleted tracks are still being removed, so try again later"
+
+fn with_quota(quota: Quota, scene: fn()) {
+  scenarios.run(() => main_with_limits(quota: quota), settings: settings, () => {
+    sign_in("tool")
+    scene()
+  })
+}
+
+// Uploads a reading for each of `count` seconds.
+fn upload(connection: Str, animal: Str, count: Int, from: Second = 0) -> Text {
+  readings = List.filled_by(count, i => at(from + i, 0.0))
+  send(connection, "UPLOAD {animal} {readings.join(" ")}")
+}
+
+// The first sweep comes 5 seconds after a start, and each request takes a tenth of a second.
+test "a deleted track's readings count until it has been cleared away" {
+  with_quota(Quota { readings: 10 }, () => {
+    expect upload("tool", "elk", 8) == "OK 8"
+    expect send("tool", "DELETE elk") == "OK"
+    expect upload("tool", "wolf", 3) == clearing
+    expect send("tool", "TRACKS") == "OK 0"
+    expect upload("tool", "wolf", 2) == "OK 2"
+    expect upload("tool", "wolf", 2) == "OK 0"
+    expect upload("tool", "wolf", 9, from: 2) == "ERR quota the limit is 10 readings"
+    expect send("tool", "UPLOAD wolf {at(5, 0.0)} {at(0, 1.0)}").starts_with("ERR conflict ")
+
+    wait(10s)
+    expect upload("tool", "wolf", 8, from: 2) == "OK 8"
+  })
+}
+
+test "a deleted track still counts after a restart, and only for its own customer" {
+  with_quota(Quota { readings: 10 }, () => {
+    expect upload("tool", "elk", 8) == "OK 8"
+    expect send("tool", "DELETE elk") == "OK"
+    if each(true, false) { power_loss() } else { send_sigterm() }
+    start([])
+
+    sign_in("ann")
+    sign_in("bo", bo_token)
+    expect upload("ann", "elk", 3) == clearing
+    expect upload("bo", "elk", 10) == "OK 10"
+    expect upload("ann", "elk", 3) == clearing
+
+    wait(10s)
+    expect upload("ann", "elk", 3) == "OK 3"
+  })
+}
+
+test "a deleted track counts as a track until it has been cleared away" {
+  with_quota(Quota { tracks: 3 }, () => {
+    for animal in ["elk", "wolf", "bear"] { expect upload("tool", animal, 1) == "OK 1" }
+    expect send("tool", "DELETE elk") == "OK"
+    expect upload("tool", "fox", 1) == clearing
+    expect upload("tool", "wolf", 1, from: 1) == "OK 1"
+
+    wait(10s)
+    expect upload("tool", "fox", 1) == "OK 1"
+    expect upload("tool", "lynx", 1) == "ERR quota the limit is 3 tracks"
+  })
+}
+
+test "tools that upload and delete at once can't get past the limit together" {
+  with_quota(Quota { readings: 10 }, () => {
+    for i in 0..3 { sign_in("tool-{i}") }
+    simulate(only: [], () => {
+      replies = tasks.map_index(3, i => {
+        send(
+          "tool-{i}",
+          "UPLOAD elk-{i} {at(0, 0.0)} {at(1, 0.0)}\nDELETE elk-{i}\n".repeat(3).trim_end(),
+        )
+      })
+
+      expect replies.sum(reply => reply.count("OK 2")) == 5
+      expect replies.sum(reply => reply.count(clearing)) == 4
+    })
+  })
+}
