@@ -4,7 +4,7 @@ import sim
 import tasks
 import server/scenarios {
   checkpoint, close, main_host, move_clock, power_loss, send_sigterm, set_disk_fault, start, wait,
-  write_bytes,
+  write_bytes, write_bytes_until,
 }
 import ./reading { format_time, Second }
 
@@ -981,10 +981,14 @@ test "tools that upload and delete at once can't get past the limit together" {
     for i in 0..3 { sign_in("tool-{i}") }
     simulate(only: [], () => {
       replies = tasks.map_index(3, i => {
-        send(
+        requests = "UPLOAD elk-{i} {at(0, 0.0)} {at(1, 0.0)}\nDELETE elk-{i}\n".repeat(3)
+        reply = write_bytes_until(
           "tool-{i}",
-          "UPLOAD elk-{i} {at(0, 0.0)} {at(1, 0.0)}\nDELETE elk-{i}\n".repeat(3).trim_end(),
+          requests,
+          10s,
+          so_far => so_far.bytes().count(byte => byte == '\n') == 6,
         )
+        reply.bytes().utf8_lossy()
       })
 
       expect replies.sum(reply => reply.count("OK 2")) == 5

@@ -152,6 +152,77 @@ test "no upload's reply, and no page, depends on another customer" (steps: [Step
   }
 }
 
+// ## The limits, against a plain model
+
+// A track that was uploaded and hasn't been cleared away. A deleted one has no animal.
+data Kept { id: TrackId, customer: Customer, animal: Animal?, latitudes: Map<Int, Int> = Map() }
+
+fn is_over(limit: Str, tracks: [Kept]) -> Bool {
+  if limit == "2 tracks" { tracks.size > 2 } else { tracks.sum(track => track.latitudes.size) > 4 }
+}
+
+// Returns the reply that an upload should get, and keeps its readings if it's accepted.
+fn model_upload(edit kept: List<Kept>, upload: Kept, times: [Few], latitude: Few) -> Text {
+  var after = copy kept
+  position =
+    after.find_where(each => each.customer == upload.customer and each.animal == upload.animal)
+  if position is none { after.push(upload) }
+  edit latitudes = after[position else after.size - 1].latitudes
+  before = latitudes.size
+  for time in times {
+    if latitudes.get_or_insert(time, latitude) != latitude {
+      return Refusal.conflict(time).describe()
+    }
+  }
+
+  added = latitudes.size - before
+  own = after.filter(track => track.customer == upload.customer)
+  for limit in ["2 tracks", "4 readings"] {
+    if is_over(limit, own.filter(track => track.animal is not none)) {
+      return "quota the limit is {limit}"
+    }
+  }
+
+  if added > 0 and (is_over("2 tracks", own) or is_over("4 readings", own)) {
+    return "clearing deleted tracks are still being removed, so try again later"
+  }
+
+  kept = after
+  "{added}"
+}
+
+test "whatever customers do, each has no more on the disk than their limits, and may use them all" (
+  steps: [Step; 40],
+) {
+  var state = State {}, kept = List<Kept>()
+  for step in steps {
+    customer: Customer = if step.is_anns { "ann" } else { "an" }
+    id = state.last_track_id + 1
+    reply: Text = match state.apply(customer, step) {
+      :replied(added) => "{added}"
+      :refused(reason) => reason.describe()
+    }
+
+    match step.change {
+      :upload(animal, times, latitude) => {
+        expect reply == model_upload(edit kept, Kept { id, customer, animal }, times, latitude)
+      }
+      :delete(animal) => {
+        position = kept.find_where(each => each.customer == customer and each.animal == animal)
+        expect (reply == "0") == (position is not none)
+        if position is some(at) { kept[at].animal = none }
+      }
+      :sweep => kept.retain(track => track.animal is not none or state.leftovers.has(track.id))
+    }
+
+    // Every reading on the disk is some customer's.
+    on_disk = state.readings.all().keys()
+    expect on_disk.all(key => kept.any(track => track.id == key.0))
+    own = kept.filter(track => track.customer == customer)
+    expect own.size <= 2 and on_disk.count(key => own.any(track => track.id == key.0)) <= 4
+  }
+}
+
 // ## Restoring a backup
 
 // Returns the readings that Ann's marker for this version would search, unless it's refused.
