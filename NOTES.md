@@ -1,8 +1,7 @@
 # Notes
 
 ## Open questions
-SPEC.md is a brief, so these were decided here.
-- **Should deleted readings count toward the quota until they've left the disk?** They don't, so a customer who keeps uploading and deleting on several connections outruns their removal, and can fill the disk. Counting them would stop that, but could refuse a corrected track for some minutes.
+None.
 
 ## Rules that must always hold
 1. I'm told of every time that my two animals stayed within my distance for my minimum duration, and of nothing else.
@@ -13,6 +12,8 @@ SPEC.md is a brief, so these were decided here.
 6. An upload is saved whole or not at all, and one that was confirmed is never lost or changed.
 7. No other customer can see or change my tracks.
 8. No one customer can take the connections that the others need, and a connection that has ended never counts against me.
+9. What I have stored, together with what I've deleted and is still waiting to be cleared, never exceeds my limits.
+10. What another customer stores or deletes never counts toward my limits.
 
 ## Other rules that a user would notice
 - A continued search doesn't see later uploads, since a late reading could join an encounter that was already sent to the next one.
@@ -32,7 +33,8 @@ SPEC.md is a brief, so these were decided here.
 - Deleting a track fails a running search when it next needs to read that track. One that has read enough already finishes normally.
 - Another customer's marker is refused, unless you have two animals of the same names whose tracks were begun and added to in the same microseconds as theirs. It then searches your own.
 - A marker whose upload was lost by restoring a backup stays refused, even if the same readings are sent again. Start the search again.
-- A deleted track stops counting toward the quota at once, and its readings leave the disk later.
+- All of a deleted track's readings count until the last of them has been cleared away. A track that an earlier release deleted counts for nobody.
+- Clearing begins within 5 seconds of a delete, and customers take turns, 5,000 readings at a time. So another customer's deletes can slow mine, but I don't wait for all of theirs.
 - A leap second is taken as the second after it, so different places for the two are a `conflict`. So are two spellings of one place, such as longitudes 180 and -180.
 - To correct a wrong reading, delete the track and upload it again.
 - Between two readings on exactly opposite sides of the Earth, the animal sets off due east.

@@ -34,7 +34,7 @@ A request is a line of words, and gets one reply, `OK …` or `ERR word explanat
 | `AUTH token` | `OK` | This has to be the first line. |
 | `UPLOAD animal time,latitude,longitude …` | `OK added` | Saves all of the readings or none. They may be in any order, and may fall between older ones. Repeats are ignored, and another place for the same time is a `conflict`. |
 | `TRACKS` | `OK n`, and n lines of `TRACK animal readings` | |
-| `DELETE animal` | `OK` | Removes the whole track. |
+| `DELETE animal` | `OK` | Removes the whole track. Its name can be used again at once. |
 | `SEARCH id animal animal distance=M min_duration=S max_gap=S` | `OK marker` | Searches the two tracks as they are now. The client chooses the id. |
 | `CANCEL id` | `OK marker` | The search sends nothing after this reply. |
 | `CONTINUE id marker` | `OK marker` | Sends all that would have followed the marker. |
@@ -52,6 +52,8 @@ These lines can come between replies. Each search sends its encounters in order 
 **A marker** is one word, which begins with a time and a slash. Every encounter that ended before that time has been sent, on that line or earlier. One that's still open is sent later, whole. Keep the marker from a search's last complete line. It works on any of that customer's connections, and after a restart, until either track is deleted or a restored backup lacks an upload that it searches. It's then refused with `stale_marker`. A continued search doesn't see readings that were uploaded after the original began.
 
 **Formats and limits.** A time is RFC 3339, in whole seconds, from 1970 to 9999. Degrees are rounded to 7 decimals. An animal or an id is 1 to 64 letters, digits, dots, hyphens and underscores. A distance is 0 to 1,000,000 meters, with up to 3 decimals, and `max_gap` is at least 1. A line may have 1 MiB, an upload 5,000 readings and a connection 64 searches. A customer may store 10,000 tracks and 100 million readings.
+
+**Deleted tracks** count toward both of those limits until the server has cleared them away, even across a restart. An upload that would fit but for them gets `ERR clearing`, and can be sent again later. One that wouldn't fit anyway gets `ERR quota`, and a `conflict` comes before either. An upload that only repeats stored readings still gets `OK 0`, and no `DELETE` is refused for this.
 
 **Connections.** The server has room for 32 connections for each GB of its memory (`STET_MEMORY`). A customer may be signed in on half of them, rounded down, and on at least one. Past that, `AUTH` gets `ERR quota the limit is N connections`, and the connection is closed. If `TOKENS` names only one customer, that customer may have them all. Several customers together can still fill the server, and a newcomer then gets `BYE full`.
 
@@ -77,7 +79,7 @@ The proofs about changes start from an empty store, and take it that data from e
 
 **Privacy** ([privacy.stet](src/privacy.stet)). It's proved that an upload or a delete leaves other customers' tracks as they were, and that clearing away deleted readings leaves everyone's. It's also proved that these depend only on what's stored for you: your list of tracks, your searches' first markers and encounters, and whether a delete succeeds or a marker's tracks are found.
 
-That other customers make no difference to what your own upload stores, to its reply, or to where PROGRESS lines fall is only tested, by giving one customer the same requests with and without another's, and comparing what they get. Nothing hides how busy or full the server is, and the markers of a track that the first release saved still have a number from a counter that all customers shared.
+That other customers make no difference to what your own upload stores, to its reply, or to where PROGRESS lines fall is only tested, by giving one customer the same requests with and without another's, and comparing what they get. Nothing hides how busy or full the server is, which also shows in how long `clearing` lasts, and the markers of a track that the first release saved still have a number from a counter that all customers shared.
 
 **Connections** ([admission.stet](src/admission.stet)). It's proved that no customer is counted for more connections than the limit above, that one is refused only at that limit, and that one customer's signing in or leaving never changes another's count. That the server's room is read correctly, and that each connection is counted from its sign-in until it ends, are only tested.
 

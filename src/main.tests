@@ -996,3 +996,21 @@ test "tools that upload and delete at once can't get past the limit together" {
     })
   })
 }
+
+test "a customer's deleted track is cleared away without waiting for all of another's" {
+  with_quota(Quota { tracks: 20 }, () => {
+    sign_in("bo", bo_token)
+    for (connection, deleted) in [("tool", 20), ("bo", 1)] {
+      uploads = List.filled_by(20, i => "UPLOAD elk-{i} {at(0, 0.0)}")
+      deletes = List.filled_by(deleted, i => "DELETE elk-{i}")
+      expect send(connection, (uploads + deletes).join("\n")).count("OK") == 20 + deleted
+    }
+
+    expect upload("bo", "wolf", 1) == clearing
+    since = checkpoint()
+    set_disk_fault(:slow(1s))
+    wait(15s)
+    expect upload("bo", "wolf", 1) == "OK 1"
+    expect not since.was_logged("the readings of deleted tracks have been removed")
+  })
+}

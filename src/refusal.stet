@@ -11,6 +11,7 @@ pub type Refusal =
   | too_many_readings(limit: Int)
   | conflict(Second)
   | quota(Text)
+  | clearing
   | no_track(animal: Text)
   | stale_marker(animal: Text)
   | bad_criterion(name: Text, range: Text)
@@ -33,6 +34,7 @@ pub fn Refusal.describe(self) -> Text {
       "too_many_readings the limit is {limit}, so send the track in several uploads"
     :conflict(time) => "conflict two different places for {reading.format_time(time)}"
     :quota(limit) => "quota the limit is {limit}"
+    :clearing => "clearing deleted tracks are still being removed, so try again later"
     :no_track(animal) => "no_track there are no readings for {animal}"
     :stale_marker(animal) => "stale_marker the track of {animal} that was being searched is gone"
     :bad_criterion(name, range) => "bad_criterion {name} has to be given once, as {range}"

@@ -13,7 +13,7 @@ import ./protocol { Name }
 import ./reading { last_second, Place, Reading, Second }
 import ./refusal { Refusal }
 
-// What one customer may store.
+// What one customer may store, including deleted tracks that haven't been cleared away.
 pub data Quota { tracks: Size = 10_000, readings: Size = 100_000_000 }
 
 pub type Customer = Text
@@ -44,14 +44,26 @@ data TrackV1 { id: TrackId, uploads: Size = 0, reading_count: Size = 0 }
 // `upload` is the number of the track's upload that first had this reading, counting from 1.
 data Row { place: Place, upload: Size }
 
-// A deleted track whose readings are still on the disk, from this time on.
-data Leftover { from: Second }
+// Owns the leftovers that earlier releases saved. No customer's name is empty.
+const nobody = ""
+
+// A deleted track whose readings are still on the disk, from this time on. All that it had count
+// toward its owner's quota until the last has gone.
+data Leftover { from: Second, owner: Customer = nobody, reading_count: Size = 0 }
+
+data LeftoverIndexes { owner: store.Index<Customer> }
+
+LeftoverIndexes is store.Indexes<TrackId, Leftover> {
+  fn add_keys(edit self, _id: TrackId, leftover: Leftover) {
+    @owner.add_amount(leftover.owner, leftover.reading_count)
+  }
+}
 
 pub type State {
   tracks: store.Table<(Customer, Name), Track> = store.Table(),
   readings: store.Table<(TrackId, Second), Row, store.OnDisk> = store.Table(),
   stamps: store.Table<(TrackId, Size), Stamp, store.OnDisk> = store.Table(),  // by upload number
-  leftovers: store.Table<TrackId, Leftover> = store.Table(),
+  leftovers: store.Table<TrackId, Leftover, store.InMemory, LeftoverIndexes> = store.Table(),
   last_track_id: TrackId = 0,
   highest_deleted: store.Table<Customer, Serial> = store.Table(),
 }
@@ -210,6 +222,13 @@ fn State.check_quota(self, customer: Customer, quota: Quota) {
   counts = @tracks.all().under(customer).map(row => row.value().reading_count)
   if counts.size > quota.tracks { fail Refusal.quota("{quota.tracks} tracks") }
   if counts.sum() > quota.readings { fail Refusal.quota("{quota.readings} readings") }
+
+  deleted_tracks = @leftovers.count_by(it => it.owner, customer)
+  deleted_readings = @leftovers.sum_by(it => it.owner, customer)
+  if counts.size + deleted_tracks > quota.tracks
+      or counts.sum() + deleted_readings > quota.readings {
+    fail Refusal.clearing
+  }
 }
 
 // ## Reading a track as it was
@@ -316,20 +335,35 @@ pub fn State.delete(edit self, customer: Customer, animal: Name) {
 
   track = @tracks.get((customer, animal)) else fail Refusal.no_track(animal)
   @tracks.remove((customer, animal))
-  @leftovers.insert(track.id, Leftover { from: 0 })
+  @leftovers.insert(track.id, Leftover {
+    from: 0,
+    owner: customer,
+    reading_count: track.reading_count,
+  })
+
   @highest_deleted.put(customer, max(@highest_deleted.get(customer) else 0, track.serial))
 }
 
 pub fn State.has_leftovers(self) -> Bool { @leftovers.size() > 0 }
 
-// Removes up to `limit` readings of a deleted track, and the stamps of their uploads.
-pub fn State.sweep(edit self, limit: Size) {
+// Owners take turns, so that nobody's quota waits for all of another's readings to be removed.
+pub fn State.next_to_sweep(self, last: Customer?) -> Customer? {
+  @owner_after(last) else @owner_after(none)
+}
+
+fn State.owner_after(self, last: Customer?) -> Customer? {
+  [leftover] = @leftovers.all_by(it => it.owner).after(last).limit(1).values() else return none
+  leftover.owner
+}
+
+// Removes up to `limit` readings of a track that `owner` deleted, and the stamps of their uploads.
+pub fn State.sweep(edit self, owner: Customer, limit: Size) {
   claim if (old self).is_valid() { @is_valid() and keeps_versions(old self, self) }
   claim every customer: Customer {
     if (old self).is_valid() { look_the_same(old self, self, customer) }
   }
 
-  [(id, leftover)] = @leftovers.all().limit(1).to_list() else return
+  [(id, leftover)] = @leftovers.all_with_key(it => it.owner, owner).limit(1).to_list() else return
 
   // Starting where the last batch ended saves stepping over all that has been removed.
   rows = @readings.all().under(id).from((id, leftover.from)).limit(limit).to_list()
@@ -348,7 +382,7 @@ pub fn State.sweep(edit self, limit: Size) {
   }
 
   if rows.last() is some(((_, time), _)) {
-    @leftovers.put(id, Leftover { from: time })
+    @leftovers.put(id, Leftover { ..leftover, from: time })
   } else {
     @leftovers.remove(id)
   }

@@ -52,12 +52,30 @@ test "sweeping removes all of a deleted track's readings, and no others" {
   for _ in 0..2 { _ = state.add("ann", "elk", [3]) }
   _ = state.add("bo", "elk", [0])
   state.delete("ann", "elk")
-  expect state.add("ann", "elk", [0, 1, 2, 3]) == 4
+  expect state.upload("ann", "elk", readings_at([0, 1, 2, 3]), Moment.epoch()) == 4
 
   batch_size = each(1, 2, 3, 4)
-  while state.has_leftovers() { state.sweep(batch_size) }
+  while state.has_leftovers() { state.sweep("ann", batch_size) }
   expect state.readings.all().keys() == [(2, 0), (3, 0), (3, 1), (3, 2), (3, 3)]
   expect state.stamps.all().keys() == [(2, 1), (3, 1)]
+}
+
+test "customers take turns to be swept, however much the first has deleted" {
+  var state = State {}
+  for (customer, count) in [("bo", 4), ("cy", 1), ("ann", 2)] {
+    for time in 0..count { _ = state.add(customer, "elk", [time]) }
+    state.delete(customer, "elk")
+  }
+
+  // A track's last turn finds no more readings.
+  var turns = List<Customer>()
+  while state.next_to_sweep(turns.last()) is some(owner) {
+    state.sweep(owner, 1)
+    turns.push(owner)
+  }
+
+  expect turns == ["ann", "bo", "cy", "ann", "bo", "cy", "ann", "bo", "bo", "bo"]
+  expect not state.has_leftovers()
 }
 
 test "a version's pages leave out later uploads" {
@@ -107,20 +125,26 @@ data Step { is_anns: Bool, change: Change, clock: Few }
 
 // Returns the reply. The quota is tiny, since one that counted others' tracks would only show
 // there.
-fn State.apply(edit self, customer: Customer, step: Step, late_by: Duration = 0s) -> Outcome<Size> {
+fn State.apply(
+  edit self,
+  customer: Customer,
+  step: Step,
+  late_by: Duration = 0s,
+  quota: Quota = Quota { tracks: 2, readings: 4 },
+) -> Outcome<Size> {
   var draft = copy self
   reply = outcome(() => match step.change {
     :upload(animal, times, latitude) => {
       readings = times.map(time => Reading { time, place: Place { latitude, longitude: 0 } })
       now = Moment.from_seconds(step.clock) + late_by
-      draft.upload(customer, animal.name, readings, now, Quota { tracks: 2, readings: 4 })
+      draft.upload(customer, animal.name, readings, now, quota)
     }
     :delete(animal) => {
       draft.delete(customer, animal.name)
       0
     }
     :sweep => {
-      draft.sweep(1)
+      draft.sweep(customer, 1)
       0
     }
   })
@@ -243,7 +267,7 @@ test "across a restore, a version keeps its readings, or is refused if it was lo
     if count == kept.size + lost.size { (state, still_there) = (copy backup, copy in_backup) }
 
     // The clock may go back, but no two steps have the same microsecond.
-    _ = state.apply("ann", step, late_by: 1us * count)
+    _ = state.apply("ann", step, late_by: 1us * count, quota: Quota {})
     if step.change is :delete(animal) { still_there.retain(each => each.animal != animal.name) }
     for (version, page) in state.first_pages("ann", 9) {
       given.push((version, page))
