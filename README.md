@@ -74,6 +74,7 @@ These proofs use the server's own code to place an animal between two readings a
 - No change that the server makes, including any that's added later, alters what an earlier marker searches. Once its track is deleted, the marker is refused for good.
 - An upload doesn't make a refused marker work again, unless the clock shows the very microsecond of the upload that the marker names.
 - An upload that succeeds adds all of its readings to the track, and no others. A delete removes only the track that it names.
+- A deleted track stays on record, in full and against its own customer alone, until none of its readings is left. Adding those records up, and so keeping each customer within their limits, is only tested.
 
 The proofs about changes start from an empty store, and take it that data from earlier releases is as consistent. Restoring a backup is only tested. The store also checks, on every change, that a reading is never altered, and is only removed after its track is deleted.
 
@@ -85,7 +86,7 @@ That other customers make no difference to what your own upload stores, to its r
 
 **Only tested.** The proofs stop at [session.stet](src/session.stet), which passes the signed-in customer to the store, hands its pages to a search, and writes the lines. So these are only tested:
 - Signing in, the protocol, the limits, and when an upload is accepted or refused.
-- That a deleted track's readings leave the disk.
+- That a deleted track's readings leave the disk, and that customers take turns at that.
 - That an upload is saved whole or not at all, and that a confirmed one survives a crash.
 - What a client is told when the disk fails, and that a search which fails that way can be continued for exactly the rest.
 

@@ -101,6 +101,8 @@ pub State is saved_state.Stored {
     if not tx.skips_proof {
       proved require if before.is_valid() { after.is_valid() }
       proved require if before.is_valid() { keeps_versions(before, after) }
+      proved require if before.is_valid() { keeps_counting(before, after) }
+      proved require if before.is_valid() { counts_only_own(before, after) }
     }
   }
 }
@@ -358,6 +360,8 @@ fn State.owner_after(self, last: Customer?) -> Customer? {
 
 // Removes up to `limit` readings of a track that `owner` deleted, and the stamps of their uploads.
 pub fn State.sweep(edit self, owner: Customer, limit: Size) {
+  require limit > 0
+  claim if (old self).is_valid() { keeps_counting(old self, self) }
   claim if (old self).is_valid() { @is_valid() and keeps_versions(old self, self) }
   claim every customer: Customer {
     if (old self).is_valid() { look_the_same(old self, self, customer) }
@@ -367,7 +371,15 @@ pub fn State.sweep(edit self, owner: Customer, limit: Size) {
 
   // Starting where the last batch ended saves stepping over all that has been removed.
   rows = @readings.all().under(id).from((id, leftover.from)).limit(limit).to_list()
-  for (key, row) in rows {
+  prove every time: Second {
+    if leftover.from <= time and @readings.row((id, time)) is not none {
+      rows.size > 0
+        and (time >= rows[rows.size - 1].0.1 or any i in 0..rows.size { rows[i].0 == (id, time) })
+    }
+  }
+
+  for done, (key, row) in rows {
+    invariant every i in 0..done { @readings.row(rows[i].0) is none }
     invariant every other: (TrackId, Second) {
       @readings.row(other) == (old @readings).row(other)
         or (other.0 == id and @readings.row(other) is none)

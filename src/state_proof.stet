@@ -48,10 +48,42 @@ pub spec fn keeps_versions(before: State, after: State) -> Bool {
   }
 }
 
+// ## What counts toward a quota
+
+// A track that's deleted goes on counting in full, for its own customer, until it has no readings.
+pub spec fn keeps_counting(before: State, after: State) -> Bool {
+  (every key: (Customer, Name) {
+    if before.tracks.row(key) is some(track) and after.tracks.row(key)?.id != track.id {
+      after.leftovers.row(track.id)
+        == Leftover { from: 0, owner: key.0, reading_count: track.reading_count }
+    }
+  })
+    and every id: TrackId {
+      if before.leftovers.row(id) is some(was) {
+        match after.leftovers.row(id) {
+          some(now) => now == Leftover { ..was, from: now.from }
+          none => every time: Second { after.readings.row((id, time)) is none }
+        }
+      }
+    }
+}
+
+// A deleted track only begins to count for a customer whose track it was.
+pub spec fn counts_only_own(before: State, after: State) -> Bool {
+  every id: TrackId {
+    if after.leftovers.row(id) is some(leftover) and before.leftovers.row(id) is none {
+      any animal: Name { before.tracks.row((leftover.owner, animal))?.id == id }
+    }
+  }
+}
+
 // ## What's true of every saved state
 
 pub spec fn State.is_valid(self) -> Bool {
-  @tracks_are_apart() and @ids_are_used_once() and @rows_are_in_the_latest_version()
+  @tracks_are_apart()
+    and @ids_are_used_once()
+    and @rows_are_in_the_latest_version()
+    and @sweeps_skip_nothing()
 }
 
 // No two tracks share their readings, and no track's are being swept.
@@ -78,6 +110,14 @@ spec fn State.rows_are_in_the_latest_version(self) -> Bool {
       if @tracks.row(key) is some(track) and @readings.row((track.id, time)) is some(row) {
         row.upload <= track.uploads
       }
+    }
+  }
+}
+
+spec fn State.sweeps_skip_nothing(self) -> Bool {
+  every key: (TrackId, Second) {
+    if @leftovers.row(key.0) is some(leftover) and key.1 < leftover.from {
+      @readings.row(key) is none
     }
   }
 }
