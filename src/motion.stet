@@ -147,8 +147,10 @@ proof fn was_falling(a: Motion, b: Motion, from: Int, to: Int) {
 proof fn highest_at_an_end(a: Motion, b: Motion, from: Int, to: Int) {
   spec highest = max(exact_separation(a, b, from), exact_separation(a, b, to))
   claim every time in from..=to { exact_separation(a, b, time) <= highest } by {
-    // At each second, the separation either rises from there on, or has been falling until then.
+    // At each second, the separation either rises from there on,
     keeps_rising(a, b, time, to)
+
+    // or has been falling until then.
     was_falling(a, b, from, time)
   }
 }
