@@ -4,7 +4,7 @@ import sim
 import tasks
 import server/scenarios {
   checkpoint, close, main_host, move_clock, power_loss, send_sigterm, set_disk_fault, start, wait,
-  write_bytes, write_bytes_until,
+  write_bytes, write_bytes_until, write_file,
 }
 import ./reading { format_time, Second }
 
@@ -1013,4 +1013,34 @@ test "a customer's deleted track is cleared away without waiting for all of anot
     expect upload("bo", "wolf", 1) == "OK 1"
     expect not since.was_logged("the readings of deleted tracks have been removed")
   })
+}
+
+// The release before `clearing` saved 5 readings each for elk and wolf, gave out this marker beside
+// the first of their two encounters, and was stopped just after it deleted a bear's 3 readings.
+const earlier_data = embed "../test/earlier_data/"
+
+const earlier_marker = "2020-01-01T00:01:29Z/hB5lToXpyiDNg5E10Trmdhg8GVDDAIJUMF7R4Bta4QtehMYNIRtlIt"
+  + "hdHlf3Eg56ZAYBRHdvbGYeV_cSDnpkBoTGDSEbZSLYXR4p9BIOemQGAUNlbGseKfQSDnpkBg/f4115fd9"
+
+test "an earlier release's marker works, and what it deleted is cleared away and counts for nobody" {
+  scenarios.run(
+    () => main_with_limits(quota: Quota { tracks: 3, readings: 11 }),
+    autostart: false,
+    settings: settings,
+    () => {
+      for (name, contents) in earlier_data { write_file("data/{name}", contents) }
+      since = checkpoint()
+      start([])
+      sign_in("tool")
+      expect send("tool", "TRACKS") == "OK 2\nTRACK elk 5\nTRACK wolf 5"
+      expect upload("tool", "bear", 1) == "OK 1"
+      expect not since.was_logged("the readings of deleted tracks have been removed")
+
+      wait(10s)
+      expect since.was_logged("the readings of deleted tracks have been removed")
+      output = send("tool", "CONTINUE s {earlier_marker}")
+      expect encounters_in(output, "s") == ["2020-01-01T00:02:58Z 2020-01-01T00:03:02Z"]
+      expect output.ends_with("DONE s")
+    },
+  )
 }

@@ -19,6 +19,7 @@ MAX_LINE_SIZE = 1 << 20
 START = datetime.datetime(2020, 1, 1)
 CRITERIA = "distance=50 min_duration=0 max_gap=60"
 OVER_4 = "ERR quota the limit is 4 connections"
+CLEARING = "ERR clearing deleted tracks are still being removed, so try again later"
 
 
 def stamp(second):
@@ -232,6 +233,28 @@ def an_ended_connection_stops_counting():
     assert Client(sign_in=False).ask(f"AUTH {TOKEN}") == OVER_4
 
 
+def a_deleted_track_counts_toward_the_10_000():
+    settings = {"TOKENS": f"cy:{TOKEN}"}
+    kill_and_restart(**settings)
+    client = Client()
+    for first in range(0, 10_000, 100):
+        client.send("\n".join(f"UPLOAD a{first + i} {stamp(0)},0,0" for i in range(100)))
+        assert [client.lines.readline() for _ in range(100)] == ["OK 1\n"] * 100
+
+    kill_and_restart(**settings)  # Nothing is cleared away in the next 5 seconds.
+    client = Client()
+    assert client.ask("DELETE a0") == "OK"
+    upload_new = f"UPLOAD new {stamp(0)},0,0"
+    assert client.ask(upload_new) == CLEARING
+    assert client.ask(f"UPLOAD a1 {stamp(1)},0,0") == "OK 1"
+
+    deadline = time.monotonic() + 60
+    while (reply := client.ask(upload_new)) == CLEARING and time.monotonic() < deadline:
+        time.sleep(0.1)
+    assert reply == "OK 1"
+    assert client.ask(f"UPLOAD another {stamp(0)},0,0") == "ERR quota the limit is 10000 tracks"
+
+
 server = start_server()
 try:
     for check in [
@@ -248,6 +271,7 @@ try:
         a_full_server_turns_away_only_the_newcomer,
         one_customer_gets_half_of_the_connections,
         an_ended_connection_stops_counting,
+        a_deleted_track_counts_toward_the_10_000,
     ]:
         began = time.monotonic()
         check()
