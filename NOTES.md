@@ -27,6 +27,7 @@ None.
 - A client may send 4 MiB ahead while it isn't reading its results. Past that, the server waits for it to read.
 - A client that closes only its sending side still gets all of its results, and its connection counts toward the customer's limit until they've been sent.
 - A customer's tokens all share one limit on connections. A sign-in past it isn't a wrong token, and doesn't disturb the customer's other connections.
+- A connection counts for nobody until it signs in. Ones that send nothing can fill the server for 5 seconds, and then give way to newcomers.
 - A shutdown doesn't wait for searches. They're continued from their markers.
 - A search needs two different animals, and its id is free again once it has ended. Canceling one that has ended is refused with `no_search`.
 - A search's first marker shows 1970-01-01T00:00:00Z, and one with nothing left to search may show 9999-12-31T23:59:59Z. Two markers in a row may show the same time.

@@ -55,7 +55,7 @@ These lines can come between replies. Each search sends its encounters in order 
 
 **Deleted tracks** count toward both of those limits until the server has cleared them away, even across a restart. An upload that would fit but for them gets `ERR clearing`, and can be sent again later. One that wouldn't fit anyway gets `ERR quota`, and a `conflict` comes before either. An upload that only repeats stored readings still gets `OK 0`, and no `DELETE` is refused for this.
 
-**Connections.** The server has room for 32 connections for each GB of its memory (`STET_MEMORY`). A customer may be signed in on half of them, rounded down, and on at least one. Past that, `AUTH` gets `ERR quota the limit is N connections`, and the connection is closed. If `TOKENS` names only one customer, that customer may have them all. Several customers together can still fill the server, and a newcomer then gets `BYE full`.
+**Connections.** The server has room for 32 connections for each GB of its memory (`STET_MEMORY`), or fewer if it may open few files. A customer may be signed in on half of them, rounded down, and on at least one. Past that, `AUTH` gets `ERR quota the limit is N connections`, and the connection is closed. If `TOKENS` names only one customer, that customer may have them all. Several customers together can still fill the server, and a newcomer then gets `BYE full`.
 
 ## What's proved and what's tested
 The proofs assume that nothing panics, as on an overflow, and that Stet's store and libraries do what they claim. `stet prove --list-claims` lists them.
