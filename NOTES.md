@@ -14,10 +14,16 @@ None.
 8. No one customer can take the connections that the others need, and a connection that has ended never counts against me.
 9. What I have stored, together with what I've deleted and is still waiting to be cleared, never exceeds my limits.
 10. What another customer stores or deletes never counts toward my limits.
+11. For each of its pairs, a herd search gives me exactly the encounters that `SEARCH` gives, whichever other animals are in it and in whatever order I name them.
+12. Continuing a herd search from any of its markers never repeats, splits or loses an encounter of any pair.
+13. When a herd's marker shows a time, I already have every pair's encounters that ended before then.
 
 ## Other rules that a user would notice
 - A continued search doesn't see later uploads, since a late reading could join an encounter that was already sent to the next one.
-- A search is for one pair of animals. A tool starts a search for each pair that it wants.
+- `SEARCH` is for one pair of animals. `HERD` is for every pair in a list, or every pair across two lists, and counts as one search.
+- `HERD` checks its names and their number, then its criteria, its tracks, its id, the limit of 64 searches, and last the limit of 4. A continued herd search counts toward both limits.
+- The order of the names or of the two lists makes no difference to a roll. The same animals in other pairs have another roll.
+- A continued herd search goes back over the encounters that were open at its marker. Until it has found where they began, its `PROGRESS` lines repeat one marker.
 - A brief parting ends an encounter, even one second apart or without a position.
 - Times are whole seconds. A finer one is refused, and not rounded.
 - Customers don't share tracks. Each signs in with a token, and has animals of their own.
@@ -32,7 +38,7 @@ None.
 - A search needs two different animals, and its id is free again once it has ended. Canceling one that has ended is refused with `no_search`.
 - A search's first marker shows 1970-01-01T00:00:00Z, and one with nothing left to search may show 9999-12-31T23:59:59Z. Two markers in a row may show the same time.
 - Deleting a track fails a running search when it next needs to read that track. One that has read enough already finishes normally.
-- Another customer's marker is refused, unless you have two animals of the same names whose tracks were begun and added to in the same microseconds as theirs. It then searches your own.
+- Another customer's marker is refused, unless you have animals of the same names whose tracks were begun and added to in the same microseconds as theirs. It then searches your own.
 - A marker whose upload was lost by restoring a backup stays refused, even if the same readings are sent again. Start the search again.
 - All of a deleted track's readings count until the last of them has been cleared away. A track that an earlier release deleted counts for nobody.
 - Clearing begins within 5 seconds of a delete, and customers take turns, 5,000 readings at a time. So another customer's deletes can slow mine, but I don't wait for all of theirs.
