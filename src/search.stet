@@ -5,65 +5,12 @@ import ./encounters { Encounter, Progress, Step }
 import ./estimate { end_of_time, Gap, Leg, Stretch }
 import ./guarantees { Places }
 import ./marker { Marker }
+import ./reader { fetch, Reader }
 import ./reading { last_second, Reading, Second }
 import ./state { Page, Version }
 
-// The part of one track that has been read. `behind` is the latest reading that the search has
-// reached, and `ahead` has those that follow it, up to the time `unread_from`.
-type Reader { behind: Reading? = none, ahead: Deque<Reading> = Deque(), unread_from: Second? = 0 }
-
-fn Reader.is_used_up(self) -> Bool { @ahead.is_empty() and @unread_from is not none }
-
-// Returns none if it takes another page to know.
-fn Reader.stretch_at(edit self, time: Int, max_gap: Gap) -> Stretch? {
-  require 0 <= time < end_of_time
-  claim (result is none) == @is_used_up()
-  claim @unread_from == old @unread_from and @ahead.size <= old @ahead.size
-  claim every track: Places {
-    if (old self).is_true_to(track, max_gap, time) {
-      @is_true_to(track, max_gap, time)
-        and if result is some(stretch) { guarantees.describes(stretch, track, max_gap, time) }
-    }
-  }
-
-  while @ahead.first() is some(first) and first.time <= time { @behind = @ahead.pop_front() }
-
-  prove every track: Places {
-    if @is_true_to(track, max_gap, time) and not @is_used_up() {
-      if Leg { from: @behind, to: @ahead.first() }.stretch_at(time, max_gap) returns stretch {
-        guarantees.describes(stretch, track, max_gap, time)
-      }
-    }
-  } by {
-    gives_the_tracks_stretch(self, track, max_gap, time)
-  }
-
-  if @is_used_up() { return none }
-  Leg { from: @behind, to: @ahead.first() }.stretch_at(time, max_gap)
-}
-
-// Returns where to read from, if the last page has been used up. A reading that's more than
-// `max_gap` old says nothing about `time` or later, so the search can start anywhere in a track.
-fn Reader.page_wanted(self, time: Int, max_gap: Gap) -> Second? {
-  if @ahead.is_empty() { max(try @unread_from, time - max_gap) } else { none }
-}
-
-fn Reader.add(edit self, page: Page) {
-  claim @behind == old @behind and @unread_from == page.next
-  claim @ahead.items() == (old @ahead).items() + page.readings
-
-  for each in page.readings { @ahead.push_back(each) }
-  @unread_from = page.next
-}
-
-// The claims about a turn name this function, since they can't name a parameter's calls.
-fn fetch<E>(version: Version, from: Second, read_page: fn(Version, Second) -> Page fails E) -> Page
-    fails E {
-  read_page(version, from)
-}
-
 // The readers are only a cache. A search that's made from another's marker goes on in the same way.
-pub type Search { pub readonly marker: Marker, a: Reader = Reader {}, b: Reader = Reader {} }
+pub type Search { pub readonly marker: Marker, a: Reader = Reader(), b: Reader = Reader() }
 
 pub fn Search.new(marker: Marker) -> Search {
   claim result.marker == marker

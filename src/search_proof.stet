@@ -58,10 +58,6 @@ pub spec fn Search.work_done(self) -> Int {
   @marker.progress.next + @a.work_done() + @b.work_done()
 }
 
-spec fn Reader.work_done(self) -> Int {
-  2 * (@unread_from else last_second + 1) + if @ahead.is_empty() { 1 } else { 0 }
-}
-
 // ## What a client can rely on
 // In these, `found` is all that a search has sent since it began, over any number of turns and
 // continuations. `stays_exact` joins those up.
@@ -197,35 +193,4 @@ pub spec fn Search.is_true_to(self, tracks: Tracks) -> Bool {
   is_true_marker(@marker, tracks)
     and @a.is_true_to(tracks.a, max_gap, time)
     and @b.is_true_to(tracks.b, max_gap, time)
-}
-
-// The reader has only the track's readings. It may have skipped those that are too old to matter.
-spec fn Reader.is_true_to(self, track: Places, max_gap: Gap, time: Int) -> Bool {
-  opaque
-
-  (reached, unread) = (@behind?.time else -1, @unread_from else last_second + 1)
-  (if @behind is some(behind) {
-    behind.time <= time and track.get(behind.time) == behind.place
-  })
-    and reached < unread
-    and guarantees.are_readings_of(@ahead.items(), track, reached + 1, unread)
-    and guarantees.has_every_reading(
-      @ahead.items(),
-      track,
-      max(reached + 1, time - max_gap),
-      unread,
-    )
-}
-
-proof fn gives_the_tracks_stretch(reader: Reader, track: Places, max_gap: Gap, time: Int) {
-  require 0 <= time < end_of_time
-
-  spec leg = Leg { from: reader.behind, to: reader.ahead.first() }
-  claim if reader.is_true_to(track, max_gap, time)
-      and (leg.to is some(to) and to.time > time or leg.to is none and reader.unread_from is none)
-      and leg.stretch_at(time, max_gap) returns stretch {
-    guarantees.describes(stretch, track, max_gap, time)
-  }
-
-  guarantees.a_stretch_describes_its_track(track, max_gap, time)
 }
