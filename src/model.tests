@@ -62,3 +62,25 @@ pub fn encounters_of(a: [Reading], b: [Reading], criteria: Criteria) -> List<Enc
 
   found.filter(each => each.last - each.first >= criteria.min_duration)
 }
+
+pub data Meeting { encounter: Encounter, a: Text, b: Text }
+
+// A herd search of the first `split` animals with the rest, or with each other if that's all.
+pub fn meetings_of(
+  names: [Text],
+  tracks: [List<Reading>],
+  split: Int,
+  criteria: Criteria,
+) -> List<Meeting> {
+  var found = List<Meeting>()
+  for i, a in tracks {
+    for j, b in tracks {
+      if names[i] >= names[j] or (split < tracks.size and (i < split) == (j < split)) { continue }
+      for encounter in encounters_of(a, b, criteria) {
+        found.push(Meeting { encounter, a: names[i], b: names[j] })
+      }
+    }
+  }
+
+  found.sorted_by(each => (each.encounter.last, each.a[..], each.b[..]))
+}

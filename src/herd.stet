@@ -1,0 +1,118 @@
+// Searches many pairs at once, a turn at a time. Each pair takes the same steps as in a search of
+// its own, and the one that's furthest behind goes next. So encounters are found in the order that
+// they end, and each track is read just once, for all of its pairs.
+import ./encounters { Encounter, Progress }
+import ./estimate { Gap, Stretch }
+import ./reader { fetch, Reader }
+import ./reading { last_second, Second }
+import ./roll { Index, max_animals, Roll }
+import ./state { Page, Version }
+
+// Reading a page counts as this many of a turn's steps.
+const steps_per_page = 200
+
+// ## The order of the steps
+
+// One pair's step at one second. It finds the encounter that ended in the second before, if any.
+pub data Position { time: Int = 0, a: Index = 0, b: Index = 0 } where 0 <= time <= last_second + 1
+
+// Steps are taken in order of time, and then of the two names.
+fn rank(time: Int, a: Index, b: Index) -> Int { (time * max_animals + a) * max_animals + b }
+
+data Pair { a: Index, b: Index, progress: Progress }
+
+fn Pair.rank(self) -> Int { rank(@progress.next, @a, @b) }
+
+fn goes_before(one: Pair, other: Pair) -> Bool { one.rank() < other.rank() }
+
+// ## Animals
+
+// An animal's latest stretch is kept, since all of its pairs need it.
+type Animal { reader: Reader = Reader(), stretch: Stretch = Stretch { motion: none, until: 0 } }
+
+// Returns none if it had to read a page, and has to be asked again.
+fn Animal.stretch_at<E>(
+  edit self,
+  version: Version,
+  time: Int,
+  max_gap: Gap,
+  read_page: fn(Version, Second) -> Page fails E,
+) -> Stretch? fails E {
+  if time < @stretch.until { return @stretch }
+  if @reader.stretch_at(time, max_gap) is some(stretch) {
+    @stretch = stretch
+    return stretch
+  }
+
+  from = @reader.page_wanted(time, max_gap) else panic("the reader is used up")
+  @reader.add(fetch(version, from, read_page))
+  none
+}
+
+// ## Turns
+
+pub type Herd {
+  pub readonly roll: Roll,
+  pub readonly position: Position,  // the latest step
+  pairs: Heap<Pair>,
+  animals: List<Animal>,
+}
+
+pub fn Herd.new(roll: Roll) -> Herd {
+  var pairs = List<Pair>()
+  for b in 0..roll.members.size {
+    for a in 0..b {
+      if roll.has_pair(a, b) { pairs.push(Pair { a, b, progress: Progress {} }) }
+    }
+  }
+
+  animals = List.filled(roll.members.size, Animal {})
+  Herd { roll, position: Position {}, pairs: Heap.of(pairs, goes_before), animals }
+}
+
+fn Herd.next_pair(self) -> Pair? {
+  pair = try @pairs.peek()
+  if pair.progress.is_finished() { none } else { pair }
+}
+
+pub fn Herd.is_finished(self) -> Bool { @next_pair() is none }
+
+// An encounter, and the step that found it, which says whose it is.
+pub data Found { encounter: Encounter, position: Position }
+
+pub fn Herd.take_turn<E>(
+  edit self,
+  max_steps: Size,
+  read_page: fn(Version, Second) -> Page fails E,
+) -> List<Found> fails E {
+  var found = List<Found>(), steps = 0
+  while steps < max_steps and @next_pair() is some(pair) {
+    time = pair.progress.next
+    match (@stretch_at(pair.a, time, read_page), @stretch_at(pair.b, time, read_page)) {
+      (some(a), some(b)) => {
+        if @step(pair, a, b) is some(ended) { found.push(ended) }
+        steps += 1
+      }
+      else => steps += steps_per_page
+    }
+  }
+
+  found
+}
+
+fn Herd.stretch_at<E>(
+  edit self,
+  index: Index,
+  time: Int,
+  read_page: fn(Version, Second) -> Page fails E,
+) -> Stretch? fails E {
+  @animals[index].stretch_at(@roll.members[index].version, time, @roll.criteria.max_gap, read_page)
+}
+
+// Moves the next pair on, given its animals' stretches.
+fn Herd.step(edit self, pair: Pair, a: Stretch, b: Stretch) -> Found? {
+  step = pair.progress.step(a, b, @roll.criteria)
+  @pairs.replace_first(Pair { ..pair, progress: step.progress }, goes_before)
+  @position = Position { time: pair.progress.next, a: pair.a, b: pair.b }
+  Found { encounter: try step.encounter, position: @position }
+}

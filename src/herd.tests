@@ -1,0 +1,110 @@
+import ./encounters { Criteria }
+import ./model { fix, Meeting, Move, Question }
+import ./reading { Reading }
+import ./state { State }
+
+// Small pages and turns put their edges inside encounters, gaps and legs.
+type Few = Int where 1 <= it <= 4
+type Pace = single_steps(page_size: Few) | long_turns(page_size: Few)
+
+fn Pace.page_size(self) -> Few {
+  match self {
+    :single_steps(size) | :long_turns(size) => size
+  }
+}
+
+// They aren't in order, and one begins with another.
+const names: List<Text> = ["fox", "elk-2", "Wolf", "elk"]
+
+fn save(tracks: [List<Reading>]) -> State {
+  var saved = State.new()
+  for i, track in tracks { _ = saved.upload("ann", names[i], track, Moment.epoch()) }
+  saved
+}
+
+fn roll_of(saved: State, first: [Text], second: [Text], criteria: Criteria) -> Roll {
+  Roll(
+    first.map(name => saved.latest_version("ann", name)),
+    second.map(name => saved.latest_version("ann", name)),
+    criteria,
+  )
+}
+
+// Every position that a client could be given, each with the number of meetings that precede it.
+data Transcript { meetings: List<Meeting> = [], positions: List<(Size, Position)> = [] }
+
+fn run(saved: State, roll: Roll, pace: Pace) -> Transcript {
+  var herd = Herd(roll), transcript = Transcript {}
+  while not herd.is_finished() {
+    turn = herd.take_turn(if pace is :single_steps(_) { 1 } else { 1_000 }, (version, start) => {
+      saved.page("ann", version, start, pace.page_size())
+    })
+
+    for Found { encounter, position } in turn {
+      (a, b) = (roll.name(position.a), roll.name(position.b))
+      transcript.meetings.push(Meeting { encounter, a, b })
+      transcript.positions.push((transcript.meetings.size, position))
+    }
+
+    transcript.positions.push((transcript.meetings.size, herd.position))
+  }
+
+  transcript
+}
+
+type Split = Int where 1 <= it <= 4
+
+// The animals from `split` on are the second list.
+fn check(tracks: [List<Reading>], split: Split, criteria: Criteria, pace: Pace) {
+  saved = save(tracks)
+  (first, second) = (names[..split], names[split..tracks.size])
+  roll = roll_of(saved, first, second, criteria)
+  expect roll_of(saved, first.reversed(), second.reversed(), criteria) == roll
+  expect second.is_empty() or roll_of(saved, second, first, criteria) == roll
+
+  expected = model.meetings_of(names, tracks, split, criteria)
+  whole = run(saved, roll, pace)
+  expect whole.meetings == expected
+  for (sent, position) in whole.positions {
+    expect expected[sent..].all(each => each.encounter.last >= position.time - 1)
+  }
+}
+
+test "a herd search finds the model's encounters for each of its pairs, in order" (
+  herd: [[Move; 6]; 4],
+  split: Split,
+  question: Question,
+  pace: Pace,
+) {
+  set_time_limit(120s)
+  check(herd.map(moves => model.track(moves)), split, question.criteria(), pace)
+}
+
+test "a pair that stays together, or a collar that died, holds back nothing" {
+  together = List.filled_by(100, time => fix(time, 0))
+  visitor = List.filled_by(100, time => fix(time, if time % 10 == 5 { 0 } else { 50 }))
+  tracks = [together, together, visitor, [fix(0, 0), fix(1, 0)]]
+  criteria = Criteria { distance: 20_000, min_duration: 0, max_gap: 60 }
+  check(tracks, 4, criteria, each(:single_steps(1), :long_turns(4)))
+
+  saved = save(tracks)
+  whole = run(saved, roll_of(saved, names, [], criteria), :single_steps(4))
+  expect (whole.positions.map(((_, position)) => position.time)).is_sorted()
+  for time in 0..=100 {
+    expect whole.positions.any(((_, position)) => position.time == time)
+  }
+}
+
+test "each page of a track is read once, for all of its pairs" {
+  saved = save(List.filled(4, List.filled_by(100, time => fix(time, 0))))
+  criteria = Criteria { distance: 0, min_duration: 0, max_gap: 60 }
+  var herd = Herd(roll_of(saved, names, [], criteria)), pages = 0
+  while not herd.is_finished() {
+    _ = herd.take_turn(1_000, (version, start) => {
+      pages += 1
+      saved.page("ann", version, start, 10)
+    })
+  }
+
+  expect pages == 4 * 10
+}
