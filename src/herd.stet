@@ -1,6 +1,10 @@
 // Searches many pairs at once, a turn at a time. Each pair takes the same steps as in a search of
 // its own, and the one that's furthest behind goes next. So encounters are found in the order that
 // they end, and each track is read just once, for all of its pairs.
+//
+// A marker has no room to say when each open encounter began. So a continued search starts just
+// before its marker, and takes the pairs that are close there further and further back, until it
+// has seen each of them apart.
 import ./encounters { Encounter, Progress }
 import ./estimate { Gap, Stretch }
 import ./reader { fetch, Reader }
@@ -8,8 +12,11 @@ import ./reading { last_second, Second }
 import ./roll { Index, max_animals, Roll }
 import ./state { Page, Version }
 
-// Reading a page counts as this many of a turn's steps.
+// Reading a page, or a rewind, counts as this many of a turn's steps.
 const steps_per_page = 200
+
+// Each rewind goes this many times as far back as the last.
+const rewind_factor = 8
 
 // ## The order of the steps
 
@@ -19,9 +26,16 @@ pub data Position { time: Int = 0, a: Index = 0, b: Index = 0 } where 0 <= time 
 // Steps are taken in order of time, and then of the two names.
 fn rank(time: Int, a: Index, b: Index) -> Int { (time * max_animals + a) * max_animals + b }
 
+fn Position.rank(self) -> Int { rank(@time, @a, @b) }
+
 data Pair { a: Index, b: Index, progress: Progress }
 
 fn Pair.rank(self) -> Int { rank(@progress.next, @a, @b) }
+
+// A pair that has been close ever since `origin`, where it started, may have been close before.
+fn Pair.lacks_its_start(self, origin: Int) -> Bool {
+  origin > 0 and (@progress.close_since else @progress.next) == origin
+}
 
 fn goes_before(one: Pair, other: Pair) -> Bool { one.rank() < other.rank() }
 
@@ -53,21 +67,25 @@ fn Animal.stretch_at<E>(
 
 pub type Herd {
   pub readonly roll: Roll,
-  pub readonly position: Position,  // the latest step
+  pub readonly position: Position,  // what steps up to this one find has been reported
+  origin: Int,                      // the earliest second that any pair has started from
   pairs: Heap<Pair>,
   animals: List<Animal>,
 }
 
-pub fn Herd.new(roll: Roll) -> Herd {
+pub fn Herd.new(roll: Roll, position: Position) -> Herd {
+  origin = max(position.time - 1, 0)
   var pairs = List<Pair>()
   for b in 0..roll.members.size {
     for a in 0..b {
-      if roll.has_pair(a, b) { pairs.push(Pair { a, b, progress: Progress {} }) }
+      if roll.has_pair(a, b) {
+        pairs.push(Pair { a, b, progress: Progress { next: origin } })
+      }
     }
   }
 
   animals = List.filled(roll.members.size, Animal {})
-  Herd { roll, position: Position {}, pairs: Heap.of(pairs, goes_before), animals }
+  Herd { roll, position, origin, pairs: Heap.of(pairs, goes_before), animals }
 }
 
 fn Herd.next_pair(self) -> Pair? {
@@ -87,6 +105,12 @@ pub fn Herd.take_turn<E>(
 ) -> List<Found> fails E {
   var found = List<Found>(), steps = 0
   while steps < max_steps and @next_pair() is some(pair) {
+    if pair.rank() > @position.rank() and pair.lacks_its_start(@origin) {
+      @rewind()
+      steps += steps_per_page
+      continue
+    }
+
     time = pair.progress.next
     match (@stretch_at(pair.a, time, read_page), @stretch_at(pair.b, time, read_page)) {
       (some(a), some(b)) => {
@@ -113,6 +137,24 @@ fn Herd.stretch_at<E>(
 fn Herd.step(edit self, pair: Pair, a: Stretch, b: Stretch) -> Found? {
   step = pair.progress.step(a, b, @roll.criteria)
   @pairs.replace_first(Pair { ..pair, progress: step.progress }, goes_before)
+  if pair.rank() <= @position.rank() { return none }
+
   @position = Position { time: pair.progress.next, a: pair.a, b: pair.b }
   Found { encounter: try step.encounter, position: @position }
+}
+
+// Starts the pairs that lack their start again, from further back. The others wait where they are.
+fn Herd.rewind(edit self) {
+  origin = max(@position.time - (@position.time - @origin) * rewind_factor, 0)
+  pairs = @pairs.unordered().map(pair => {
+    if pair.lacks_its_start(@origin) {
+      Pair { ..pair, progress: Progress { next: origin } }
+    } else {
+      pair
+    }
+  })
+
+  @origin = origin
+  @pairs = Heap.of(pairs, goes_before)
+  @animals = List.filled(@animals.size, Animal {})
 }

@@ -31,12 +31,17 @@ fn roll_of(saved: State, first: [Text], second: [Text], criteria: Criteria) -> R
 }
 
 // Every position that a client could be given, each with the number of meetings that precede it.
-data Transcript { meetings: List<Meeting> = [], positions: List<(Size, Position)> = [] }
+data Transcript {
+  meetings: List<Meeting> = [],
+  positions: List<(Size, Position)> = [],
+  pages: Map<Text, Int> = Map(),  // how many were read of each track
+}
 
-fn run(saved: State, roll: Roll, pace: Pace) -> Transcript {
-  var herd = Herd(roll), transcript = Transcript {}
+fn run(saved: State, roll: Roll, pace: Pace, from: Position = Position {}) -> Transcript {
+  var herd = Herd(roll, from), transcript = Transcript {}
   while not herd.is_finished() {
     turn = herd.take_turn(if pace is :single_steps(_) { 1 } else { 1_000 }, (version, start) => {
+      transcript.pages.increment(version.animal)
       saved.page("ann", version, start, pace.page_size())
     })
 
@@ -54,9 +59,11 @@ fn run(saved: State, roll: Roll, pace: Pace) -> Transcript {
 
 type Split = Int where 1 <= it <= 4
 
-// The animals from `split` on are the second list.
-fn check(tracks: [List<Reading>], split: Split, criteria: Criteria, pace: Pace) {
-  saved = save(tracks)
+// Checks a whole search against the model, and then continues it from each of its positions, after
+// every missing second has been filled in with a reading that's somewhere else. The animals from
+// `split` on are the second list.
+fn check(tracks: [List<Reading>], split: Split, criteria: Criteria, pace: Pace, later_pace: Pace) {
+  var saved = save(tracks)
   (first, second) = (names[..split], names[split..tracks.size])
   roll = roll_of(saved, first, second, criteria)
   expect roll_of(saved, first.reversed(), second.reversed(), criteria) == roll
@@ -65,19 +72,28 @@ fn check(tracks: [List<Reading>], split: Split, criteria: Criteria, pace: Pace) 
   expected = model.meetings_of(names, tracks, split, criteria)
   whole = run(saved, roll, pace)
   expect whole.meetings == expected
-  for (sent, position) in whole.positions {
+
+  for i, track in tracks {
+    seconds = List.filled_by((track.last()?.time else 0) + 3, time => time)
+    missing = seconds.filter(time => not track.any(each => each.time == time))
+    _ = saved.upload("ann", names[i], missing.map(time => fix(time, 9)), Moment.epoch())
+  }
+
+  for (sent, position) in Set.of(whole.positions) {
     expect expected[sent..].all(each => each.encounter.last >= position.time - 1)
+    expect run(saved, roll, later_pace, position).meetings == expected[sent..]
   }
 }
 
-test "a herd search finds the model's encounters for each of its pairs, in order" (
+test "from any position, a herd search finds just the rest of the model's encounters, in order" (
   herd: [[Move; 6]; 4],
   split: Split,
   question: Question,
   pace: Pace,
+  later_pace: Pace,
 ) {
   set_time_limit(120s)
-  check(herd.map(moves => model.track(moves)), split, question.criteria(), pace)
+  check(herd.map(moves => model.track(moves)), split, question.criteria(), pace, later_pace)
 }
 
 test "a pair that stays together, or a collar that died, holds back nothing" {
@@ -85,7 +101,7 @@ test "a pair that stays together, or a collar that died, holds back nothing" {
   visitor = List.filled_by(100, time => fix(time, if time % 10 == 5 { 0 } else { 50 }))
   tracks = [together, together, visitor, [fix(0, 0), fix(1, 0)]]
   criteria = Criteria { distance: 20_000, min_duration: 0, max_gap: 60 }
-  check(tracks, 4, criteria, each(:single_steps(1), :long_turns(4)))
+  check(tracks, 4, criteria, each(:single_steps(1), :long_turns(4)), :long_turns(4))
 
   saved = save(tracks)
   whole = run(saved, roll_of(saved, names, [], criteria), :single_steps(4))
@@ -98,7 +114,7 @@ test "a pair that stays together, or a collar that died, holds back nothing" {
 test "each page of a track is read once, for all of its pairs" {
   saved = save(List.filled(4, List.filled_by(100, time => fix(time, 0))))
   criteria = Criteria { distance: 0, min_duration: 0, max_gap: 60 }
-  var herd = Herd(roll_of(saved, names, [], criteria)), pages = 0
+  var herd = Herd(roll_of(saved, names, [], criteria), Position {}), pages = 0
   while not herd.is_finished() {
     _ = herd.take_turn(1_000, (version, start) => {
       pages += 1
@@ -107,4 +123,37 @@ test "each page of a track is read once, for all of its pairs" {
   }
 
   expect pages == 4 * 10
+}
+
+test "continuing near the end goes back only over the pairs that have long been together" {
+  together = List.filled_by(4_000, time => fix(time, 0))
+  visitor = List.filled_by(4_000, time => fix(time, if time % 10 < 5 { 0 } else { 50 }))
+  saved = save([together, together, visitor, visitor.map(each => fix(each.time, 100))])
+  roll = roll_of(saved, names, [], Criteria { distance: 20_000, min_duration: 0, max_gap: 1 })
+  whole = run(saved, roll, :long_turns(4))
+  (sent, position) = whole.positions.first_where(((_, each)) => each.time >= 3_985)
+    else panic("the search gets that far")
+
+  rest = run(saved, roll, :long_turns(4), position)
+  expect rest.meetings == whole.meetings[sent..]
+  expect rest.meetings.last()?.encounter == Encounter { first: 0, last: 3_999 }
+  for name in names[2..] { expect whole.pages[name] == 1_000 and rest.pages[name] < 20 }
+}
+
+// A client can forge a marker, and upload readings from anywhere at any time.
+test "from any position at all, a herd search finds what the whole one does after it" (
+  herd: [[Reading; 2]; 3],
+  criteria: Criteria,
+  from: Position,
+) {
+  set_time_limit(120s)
+  saved = save(herd.map(track => copy track[..if track[0].time == track[1].time { 1 } else { 2 }]))
+  roll = roll_of(saved, names[..3], [], criteria)
+  sorted = names[..3].sorted()
+  later = run(saved, roll, :long_turns(4)).meetings.filter(each => {
+    (a, b) = (sorted.find(each.a) else panic("a name"), sorted.find(each.b) else panic("a name"))
+    (each.encounter.last + 1, a, b) > (from.time, from.a, from.b)
+  })
+
+  expect run(saved, roll, :long_turns(4), from).meetings == later
 }
