@@ -23,6 +23,9 @@ const rewind_factor = 8
 // One pair's step at one second. It finds the encounter that ended in the second before, if any.
 pub data Position { time: Int = 0, a: Index = 0, b: Index = 0 } where 0 <= time <= last_second + 1
 
+// Every encounter that ended before this time was found by this step or an earlier one.
+pub fn Position.complete_before(self) -> Second { max(@time - 1, 0) }
+
 // Steps are taken in order of time, and then of the two names.
 fn rank(time: Int, a: Index, b: Index) -> Int { (time * max_animals + a) * max_animals + b }
 

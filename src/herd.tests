@@ -80,7 +80,7 @@ fn check(tracks: [List<Reading>], split: Split, criteria: Criteria, pace: Pace, 
   }
 
   for (sent, position) in Set.of(whole.positions) {
-    expect expected[sent..].all(each => each.encounter.last >= position.time - 1)
+    expect expected[sent..].all(each => each.encounter.last >= position.complete_before())
     expect run(saved, roll, later_pace, position).meetings == expected[sent..]
   }
 }

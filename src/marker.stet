@@ -22,7 +22,7 @@ pub fn Marker.text(self) -> Text {
 
 // The time is for the client to read. The checksum catches damage, but not forgery, which could
 // only spoil the forger's own search.
-fn spell(time: Second, contents: [u8]) -> Text {
+pub fn spell(time: Second, contents: [u8]) -> Text {
   "{format_time(time)}/{codec.base64_url(contents)}/{crc.crc32(0, contents).hex(8)}"
 }
 
@@ -35,7 +35,7 @@ pub fn parse(text: Str) -> Marker? {
   if spell(marker.complete_before(), contents) == text { marker } else { none }
 }
 
-fn contents_of(text: Str) -> List<u8>? {
+pub fn contents_of(text: Str) -> List<u8>? {
   claim if text.parts('/').get(1) is some(word) {
     result == codec.base64_decoded_strict(word, codec.base64_url_safe)
   }

@@ -1,4 +1,5 @@
 // A roll says what a herd search is for: its tracks, which pairs of them, and its criteria.
+import bytes { Bytes }
 import ./encounters { Criteria }
 import ./state { Version }
 
@@ -12,6 +13,8 @@ pub data Member { version: Version, group: Index }
 
 // The members are in order of name.
 pub data Roll { members: List<Member>, criteria: Criteria } where members.size <= max_animals
+
+pub Roll is Bytes
 
 // With no second list, every animal is a group of its own. The order of the names, or of the two
 // lists, makes no difference to the roll.
