@@ -426,6 +426,158 @@ test "a connection runs 64 searches at once, and refuses one more" {
   })
 }
 
+// ## Herd searches
+
+const usual = "distance=100 min_duration=300 max_gap=3600"
+const all_five = "wolf,fox,elk,calf,bear"
+
+// Two readings, on the day and the meridian of all these tests.
+fn walk(from: Str, from_latitude: F64, to: Str, to_latitude: F64) -> Text {
+  "2026-05-01T{from}Z,{from_latitude},-110.2 2026-05-01T{to}Z,{to_latitude},-110.2"
+}
+
+const elks_walk = walk("06:00:00", 44.9, "07:00:00", 44.9)
+const bears_walk = walk("06:00:00", 45.9, "07:00:00", 45.9)
+
+fn with_five_animals(scene: fn()) {
+  with_server(() => {
+    expect send("tool", "UPLOAD elk {elks_walk}") == "OK 2"
+    expect send("tool", "UPLOAD calf {elks_walk}") == "OK 2"
+    expect send("tool", "UPLOAD fox {walk("06:20:00", 44.9, "06:30:00", 44.9)}") == "OK 2"
+    expect send("tool", "UPLOAD wolf {walk("06:10:00", 44.896, "06:50:00", 44.904)}") == "OK 2"
+    expect send("tool", "UPLOAD bear {bears_walk}") == "OK 2"
+    scene()
+  })
+}
+
+const five_meetings: List<Text> = [
+  "06:20:00 06:30:00 calf fox",
+  "06:20:00 06:30:00 elk fox",
+  "06:25:31 06:34:29 calf wolf",
+  "06:25:31 06:34:29 elk wolf",
+  "06:00:00 07:00:00 calf elk",
+]
+
+// Returns the encounters of the search h, which has to have finished, without their dates.
+fn meetings_in(output: Str) -> List<Text> {
+  expect output.ends_with("\nDONE h")
+  encounters_in(output, "h").map(each => each.replace("2026-05-01T", "").replace("Z ", " "))
+}
+
+test "a herd search sends every pair's encounters in order, however the animals are named" {
+  with_five_animals(() => {
+    for names in [all_five, "bear,calf,elk,fox,wolf", "elk,wolf,bear,fox,calf"] {
+      expect meetings_in(send("tool", "HERD h {names} {usual}")) == five_meetings
+    }
+  })
+}
+
+test "with two lists, only the pairs across them are searched" {
+  with_five_animals(() => {
+    for lists in ["wolf,fox elk,calf", "elk,calf wolf,fox"] {
+      expect meetings_in(send("tool", "HERD h {lists} {usual}")) == five_meetings[..4]
+    }
+
+    expect meetings_in(send("tool", "HERD h bear calf,elk,fox,wolf {usual}")) == []
+  })
+}
+
+test "a herd search applies the criteria" {
+  with_five_animals(() => {
+    brief: List<Text> = ["06:25:31 06:30:00 fox wolf"]
+    expect meetings_in(send("tool", "HERD h {all_five} distance=100 min_duration=0 max_gap=3600"))
+      == five_meetings[..2] + brief + five_meetings[2..]
+    expect meetings_in(send("tool", "HERD h {all_five} distance=100 min_duration=0 max_gap=3599"))
+      == ["06:00:00 06:00:00 calf elk", brief[0], "07:00:00 07:00:00 calf elk"]
+  })
+}
+
+// They're as long as a name can be, and in order.
+fn long_names(count: Int) -> List<Text> {
+  List.filled_by(count, i => "x".repeat(61) + i.zero_pad(3))
+}
+
+test "a herd search that can't be run is refused for the first reason that applies" {
+  with_five_animals(() => {
+    too_many = long_names(101)
+    for (lists, reply) in [
+      ("elk,,fox", "bad_name "),
+      ("elk,fox,", "bad_name "),
+      ("elk,elk fox,e/k", "bad_name "),
+      ("e/k", "bad_name "),
+      ("elk,fox,elk", "same_animal "),
+      ("elk,fox fox,wolf", "same_animal "),
+      ("yak elk,elk", "same_animal "),
+      ("{too_many.join(",")},elk,elk", "same_animal "),
+      ("elk", "usage "),
+      ("yak", "usage "),
+      ("", "usage "),
+      ("elk fox wolf", "usage "),
+      ("{too_many.join(",")}", "quota the limit is 100 animals"),
+      ("{too_many[..50].join(",")} {too_many[50..].join(",")}", "quota the limit is 100 animals"),
+      ("elk,yak,ibex", "no_track there are no readings for yak"),
+      ("elk,yak ibex", "no_track there are no readings for yak"),
+      ("elk yak,ibex", "no_track there are no readings for yak"),
+    ] {
+      expect send("tool", "HERD h {lists} {usual}").starts_with("ERR {reply}")
+    }
+
+    expect send("tool", "HERD h/1 elk,fox {usual}").starts_with("ERR bad_name ")
+    expect send("tool", "HERD h elk,fox distance=1 min_duration=0 max_gap=0")
+      .starts_with("ERR bad_criterion max_gap ")
+
+    sign_in("bo", bo_token)
+    expect send("bo", "HERD h {all_five} {usual}") == "ERR no_track there are no readings for wolf"
+  })
+}
+
+test "herd searches share a connection's ids and its 64 searches, and 4 may run at once" {
+  set_time_limit(120s)
+  with_server(() => {
+    flights = List.filled_by(3, i => at(i * 100_000, F64(i % 2) * 170.0)).join(" ")
+    for animal in ["tern", "skua"] { expect send("tool", "UPLOAD {animal} {flights}") == "OK 3" }
+
+    words = "tern skua distance=1 min_duration=0 max_gap=100000"
+    first: List<Text> = [
+      "SEARCH s", "HERD s", "HERD h0", "SEARCH h0", "HERD h1", "HERD h2", "HERD h3", "HERD h4",
+    ]
+    rest = List.filled_by(60, i => "SEARCH s{i}") + ["HERD h4"]
+    requests = (first + rest).map(each => "{each} {words}") + ["CANCEL h3", "HERD h4 {words}"]
+
+    output = send("tool", requests.join("\n"))
+    expect output.lines().filter(line => line.starts_with("ERR ")) == [
+      "ERR id_in_use a search with that id is running on this connection",
+      "ERR id_in_use a search with that id is running on this connection",
+      "ERR quota the limit is 4 herd searches at once",
+      "ERR quota the limit is 64 searches at once",
+      "ERR quota the limit is 64 searches at once",
+    ]
+    expect output.count("DONE ") == 64 and output.count("DONE h") == 4
+  })
+}
+
+test "a herd search that races two uploads sees the tracks as they stood at one moment" {
+  with_server(() => {
+    for animal in ["elk", "fox", "wolf"] {
+      expect send("tool", "UPLOAD {animal} {at(0, 0.0)}") == "OK 1"
+    }
+
+    expect send("tool", "UPLOAD elk {at(600, 0.0)}") == "OK 1"
+    sign_in("uploader")
+    (output, _) = simulate(
+      only: [],
+      () => tasks.all(
+        () => send("tool", "HERD h elk fox,wolf {criteria}"),
+        () => send("uploader", "UPLOAD fox {at(600, 0.0)}\nUPLOAD wolf {at(600, 0.0)}"),
+      ),
+    )
+
+    // It can't have the wolf's upload without the fox's, which came first.
+    found = meetings_in(output).map(each => each.cut_last(' ').1 else panic("it ends with a name"))
+    expect ["fox wolf", "fox wolf fox", "fox wolf fox wolf"].has(found.join(" "))
+  })
+}
+
 // ## Restoring a backup
 
 // Backs the data up, runs `lose`, and restores the backup. Each start has a connection of its own:

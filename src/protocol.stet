@@ -4,9 +4,13 @@ import ./estimate { Gap }
 import ./marker { Marker }
 import ./reading { Reading }
 import ./refusal { Refusal }
+import ./roll { max_animals }
 
 pub const max_line_size = 1 << 20
 const max_readings_per_upload = 5_000  // An upload is one change, and other writers wait for it.
+
+const herd_usage =
+  "HERD id animal,animal,... [animal,...] " + "distance=METERS min_duration=SECONDS max_gap=SECONDS"
 
 const name_characters =
   ascii_set_where(c => c is 'a'..='z' | 'A'..='Z' | '0'..='9' | '.' | '-' | '_')
@@ -18,6 +22,7 @@ pub type Request =
   | list_tracks
   | delete(animal: Name)
   | search(id: Name, a: Name, b: Name, criteria: Criteria)
+  | herd(id: Name, first: List<Name>, second: List<Name>, criteria: Criteria)
   | cancel(id: Name)
   | resume(id: Name, from: Marker)
 
@@ -40,6 +45,9 @@ pub fn parse(line: [u8]) -> Request {
     ["SEARCH", ..] => fail Refusal.usage(
       "SEARCH id animal animal distance=METERS min_duration=SECONDS max_gap=SECONDS"
     )
+    ["HERD", id, _, _, _, _] | ["HERD", id, _, _, _, _, _] =>
+      parse_herd(parse_name(id), words[2..words.size - 3], words.last_items(3))
+    ["HERD", ..] => fail Refusal.usage(herd_usage)
     ["CANCEL", id] => :cancel(parse_name(id))
     ["CANCEL", ..] => fail Refusal.usage("CANCEL id")
     ["CONTINUE", id, from] =>
@@ -50,6 +58,26 @@ pub fn parse(line: [u8]) -> Request {
 }
 
 fn parse_name(word: Str) -> Name { Name.of(word) else fail Refusal.bad_name }
+
+fn parse_herd(id: Name, lists: [Str], criteria: [Str]) -> Request {
+  // A line can have half a million names, so none is kept until their number has been checked.
+  var names = Set<Str>(), has_repeat = false
+  for list in lists {
+    for word in list.split(',') {
+      _ = parse_name(word)
+      if not names.add(word) { has_repeat = true }
+    }
+  }
+
+  if has_repeat { fail Refusal.same_animal }
+  if names.size < 2 { fail Refusal.usage(herd_usage) }
+  if names.size > max_animals { fail Refusal.quota("{max_animals} animals") }
+
+  second = if lists.get(1) is some(list) { parse_names(list) } else { List<Name>() }
+  :herd(id, parse_names(lists[0]), second, parse_criteria(criteria))
+}
+
+fn parse_names(list: Str) -> List<Name> { list.split(',').list().map(word => parse_name(word)) }
 
 fn parse_readings(words: [Str]) -> List<Reading> {
   if words.size > max_readings_per_upload {

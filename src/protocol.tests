@@ -1,5 +1,5 @@
 test "a command with any words after it is parsed or refused, in one line" (words: [Text]) {
-  command = each("UPLOAD", "TRACKS", "DELETE", "SEARCH s a b", "CANCEL", "CONTINUE s")
+  command = each("UPLOAD", "TRACKS", "DELETE", "SEARCH s a b", "HERD s a,b", "CANCEL", "CONTINUE s")
   _ = parse("{command} {words.join(" ")}") catch reason {
     expect reason is not :unknown_command and not reason.describe().has('\n')
   }

@@ -12,14 +12,14 @@ pub type Index = Int where 0 <= it < max_animals
 pub data Member { version: Version, group: Index }
 
 // The members are in order of name.
-pub data Roll { members: List<Member>, criteria: Criteria } where members.size <= max_animals
+pub data Roll { members: List<Member>, criteria: Criteria } where 2 <= members.size <= max_animals
 
 pub Roll is Bytes
 
 // With no second list, every animal is a group of its own. The order of the names, or of the two
 // lists, makes no difference to the roll.
 pub fn Roll.new(first: [Version], second: [Version], criteria: Criteria) -> Roll {
-  require first.size + second.size <= max_animals
+  require 2 <= first.size + second.size <= max_animals
 
   versions = (first + second).sorted_by(version => version.animal[..])
   members = List.filled_by(versions.size, i => {

@@ -1,20 +1,29 @@
 // A signed-in client's requests and running searches, as lines in and lines out.
 import error
 import server/store
+import ./herd { Herd, Position }
+import ./herd_marker { Fingerprint, HerdMarker }
 import ./marker { Marker }
 import ./protocol { Name, Request }
-import ./reading { format_time }
+import ./reading { format_time, Second }
 import ./refusal { Refusal }
+import ./roll { Roll }
 import ./search { Search }
-import ./state { Customer, database, Quota }
+import ./state { Customer, database, Page, Quota, Version }
 
 const max_searches = 64
+const max_herd_searches = 4
 
 // These keep a turn to about a millisecond.
 const page_size = 1_000
 const steps_per_turn = 2_000
 
-type Running { id: Name, search: Search }
+// A large herd has smaller pages, so that it holds at most this many readings.
+const readings_per_herd = 25_000
+
+type AnySearch = pair(Search) | herd(Herd, Fingerprint)
+
+type Running { id: Name, search: AnySearch }
 
 // The search that's first in line has the next turn.
 pub type Session { customer: Customer, quota: Quota, searches: List<Running> = [] }
@@ -71,9 +80,21 @@ fn Session.carry_out(edit self, request: Request) -> Text {
 
       @start(id, from)
     }
+    :herd(id, first, second, criteria) => {
+      roll = store.read_state(
+        database.state(),
+        saved => Roll(
+          first.map(animal => saved.latest_version(@customer, animal)),
+          second.map(animal => saved.latest_version(@customer, animal)),
+          criteria,
+        ),
+      )
+
+      @start_herd(id, roll, Position {})
+    }
     :cancel(id) => {
       position = @searches.find_where(running => running.id == id) else fail Refusal.no_search
-      "OK {@searches.remove(position).search.marker.text()}\n"
+      "OK {@searches.remove(position).search.marker_text()}\n"
     }
     :resume(id, from) => {
       store.read_state(database.state(), saved => {
@@ -98,10 +119,26 @@ fn report_store_failure(failure: error.Error) -> Text {
 // ## Searches
 
 fn Session.start(edit self, id: Name, from: Marker) -> Text {
+  @check_room_for(id)
+  @searches.push(Running { id, search: :pair(Search(from)) })
+  "OK {from.text()}\n"
+}
+
+fn Session.start_herd(edit self, id: Name, roll: Roll, from: Position) -> Text {
+  @check_room_for(id)
+  if @searches.count(running => running.search is :herd(_, _)) >= max_herd_searches {
+    fail Refusal.quota("{max_herd_searches} herd searches at once")
+  }
+
+  search = AnySearch.herd(Herd(roll, from), herd_marker.fingerprint(roll))
+  reply = "OK {search.marker_text()} {herd_marker.roll_text(roll)}\n"
+  @searches.push(Running { id, search })
+  reply
+}
+
+fn Session.check_room_for(self, id: Name) {
   if @searches.any(running => running.id == id) { fail Refusal.id_in_use }
   if @searches.size >= max_searches { fail Refusal.quota("{max_searches} searches at once") }
-  @searches.push(Running { id, search: Search(from) })
-  "OK {from.text()}\n"
 }
 
 pub fn Session.has_searches(self) -> Bool { not @searches.is_empty() }
@@ -129,20 +166,55 @@ pub fn Session.take_turn(edit self) -> Text {
 
 // Each encounter has a marker on its own line, so that a connection can't be lost between the two.
 fn Running.take_turn(edit self, customer: Customer) -> Text {
-  turn = @search.take_turn(steps_per_turn, (version, from) => {
-    store.read_state(database.state(), saved => saved.page(customer, version, from, page_size))
-  })
-
   var lines = ""
-  for found in turn {
-    (first, last) = (format_time(found.encounter.first), format_time(found.encounter.last))
-    lines.add("ENCOUNTER {@id} {first} {last} {found.marker.text()}\n")
+  match edit @search {
+    :pair(search) => {
+      turn = search.take_turn(steps_per_turn, (version, from) => {
+        read_page(customer, version, from, page_size)
+      })
+
+      for found in turn {
+        (first, last) = (format_time(found.encounter.first), format_time(found.encounter.last))
+        lines.add("ENCOUNTER {@id} {first} {last} {found.marker.text()}\n")
+      }
+    }
+    :herd(search, roll) => {
+      size = min(page_size, readings_per_herd / search.roll.members.size)
+      turn = search.take_turn(steps_per_turn, (version, from) => {
+        read_page(customer, version, from, size)
+      })
+
+      for found in turn {
+        (first, last) = (format_time(found.encounter.first), format_time(found.encounter.last))
+        (a, b) = (search.roll.name(found.position.a), search.roll.name(found.position.b))
+        after = HerdMarker { roll, position: found.position }
+        lines.add("ENCOUNTER {@id} {first} {last} {a} {b} {after.text()}\n")
+      }
+    }
   }
 
   lines
     + if @search.is_finished() {
       "DONE {@id}\n"
     } else {
-      "PROGRESS {@id} {@search.marker.text()}\n"
+      "PROGRESS {@id} {@search.marker_text()}\n"
     }
+}
+
+fn read_page(customer: Customer, version: Version, from: Second, size: Size) -> Page {
+  store.read_state(database.state(), saved => saved.page(customer, version, from, size))
+}
+
+fn AnySearch.is_finished(self) -> Bool {
+  match self {
+    :pair(search) => search.is_finished()
+    :herd(search, _) => search.is_finished()
+  }
+}
+
+fn AnySearch.marker_text(self) -> Text {
+  match self {
+    :pair(search) => search.marker.text()
+    :herd(search, roll) => HerdMarker { roll, position: search.position }.text()
+  }
 }
