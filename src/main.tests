@@ -578,6 +578,175 @@ test "a herd search that races two uploads sees the tracks as they stood at one 
   })
 }
 
+// ## Continuing a herd search
+
+// Returns the first marker and the roll, from the reply that begins the output.
+fn marker_and_roll(output: Str) -> (Text, Text) {
+  ["OK", marker, roll] = output.lines()[0].words().list() else panic("it was refused")
+  (marker, roll)
+}
+
+fn encounter_lines(output: Str) -> List<Text> {
+  output.lines().filter(line => line.starts_with("ENCOUNTER ")).map(line => copy line)
+}
+
+fn marker_on(line: Str) -> Text { last_marker("{line}\n") }
+
+test "from each of its markers, a herd search sends the very lines that followed it" {
+  with_five_animals(() => {
+    output = send("tool", "HERD h {all_five} {usual}")
+    (start, roll) = marker_and_roll(output)
+    lines = encounter_lines(output)
+    for sent, from in [start] + lines.map(line => marker_on(line)) {
+      rest = send("tool", "CONTINUE h {from} {roll}")
+      expect marker_and_roll(rest) == (from, roll)
+      expect encounter_lines(rest) == lines[sent..] and rest.ends_with("\nDONE h")
+    }
+  })
+}
+
+test "after an upload and a restart, a herd's marker gives the rest, with open encounters whole" {
+  with_five_animals(() => {
+    output = send("tool", "HERD h {all_five} {usual}")
+    (from, roll) = (marker_on(encounter_lines(output)[0]), marker_and_roll(output).1)
+    expect from.starts_with("2026-05-01T06:30:00Z/")
+
+    expect send("tool", "UPLOAD elk 2026-05-01T06:30:00Z,45.5,-110.2") == "OK 1"
+    if each(true, false) { power_loss() } else { send_sigterm() }
+    start([])
+    sign_in("later")
+    expect meetings_in(send("later", "CONTINUE h {from} {roll}")) == five_meetings[1..]
+    expect meetings_in(send("later", "HERD h {all_five} {usual}")) != five_meetings
+  })
+}
+
+test "a herd's marker is refused without its own roll, for another customer, or after a delete" {
+  with_five_animals(() => {
+    output = send("tool", "HERD h {all_five} {usual}")
+    (from, roll) = (last_marker(output), marker_and_roll(output).1)
+    other_roll = marker_and_roll(send("tool", "HERD h wolf,fox elk,calf {usual}")).1
+    pair_marker = last_marker(send("tool", "SEARCH s elk wolf {usual}"))
+    for words in [from, "{from} {other_roll}", "{from} {roll[1..]}", "{pair_marker} {roll}"] {
+      expect send("tool", "CONTINUE k {words}").starts_with("ERR bad_marker ")
+    }
+
+    expect send("tool", "CONTINUE k {from} {roll} {roll}").starts_with("ERR usage ")
+
+    sign_in("bo", bo_token)
+    expect send("bo", "CONTINUE k {from} {roll}").starts_with("ERR stale_marker ")
+
+    (animal, readings) = each(("bear", bears_walk), ("elk", elks_walk))
+    expect send("tool", "DELETE {animal}") == "OK"
+    expect send("tool", "UPLOAD {animal} {readings}") == "OK 2"
+    expect send("tool", "CONTINUE k {from} {roll}")
+      == "ERR stale_marker the track of {animal} that was being searched is gone"
+  })
+}
+
+test "100 animals that part in one second come in order, and can be continued from among them" {
+  set_time_limit(120s)
+  with_server(() => {
+    names = long_names(100)
+    uploads = names.map(name => "UPLOAD {name} {elks_walk}")
+    expect send("tool", uploads.join("\n")).count("OK 2") == 100
+
+    var expected = List<Text>()
+    for i, a in names {
+      for b in names[i + 1..] { expected.push("06:00:00 07:00:00 {a} {b}") }
+    }
+
+    output = send("tool", "HERD h {names.reversed().join(",")} {usual}")
+    expect expected.size == 4_950 and meetings_in(output) == expected
+    expect output.words().all(word => not word.has('/') or word.size <= 200)
+
+    from = marker_on(encounter_lines(output)[1_999])
+    expect meetings_in(send("tool", "CONTINUE h {from} {marker_and_roll(output).1}"))
+      == expected[2_000..]
+  })
+}
+
+// A calf never leaves the elk that the wolf visits, and a fox's collar stops after one visit.
+fn upload_visited_herd(visits: Int) {
+  upload_visits(visits)
+  calf = List.filled_by(2 * visits + 1, minute => at(minute * 60, 0.0))
+  expect send("tool", "UPLOAD calf {calf.join(" ")}") == "OK {calf.size}"
+  expect send("tool", "UPLOAD fox {calf[..3].join(" ")}") == "OK 3"
+}
+
+const visited_herd = "HERD h wolf,elk,fox,calf {criteria}"
+
+test "a herd search gives what its pairs' searches give, and its markers' times keep up" {
+  with_server(() => {
+    upload_visited_herd(1_200)
+    var expected = List<Text>()
+    for pair in ["calf elk", "calf fox", "calf wolf", "elk fox", "elk wolf", "fox wolf"] {
+      found = encounters_in(send("tool", "SEARCH s {pair} {criteria}"), "s")
+      expected.append(found.map(times => "{times} {pair}"))
+    }
+
+    expected.sort_by(each => each.cut(' ').1 else panic("the last second follows the first"))
+    output = send("tool", visited_herd)
+    expect encounters_in(output, "h") == expected
+
+    lines = output.lines()
+    expect lines.count(line => line.starts_with("PROGRESS ")) >= 2
+    ends = [format_time(0)] + expected.map(each => copy each.words().list()[1])
+    var sent = 0
+    for line in lines[1..lines.size - 1] {
+      if line.starts_with("ENCOUNTER ") { sent += 1 }
+      shown = marker_on(line).cut('/').0
+      expect ends[sent] <= shown and (sent == expected.size or shown <= ends[sent + 1])
+    }
+  })
+}
+
+test "a herd search that's canceled again and again sends each encounter once" {
+  with_server(() => {
+    upload_visited_herd(1_200)
+    whole = send("tool", visited_herd)
+    (start, roll) = marker_and_roll(whole)
+
+    var from = start, sent = List<Text>()
+    for _ in 0..3 {
+      part = send("tool", "CONTINUE h {from} {roll}\nTRACKS\nTRACKS\nTRACKS\nCANCEL h")
+      ["OK", marker] = (part.lines().last() else "").words().list() else panic("it had ended")
+      expect marker > from
+      from = marker
+      sent.append(encounter_lines(part))
+    }
+
+    expect receive("tool") == ""
+    expect sent + encounter_lines(send("tool", "CONTINUE h {from} {roll}"))
+      == encounter_lines(whole)
+  })
+}
+
+test "continued herd searches count toward the 4, and don't hold up a short search" {
+  with_server(() => {
+    upload_visited_herd(1_200)
+    (from, roll) = marker_and_roll(send("tool", visited_herd))
+    requests = List.filled_by(5, i => "CONTINUE h{i} {from} {roll}")
+    output = send("tool", "{requests.join("\n")}\nSEARCH s fox calf {criteria}")
+    expect output.lines().filter(line => line.starts_with("ERR "))
+      == ["ERR quota the limit is 4 herd searches at once"]
+    expect output.lines().filter(line => line.starts_with("DONE "))
+      == ["DONE s", "DONE h0", "DONE h1", "DONE h2", "DONE h3"]
+  })
+}
+
+test "a herd search fails if a track is deleted, and doesn't pass for complete" {
+  with_server(() => {
+    upload_visited_herd(1_200)
+    whole = encounter_lines(send("tool", visited_herd))
+    output = send("tool", "{visited_herd}\nDELETE wolf")
+    expect output.ends_with(
+      "FAILED h stale_marker the track of wolf that was being searched is gone"
+    )
+    found = encounter_lines(output)
+    expect found == whole[..found.size]
+  })
+}
+
 // ## Restoring a backup
 
 // Backs the data up, runs `lose`, and restores the backup. Each start has a connection of its own:
@@ -621,6 +790,22 @@ test "after a restore, a marker is refused if its upload was lost, and works if 
   })
 }
 
+test "after a restore, a herd's marker is refused for the animal whose upload was lost" {
+  with_five_animals(() => {
+    (kept, kept_roll) = marker_and_roll(send("tool", "HERD h {all_five} {usual}"))
+    late_upload = "UPLOAD fox 2026-05-01T06:40:00Z,44.9,-110.2"
+    output = restore_after(() => {
+      expect send("lost", late_upload) == "OK 1"
+      send("lost", "HERD h {all_five} {usual}")
+    })
+
+    expect send("restored", late_upload) == "OK 1"
+    expect send("restored", "CONTINUE h {last_marker(output)} {marker_and_roll(output).1}")
+      == "ERR stale_marker the track of fox that was being searched is gone"
+    expect meetings_in(send("restored", "CONTINUE h {kept} {kept_roll}")) == five_meetings
+  })
+}
+
 // ## What one customer can learn of another
 
 type Animal = elk | wolf
@@ -632,6 +817,7 @@ type Action =
   | delete(Animal)
   | list
   | search
+  | herd
   | resume(is_anns: Bool)
 
 // The clock is set before each step, so it often stands still or goes back.
@@ -675,12 +861,14 @@ fn check_bo_learns_nothing(steps: [Step]) {
         :delete(animal) => "DELETE {animal.name}"
         :list => "TRACKS"
         :search => "SEARCH s elk wolf {criteria}"
+        :herd => "HERD s elk,wolf {criteria}"
         :resume(from_ann) => "CONTINUE s {markers[if from_ann { 0 } else { 1 }]}"
       }
 
       reply = send_at(tick, if is_anns { "tool" } else { "bo" }, request)
       if reply.has('/') {
-        markers[if is_anns { 0 } else { 1 }] = last_marker(reply)
+        roll = reply.lines()[0].words().get(2) else ""
+        markers[if is_anns { 0 } else { 1 }] = "{last_marker(reply)} {roll}"
       }
 
       if not is_anns { bos_exchanges.push((tick, request, reply)) }
@@ -704,7 +892,7 @@ test "Bo's markers don't show whether Ann has added a track" {
 
 test "whatever Ann does, Bo is sent the same bytes" (steps: [Step; 16]) {
   set_time_limit(120s)
-  last: List<Action> = [:list, :search, :resume(true)]
+  last: List<Action> = [:list, :search, :herd, :resume(true)]
   check_bo_learns_nothing(
     first_steps(true, 1)
       + first_steps(false, 1)
@@ -767,6 +955,25 @@ test "a search that can't read a track fails, and its last marker gives exactly 
     }
 
     expect failures_partway >= 2
+  })
+}
+
+test "a herd search that can't read a track fails, and its last marker gives exactly the rest" {
+  set_time_limit(120s)
+  with_server(() => {
+    upload_visited_herd(2_400)
+    whole = encounter_lines(send("tool", visited_herd))
+    move_to_disk()
+
+    sim.allow_panics(1)
+    flip_a_bit(20)  // This is past the first pages of the elk, whose readings come first.
+    first = send("later", visited_herd)
+    expect first.ends_with("\nFAILED h unavailable continue from the last marker later")
+    expect 0 < encounter_lines(first).size < whole.size
+
+    flip_a_bit(20)
+    rest = send("later", "CONTINUE h {last_marker(first)} {marker_and_roll(first).1}")
+    expect encounter_lines(first) + encounter_lines(rest) == whole
   })
 }
 

@@ -1,10 +1,12 @@
 // Parses a line into a request. README.md describes the protocol.
 import ./encounters { Criteria, Millimeters, Seconds }
 import ./estimate { Gap }
+import ./herd { Position }
+import ./herd_marker
 import ./marker { Marker }
 import ./reading { Reading }
 import ./refusal { Refusal }
-import ./roll { max_animals }
+import ./roll { max_animals, Roll }
 
 pub const max_line_size = 1 << 20
 const max_readings_per_upload = 5_000  // An upload is one change, and other writers wait for it.
@@ -25,6 +27,7 @@ pub type Request =
   | herd(id: Name, first: List<Name>, second: List<Name>, criteria: Criteria)
   | cancel(id: Name)
   | resume(id: Name, from: Marker)
+  | resume_herd(id: Name, roll: Roll, from: Position)
 
 // Returns the token, if the line is the one that a connection has to begin with.
 pub fn parse_sign_in(line: [u8]) -> Str? { (try line.utf8()).strip_prefix("AUTH ") }
@@ -52,7 +55,12 @@ pub fn parse(line: [u8]) -> Request {
     ["CANCEL", ..] => fail Refusal.usage("CANCEL id")
     ["CONTINUE", id, from] =>
       :resume(parse_name(id), marker.parse(from) else fail Refusal.bad_marker)
-    ["CONTINUE", ..] => fail Refusal.usage("CONTINUE id marker")
+    ["CONTINUE", id, marker_word, roll_word] => {
+      name = parse_name(id)
+      (roll, from) = herd_marker.parse(marker_word, roll_word) else fail Refusal.bad_marker
+      :resume_herd(name, roll, from)
+    }
+    ["CONTINUE", ..] => fail Refusal.usage("CONTINUE id marker [roll]")
     else => fail Refusal.unknown_command
   }
 }

@@ -103,6 +103,13 @@ fn Session.carry_out(edit self, request: Request) -> Text {
 
       @start(id, from)
     }
+    :resume_herd(id, roll, from) => {
+      store.read_state(database.state(), saved => {
+        for member in roll.members { saved.check_version(@customer, member.version) }
+      })
+
+      @start_herd(id, roll, from)
+    }
   }
 }
 
