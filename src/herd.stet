@@ -8,7 +8,7 @@
 import ./encounters { Encounter, Progress }
 import ./estimate { Gap, Stretch }
 import ./reader { fetch, Reader }
-import ./reading { last_second, Second }
+import ./reading { last_second, Reading, Second }
 import ./roll { Index, max_animals, Roll }
 import ./state { Page, Version }
 
@@ -47,23 +47,10 @@ fn goes_before(one: Pair, other: Pair) -> Bool { one.rank() < other.rank() }
 // An animal's latest stretch is kept, since all of its pairs need it.
 type Animal { reader: Reader = Reader(), stretch: Stretch = Stretch { motion: none, until: 0 } }
 
-// Returns none if it had to read a page, and has to be asked again.
-fn Animal.stretch_at<E>(
-  edit self,
-  version: Version,
-  time: Int,
-  max_gap: Gap,
-  read_page: fn(Version, Second) -> Page fails E,
-) -> Stretch? fails E {
-  if time < @stretch.until { return @stretch }
-  if @reader.stretch_at(time, max_gap) is some(stretch) {
-    @stretch = stretch
-    return stretch
-  }
-
-  from = @reader.page_wanted(time, max_gap) else panic("the reader is used up")
-  @reader.add(fetch(version, from, read_page))
-  none
+// Returns none if it takes another page to know.
+fn Animal.stretch_at(edit self, time: Int, max_gap: Gap) -> Stretch? {
+  if time >= @stretch.until { @stretch = try @reader.stretch_at(time, max_gap) }
+  @stretch
 }
 
 // ## Turns
@@ -101,11 +88,14 @@ pub fn Herd.is_finished(self) -> Bool { @next_pair() is none }
 // An encounter, and the step that found it, which says whose it is.
 pub data Found { encounter: Encounter, position: Position }
 
+// `read_last` may return a track's last reading at or before a time, which saves reading up to it.
 pub fn Herd.take_turn<E>(
   edit self,
   max_steps: Size,
   read_page: fn(Version, Second) -> Page fails E,
+  read_last: fn(Version, Second) -> Reading? fails E,
 ) -> List<Found> fails E {
+  max_gap = @roll.criteria.max_gap
   var found = List<Found>(), steps = 0
   while steps < max_steps and @next_pair() is some(pair) {
     if pair.rank() > @position.rank() and pair.lacks_its_start(@origin) {
@@ -115,25 +105,39 @@ pub fn Herd.take_turn<E>(
     }
 
     time = pair.progress.next
-    match (@stretch_at(pair.a, time, read_page), @stretch_at(pair.b, time, read_page)) {
+    match (@animals[pair.a].stretch_at(time, max_gap), @animals[pair.b].stretch_at(time, max_gap)) {
       (some(a), some(b)) => {
         if @step(pair, a, b) is some(ended) { found.push(ended) }
         steps += 1
       }
-      else => steps += steps_per_page
+      (a, _) => {
+        @read_more(if a is none { pair.a } else { pair.b }, time, read_page, read_last)
+        steps += steps_per_page
+      }
     }
   }
 
   found
 }
 
-fn Herd.stretch_at<E>(
+fn Herd.read_more<E>(
   edit self,
   index: Index,
   time: Int,
   read_page: fn(Version, Second) -> Page fails E,
-) -> Stretch? fails E {
-  @animals[index].stretch_at(@roll.members[index].version, time, @roll.criteria.max_gap, read_page)
+  read_last: fn(Version, Second) -> Reading? fails E,
+) fails E {
+  version = @roll.members[index].version
+  edit reader = @animals[index].reader
+
+  // Otherwise it would start `max_gap` ago, which may be the whole track, after every rewind.
+  if reader.is_new() and time > 0 and read_last(version, time - 1) is some(last) {
+    reader = Reader.after(last)
+  }
+
+  if reader.page_wanted(time, @roll.criteria.max_gap) is some(from) {
+    reader.add(fetch(version, from, read_page))
+  }
 }
 
 // Moves the next pair on, given its animals' stretches.

@@ -1,6 +1,5 @@
 import ./encounters { Criteria }
 import ./model { fix, Meeting, Move, Question }
-import ./reading { Reading }
 import ./state { State }
 
 // Small pages and turns put their edges inside encounters, gaps and legs.
@@ -40,10 +39,14 @@ data Transcript {
 fn run(saved: State, roll: Roll, pace: Pace, from: Position = Position {}) -> Transcript {
   var herd = Herd(roll, from), transcript = Transcript {}
   while not herd.is_finished() {
-    turn = herd.take_turn(if pace is :single_steps(_) { 1 } else { 1_000 }, (version, start) => {
-      transcript.pages.increment(version.animal)
-      saved.page("ann", version, start, pace.page_size())
-    })
+    turn = herd.take_turn(
+      if pace is :single_steps(_) { 1 } else { 1_000 },
+      (version, start) => {
+        transcript.pages.increment(version.animal)
+        saved.page("ann", version, start, pace.page_size())
+      },
+      (version, time) => saved.last_reading("ann", version, time, pace.page_size()),
+    )
 
     for Found { encounter, position } in turn {
       (a, b) = (roll.name(position.a), roll.name(position.b))
@@ -114,22 +117,16 @@ test "a pair that stays together, or a collar that died, holds back nothing" {
 test "each page of a track is read once, for all of its pairs" {
   saved = save(List.filled(4, List.filled_by(100, time => fix(time, 0))))
   criteria = Criteria { distance: 0, min_duration: 0, max_gap: 60 }
-  var herd = Herd(roll_of(saved, names, [], criteria), Position {}), pages = 0
-  while not herd.is_finished() {
-    _ = herd.take_turn(1_000, (version, start) => {
-      pages += 1
-      saved.page("ann", version, start, 10)
-    })
-  }
-
-  expect pages == 4 * 10
+  whole = run(saved, roll_of(saved, names, [], criteria), :long_turns(4))
+  for name in names { expect whole.pages[name] == 25 }
 }
 
 test "continuing near the end goes back only over the pairs that have long been together" {
   together = List.filled_by(4_000, time => fix(time, 0))
   visitor = List.filled_by(4_000, time => fix(time, if time % 10 < 5 { 0 } else { 50 }))
   saved = save([together, together, visitor, visitor.map(each => fix(each.time, 100))])
-  roll = roll_of(saved, names, [], Criteria { distance: 20_000, min_duration: 0, max_gap: 1 })
+  criteria = Criteria { distance: 20_000, min_duration: 0, max_gap: each(1, reading.last_second) }
+  roll = roll_of(saved, names, [], criteria)
   whole = run(saved, roll, :long_turns(4))
   (sent, position) = whole.positions.first_where(((_, each)) => each.time >= 3_985)
     else panic("the search gets that far")

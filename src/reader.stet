@@ -14,6 +14,13 @@ pub type Reader {
 
 pub fn Reader.new() -> Reader { Reader {} }
 
+// Starts just after a reading, and never reads the earlier ones.
+pub fn Reader.after(reading: Reading) -> Reader {
+  Reader { behind: reading, unread_from: Second.of(reading.time + 1) }
+}
+
+pub fn Reader.is_new(self) -> Bool { @unread_from == 0 }
+
 pub fn Reader.is_used_up(self) -> Bool { @ahead.is_empty() and @unread_from is not none }
 
 // Returns none if it takes another page to know.

@@ -5,7 +5,7 @@ import ./herd { Herd, Position }
 import ./herd_marker { Fingerprint, HerdMarker }
 import ./marker { Marker }
 import ./protocol { Name, Request }
-import ./reading { format_time, Second }
+import ./reading { format_time, Reading, Second }
 import ./refusal { Refusal }
 import ./roll { Roll }
 import ./search { Search }
@@ -187,9 +187,11 @@ fn Running.take_turn(edit self, customer: Customer) -> Text {
     }
     :herd(search, roll) => {
       size = min(page_size, readings_per_herd / search.roll.members.size)
-      turn = search.take_turn(steps_per_turn, (version, from) => {
-        read_page(customer, version, from, size)
-      })
+      turn = search.take_turn(
+        steps_per_turn,
+        (version, from) => read_page(customer, version, from, size),
+        (version, time) => read_last(customer, version, time, size),
+      )
 
       for found in turn {
         (first, last) = (format_time(found.encounter.first), format_time(found.encounter.last))
@@ -210,6 +212,10 @@ fn Running.take_turn(edit self, customer: Customer) -> Text {
 
 fn read_page(customer: Customer, version: Version, from: Second, size: Size) -> Page {
   store.read_state(database.state(), saved => saved.page(customer, version, from, size))
+}
+
+fn read_last(customer: Customer, version: Version, time: Second, size: Size) -> Reading? {
+  store.read_state(database.state(), saved => saved.last_reading(customer, version, time, size))
 }
 
 fn AnySearch.is_finished(self) -> Bool {

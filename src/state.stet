@@ -316,6 +316,23 @@ pub fn State.page(self, customer: Customer, version: Version, from: Second, size
   Page { readings, next: none }
 }
 
+// Returns the version's last reading at or before `time`, if that's within `size` rows.
+pub fn State.last_reading(
+  self,
+  customer: Customer,
+  version: Version,
+  time: Second,
+  size: Size,
+) -> Reading? {
+  id = @track_id(customer, version)
+  for row in @readings.all().under(id).through((id, time)).reversed().limit(size) {
+    Row { place, upload } = row.value()
+    if upload <= version.uploads { return Reading { time: row.key().1, place } }
+  }
+
+  none
+}
+
 // ## Deleting
 
 // The track is gone at once. It may have too many readings for one change, so `sweep` removes them.
