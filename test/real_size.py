@@ -255,9 +255,21 @@ def a_deleted_track_counts_toward_the_10_000():
     assert client.ask(f"UPLOAD another {stamp(0)},0,0") == "ERR quota the limit is 10000 tracks"
 
 
-server = start_server()
-try:
-    for check in [
+def run(checks):
+    global server
+    server = start_server()
+    try:
+        for check in checks:
+            began = time.monotonic()
+            check()
+            print(f"{check.__name__}: {time.monotonic() - began:.2f} s", flush=True)
+    finally:
+        server.kill()
+        server.wait()
+
+
+if __name__ == "__main__":
+    run([
         upload_tracks,
         largest_upload_line,
         most_words_in_a_line,
@@ -272,10 +284,4 @@ try:
         one_customer_gets_half_of_the_connections,
         an_ended_connection_stops_counting,
         a_deleted_track_counts_toward_the_10_000,
-    ]:
-        began = time.monotonic()
-        check()
-        print(f"{check.__name__}: {time.monotonic() - began:.2f} s", flush=True)
-finally:
-    server.kill()
-    server.wait()
+    ])
