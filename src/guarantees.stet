@@ -155,6 +155,11 @@ pub spec fn is_page_of(page: Page, track: Places, from: Int) -> Bool {
     and has_every_reading(page.readings, track, from, until)
 }
 
+// It's one of the track's readings, from no later than that time.
+pub spec fn is_reading_by(reading: Reading, track: Places, time: Int) -> Bool {
+  reading.time <= time and track.get(reading.time) == reading.place
+}
+
 // ## Steps
 
 // The stretch is true of the animal from `time` to its end.

@@ -5,9 +5,12 @@
 // A marker has no room to say when each open encounter began. So a continued search starts just
 // before its marker, and takes the pairs that are close there further and further back, until it
 // has seen each of them apart.
-import ./encounters { Encounter, Progress }
-import ./estimate { Gap, Stretch }
-import ./reader { fetch, Reader }
+part herd_proof
+
+import ./encounters { Encounter, Progress, Step }
+import ./estimate { end_of_time, Gap, Stretch }
+import ./guarantees { Places }
+import ./reader { fetch, fetch_last, Reader }
 import ./reading { last_second, Reading, Second }
 import ./roll { Index, max_animals, Roll }
 import ./state { Page, Version }
@@ -40,6 +43,14 @@ fn Pair.lacks_its_start(self, origin: Int) -> Bool {
   origin > 0 and (@progress.close_since else @progress.next) == origin
 }
 
+fn Pair.rewound(self, origin: Int, earlier: Second) -> Pair {
+  if @lacks_its_start(origin) {
+    Pair { ..self, progress: Progress { next: earlier } }
+  } else {
+    self
+  }
+}
+
 fn goes_before(one: Pair, other: Pair) -> Bool { one.rank() < other.rank() }
 
 // ## Animals
@@ -49,6 +60,14 @@ type Animal { reader: Reader = Reader(), stretch: Stretch = Stretch { motion: no
 
 // Returns none if it takes another page to know.
 fn Animal.stretch_at(edit self, time: Int, max_gap: Gap) -> Stretch? {
+  require 0 <= time < end_of_time
+  claim every track: Places {
+    if (old self).is_true_to(track, max_gap, time) {
+      @is_true_to(track, max_gap, time)
+        and if result is some(stretch) { guarantees.describes(stretch, track, max_gap, time) }
+    }
+  }
+
   if time >= @stretch.until { @stretch = try @reader.stretch_at(time, max_gap) }
   @stretch
 }
@@ -64,10 +83,17 @@ pub type Herd {
 }
 
 pub fn Herd.new(roll: Roll, position: Position) -> Herd {
+  claim result.roll == roll and result.position == position
+  claim every tracks: Tracks { result.is_true_to(tracks) }
+
   origin = max(position.time - 1, 0)
   var pairs = List<Pair>()
   for b in 0..roll.members.size {
+    invariant are_new(pairs, origin, roll) and has_pairs_before(pairs, roll, 0, b)
+
     for a in 0..b {
+      invariant are_new(pairs, origin, roll) and has_pairs_before(pairs, roll, a, b)
+
       if roll.has_pair(a, b) {
         pairs.push(Pair { a, b, progress: Progress { next: origin } })
       }
@@ -75,7 +101,21 @@ pub fn Herd.new(roll: Roll, position: Position) -> Herd {
   }
 
   animals = List.filled(roll.members.size, Animal {})
-  Herd { roll, position, origin, pairs: Heap.of(pairs, goes_before), animals }
+  herd = Herd { roll, position, origin, pairs: Heap.of(pairs, goes_before), animals }
+
+  prove are_new(herd.pairs.items(), origin, roll)
+  prove are_in_line(herd.pairs.items(), roll)
+  prove every tracks: Tracks { herd.is_true_to(tracks) } by {
+    prove every pair in herd.pairs.items() {
+      pair.is_true_to(origin, roll, tracks) and pair.has_missed_nothing(position, roll, tracks)
+    } by {
+      a_new_pair_is_true(pair, position, roll, tracks)
+    }
+
+    new_animals_are_true(herd.animals, herd.now(), roll, tracks)
+  }
+
+  herd
 }
 
 fn Herd.next_pair(self) -> Pair? {
@@ -95,9 +135,24 @@ pub fn Herd.take_turn<E>(
   read_page: fn(Version, Second) -> Page fails E,
   read_last: fn(Version, Second) -> Reading? fails E,
 ) -> List<Found> fails E {
-  max_gap = @roll.criteria.max_gap
+  // Given true reads, a turn finds just the encounters between its first position and its last.
+  claim every tracks: Tracks {
+    if succeeds and (old self).is_true_to(tracks) and reads_are_from(tracks) {
+      @is_true_to(tracks) and is_exact(old @position, result, @position, @roll, tracks)
+    }
+  }
+
+  claim @roll == old @roll
+
   var found = List<Found>(), steps = 0
   while steps < max_steps and @next_pair() is some(pair) {
+    invariant identical(@roll, old @roll)
+    invariant every tracks: Tracks {
+      if (old self).is_true_to(tracks) and reads_are_from(tracks) {
+        @is_true_to(tracks) and is_exact(old @position, found, @position, @roll, tracks)
+      }
+    }
+
     if pair.rank() > @position.rank() and pair.lacks_its_start(@origin) {
       @rewind()
       steps += steps_per_page
@@ -105,9 +160,28 @@ pub fn Herd.take_turn<E>(
     }
 
     time = pair.progress.next
-    match (@animals[pair.a].stretch_at(time, max_gap), @animals[pair.b].stretch_at(time, max_gap)) {
+    match (@stretch_at(pair.a, time), @stretch_at(pair.b, time)) {
       (some(a), some(b)) => {
-        if @step(pair, a, b) is some(ended) { found.push(ended) }
+        spec (earlier, found_earlier) = (self, found)
+        stepped = @step(pair, a, b)
+        if stepped is some(ended) { found.push(ended) }
+        prove found_earlier + listed(stepped) == found
+        prove every tracks: Tracks {
+          if (old self).is_true_to(tracks) and reads_are_from(tracks) {
+            @is_true_to(tracks) and is_exact(old @position, found, @position, @roll, tracks)
+          }
+        } by {
+          stays_exact(
+            old @position,
+            found_earlier,
+            earlier.position,
+            listed(stepped),
+            @position,
+            @roll,
+            tracks,
+          )
+        }
+
         steps += 1
       }
       (a, _) => {
@@ -120,6 +194,21 @@ pub fn Herd.take_turn<E>(
   found
 }
 
+fn Herd.stretch_at(edit self, index: Index, time: Int) -> Stretch? {
+  require 0 <= time < end_of_time
+  claim identical(self, Herd { ..old self, animals: @animals })
+  claim every tracks: Tracks {
+    if (old self).is_true_to(tracks) and time == @now() {
+      @is_true_to(tracks)
+        and if result is some(stretch) {
+          guarantees.describes(stretch, tracks.at(@roll, index), @roll.criteria.max_gap, time)
+        }
+    }
+  }
+
+  @animals[index].stretch_at(time, @roll.criteria.max_gap)
+}
+
 fn Herd.read_more<E>(
   edit self,
   index: Index,
@@ -127,11 +216,19 @@ fn Herd.read_more<E>(
   read_page: fn(Version, Second) -> Page fails E,
   read_last: fn(Version, Second) -> Reading? fails E,
 ) fails E {
+  require 0 <= time < end_of_time
+  claim identical(self, Herd { ..old self, animals: @animals })
+  claim every tracks: Tracks {
+    if succeeds and (old self).is_true_to(tracks) and time == @now() and reads_are_from(tracks) {
+      @is_true_to(tracks)
+    }
+  }
+
   version = @roll.members[index].version
   edit reader = @animals[index].reader
 
   // Otherwise it would start `max_gap` ago, which may be the whole track, after every rewind.
-  if reader.is_new() and time > 0 and read_last(version, time - 1) is some(last) {
+  if reader.is_new() and time > 0 and fetch_last(version, time - 1, read_last) is some(last) {
     reader = Reader.after(last)
   }
 
@@ -142,26 +239,75 @@ fn Herd.read_more<E>(
 
 // Moves the next pair on, given its animals' stretches.
 fn Herd.step(edit self, pair: Pair, a: Stretch, b: Stretch) -> Found? {
+  claim identical(@roll, old @roll)
+  claim every tracks: Tracks {
+    if (old self).can_step(pair, a, b, tracks) {
+      @is_true_to(tracks) and is_exact(old @position, listed(result), @position, @roll, tracks)
+    }
+  }
+
   step = pair.progress.step(a, b, @roll.criteria)
   @pairs.replace_first(Pair { ..pair, progress: step.progress }, goes_before)
-  if pair.rank() <= @position.rank() { return none }
+  proof a_step_keeps_the_line(
+    old @pairs.items(),
+    Pair { ..pair, progress: step.progress },
+    @pairs.items(),
+    @roll,
+  )
 
-  @position = Position { time: pair.progress.next, a: pair.a, b: pair.b }
-  Found { encounter: try step.encounter, position: @position }
+  var found: Found? = none
+  if pair.rank() > @position.rank() {
+    @position = Position { time: pair.progress.next, a: pair.a, b: pair.b }
+    if step.encounter is some(encounter) { found = Found { encounter, position: @position } }
+  }
+
+  prove every tracks: Tracks {
+    if (old self).can_step(pair, a, b, tracks) {
+      @is_true_to(tracks) and is_exact(old @position, listed(found), @position, @roll, tracks)
+    }
+  } by {
+    a_step_leads_on(old self, pair, a, b, step, self, found, tracks)
+  }
+
+  found
 }
 
 // Starts the pairs that lack their start again, from further back. The others wait where they are.
 fn Herd.rewind(edit self) {
-  origin = max(@position.time - (@position.time - @origin) * rewind_factor, 0)
-  pairs = @pairs.unordered().map(pair => {
-    if pair.lacks_its_start(@origin) {
-      Pair { ..pair, progress: Progress { next: origin } }
-    } else {
-      pair
-    }
-  })
+  claim identical(@roll, old @roll) and @position == old @position
+  claim every tracks: Tracks {
+    if (old self).is_true_to(tracks) and old @origin > 0 { @is_true_to(tracks) }
+  }
 
+  origin = max(@position.time - (@position.time - @origin) * rewind_factor, 0)
+  pairs = @pairs.unordered().map(pair => pair.rewound(@origin, origin))
+  spec rewound = pairs
   @origin = origin
   @pairs = Heap.of(pairs, goes_before)
   @animals = List.filled(@animals.size, Animal {})
+
+  prove every tracks: Tracks {
+    if (old self).is_true_to(tracks) and old @origin > 0 { @is_true_to(tracks) }
+  } by {
+    prove every i in 0..rewound.size {
+      rewound[i].a == (old @pairs).items()[i].a
+        and rewound[i].b == (old @pairs).items()[i].b
+        and rewound[i].is_true_to(origin, @roll, tracks)
+        and rewound[i].has_missed_nothing(@position, @roll, tracks)
+    } by {
+      a_rewound_pair_is_true(
+        (old @pairs).items()[i],
+        rewound[i],
+        old @origin,
+        origin,
+        @position,
+        @roll,
+        tracks,
+      )
+    }
+
+    prove are_in_line(@pairs.items(), @roll)
+    prove are_true_pairs(@pairs.items(), origin, @position, @roll, tracks)
+    new_animals_are_true(@animals, @now(), @roll, tracks)
+  }
 }

@@ -16,6 +16,16 @@ pub fn Reader.new() -> Reader { Reader {} }
 
 // Starts just after a reading, and never reads the earlier ones.
 pub fn Reader.after(reading: Reading) -> Reader {
+  claim every track: Places {
+    every max_gap: Gap {
+      every time: Int {
+        if guarantees.is_reading_by(reading, track, time) {
+          result.is_true_to(track, max_gap, time)
+        }
+      }
+    }
+  }
+
   Reader { behind: reading, unread_from: Second.of(reading.time + 1) }
 }
 
@@ -65,13 +75,21 @@ pub fn Reader.add(edit self, page: Page) {
   @unread_from = page.next
 }
 
-// The claims about a turn name this function, since they can't name a parameter's calls.
+// The claims about a turn name these functions, since they can't name a parameter's calls.
 pub fn fetch<E>(
   version: Version,
   from: Second,
   read_page: fn(Version, Second) -> Page fails E,
 ) -> Page fails E {
   read_page(version, from)
+}
+
+pub fn fetch_last<E>(
+  version: Version,
+  time: Second,
+  read_last: fn(Version, Second) -> Reading? fails E,
+) -> Reading? fails E {
+  read_last(version, time)
 }
 
 // ## What a reader holds
@@ -92,6 +110,11 @@ pub spec fn Reader.is_true_to(self, track: Places, max_gap: Gap, time: Int) -> B
       max(reached + 1, time - max_gap),
       unread,
     )
+}
+
+pub proof fn stays_true(reader: Reader, track: Places, max_gap: Gap, time: Int, later: Int) {
+  require reader.is_true_to(track, max_gap, time), time <= later
+  claim reader.is_true_to(track, max_gap, later)
 }
 
 proof fn gives_the_tracks_stretch(reader: Reader, track: Places, max_gap: Gap, time: Int) {

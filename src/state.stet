@@ -324,6 +324,13 @@ pub fn State.last_reading(
   time: Second,
   size: Size,
 ) -> Reading? {
+  claim fails == not @has_version(customer, version)
+  claim every track: Places {
+    if succeeds and @stands_for(customer, version, track) and result is some(reading) {
+      guarantees.is_reading_by(reading, track, time)
+    }
+  }
+
   id = @track_id(customer, version)
   for row in @readings.all().under(id).through((id, time)).reversed().limit(size) {
     Row { place, upload } = row.value()

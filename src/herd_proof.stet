@@ -1,0 +1,499 @@
+// What the claims about a herd's turn mean, and why they hold. Nothing here is built into the
+// server.
+part of herd
+
+// ## What a turn promises
+
+// The track that each version stands for.
+pub spec data Tracks { by_version: SpecMap<Version, Places> }
+
+pub spec fn Tracks.of(self, version: Version) -> Places { @by_version.get(version) else SpecMap() }
+
+spec fn Tracks.at(self, roll: Roll, index: Int) -> Places {
+  if roll.members.get(index) is some(member) { @of(member.version) } else { SpecMap() }
+}
+
+// All that has been read of a version was true of its track.
+spec fn reads_are_from(tracks: Tracks) -> Bool {
+  (every fetch(version, from, _) returned page {
+    guarantees.is_page_of(page, tracks.of(version), from)
+  })
+    and every fetch_last(version, time, _) returned last {
+      if last is some(reading) { guarantees.is_reading_by(reading, tracks.of(version), time) }
+    }
+}
+
+// It's an encounter of one of the roll's pairs, in just the sense that a search of that pair has.
+pub spec fn is_real(found: Found, roll: Roll, tracks: Tracks) -> Bool {
+  (a, b, encounter) = (found.position.a, found.position.b, found.encounter)
+  roll.has_pair(a, b)
+    and found.position.time == encounter.last + 1
+    and guarantees.is_encounter(
+      tracks.at(roll, a),
+      tracks.at(roll, b),
+      roll.criteria,
+      encounter.first,
+      encounter.last,
+    )
+}
+
+// `found` has just the encounters after `from` and up to `to`, whole, in order and once each.
+pub spec fn is_exact(
+  from: Position,
+  found: [Found],
+  to: Position,
+  roll: Roll,
+  tracks: Tracks,
+) -> Bool {
+  opaque
+
+  from.rank() <= to.rank()
+    and (every j in 0..found.size {
+      every i in 0..j { found[i].position.rank() < found[j].position.rank() }
+    })
+    and every wanted: Found {
+      found.has(wanted)
+        == (is_real(wanted, roll, tracks) and from.rank() < wanted.position.rank() <= to.rank())
+    }
+}
+
+// ## What a client can rely on
+// In these, `found` is all that a search has sent since it began, over any number of turns and
+// continuations. `stays_exact` joins those up.
+
+// Going on from a position, in the next turn or on another day, is as good as never having stopped.
+pub proof fn stays_exact(
+  from: Position,
+  first: [Found],
+  middle: Position,
+  rest: [Found],
+  to: Position,
+  roll: Roll,
+  tracks: Tracks,
+) {
+  require is_exact(from, first, middle, roll, tracks), is_exact(middle, rest, to, roll, tracks)
+  claim is_exact(from, first + rest, to, roll, tracks)
+
+  prove every i in 0..first.size {
+    first.has(first[i]) and first[i].position.rank() <= middle.rank()
+  }
+
+  prove every i in 0..rest.size {
+    rest.has(rest[i]) and rest[i].position.rank() > middle.rank()
+  }
+}
+
+// A client that lost its connection partway through a turn can go on from its last whole line.
+pub proof fn any_line_can_be_the_last(
+  from: Position,
+  found: [Found],
+  to: Position,
+  roll: Roll,
+  tracks: Tracks,
+  i: Int,
+) {
+  require is_exact(from, found, to, roll, tracks), 0 <= i < found.size
+  claim is_exact(from, found[..i + 1], found[i].position, roll, tracks)
+
+  prove found.has(found[i])
+  prove every wanted: Found {
+    found[..i + 1].has(wanted)
+      == (found.has(wanted) and wanted.position.rank() <= found[i].position.rank())
+  }
+}
+
+// At any marker, every pair's encounters that ended before the time that it shows have been sent.
+pub proof fn a_markers_time_is_true(
+  found: [Found],
+  to: Position,
+  roll: Roll,
+  tracks: Tracks,
+  a: Index,
+  b: Index,
+  encounter: Encounter,
+) {
+  require is_exact(Position {}, found, to, roll, tracks), roll.has_pair(a, b)
+  require guarantees.is_encounter(
+    tracks.at(roll, a),
+    tracks.at(roll, b),
+    roll.criteria,
+    encounter.first,
+    encounter.last,
+  )
+
+  claim if encounter.last < to.complete_before() { was_sent(found, a, b, encounter) }
+
+  guarantees.an_encounter_is_within_time(
+    tracks.at(roll, a),
+    tracks.at(roll, b),
+    roll.criteria,
+    encounter.first,
+    encounter.last,
+  )
+  prove if encounter.last < to.complete_before() {
+    found.has(Found { encounter, position: Position { time: encounter.last + 1, a, b } })
+  }
+}
+
+// A finished search has sent every encounter of every pair.
+pub proof fn a_finished_search_is_complete(
+  found: [Found],
+  herd: Herd,
+  tracks: Tracks,
+  a: Index,
+  b: Index,
+  encounter: Encounter,
+) {
+  require herd.is_true_to(tracks), herd.is_finished(), herd.roll.has_pair(a, b)
+  require is_exact(Position {}, found, herd.position, herd.roll, tracks)
+
+  spec (track_a, track_b) = (tracks.at(herd.roll, a), tracks.at(herd.roll, b))
+  claim was_sent(found, a, b, encounter) == guarantees.is_encounter(
+    track_a, track_b, herd.roll.criteria, encounter.first, encounter.last,
+  )
+
+  guarantees.an_encounter_is_within_time(
+    track_a, track_b, herd.roll.criteria, encounter.first, encounter.last,
+  )
+  if guarantees.is_encounter(
+    track_a, track_b, herd.roll.criteria, encounter.first, encounter.last,
+  ) {
+    spec wanted = Found { encounter, position: Position { time: encounter.last + 1, a, b } }
+    nothing_is_missed(herd, tracks, wanted)
+    prove found.has(wanted)
+  } else {
+    prove every each in found { found.has(each) and is_real(each, herd.roll, tracks) }
+  }
+}
+
+pub spec fn was_sent(found: [Found], a: Index, b: Index, encounter: Encounter) -> Bool {
+  any each in found {
+    each.encounter == encounter and each.position.a == a and each.position.b == b
+  }
+}
+
+// ## What a herd holds
+
+pub spec fn Herd.is_true_to(self, tracks: Tracks) -> Bool {
+  0 <= @origin
+    and (@origin == 0 or @origin < @position.time)
+    and are_in_line(@pairs.items(), @roll)
+    and are_true_pairs(@pairs.items(), @origin, @position, @roll, tracks)
+    and are_true_animals(@animals, @now(), @roll, tracks)
+}
+
+spec fn Herd.now(self) -> Int { @pairs.peek()?.progress.next else 0 }
+
+// Each of the roll's pairs is waiting for its next step.
+spec fn are_in_line(pairs: [Pair], roll: Roll) -> Bool {
+  opaque
+
+  is_heap(pairs, goes_before) and every a: Index {
+    every b: Index {
+      if roll.has_pair(a, b) {
+        any pair in pairs { pair.a == a and pair.b == b }
+      }
+    }
+  }
+}
+
+spec fn are_true_pairs(
+  pairs: [Pair],
+  origin: Int,
+  position: Position,
+  roll: Roll,
+  tracks: Tracks,
+) -> Bool {
+  every pair in pairs {
+    pair.is_true_to(origin, roll, tracks) and pair.has_missed_nothing(position, roll, tracks)
+  }
+}
+
+// The pair has the true start of its open encounter, unless it knows that it may not.
+spec fn Pair.is_true_to(self, origin: Int, roll: Roll, tracks: Tracks) -> Bool {
+  opaque
+
+  (a, b) = (tracks.at(roll, @a), tracks.at(roll, @b))
+  start = @progress.close_since else @progress.next
+  roll.has_pair(@a, @b)
+    and origin <= start
+    and (every time in start..@progress.next { guarantees.are_close(a, b, roll.criteria, time) })
+    and (@lacks_its_start(origin) or not guarantees.are_close(a, b, roll.criteria, start - 1))
+}
+
+// The pair hasn't gone past an encounter that's still to be reported.
+spec fn Pair.has_missed_nothing(self, position: Position, roll: Roll, tracks: Tracks) -> Bool {
+  opaque
+
+  every wanted: Found {
+    if wanted.position.a == @a and wanted.position.b == @b and is_real(wanted, roll, tracks) {
+      not position.rank() < wanted.position.rank() < @rank()
+    }
+  }
+}
+
+spec fn are_true_animals(animals: [Animal], time: Int, roll: Roll, tracks: Tracks) -> Bool {
+  animals.size == roll.members.size and every i in 0..animals.size {
+    animals[i].is_true_to(tracks.at(roll, i), roll.criteria.max_gap, time)
+  }
+}
+
+spec fn Animal.is_true_to(self, track: Places, max_gap: Gap, time: Int) -> Bool {
+  opaque
+
+  @reader.is_true_to(track, max_gap, time)
+    and (@stretch.until <= time or guarantees.describes(@stretch, track, max_gap, time))
+}
+
+// ## Why it holds
+
+proof fn the_first_pair_is_earliest(pairs: [Pair], roll: Roll) {
+  require are_in_line(pairs, roll)
+  claim every pair in pairs { pairs[0].rank() <= pair.rank() }
+
+  heap_root_is_minimum(pairs, goes_before)
+}
+
+// No encounter that's still to be reported comes before the next step.
+proof fn nothing_is_missed(herd: Herd, tracks: Tracks, wanted: Found) {
+  require herd.is_true_to(tracks), is_real(wanted, herd.roll, tracks)
+  claim herd.pairs.peek() is some(next)
+    and not herd.position.rank() < wanted.position.rank() < next.rank()
+
+  the_first_pair_is_earliest(herd.pairs.items(), herd.roll)
+}
+
+proof fn new_animals_are_true(animals: [Animal], time: Int, roll: Roll, tracks: Tracks) {
+  require time >= 0, animals.size == roll.members.size
+  require every animal in animals { identical(animal, Animal {}) }
+  claim are_true_animals(animals, time, roll, tracks)
+}
+
+spec fn are_new(pairs: [Pair], origin: Int, roll: Roll) -> Bool {
+  every pair in pairs {
+    roll.has_pair(pair.a, pair.b)
+      and pair.progress.next == origin
+      and pair.progress.close_since is none
+  }
+}
+
+spec fn has_pairs_before(pairs: [Pair], roll: Roll, next_a: Int, next_b: Int) -> Bool {
+  every a: Index {
+    every b: Index {
+      if roll.has_pair(a, b) and (b < next_b or b == next_b and a < next_a) {
+        any pair in pairs { pair.a == a and pair.b == b }
+      }
+    }
+  }
+}
+
+proof fn an_animal_stays_true(animal: Animal, track: Places, max_gap: Gap, time: Int, later: Int) {
+  require animal.is_true_to(track, max_gap, time), time <= later
+  claim animal.is_true_to(track, max_gap, later)
+
+  reader.stays_true(animal.reader, track, max_gap, time, later)
+}
+
+// A pair can start anywhere before the position.
+proof fn a_new_pair_is_true(pair: Pair, position: Position, roll: Roll, tracks: Tracks) {
+  spec origin = pair.progress.next
+
+  require roll.has_pair(pair.a, pair.b), pair.progress.close_since is none
+  require origin == 0 or origin < position.time
+
+  claim pair.is_true_to(origin, roll, tracks) and pair.has_missed_nothing(position, roll, tracks)
+
+  prove every wanted: Found {
+    if is_real(wanted, roll, tracks) { wanted.position.time > 0 }
+  } by {
+    guarantees.an_encounter_is_within_time(
+      tracks.at(roll, wanted.position.a),
+      tracks.at(roll, wanted.position.b),
+      roll.criteria,
+      wanted.encounter.first,
+      wanted.encounter.last,
+    )
+  }
+}
+
+// A step passes the end of no encounter but the one that it finds. That one is whole, unless the
+// pair lacks its start.
+proof fn a_pairs_step_is_exact(
+  pair: Pair,
+  a: Stretch,
+  b: Stretch,
+  step: Step,
+  origin: Int,
+  roll: Roll,
+  tracks: Tracks,
+) {
+  spec (track_a, track_b) = (tracks.at(roll, pair.a), tracks.at(roll, pair.b))
+  spec time = pair.progress.next
+
+  require pair.is_true_to(origin, roll, tracks)
+  require guarantees.describes(a, track_a, roll.criteria.max_gap, time)
+  require guarantees.describes(b, track_b, roll.criteria.max_gap, time)
+  require pair.progress.step(a, b, roll.criteria) returns _
+  require pair.progress.step(a, b, roll.criteria) == step
+
+  claim time < step.progress.next
+  claim Pair { ..pair, progress: step.progress }.is_true_to(origin, roll, tracks)
+  claim every each: Encounter {
+    if guarantees.is_encounter(track_a, track_b, roll.criteria, each.first, each.last) {
+      not time < each.last + 1 < step.progress.next
+    }
+  }
+
+  claim every each: Encounter {
+    if not pair.lacks_its_start(origin) {
+      (step.encounter == each)
+        == (guarantees.is_encounter(track_a, track_b, roll.criteria, each.first, each.last)
+          and each.last + 1 == time)
+    }
+  }
+
+  prove every later in time..step.progress.next {
+    guarantees.are_close(track_a, track_b, roll.criteria, later)
+      == (step.progress.close_since is not none)
+  }
+
+  prove every each: Encounter {
+    if not pair.lacks_its_start(origin) {
+      (step.encounter == each)
+        == (guarantees.is_encounter(track_a, track_b, roll.criteria, each.first, each.last)
+          and each.last + 1 == time)
+    }
+  } by {
+    guarantees.a_step_is_exact(
+      track_a, track_b, roll.criteria, pair.progress, a, b, each.first, each.last,
+    )
+  }
+}
+
+proof fn a_rewound_pair_is_true(
+  pair: Pair,
+  rewound: Pair,
+  origin: Int,
+  earlier: Second,
+  position: Position,
+  roll: Roll,
+  tracks: Tracks,
+) {
+  require earlier < origin < position.time, rewound == pair.rewound(origin, earlier)
+  require pair.is_true_to(origin, roll, tracks), pair.has_missed_nothing(position, roll, tracks)
+  claim rewound.is_true_to(earlier, roll, tracks)
+    and rewound.has_missed_nothing(position, roll, tracks)
+
+  if pair.lacks_its_start(origin) { a_new_pair_is_true(rewound, position, roll, tracks) }
+}
+
+proof fn a_step_keeps_the_line(before: [Pair], moved: Pair, after: [Pair], roll: Roll) {
+  require before.size > 0, is_permutation(after, before.with_item_at(0, moved))
+  claim if are_in_line(before, roll)
+      and is_heap(after, goes_before)
+      and moved.a == before[0].a
+      and moved.b == before[0].b {
+    are_in_line(after, roll)
+  }
+
+  spec changed = before.with_item_at(0, moved)
+  prove every i in 0..before.size { after.has(changed[i]) }
+}
+
+spec fn listed(found: Found?) -> [Found] {
+  if found is some(one) { [one] } else { [] }
+}
+
+// The pair is next, doesn't have to be rewound, and has been given its animals' stretches.
+spec fn Herd.can_step(self, pair: Pair, a: Stretch, b: Stretch, tracks: Tracks) -> Bool {
+  @is_true_to(tracks)
+    and @next_pair() == pair
+    and (pair.rank() <= @position.rank() or not pair.lacks_its_start(@origin))
+    and guarantees.describes(
+      a,
+      tracks.at(@roll, pair.a),
+      @roll.criteria.max_gap,
+      pair.progress.next,
+    )
+    and guarantees.describes(
+      b,
+      tracks.at(@roll, pair.b),
+      @roll.criteria.max_gap,
+      pair.progress.next,
+    )
+}
+
+proof fn a_step_leads_on(
+  before: Herd,
+  pair: Pair,
+  a: Stretch,
+  b: Stretch,
+  step: Step,
+  after: Herd,
+  found: Found?,
+  tracks: Tracks,
+) {
+  spec (roll, origin) = (before.roll, before.origin)
+  spec moved = Pair { ..pair, progress: step.progress }
+  spec is_new = pair.rank() > before.position.rank()
+
+  require before.can_step(pair, a, b, tracks)
+  require pair.progress.step(a, b, roll.criteria) returns _
+  require pair.progress.step(a, b, roll.criteria) == step
+  require identical(after, Herd { ..before, pairs: after.pairs, position: after.position })
+  require are_in_line(after.pairs.items(), roll)
+  require every each in after.pairs.items() { each == moved or before.pairs.items().has(each) }
+  require after.position.rank() == max(pair.rank(), before.position.rank())
+  require if is_new and step.encounter is some(encounter) {
+    found == Found { encounter, position: after.position }
+  } else {
+    found is none
+  }
+
+  claim after.is_true_to(tracks)
+    and is_exact(before.position, listed(found), after.position, roll, tracks)
+
+  prove pair.is_true_to(origin, roll, tracks)
+    and pair.has_missed_nothing(before.position, roll, tracks)
+  a_pairs_step_is_exact(pair, a, b, step, origin, roll, tracks)
+  the_first_pair_is_earliest(before.pairs.items(), roll)
+  prove moved.has_missed_nothing(after.position, roll, tracks)
+  prove every each in before.pairs.items() { each.has_missed_nothing(after.position, roll, tracks) }
+  prove are_true_pairs(after.pairs.items(), origin, after.position, roll, tracks)
+  prove after.pairs.items().size > 0
+  prove before.now() <= after.now()
+  prove every i in 0..after.animals.size {
+    after.animals[i].is_true_to(tracks.at(roll, i), roll.criteria.max_gap, after.now())
+  } by {
+    an_animal_stays_true(
+      after.animals[i],
+      tracks.at(roll, i),
+      roll.criteria.max_gap,
+      before.now(),
+      after.now(),
+    )
+  }
+
+  prove if is_new {
+    after.position.time == pair.progress.next
+      and after.position.a == pair.a
+      and after.position.b == pair.b
+  }
+
+  prove every wanted: Found {
+    if is_real(wanted, roll, tracks) {
+      not before.position.rank() < wanted.position.rank() < pair.rank()
+    }
+  } by {
+    nothing_is_missed(before, tracks, wanted)
+  }
+
+  prove every wanted: Found {
+    (found == wanted)
+      == (is_real(wanted, roll, tracks) and is_new and wanted.position == after.position)
+  }
+
+  prove every wanted: Found {
+    (wanted.position.rank() == after.position.rank()) == (wanted.position == after.position)
+  }
+}
