@@ -4,7 +4,7 @@ import bytes { Bytes }
 import codec
 import xxh
 import ./herd { Position }
-import ./marker { contents_of, spell }
+import ./marker { contents_of, contents_read_back, spell }
 import ./reading { format_time }
 import ./roll { Roll }
 
@@ -27,6 +27,10 @@ pub fn fingerprint(roll: Roll) -> Fingerprint { xxh.xxh64(bytes.encode(roll)) }
 
 // Returns none unless both are whole, and the marker was given out with that roll.
 pub fn parse(marker_word: Str, roll_word: Str) -> (Roll, Position)? {
+  claim if result is some((_, position)) {
+    marker_word.starts_with("{format_time(position.complete_before())}/")
+  }
+
   marker = try parse_marker(marker_word)
   contents = try codec.from_base64_exact(roll_word, codec.base64_url_safe)
   if xxh.xxh64(contents) != marker.roll { return none }
@@ -37,4 +41,19 @@ fn parse_marker(text: Str) -> HerdMarker? {
   contents = try contents_of(text)
   marker = try bytes.try_decode<HerdMarker>(contents)
   if spell(marker.position.complete_before(), contents) == text { marker } else { none }
+}
+
+// That a time is written without a slash is only tested.
+pub proof fn a_marker_and_its_roll_read_back(roll: Roll, position: Position) {
+  spec time = format_time(position.complete_before())
+  spec marker = HerdMarker { roll: fingerprint(roll), position }
+  claim if not time.has('/') { parse(marker.text(), roll_text(roll)) == (roll, position) }
+
+  spec contents = bytes.encode(marker)
+  contents_read_back(position.complete_before(), contents)
+  prove identical(bytes.try_decode<HerdMarker>(contents), some(marker))
+  prove if not time.has('/') { parse_marker(marker.text()) == marker }
+  codec.base64_round_trip(bytes.encode(roll), codec.base64_url_safe)
+  prove codec.from_base64_exact(roll_text(roll), codec.base64_url_safe) == bytes.encode(roll)
+  prove identical(bytes.try_decode<Roll>(bytes.encode(roll)), some(roll))
 }

@@ -102,6 +102,13 @@ pub proof fn any_line_can_be_the_last(
   }
 }
 
+// The order is by the last second, and then by the two animals' places in the roll.
+pub proof fn the_order_is_by_time_and_then_names(one: Position, other: Position) {
+  claim (one.rank() < other.rank())
+    == (one.time < other.time
+      or one.time == other.time and (one.a < other.a or one.a == other.a and one.b < other.b))
+}
+
 // At any marker, every pair's encounters that ended before the time that it shows have been sent.
 pub proof fn a_markers_time_is_true(
   found: [Found],

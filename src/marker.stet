@@ -49,16 +49,24 @@ pub proof fn a_marker_reads_back(marker: Marker) {
   claim if not time.has('/') { parse(marker.text()) == marker }
 
   spec contents = bytes.encode(marker)
+  contents_read_back(marker.complete_before(), contents)
+  prove bytes.try_decode<Marker>(contents) == marker
+  prove identical(bytes.try_decode<Marker>(contents), some(marker))
+}
+
+pub proof fn contents_read_back(second: Second, contents: [u8]) {
+  require spell(second, contents) returns _
+
+  spec time = format_time(second)
+  claim if not time.has('/') { contents_of(spell(second, contents)) == contents }
+
   spec word = codec.base64_url(contents)
   spec checksum = crc.crc32(0, contents).hex(8)
   prove not word.has('/')
-  prove marker.text() == time + ['/'] + (word + ['/'] + checksum)
+  prove spell(second, contents) == time + ['/'] + (word + ['/'] + checksum)
   parts_join(time, '/', word + ['/'] + checksum)
   parts_join(word, '/', checksum)
-  prove if not time.has('/') { marker.text().parts('/').get(1) == word }
+  prove if not time.has('/') { spell(second, contents).parts('/').get(1) == word }
   codec.base64_round_trip(contents, codec.base64_url_safe)
   prove codec.from_base64_exact(word, codec.base64_url_safe) == contents
-  prove bytes.try_decode<Marker>(contents) == marker
-  prove identical(bytes.try_decode<Marker>(contents), some(marker))
-  prove if not time.has('/') { contents_of(marker.text()) == contents }
 }

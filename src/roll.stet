@@ -20,6 +20,17 @@ pub Roll is Bytes
 // lists, makes no difference to the roll.
 pub fn Roll.new(first: [Version], second: [Version], criteria: Criteria) -> Roll {
   require 2 <= first.size + second.size <= max_animals
+  claim result.criteria == criteria
+  claim is_permutation(result.members.map(member => member.version), first + second)
+  claim every b: Index {
+    every a in 0..b {
+      if b < result.members.size {
+        (one, other) = (result.members[a].version, result.members[b].version)
+        one.animal <= other.animal
+          and result.has_pair(a, b) == (second.is_empty() or second.has(one) != second.has(other))
+      }
+    }
+  }
 
   versions = (first + second).sorted_by(version => version.animal[..])
   members = List.filled_by(versions.size, i => {
