@@ -61,6 +61,8 @@ type Animal { reader: Reader = Reader(), stretch: Stretch = Stretch { motion: no
 // Returns none if it takes another page to know.
 fn Animal.stretch_at(edit self, time: Int, max_gap: Gap) -> Stretch? {
   require 0 <= time < end_of_time
+  claim @reader.work_done() >= (old @reader).work_done()
+  claim result is not none or @reader.is_used_up()
   claim every track: Places {
     if (old self).is_true_to(track, max_gap, time) {
       @is_true_to(track, max_gap, time)
@@ -142,11 +144,25 @@ pub fn Herd.take_turn<E>(
     }
   }
 
-  claim @roll == old @roll
+  // And it gets further, unless the search is finished.
+  claim every tracks: Tracks {
+    if succeeds and (old self).is_true_to(tracks) and reads_are_from(tracks) {
+      max_steps == 0 or (old self).is_finished() or @is_ahead_of(old self)
+    }
+  }
+
+  claim @roll == old @roll and @pairs.size == (old @pairs).size
 
   var found = List<Found>(), steps = 0
   while steps < max_steps and @next_pair() is some(pair) {
-    invariant identical(@roll, old @roll)
+    invariant identical(@roll, old @roll) and @pairs.size == (old @pairs).size
+    invariant steps > 0 or steps == 0 and identical(self, old self)
+    invariant every tracks: Tracks {
+      if steps > 0 and (old self).is_true_to(tracks) and reads_are_from(tracks) {
+        @is_ahead_of(old self)
+      }
+    }
+
     invariant every tracks: Tracks {
       if (old self).is_true_to(tracks) and reads_are_from(tracks) {
         @is_true_to(tracks) and is_exact(old @position, found, @position, @roll, tracks)
@@ -197,6 +213,9 @@ pub fn Herd.take_turn<E>(
 fn Herd.stretch_at(edit self, index: Index, time: Int) -> Stretch? {
   require 0 <= time < end_of_time
   claim identical(self, Herd { ..old self, animals: @animals })
+  claim identical(@animals[..], (old @animals).with_item_at(index, @animals[index]))
+  claim reading_done(@animals) >= reading_done(old @animals)
+  claim result is not none or @animals[index].reader.is_used_up()
   claim every tracks: Tracks {
     if (old self).is_true_to(tracks) and time == @now() {
       @is_true_to(tracks)
@@ -224,6 +243,12 @@ fn Herd.read_more<E>(
     }
   }
 
+  claim every tracks: Tracks {
+    if succeeds and (old @animals)[index].reader.is_used_up() and reads_are_from(tracks) {
+      reading_done(@animals) > reading_done(old @animals)
+    }
+  }
+
   version = @roll.members[index].version
   edit reader = @animals[index].reader
 
@@ -239,10 +264,12 @@ fn Herd.read_more<E>(
 
 // Moves the next pair on, given its animals' stretches.
 fn Herd.step(edit self, pair: Pair, a: Stretch, b: Stretch) -> Found? {
-  claim identical(@roll, old @roll)
+  claim identical(@roll, old @roll) and @pairs.size == (old @pairs).size
   claim every tracks: Tracks {
     if (old self).can_step(pair, a, b, tracks) {
-      @is_true_to(tracks) and is_exact(old @position, listed(result), @position, @roll, tracks)
+      @is_true_to(tracks)
+        and @is_ahead_of(old self)
+        and is_exact(old @position, listed(result), @position, @roll, tracks)
     }
   }
 
@@ -274,9 +301,13 @@ fn Herd.step(edit self, pair: Pair, a: Stretch, b: Stretch) -> Found? {
 
 // Starts the pairs that lack their start again, from further back. The others wait where they are.
 fn Herd.rewind(edit self) {
-  claim identical(@roll, old @roll) and @position == old @position
+  claim identical(@roll, old @roll)
+    and @position == old @position
+    and @pairs.size == (old @pairs).size
   claim every tracks: Tracks {
-    if (old self).is_true_to(tracks) and old @origin > 0 { @is_true_to(tracks) }
+    if (old self).is_true_to(tracks) and old @origin > 0 {
+      @is_true_to(tracks) and @origin < old @origin
+    }
   }
 
   origin = max(@position.time - (@position.time - @origin) * rewind_factor, 0)

@@ -57,6 +57,21 @@ pub spec fn is_exact(
     }
 }
 
+// A turn rewinds or gets more done. Both have a limit, so a search ends if every turn does either.
+pub spec fn Herd.is_ahead_of(self, earlier: Herd) -> Bool {
+  0 <= @origin < earlier.origin or @origin == earlier.origin and @work_done() > earlier.work_done()
+}
+
+spec fn Herd.work_done(self) -> Int {
+  claim result <= (@pairs.size + 2 * @animals.size) * end_of_time
+
+  seconds_passed(@pairs.items()) + reading_done(@animals)
+}
+
+spec fn seconds_passed(pairs: [Pair]) -> Int { pairs.sum(pair => pair.progress.next) }
+
+spec fn reading_done(animals: [Animal]) -> Int { animals.sum(animal => animal.reader.work_done()) }
+
 // ## What a client can rely on
 // In these, `found` is all that a search has sent since it began, over any number of turns and
 // continuations. `stays_exact` joins those up.
