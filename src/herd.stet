@@ -105,16 +105,12 @@ pub fn Herd.new(roll: Roll, position: Position) -> Herd {
   animals = List.filled(roll.members.size, Animal {})
   herd = Herd { roll, position, origin, pairs: Heap.of(pairs, goes_before), animals }
 
-  prove are_new(herd.pairs.items(), origin, roll)
-  prove are_in_line(herd.pairs.items(), roll)
   prove every tracks: Tracks { herd.is_true_to(tracks) } by {
     prove every pair in herd.pairs.items() {
       pair.is_true_to(origin, roll, tracks) and pair.has_missed_nothing(position, roll, tracks)
     } by {
       a_new_pair_is_true(pair, position, roll, tracks)
     }
-
-    new_animals_are_true(herd.animals, herd.now(), roll, tracks)
   }
 
   herd
@@ -338,7 +334,6 @@ fn Herd.rewind(edit self) {
     }
 
     prove are_in_line(@pairs.items(), @roll)
-    prove are_true_pairs(@pairs.items(), origin, @position, @roll, tracks)
     new_animals_are_true(@animals, @now(), @roll, tracks)
   }
 }

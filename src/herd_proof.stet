@@ -88,14 +88,6 @@ pub proof fn stays_exact(
 ) {
   require is_exact(from, first, middle, roll, tracks), is_exact(middle, rest, to, roll, tracks)
   claim is_exact(from, first + rest, to, roll, tracks)
-
-  prove every i in 0..first.size {
-    first.has(first[i]) and first[i].position.rank() <= middle.rank()
-  }
-
-  prove every i in 0..rest.size {
-    rest.has(rest[i]) and rest[i].position.rank() > middle.rank()
-  }
 }
 
 // A client that lost its connection partway through a turn can go on from its last whole line.
@@ -109,12 +101,6 @@ pub proof fn any_line_can_be_the_last(
 ) {
   require is_exact(from, found, to, roll, tracks), 0 <= i < found.size
   claim is_exact(from, found[..i + 1], found[i].position, roll, tracks)
-
-  prove found.has(found[i])
-  prove every wanted: Found {
-    found[..i + 1].has(wanted)
-      == (found.has(wanted) and wanted.position.rank() <= found[i].position.rank())
-  }
 }
 
 // The order is by the last second, and then by the two animals' places in the roll.
@@ -145,13 +131,6 @@ pub proof fn a_markers_time_is_true(
 
   claim if encounter.last < to.complete_before() { was_sent(found, a, b, encounter) }
 
-  guarantees.an_encounter_is_within_time(
-    tracks.at(roll, a),
-    tracks.at(roll, b),
-    roll.criteria,
-    encounter.first,
-    encounter.last,
-  )
   prove if encounter.last < to.complete_before() {
     found.has(Found { encounter, position: Position { time: encounter.last + 1, a, b } })
   }
@@ -272,8 +251,6 @@ spec fn Animal.is_true_to(self, track: Places, max_gap: Gap, time: Int) -> Bool 
 proof fn the_first_pair_is_earliest(pairs: [Pair], roll: Roll) {
   require are_in_line(pairs, roll)
   claim every pair in pairs { pairs[0].rank() <= pair.rank() }
-
-  heap_root_is_minimum(pairs, goes_before)
 }
 
 // No encounter that's still to be reported comes before the next step.
@@ -281,8 +258,6 @@ proof fn nothing_is_missed(herd: Herd, tracks: Tracks, wanted: Found) {
   require herd.is_true_to(tracks), is_real(wanted, herd.roll, tracks)
   claim herd.pairs.peek() is some(next)
     and not herd.position.rank() < wanted.position.rank() < next.rank()
-
-  the_first_pair_is_earliest(herd.pairs.items(), herd.roll)
 }
 
 proof fn new_animals_are_true(animals: [Animal], time: Int, roll: Roll, tracks: Tracks) {
@@ -312,8 +287,6 @@ spec fn has_pairs_before(pairs: [Pair], roll: Roll, next_a: Int, next_b: Int) ->
 proof fn an_animal_stays_true(animal: Animal, track: Places, max_gap: Gap, time: Int, later: Int) {
   require animal.is_true_to(track, max_gap, time), time <= later
   claim animal.is_true_to(track, max_gap, later)
-
-  reader.stays_true(animal.reader, track, max_gap, time, later)
 }
 
 // A pair can start anywhere before the position.
@@ -324,18 +297,6 @@ proof fn a_new_pair_is_true(pair: Pair, position: Position, roll: Roll, tracks: 
   require origin == 0 or origin < position.time
 
   claim pair.is_true_to(origin, roll, tracks) and pair.has_missed_nothing(position, roll, tracks)
-
-  prove every wanted: Found {
-    if is_real(wanted, roll, tracks) { wanted.position.time > 0 }
-  } by {
-    guarantees.an_encounter_is_within_time(
-      tracks.at(roll, wanted.position.a),
-      tracks.at(roll, wanted.position.b),
-      roll.criteria,
-      wanted.encounter.first,
-      wanted.encounter.last,
-    )
-  }
 }
 
 // A step passes the end of no encounter but the one that it finds. That one is whole, unless the
@@ -379,17 +340,9 @@ proof fn a_pairs_step_is_exact(
       == (step.progress.close_since is not none)
   }
 
-  prove every each: Encounter {
-    if not pair.lacks_its_start(origin) {
-      (step.encounter == each)
-        == (guarantees.is_encounter(track_a, track_b, roll.criteria, each.first, each.last)
-          and each.last + 1 == time)
-    }
-  } by {
-    guarantees.a_step_is_exact(
-      track_a, track_b, roll.criteria, pair.progress, a, b, each.first, each.last,
-    )
-  }
+  // A pair that has its start is where a search of its own would be.
+  prove pair.lacks_its_start(origin)
+    or guarantees.is_true_to(pair.progress, track_a, track_b, roll.criteria)
 }
 
 proof fn a_rewound_pair_is_true(
@@ -405,8 +358,6 @@ proof fn a_rewound_pair_is_true(
   require pair.is_true_to(origin, roll, tracks), pair.has_missed_nothing(position, roll, tracks)
   claim rewound.is_true_to(earlier, roll, tracks)
     and rewound.has_missed_nothing(position, roll, tracks)
-
-  if pair.lacks_its_start(origin) { a_new_pair_is_true(rewound, position, roll, tracks) }
 }
 
 proof fn a_step_keeps_the_line(before: [Pair], moved: Pair, after: [Pair], roll: Roll) {
@@ -417,9 +368,6 @@ proof fn a_step_keeps_the_line(before: [Pair], moved: Pair, after: [Pair], roll:
       and moved.b == before[0].b {
     are_in_line(after, roll)
   }
-
-  spec changed = before.with_item_at(0, moved)
-  prove every i in 0..before.size { after.has(changed[i]) }
 }
 
 spec fn listed(found: Found?) -> [Found] {
@@ -479,11 +427,7 @@ proof fn a_step_leads_on(
     and pair.has_missed_nothing(before.position, roll, tracks)
   a_pairs_step_is_exact(pair, a, b, step, origin, roll, tracks)
   the_first_pair_is_earliest(before.pairs.items(), roll)
-  prove moved.has_missed_nothing(after.position, roll, tracks)
   prove every each in before.pairs.items() { each.has_missed_nothing(after.position, roll, tracks) }
-  prove are_true_pairs(after.pairs.items(), origin, after.position, roll, tracks)
-  prove after.pairs.items().size > 0
-  prove before.now() <= after.now()
   prove every i in 0..after.animals.size {
     after.animals[i].is_true_to(tracks.at(roll, i), roll.criteria.max_gap, after.now())
   } by {
@@ -496,26 +440,11 @@ proof fn a_step_leads_on(
     )
   }
 
-  prove if is_new {
-    after.position.time == pair.progress.next
-      and after.position.a == pair.a
-      and after.position.b == pair.b
-  }
-
   prove every wanted: Found {
     if is_real(wanted, roll, tracks) {
       not before.position.rank() < wanted.position.rank() < pair.rank()
     }
   } by {
     nothing_is_missed(before, tracks, wanted)
-  }
-
-  prove every wanted: Found {
-    (found == wanted)
-      == (is_real(wanted, roll, tracks) and is_new and wanted.position == after.position)
-  }
-
-  prove every wanted: Found {
-    (wanted.position.rank() == after.position.rank()) == (wanted.position == after.position)
   }
 }

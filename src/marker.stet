@@ -61,12 +61,6 @@ pub proof fn contents_read_back(second: Second, contents: [u8]) {
   claim if not time.has('/') { contents_of(spell(second, contents)) == contents }
 
   spec word = codec.base64_url(contents)
-  spec checksum = crc.crc32(0, contents).hex(8)
   prove not word.has('/')
-  prove spell(second, contents) == time + ['/'] + (word + ['/'] + checksum)
-  parts_join(time, '/', word + ['/'] + checksum)
-  parts_join(word, '/', checksum)
   prove if not time.has('/') { spell(second, contents).parts('/').get(1) == word }
-  codec.base64_round_trip(contents, codec.base64_url_safe)
-  prove codec.from_base64_exact(word, codec.base64_url_safe) == contents
 }

@@ -112,11 +112,6 @@ pub spec fn Reader.is_true_to(self, track: Places, max_gap: Gap, time: Int) -> B
     )
 }
 
-pub proof fn stays_true(reader: Reader, track: Places, max_gap: Gap, time: Int, later: Int) {
-  require reader.is_true_to(track, max_gap, time), time <= later
-  claim reader.is_true_to(track, max_gap, later)
-}
-
 proof fn gives_the_tracks_stretch(reader: Reader, track: Places, max_gap: Gap, time: Int) {
   require 0 <= time < end_of_time
 
