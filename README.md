@@ -1,5 +1,5 @@
 # Collar Encounter Finder
-A TCP server that finds when two collared animals met, even though their collars record at different times. Research tools upload tracks and run several searches at once on one connection. Encounters stream out with markers, from which a stopped search can go on later.
+A TCP server that finds when collared animals met, even though their collars record at different times. Research tools upload tracks and run several searches at once on one connection, each for a pair or a whole herd. Encounters stream out with markers, from which a stopped search can go on later.
 
 ## Running it
     stet build
@@ -21,6 +21,19 @@ An elk stands still, and a wolf walks past it between two readings. Lines with `
     ENCOUNTER s1 2026-05-01T06:25:31Z 2026-05-01T06:34:29Z 2026-05-01T06:49:59Z/…
     DONE s1
 
+With a calf that stays beside the elk, one herd search covers all three pairs. Its reply ends with a roll, which is shortened too.
+
+    > UPLOAD calf 2026-05-01T06:00:00Z,44.9,-110.2 2026-05-01T07:00:00Z,44.9,-110.2
+    OK 2
+    > HERD h1 wolf,elk,calf distance=100 min_duration=300 max_gap=3600
+    OK 1970-01-01T00:00:00Z/… gh5l8n…
+    ENCOUNTER h1 2026-05-01T06:25:31Z 2026-05-01T06:34:29Z calf wolf 2026-05-01T06:34:29Z/…
+    ENCOUNTER h1 2026-05-01T06:25:31Z 2026-05-01T06:34:29Z elk wolf 2026-05-01T06:34:29Z/…
+    ENCOUNTER h1 2026-05-01T06:00:00Z 2026-05-01T07:00:00Z calf elk 2026-05-01T07:00:00Z/…
+    DONE h1
+
+`HERD h2 wolf elk,calf …` would leave out the calf's time with the elk.
+
 ## What an encounter is
 - An animal has a position at each of its readings, and in each second between two consecutive readings that are at most `max_gap` seconds apart. It's taken to travel between them along a great circle at a steady pace. It has no position at any other time.
 - Two animals are close in a second if both have a position, and those are at most `distance` meters apart in a straight line. Positions are on the WGS 84 ellipsoid, with no altitude, and are computed to within a few centimeters for gaps of up to a year.
@@ -36,22 +49,30 @@ A request is a line of words, and gets one reply, `OK …` or `ERR word explanat
 | `TRACKS` | `OK n`, and n lines of `TRACK animal readings` | |
 | `DELETE animal` | `OK` | Removes the whole track. Its name can be used again at once. |
 | `SEARCH id animal animal distance=M min_duration=S max_gap=S` | `OK marker` | Searches the two tracks as they are now. The client chooses the id. |
+| `HERD id animal,animal,… distance=M min_duration=S max_gap=S` | `OK marker roll` | Searches every pair in the list, with all of the tracks as they are now. |
+| `HERD id animal,… animal,… distance=M min_duration=S max_gap=S` | `OK marker roll` | Searches each animal in the first list with each in the second. |
 | `CANCEL id` | `OK marker` | The search sends nothing after this reply. |
 | `CONTINUE id marker` | `OK marker` | Sends all that would have followed the marker. |
+| `CONTINUE id marker roll` | `OK marker roll` | The same, for a herd search. |
 
-These lines can come between replies. Each search sends its encounters in order of time.
+These lines can come between replies. Each search sends its encounters in order of their last second, and a herd search then goes by the first name and the second.
 
 | Line | |
 |-|-|
 | `ENCOUNTER id first last marker` | The first and last second of an encounter. |
+| `ENCOUNTER id first last animal animal marker` | The same in a herd search, with the two names in the order of `TRACKS`. |
 | `PROGRESS id marker` | How far the search has got. |
 | `DONE id` | The search is complete. |
 | `FAILED id word explanation` | It ended early, because a track was deleted (`stale_marker`) or couldn't be read (`unavailable`). |
 | `BYE reason` | The server is closing the connection: `idle`, `full`, `too_long` or `shutdown`. |
 
-**A marker** is one word, which begins with a time and a slash. Every encounter that ended before that time has been sent, on that line or earlier. One that's still open is sent later, whole. Keep the marker from a search's last complete line. It works on any of that customer's connections, and after a restart, until either track is deleted or a restored backup lacks an upload that it searches. It's then refused with `stale_marker`. A continued search doesn't see readings that were uploaded after the original began.
+**A marker** is one word, which begins with a time and a slash. Every encounter that ended before that time has been sent, on that line or earlier. One that's still open is sent later, whole. Keep the marker from a search's last complete line. It works on any of that customer's connections, and after a restart, until any of its tracks is deleted or a restored backup lacks an upload that it searches. It's then refused with `stale_marker`. A continued search doesn't see readings that were uploaded after the original began.
 
-**Formats and limits.** A time is RFC 3339, in whole seconds, from 1970 to 9999. Degrees are rounded to 7 decimals. An animal or an id is 1 to 64 letters, digits, dots, hyphens and underscores. A distance is 0 to 1,000,000 meters, with up to 3 decimals, and `max_gap` is at least 1. A line may have 1 MiB, an upload 5,000 readings and a connection 64 searches. A customer may store 10,000 tracks and 100 million readings.
+**A roll** is one word that stands for a herd search's tracks, pairs and criteria. It's sent only in the reply, so keep it with the marker. That lets a herd's marker stay under 200 characters, and its time covers every pair. Without its own roll, whole, the marker gets `bad_marker`. Continuing goes back only for the pairs that were together at the marker, so it's quick unless they had been for long.
+
+**A herd** has 2 to 100 animals in all. It's refused with `bad_name` for an empty or bad name, `same_animal` for one that's given twice, `usage` for too few, `quota` for too many, and `no_track` for the first that has no track, in that order.
+
+**Formats and limits.** A time is RFC 3339, in whole seconds, from 1970 to 9999. Degrees are rounded to 7 decimals. An animal or an id is 1 to 64 letters, digits, dots, hyphens and underscores. A distance is 0 to 1,000,000 meters, with up to 3 decimals, and `max_gap` is at least 1. A line may have 1 MiB, an upload 5,000 readings and a connection 64 searches, of which 4 may be herd searches. A customer may store 10,000 tracks and 100 million readings.
 
 **Deleted tracks** count toward both of those limits until the server has cleared them away, even across a restart. An upload that would fit but for them gets `ERR clearing`, and can be sent again later. One that wouldn't fit anyway gets `ERR quota`, and a `conflict` comes before either. An upload that only repeats stored readings still gets `OK 0`, and no `DELETE` is refused for this.
 
@@ -68,6 +89,15 @@ The proofs assume that nothing panics, as on an overflow, and that Stet's store 
 - A marker's text begins with that time, and reads back as the same marker.
 
 These proofs use the server's own code to place an animal between two readings and to write a time, so the accuracy of positions and the spelling of times are only tested. They say nothing of a forged marker.
+
+**Herd searches** ([herd.stet](src/herd.stet), [herd_proof.stet](src/herd_proof.stet), [roll.stet](src/roll.stet), [herd_marker.stet](src/herd_marker.stet)). These are proved on the same terms, and with the same definition of an encounter:
+- A roll has just the tracks that it was given, in order of name, and just the pairs that its one or two lists call for.
+- A herd search finishes, and by then has found every encounter of each of those pairs once, whole and in order, and nothing else. So a pair's encounters don't depend on the other animals.
+- From any marker, it finds just the encounters that come after that marker, including those that were open.
+- At each marker, every pair's encounters that ended before the time that it shows have been found.
+- A marker's text begins with that time, and with its roll it reads back as the same search.
+
+These are only tested: that a marker's time keeps up, that it's under 200 characters, that a damaged or wrong roll is refused (by a 64-bit hash), that the tracks are taken at one moment, and how fast a herd search runs and continues.
 
 **Stored tracks** ([state.stet](src/state.stet), [state_proof.stet](src/state_proof.stet)). These are proved:
 - A search starts from all of a track's readings, and each page has just the readings that the track had then, in order.
@@ -90,4 +120,4 @@ That other customers make no difference to what your own upload stores, to its r
 - That an upload is saved whole or not at all, and that a confirmed one survives a crash.
 - What a client is told when the disk fails, and that a search which fails that way can be continued for exactly the rest.
 
-Whole searches are also compared with a plain second-by-second model, and continued from every one of their markers. [real_size.py](test/real_size.py) tries the built server with large tracks, and when it's full.
+Whole searches are also compared with a plain second-by-second model, and continued from every one of their markers. [real_size.py](test/real_size.py) tries the built server with large tracks, and when it's full. [real_herds.py](test/real_herds.py) compares a herd of 30 with its 435 searches, for results and speed, and [herd_year.sh](slow/herd_year.sh) does that with a year of readings.
