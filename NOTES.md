@@ -4,7 +4,7 @@
 None.
 
 ## Rules that must always hold
-1. I'm told of every time that my two animals stayed within my distance for my minimum duration, and of nothing else.
+1. I'm told of every time that my two animals stayed within my distance for my minimum duration, except for partings no longer than I allow, and of nothing else.
 2. No encounter is inferred across a gap longer than I allow.
 3. Swapping the two animals gives me the same encounters.
 4. Continuing from a marker never repeats, splits or loses an encounter, whatever was uploaded or restored meanwhile. If it can't be continued, it's refused.
@@ -17,14 +17,20 @@ None.
 11. For each of its pairs, a herd search gives me exactly the encounters that `SEARCH` gives, whichever other animals are in it and in whatever order I name them.
 12. Continuing a herd search from any of its markers never repeats, splits or loses an encounter of any pair.
 13. When a herd's marker shows a time, I already have every pair's encounters that ended before then.
+14. With `max_parting` left out or 0, an encounter is an unbroken run of close seconds.
+15. Every encounter begins and ends on a second in which the two animals are close.
+16. Raising `max_parting` never loses anything: each encounter that I got before lies within one that I get now.
 
 ## Other rules that a user would notice
 - A continued search doesn't see later uploads, since a late reading could join an encounter that was already sent to the next one.
 - `SEARCH` is for one pair of animals. `HERD` is for every pair in a list, or every pair across two lists, and counts as one search.
 - `HERD` checks its names and their number, then its criteria, its tracks, its id, the limit of 64 searches, and last the limit of 4. A continued herd search counts toward both limits.
 - The order of the names or of the two lists makes no difference to a roll. The same animals in other pairs have another roll.
-- A continued herd search goes back over the encounters that were open at its marker. Until it has found where they began, its `PROGRESS` lines repeat one marker.
-- A brief parting ends an encounter, even one second apart or without a position.
+- A continued herd search goes back `max_parting` seconds for every pair, and further for the encounters that were open at its marker. Until it has found where they began, its `PROGRESS` lines repeat one marker.
+- A parting is time in which both animals have a position. One second without a position ends an encounter, whatever `max_parting` is (rule 2).
+- While a search is inside a parting, its markers stay at the last close second, since the encounter may have ended there (rules 5 and 13).
+- A fourth criterion that isn't `max_parting`, or a fifth of any kind, gets `usage`.
+- A continued herd search replies with the roll that it was given, and its markers go with that roll, even one from an earlier release.
 - Times are whole seconds. A finer one is refused, and not rounded.
 - Customers don't share tracks. Each signs in with a token, and has animals of their own.
 - A failed sign-in closes the connection, and so does any line that isn't a command, including a blank line or a second AUTH. A known command with bad arguments doesn't.
