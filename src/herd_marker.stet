@@ -25,16 +25,17 @@ pub fn roll_text(roll: Roll) -> Text { codec.base64_url(bytes.encode(roll)) }
 
 pub fn fingerprint(roll: Roll) -> Fingerprint { xxh.xxh64(bytes.encode(roll)) }
 
-// Returns none unless both are whole, and the marker was given out with that roll.
-pub fn parse(marker_word: Str, roll_word: Str) -> (Roll, Position)? {
-  claim if result is some((_, position)) {
-    marker_word.starts_with("{format_time(position.complete_before())}/")
+// Returns none unless both are whole, and the marker was given out with that roll. An earlier
+// release's roll may be written differently now, so a continued search keeps this fingerprint.
+pub fn parse(marker_word: Str, roll_word: Str) -> (Roll, HerdMarker)? {
+  claim if result is some((_, marker)) {
+    marker_word.starts_with("{format_time(marker.position.complete_before())}/")
   }
 
   marker = try parse_marker(marker_word)
   contents = try codec.from_base64_exact(roll_word, codec.base64_url_safe)
   if xxh.xxh64(contents) != marker.roll { return none }
-  (try bytes.try_decode<Roll>(contents), marker.position)
+  (try bytes.try_decode<Roll>(contents), marker)
 }
 
 fn parse_marker(text: Str) -> HerdMarker? {
@@ -47,7 +48,7 @@ fn parse_marker(text: Str) -> HerdMarker? {
 pub proof fn a_marker_and_its_roll_read_back(roll: Roll, position: Position) {
   spec time = format_time(position.complete_before())
   spec marker = HerdMarker { roll: fingerprint(roll), position }
-  claim if not time.has('/') { parse(marker.text(), roll_text(roll)) == (roll, position) }
+  claim if not time.has('/') { parse(marker.text(), roll_text(roll)) == (roll, marker) }
 
   spec contents = bytes.encode(marker)
   contents_read_back(position.complete_before(), contents)

@@ -20,7 +20,8 @@ test "a marker and a roll are a word each, and read back as they were written" (
 ) {
   (marker_word, roll_word) = (marker_of(roll, at), roll_text(roll))
   expect marker_word.words().count() == 1 and roll_word.words().count() == 1
-  expect parse(marker_word, roll_word) == (roll, at)
+  expect parse(marker_word, roll_word)
+    == (roll, HerdMarker { roll: fingerprint(roll), position: at })
 }
 
 test "the longest marker is under 200 characters" {
@@ -65,5 +66,6 @@ test "a marker and a roll from the first release that had them still work" {
   marker_word = "1970-01-01T00:01:30Z/guErRd0fIqaCJZr_7KyD2MbpyiDNGFsCAQ/00e94f84"
   roll_word = "gh5l8n-DkTXROuZ2GRAOGVDDGDyjAjVB5ugAhMYNIRtlIthdGEYBQ2VsawcBhMYNIRtlIthdGFACQ2ZveA"
     + "gChMYNIRtlIthd4ANEd29sZgk"
-  expect parse(marker_word, roll_word) == (sample, position)
+  (roll, from) = parse(marker_word, roll_word) else panic("they were refused")
+  expect roll == sample and from.position == position and from.text() == marker_word
 }

@@ -1403,3 +1403,23 @@ test "an earlier release's marker works, and what it deleted is cleared away and
     },
   )
 }
+
+// The release before `max_parting` gave these out for `HERD h elk,wolf` on that data. The marker
+// was beside the first encounter.
+const earlier_herd_marker = "2020-01-01T00:01:02Z/guErRd0fQPrzN60dYU2D2MbpyiDNGz_hC14BAA/2c800fb8"
+
+const earlier_roll =
+  "gh5l8n-DkTXROuZ2GDwZUMMAogI1QeboAITGDSEbZSLYXR4p9BIOemQGAUNlbGseKfQSDnpkBgGExg"
+    + "0hG2Ui2F0eV_cSDnpkBgFEd29sZh5X9xIOemQG"
+
+test "an earlier release's roll works with its marker, and with the markers that follow" {
+  scenarios.run(main, autostart: false, settings: settings, () => {
+    for (name, contents) in earlier_data { write_file("data/{name}", contents) }
+    start([])
+    sign_in("tool")
+    output = send("tool", "CONTINUE h {earlier_herd_marker} {earlier_roll}")
+    expect marker_and_roll(output) == (earlier_herd_marker, earlier_roll)
+    expect encounters_in(output, "h") == ["2020-01-01T00:02:58Z 2020-01-01T00:03:02Z elk wolf"]
+    expect meetings_in(send("tool", "CONTINUE h {last_marker(output)} {earlier_roll}")) == []
+  })
+}

@@ -1,8 +1,7 @@
 // Parses a line into a request. README.md describes the protocol.
 import ./encounters { Criteria, Millimeters, Seconds }
 import ./estimate { Gap }
-import ./herd { Position }
-import ./herd_marker
+import ./herd_marker { HerdMarker }
 import ./marker { Marker }
 import ./reading { Reading }
 import ./refusal { Refusal }
@@ -27,7 +26,7 @@ pub type Request =
   | herd(id: Name, first: List<Name>, second: List<Name>, criteria: Criteria)
   | cancel(id: Name)
   | resume(id: Name, from: Marker)
-  | resume_herd(id: Name, roll: Roll, from: Position)
+  | resume_herd(id: Name, roll: Roll, roll_word: Text, from: HerdMarker)
 
 // Returns the token, if the line is the one that a connection has to begin with.
 pub fn parse_sign_in(line: [u8]) -> Str? { (try line.utf8()).strip_prefix("AUTH ") }
@@ -58,7 +57,7 @@ pub fn parse(line: [u8]) -> Request {
     ["CONTINUE", id, marker_word, roll_word] => {
       name = parse_name(id)
       (roll, from) = herd_marker.parse(marker_word, roll_word) else fail Refusal.bad_marker
-      :resume_herd(name, roll, from)
+      :resume_herd(name, roll, roll_word, from)
     }
     ["CONTINUE", ..] => fail Refusal.usage("CONTINUE id marker [roll]")
     else => fail Refusal.unknown_command

@@ -90,7 +90,8 @@ fn Session.carry_out(edit self, request: Request) -> Text {
         ),
       )
 
-      @start_herd(id, roll, Position {})
+      from = HerdMarker { roll: herd_marker.fingerprint(roll), position: Position {} }
+      @start_herd(id, roll, herd_marker.roll_text(roll), from)
     }
     :cancel(id) => {
       position = @searches.find_where(running => running.id == id) else fail Refusal.no_search
@@ -103,12 +104,12 @@ fn Session.carry_out(edit self, request: Request) -> Text {
 
       @start(id, from)
     }
-    :resume_herd(id, roll, from) => {
+    :resume_herd(id, roll, roll_word, from) => {
       store.read_state(database.state(), saved => {
         for member in roll.members { saved.check_version(@customer, member.version) }
       })
 
-      @start_herd(id, roll, from)
+      @start_herd(id, roll, roll_word, from)
     }
   }
 }
@@ -131,16 +132,14 @@ fn Session.start(edit self, id: Name, from: Marker) -> Text {
   "OK {from.text()}\n"
 }
 
-fn Session.start_herd(edit self, id: Name, roll: Roll, from: Position) -> Text {
+fn Session.start_herd(edit self, id: Name, roll: Roll, roll_word: Str, from: HerdMarker) -> Text {
   @check_room_for(id)
   if @searches.count(running => running.search is :herd(_, _)) >= max_herd_searches {
     fail Refusal.quota("{max_herd_searches} herd searches at once")
   }
 
-  search = AnySearch.herd(Herd(roll, from), herd_marker.fingerprint(roll))
-  reply = "OK {search.marker_text()} {herd_marker.roll_text(roll)}\n"
-  @searches.push(Running { id, search })
-  reply
+  @searches.push(Running { id, search: :herd(Herd(roll, from.position), from.roll) })
+  "OK {from.text()} {roll_word}\n"
 }
 
 fn Session.check_room_for(self, id: Name) {
