@@ -55,23 +55,51 @@ fn goes_before(one: Pair, other: Pair) -> Bool { one.rank() < other.rank() }
 
 // ## Animals
 
-// An animal's latest stretch is kept, since all of its pairs need it.
-type Animal { reader: Reader = Reader(), stretch: Stretch = Stretch { motion: none, until: 0 } }
+// A stretch, and the second that it was worked out for.
+data Known { from: Int, stretch: Stretch }
+
+// An animal's latest stretches are kept, since all of its pairs need them. To go back further than
+// those, it reads its track again.
+type Animal {
+  room: Size,  // how many stretches it keeps
+  known: Deque<Known> = Deque(),
+  reader: Reader = Reader(),
+  reached: Int = 0,  // the last second that the reader was asked about
+} where room >= 1 and 0 <= reached < end_of_time
 
 // Returns none if it takes another page to know.
 fn Animal.stretch_at(edit self, time: Int, max_gap: Gap) -> Stretch? {
   require 0 <= time < end_of_time
-  claim @reader.work_done() >= (old @reader).work_done()
-  claim result is not none or @reader.is_used_up()
+  claim @work_done(time) >= (old self).work_done(time)
+  claim result is not none or @is_waiting_at(time)
   claim every track: Places {
-    if (old self).is_true_to(track, max_gap, time) {
-      @is_true_to(track, max_gap, time)
+    if (old self).is_true_to(track, max_gap) {
+      @is_true_to(track, max_gap)
         and if result is some(stretch) { guarantees.describes(stretch, track, max_gap, time) }
     }
   }
 
-  if time >= @stretch.until { @stretch = try @reader.stretch_at(time, max_gap) }
-  @stretch
+  if @recall(time) is some(stretch) { return stretch }
+  if time < @reached { self = Animal { room: @room } }
+
+  @reached = time
+  stretch = try @reader.stretch_at(time, max_gap)
+  if @known.size == @room { @known.pop_front() }
+  @known.push_back(Known { from: time, stretch })
+  stretch
+}
+
+fn Animal.recall(self, time: Int) -> Stretch? {
+  var low = 0, high = @known.size
+  while low < high {
+    // The latest stretch is tried first, since it's usually the one.
+    middle = if high == @known.size { high - 1 } else { low + (high - low) / 2 }
+    Known { from, stretch } = @known[middle]
+    if from <= time < stretch.until { return stretch }
+    if time < from { high = middle } else { low = middle + 1 }
+  }
+
+  none
 }
 
 // ## Turns
@@ -84,7 +112,9 @@ pub type Herd {
   animals: List<Animal>,
 }
 
-pub fn Herd.new(roll: Roll, position: Position) -> Herd {
+// `room` is how many stretches it may keep for each animal.
+pub fn Herd.new(roll: Roll, position: Position, room: Size) -> Herd {
+  require room >= 1
   claim result.roll == roll and result.position == position
   claim every tracks: Tracks { result.is_true_to(tracks) }
 
@@ -102,7 +132,7 @@ pub fn Herd.new(roll: Roll, position: Position) -> Herd {
     }
   }
 
-  animals = List.filled(roll.members.size, Animal {})
+  animals = List.filled(roll.members.size, Animal { room })
   herd = Herd { roll, position, origin, pairs: Heap.of(pairs, goes_before), animals }
 
   prove every tracks: Tracks { herd.is_true_to(tracks) } by {
@@ -197,7 +227,7 @@ pub fn Herd.take_turn<E>(
         steps += 1
       }
       (a, _) => {
-        @read_more(if a is none { pair.a } else { pair.b }, time, read_page, read_last)
+        @read_more(if a is none { pair.a } else { pair.b }, read_page, read_last)
         steps += steps_per_page
       }
     }
@@ -210,10 +240,10 @@ fn Herd.stretch_at(edit self, index: Index, time: Int) -> Stretch? {
   require 0 <= time < end_of_time
   claim identical(self, Herd { ..old self, animals: @animals })
   claim identical(@animals[..], (old @animals).with_item_at(index, @animals[index]))
-  claim reading_done(@animals) >= reading_done(old @animals)
-  claim result is not none or @animals[index].reader.is_used_up()
+  claim reading_done(@animals, time) >= reading_done(old @animals, time)
+  claim result is not none or @animals[index].is_waiting_at(time)
   claim every tracks: Tracks {
-    if (old self).is_true_to(tracks) and time == @now() {
+    if (old self).is_true_to(tracks) {
       @is_true_to(tracks)
         and if result is some(stretch) {
           guarantees.describes(stretch, tracks.at(@roll, index), @roll.criteria.max_gap, time)
@@ -227,28 +257,24 @@ fn Herd.stretch_at(edit self, index: Index, time: Int) -> Stretch? {
 fn Herd.read_more<E>(
   edit self,
   index: Index,
-  time: Int,
   read_page: fn(Version, Second) -> Page fails E,
   read_last: fn(Version, Second) -> Reading? fails E,
 ) fails E {
-  require 0 <= time < end_of_time
   claim identical(self, Herd { ..old self, animals: @animals })
   claim every tracks: Tracks {
-    if succeeds and (old self).is_true_to(tracks) and time == @now() and reads_are_from(tracks) {
-      @is_true_to(tracks)
-    }
+    if succeeds and (old self).is_true_to(tracks) and reads_are_from(tracks) { @is_true_to(tracks) }
   }
 
   claim every tracks: Tracks {
-    if succeeds and (old @animals)[index].reader.is_used_up() and reads_are_from(tracks) {
-      reading_done(@animals) > reading_done(old @animals)
+    if succeeds and (old @animals)[index].is_waiting_at(@now()) and reads_are_from(tracks) {
+      reading_done(@animals, @now()) > reading_done(old @animals, @now())
     }
   }
 
-  version = @roll.members[index].version
+  (version, time) = (@roll.members[index].version, @animals[index].reached)
   edit reader = @animals[index].reader
 
-  // Otherwise it would start `max_gap` ago, which may be the whole track, after every rewind.
+  // Otherwise it would start `max_gap` ago, which may be the whole track, each time it goes back.
   if reader.is_new() and time > 0 and fetch_last(version, time - 1, read_last) is some(last) {
     reader = Reader.after(last)
   }
@@ -311,7 +337,6 @@ fn Herd.rewind(edit self) {
   spec rewound = pairs
   @origin = origin
   @pairs = Heap.of(pairs, goes_before)
-  @animals = List.filled(@animals.size, Animal {})
 
   prove every tracks: Tracks {
     if (old self).is_true_to(tracks) and old @origin > 0 { @is_true_to(tracks) }
@@ -334,6 +359,5 @@ fn Herd.rewind(edit self) {
     }
 
     prove are_in_line(@pairs.items(), @roll)
-    new_animals_are_true(@animals, @now(), @roll, tracks)
   }
 }

@@ -29,6 +29,28 @@ fn roll_of(saved: State, first: [Text], second: [Text], criteria: Criteria) -> R
   )
 }
 
+type Early = Int where 0 <= it <= 80
+
+test "an animal gives the right stretch for any second, in whatever order it's asked" (
+  moves: [Move; 8],
+  times: List<Early>,
+  question: Question,
+  room: Few,
+) {
+  (track, max_gap) = (model.track(moves), question.max_gap)
+  var animal = Animal { room }
+  for time in times {
+    if animal.stretch_at(time, max_gap) is none {
+      animal.reader.add(Page { readings: copy track, next: none })
+    }
+
+    from = track.last_where(each => each.time <= time)
+    to = track.first_where(each => each.time > time)
+    expect animal.stretch_at(time, max_gap) == estimate.Leg { from, to }.stretch_at(time, max_gap)
+    expect animal.known.size <= room
+  }
+}
+
 // Every position that a client could be given, each with the number of meetings that precede it.
 data Transcript {
   meetings: List<Meeting> = [],
@@ -37,7 +59,7 @@ data Transcript {
 }
 
 fn run(saved: State, roll: Roll, pace: Pace, from: Position = Position {}) -> Transcript {
-  var herd = Herd(roll, from), transcript = Transcript {}
+  var herd = Herd(roll, from, pace.page_size()), transcript = Transcript {}
   while not herd.is_finished() {
     turn = herd.take_turn(
       if pace is :single_steps(_) { 1 } else { 1_000 },

@@ -57,20 +57,34 @@ pub spec fn is_exact(
     }
 }
 
-// A turn rewinds or gets more done. Both have a limit, so a search ends if every turn does either.
+// A turn rewinds, moves a pair on, or reads more for the next step. Each has a limit, so a search
+// ends if every turn does one of them.
 pub spec fn Herd.is_ahead_of(self, earlier: Herd) -> Bool {
-  0 <= @origin < earlier.origin or @origin == earlier.origin and @work_done() > earlier.work_done()
+  (passed, passed_earlier) = (seconds_passed(@pairs.items()), seconds_passed(earlier.pairs.items()))
+  has_read_more = reading_done(@animals, @now()) > reading_done(earlier.animals, earlier.now())
+  0 <= @origin < earlier.origin
+    or @origin == earlier.origin
+      and (passed > passed_earlier or passed == passed_earlier and has_read_more)
 }
 
-spec fn Herd.work_done(self) -> Int {
-  claim result <= (@pairs.size + 2 * @animals.size) * end_of_time
+spec fn seconds_passed(pairs: [Pair]) -> Int {
+  claim result <= pairs.size * end_of_time
 
-  seconds_passed(@pairs.items()) + reading_done(@animals)
+  pairs.sum(pair => pair.progress.next)
 }
 
-spec fn seconds_passed(pairs: [Pair]) -> Int { pairs.sum(pair => pair.progress.next) }
+spec fn reading_done(animals: [Animal], time: Int) -> Int {
+  claim result <= 2 * animals.size * end_of_time
 
-spec fn reading_done(animals: [Animal]) -> Int { animals.sum(animal => animal.reader.work_done()) }
+  animals.sum(animal => animal.work_done(time))
+}
+
+// An animal that's past that time may have to start again.
+spec fn Animal.work_done(self, time: Int) -> Int {
+  if time < @reached { 0 } else { @reader.work_done() }
+}
+
+spec fn Animal.is_waiting_at(self, time: Int) -> Bool { @reached == time and @reader.is_used_up() }
 
 // ## What a client can rely on
 // In these, `found` is all that a search has sent since it began, over any number of turns and
@@ -180,7 +194,7 @@ pub spec fn Herd.is_true_to(self, tracks: Tracks) -> Bool {
     and (@origin == 0 or @origin < @position.time)
     and are_in_line(@pairs.items(), @roll)
     and are_true_pairs(@pairs.items(), @origin, @position, @roll, tracks)
-    and are_true_animals(@animals, @now(), @roll, tracks)
+    and are_true_animals(@animals, @roll, tracks)
 }
 
 spec fn Herd.now(self) -> Int { @pairs.peek()?.progress.next else 0 }
@@ -233,17 +247,18 @@ spec fn Pair.has_missed_nothing(self, position: Position, roll: Roll, tracks: Tr
   }
 }
 
-spec fn are_true_animals(animals: [Animal], time: Int, roll: Roll, tracks: Tracks) -> Bool {
+spec fn are_true_animals(animals: [Animal], roll: Roll, tracks: Tracks) -> Bool {
   animals.size == roll.members.size and every i in 0..animals.size {
-    animals[i].is_true_to(tracks.at(roll, i), roll.criteria.max_gap, time)
+    animals[i].is_true_to(tracks.at(roll, i), roll.criteria.max_gap)
   }
 }
 
-spec fn Animal.is_true_to(self, track: Places, max_gap: Gap, time: Int) -> Bool {
+spec fn Animal.is_true_to(self, track: Places, max_gap: Gap) -> Bool {
   opaque
 
-  @reader.is_true_to(track, max_gap, time)
-    and (@stretch.until <= time or guarantees.describes(@stretch, track, max_gap, time))
+  @reader.is_true_to(track, max_gap, @reached) and every each in @known.items() {
+    guarantees.describes(each.stretch, track, max_gap, each.from)
+  }
 }
 
 // ## Why it holds
@@ -258,12 +273,6 @@ proof fn nothing_is_missed(herd: Herd, tracks: Tracks, wanted: Found) {
   require herd.is_true_to(tracks), is_real(wanted, herd.roll, tracks)
   claim herd.pairs.peek() is some(next)
     and not herd.position.rank() < wanted.position.rank() < next.rank()
-}
-
-proof fn new_animals_are_true(animals: [Animal], time: Int, roll: Roll, tracks: Tracks) {
-  require time >= 0, animals.size == roll.members.size
-  require every animal in animals { identical(animal, Animal {}) }
-  claim are_true_animals(animals, time, roll, tracks)
 }
 
 spec fn are_new(pairs: [Pair], origin: Int, roll: Roll) -> Bool {
@@ -282,11 +291,6 @@ spec fn has_pairs_before(pairs: [Pair], roll: Roll, next_a: Int, next_b: Int) ->
       }
     }
   }
-}
-
-proof fn an_animal_stays_true(animal: Animal, track: Places, max_gap: Gap, time: Int, later: Int) {
-  require animal.is_true_to(track, max_gap, time), time <= later
-  claim animal.is_true_to(track, max_gap, later)
 }
 
 // A pair can start anywhere before the position.
@@ -428,18 +432,6 @@ proof fn a_step_leads_on(
   a_pairs_step_is_exact(pair, a, b, step, origin, roll, tracks)
   the_first_pair_is_earliest(before.pairs.items(), roll)
   prove every each in before.pairs.items() { each.has_missed_nothing(after.position, roll, tracks) }
-  prove every i in 0..after.animals.size {
-    after.animals[i].is_true_to(tracks.at(roll, i), roll.criteria.max_gap, after.now())
-  } by {
-    an_animal_stays_true(
-      after.animals[i],
-      tracks.at(roll, i),
-      roll.criteria.max_gap,
-      before.now(),
-      after.now(),
-    )
-  }
-
   prove every wanted: Found {
     if is_real(wanted, roll, tracks) {
       not before.position.rank() < wanted.position.rank() < pair.rank()

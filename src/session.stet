@@ -18,8 +18,10 @@ const max_herd_searches = 4
 const page_size = 1_000
 const steps_per_turn = 2_000
 
-// A large herd has smaller pages, so that it holds at most this many readings.
+// A herd holds at most this many readings, and as many stretches, so a large one has smaller pages.
 const readings_per_herd = 25_000
+
+fn share_per_animal(roll: Roll) -> Size { min(page_size, readings_per_herd / roll.members.size) }
 
 type AnySearch = pair(Search) | herd(Herd, Fingerprint)
 
@@ -138,7 +140,8 @@ fn Session.start_herd(edit self, id: Name, roll: Roll, roll_word: Str, from: Her
     fail Refusal.quota("{max_herd_searches} herd searches at once")
   }
 
-  @searches.push(Running { id, search: :herd(Herd(roll, from.position), from.roll) })
+  search = Herd(roll, from.position, share_per_animal(roll))
+  @searches.push(Running { id, search: :herd(search, from.roll) })
   "OK {from.text()} {roll_word}\n"
 }
 
@@ -185,7 +188,7 @@ fn Running.take_turn(edit self, customer: Customer) -> Text {
       }
     }
     :herd(search, roll) => {
-      size = min(page_size, readings_per_herd / search.roll.members.size)
+      size = share_per_animal(search.roll)
       turn = search.take_turn(
         steps_per_turn,
         (version, from) => read_page(customer, version, from, size),
