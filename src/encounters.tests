@@ -38,6 +38,30 @@ test "a gap that's too long in either track ends an encounter" {
   expect find(steady, patchy, Criteria { ..near, max_gap: 101 }) == [(0, 251)]
 }
 
+test "a parting is judged by its whole length, over however many legs" {
+  steady = [fix(0, 0), fix(100, 0)]
+  roaming = [fix(0, 0), fix(10, 0), fix(11, 50), fix(20, 90), fix(30, 50), fix(31, 0), fix(40, 0)]
+  expect find(steady, roaming, Criteria { ..near, max_parting: 19 }) == [(0, 10), (31, 40)]
+  expect find(steady, roaming, Criteria { ..near, max_parting: 20 }) == [(0, 40)]
+}
+
+test "a second without a position is no parting, alone or inside one" {
+  steady = [fix(0, 0), fix(1, 0), fix(2, 0), fix(3, 0), fix(4, 0)]
+  patchy = each([fix(0, 0), fix(2, 0)][..], [fix(0, 0), fix(1, 50), fix(3, 50), fix(4, 0)][..])
+  end = patchy[patchy.size - 1].time
+  lenient = Criteria { ..near, max_gap: 1, max_parting: longest_parting }
+  expect find(steady, patchy, lenient) == [(0, 0), (end, end)]
+  expect find(patchy, steady, lenient) == [(0, 0), (end, end)]
+  expect find(steady, patchy, Criteria { ..lenient, max_gap: 2 }) == [(0, end)]
+}
+
+test "a parting that lasts to the end of time isn't part of the encounter" {
+  steady = [fix(last_second - 2, 0), fix(last_second, 0)]
+  leaving = [fix(last_second - 2, 0), fix(last_second, 100)]
+  expect find(steady, leaving, Criteria { ..near, max_parting: longest_parting })
+    == [(last_second - 2, last_second - 2)]
+}
+
 test "two lone readings meet only if they're in the same second" {
   expect find([fix(5, 0)], [fix(5, 0)], Criteria { ..near, distance: 0 }) == [(5, 5)]
   expect find([fix(5, 0)], [fix(6, 0)], near) == []
@@ -54,6 +78,15 @@ test "the encounters are those that the model finds" (a: [Move], b: [Move], ques
   (first, second, criteria) = (model.track(a), model.track(b), question.criteria())
   expect find(first, second, criteria)
     == model.encounters_of(first, second, criteria).map(each => (each.first, each.last))
+}
+
+test "raising max_parting loses no encounter" (a: [Move; 8], b: [Move; 8], question: Question) {
+  (first, second, criteria) = (model.track(a), model.track(b), question.criteria())
+  wider =
+    find(first, second, Criteria { ..criteria, max_parting: criteria.max_parting + each(1, 9) })
+  for (from, to) in find(first, second, criteria) {
+    expect wider.any(((start, end)) => start <= from and to <= end)
+  }
 }
 
 test "anywhere and at any time, swapping the animals changes nothing" (

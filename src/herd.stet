@@ -2,12 +2,16 @@
 // its own, and the one that's furthest behind goes next. So encounters are found in the order that
 // they end, and each track is read just once, for all of its pairs.
 //
-// A marker has no room to say when each open encounter began. So a continued search starts just
-// before its marker, and takes the pairs that are close there further and further back, until it
-// has seen each of them apart.
+// A pair that has parted keeps its place in line, and looks ahead until it knows whether that ended
+// its encounter. So no encounter is ever held back for another. But if it looks further than its
+// animals have room to keep, that part of their tracks is read again.
+//
+// A marker has no room to say when each open encounter began. So a continued search starts
+// `max_parting` before its marker, and takes the pairs that are close there further and further
+// back, until it has seen where each of their encounters begins.
 part herd_proof
 
-import ./encounters { Encounter, Progress, Step }
+import ./encounters { Criteria, Encounter, Progress, Step }
 import ./estimate { end_of_time, Gap, Stretch }
 import ./guarantees { Places }
 import ./reader { fetch, fetch_last, Reader }
@@ -23,7 +27,8 @@ const rewind_factor = 8
 
 // ## The order of the steps
 
-// One pair's step at one second. It finds the encounter that ended in the second before, if any.
+// One pair's step that decides one second. It finds the encounter that ended in the second before,
+// if any.
 pub data Position { time: Int = 0, a: Index = 0, b: Index = 0 } where 0 <= time <= last_second + 1
 
 // Every encounter that ended before this time was found by this step or an earlier one.
@@ -36,15 +41,16 @@ fn Position.rank(self) -> Int { rank(@time, @a, @b) }
 
 data Pair { a: Index, b: Index, progress: Progress }
 
-fn Pair.rank(self) -> Int { rank(@progress.next, @a, @b) }
+fn Pair.rank(self) -> Int { rank(@progress.undecided(), @a, @b) }
 
-// A pair that has been close ever since `origin`, where it started, may have been close before.
-fn Pair.lacks_its_start(self, origin: Int) -> Bool {
-  origin > 0 and (@progress.close_since else @progress.next) == origin
+// An encounter that seems to begin within a parting of `origin`, where the pair started, may have
+// begun before.
+fn Pair.lacks_its_start(self, origin: Int, criteria: Criteria) -> Bool {
+  origin > 0 and (@progress.close_since else @progress.next) <= origin + criteria.max_parting
 }
 
-fn Pair.rewound(self, origin: Int, earlier: Second) -> Pair {
-  if @lacks_its_start(origin) {
+fn Pair.rewound(self, origin: Int, earlier: Second, criteria: Criteria) -> Pair {
+  if @lacks_its_start(origin, criteria) {
     Pair { ..self, progress: Progress { next: earlier } }
   } else {
     self
@@ -118,7 +124,7 @@ pub fn Herd.new(roll: Roll, position: Position, room: Size) -> Herd {
   claim result.roll == roll and result.position == position
   claim every tracks: Tracks { result.is_true_to(tracks) }
 
-  origin = max(position.time - 1, 0)
+  origin = max(position.time - 1 - roll.criteria.max_parting, 0)
   var pairs = List<Pair>()
   for b in 0..roll.members.size {
     invariant are_new(pairs, origin, roll) and has_pairs_before(pairs, roll, 0, b)
@@ -132,7 +138,9 @@ pub fn Herd.new(roll: Roll, position: Position, room: Size) -> Herd {
     }
   }
 
-  animals = List.filled(roll.members.size, Animal { room })
+  // A pair looks at most `max_parting` seconds ahead, and a stretch lasts at least one.
+  animal = Animal { room: min(room, roll.criteria.max_parting + 1) }
+  animals = List.filled(roll.members.size, animal)
   herd = Herd { roll, position, origin, pairs: Heap.of(pairs, goes_before), animals }
 
   prove every tracks: Tracks { herd.is_true_to(tracks) } by {
@@ -195,7 +203,7 @@ pub fn Herd.take_turn<E>(
       }
     }
 
-    if pair.rank() > @position.rank() and pair.lacks_its_start(@origin) {
+    if pair.rank() > @position.rank() and pair.lacks_its_start(@origin, @roll.criteria) {
       @rewind()
       steps += steps_per_page
       continue
@@ -305,8 +313,8 @@ fn Herd.step(edit self, pair: Pair, a: Stretch, b: Stretch) -> Found? {
   )
 
   var found: Found? = none
-  if pair.rank() > @position.rank() {
-    @position = Position { time: pair.progress.next, a: pair.a, b: pair.b }
+  if pair.rank() > @position.rank() and step.progress.apart_since is none {
+    @position = Position { time: pair.progress.undecided(), a: pair.a, b: pair.b }
     if step.encounter is some(encounter) { found = Found { encounter, position: @position } }
   }
 
@@ -333,7 +341,7 @@ fn Herd.rewind(edit self) {
   }
 
   origin = max(@position.time - (@position.time - @origin) * rewind_factor, 0)
-  pairs = @pairs.unordered().map(pair => pair.rewound(@origin, origin))
+  pairs = @pairs.unordered().map(pair => pair.rewound(@origin, origin, @roll.criteria))
   spec rewound = pairs
   @origin = origin
   @pairs = Heap.of(pairs, goes_before)

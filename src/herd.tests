@@ -136,9 +136,36 @@ test "a pair that stays together, or a collar that died, holds back nothing" {
   }
 }
 
+test "an encounter that a gap ends comes after one that ended sooner, in a parting" {
+  steady = List.filled_by(40, time => fix(time, 0))
+  away_until = each(20, 21)
+  leaving = List.filled_by(40, time => fix(time, if 5 <= time < away_until { 50 } else { 0 }))
+  flickering = List.filled_by(20, i => fix(2 * i, 0))
+  criteria = Criteria { distance: 20_000, min_duration: 0, max_gap: 1, max_parting: 15 }
+  pace: Pace = each(:single_steps(1), :long_turns(4))
+  check([steady, leaving, flickering], 3, criteria, pace, pace)
+}
+
+test "a continued herd search goes back through any number of partings" {
+  steady = List.filled_by(200, time => fix(time, 0))
+  restless = List.filled_by(200, time => fix(time, if time % 10 == 9 { 0 } else { 50 }))
+  visitor = List.filled_by(200, time => fix(time, if time % 11 == 0 { 0 } else { 90 }))
+  criteria = Criteria { distance: 20_000, min_duration: 0, max_gap: 1, max_parting: 9 }
+  expect model.encounters_of(steady, restless, criteria) == [Encounter { first: 9, last: 199 }]
+  set_time_limit(120s)
+  check([steady, restless, visitor], 3, criteria, :single_steps(4), :long_turns(4))
+}
+
 test "each page of a track is read once, for all of its pairs" {
   saved = save(List.filled(4, List.filled_by(100, time => fix(time, 0))))
   criteria = Criteria { distance: 0, min_duration: 0, max_gap: 60 }
+  whole = run(saved, roll_of(saved, names, [], criteria), :long_turns(4))
+  for name in names { expect whole.pages[name] == 25 }
+}
+
+test "partings that an animal has room for don't make it read a page twice" {
+  saved = save(List.filled_by(4, i => List.filled_by(100, time => fix(time, time % (i + 2) * 50))))
+  criteria = Criteria { distance: 0, min_duration: 0, max_gap: 60, max_parting: 3 }
   whole = run(saved, roll_of(saved, names, [], criteria), :long_turns(4))
   for name in names { expect whole.pages[name] == 25 }
 }
@@ -147,7 +174,8 @@ test "continuing near the end goes back only over the pairs that have long been 
   together = List.filled_by(4_000, time => fix(time, 0))
   visitor = List.filled_by(4_000, time => fix(time, if time % 10 < 5 { 0 } else { 50 }))
   saved = save([together, together, visitor, visitor.map(each => fix(each.time, 100))])
-  criteria = Criteria { distance: 20_000, min_duration: 0, max_gap: each(1, reading.last_second) }
+  (max_gap, max_parting) = (each(1, reading.last_second), each(0, 3))
+  criteria = Criteria { distance: 20_000, min_duration: 0, max_gap, max_parting }
   roll = roll_of(saved, names, [], criteria)
   whole = run(saved, roll, :long_turns(4))
   (sent, position) = whole.positions.first_where(((_, each)) => each.time >= 3_985)

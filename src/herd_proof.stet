@@ -233,7 +233,8 @@ spec fn Pair.is_true_to(self, origin: Int, roll: Roll, tracks: Tracks) -> Bool {
   roll.has_pair(@a, @b)
     and origin <= start
     and (every time in start..@progress.next { guarantees.are_close(a, b, roll.criteria, time) })
-    and (@lacks_its_start(origin) or not guarantees.are_close(a, b, roll.criteria, start - 1))
+    and (@lacks_its_start(origin, roll.criteria)
+      or not guarantees.are_close(a, b, roll.criteria, start - 1))
 }
 
 // The pair hasn't gone past an encounter that's still to be reported.
@@ -332,7 +333,7 @@ proof fn a_pairs_step_is_exact(
   }
 
   claim every each: Encounter {
-    if not pair.lacks_its_start(origin) {
+    if not pair.lacks_its_start(origin, roll.criteria) {
       (step.encounter == each)
         == (guarantees.is_encounter(track_a, track_b, roll.criteria, each.first, each.last)
           and each.last + 1 == time)
@@ -345,7 +346,7 @@ proof fn a_pairs_step_is_exact(
   }
 
   // A pair that has its start is where a search of its own would be.
-  prove pair.lacks_its_start(origin)
+  prove pair.lacks_its_start(origin, roll.criteria)
     or guarantees.is_true_to(pair.progress, track_a, track_b, roll.criteria)
 }
 
@@ -358,7 +359,7 @@ proof fn a_rewound_pair_is_true(
   roll: Roll,
   tracks: Tracks,
 ) {
-  require earlier < origin < position.time, rewound == pair.rewound(origin, earlier)
+  require earlier < origin < position.time, rewound == pair.rewound(origin, earlier, roll.criteria)
   require pair.is_true_to(origin, roll, tracks), pair.has_missed_nothing(position, roll, tracks)
   claim rewound.is_true_to(earlier, roll, tracks)
     and rewound.has_missed_nothing(position, roll, tracks)
@@ -382,7 +383,7 @@ spec fn listed(found: Found?) -> [Found] {
 spec fn Herd.can_step(self, pair: Pair, a: Stretch, b: Stretch, tracks: Tracks) -> Bool {
   @is_true_to(tracks)
     and @next_pair() == pair
-    and (pair.rank() <= @position.rank() or not pair.lacks_its_start(@origin))
+    and (pair.rank() <= @position.rank() or not pair.lacks_its_start(@origin, @roll.criteria))
     and guarantees.describes(
       a,
       tracks.at(@roll, pair.a),

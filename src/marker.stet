@@ -12,7 +12,7 @@ pub data Marker { a: Version, b: Version, criteria: Criteria, progress: Progress
 Marker is Bytes
 
 // Every encounter that ended before this time comes before the marker.
-pub fn Marker.complete_before(self) -> Second { (@progress.next - 1).clamp(0, last_second) }
+pub fn Marker.complete_before(self) -> Second { (@progress.undecided() - 1).clamp(0, last_second) }
 
 pub fn Marker.text(self) -> Text {
   claim result.starts_with("{format_time(@complete_before())}/")

@@ -11,9 +11,10 @@ const millimeters_per_pace = 6_378_137_000.0 * 3.141_592_653_589_793 / 180.0 / 1
 type Wait = Int where 1 <= it <= 12
 type Paces = Int where 0 <= it <= 4
 type Small = Int where 0 <= it <= 5
+type Pause = Int where 0 <= it <= 20
 
 pub data Move { wait: Wait, to: Paces }
-pub data Question { reach: Paces, min_duration: Small, max_gap: Wait }
+pub data Question { reach: Paces, min_duration: Small, max_gap: Wait, max_parting: Pause }
 
 pub fn fix(time: Int, paces: Int) -> Reading {
   Reading { time, place: Place { latitude: 0, longitude: paces * units_per_pace } }
@@ -33,7 +34,12 @@ pub fn track(moves: [Move]) -> List<Reading> {
 // whole pace, so that none is near enough to it for rounding to matter.
 pub fn Question.criteria(self) -> Criteria {
   distance = (F64(@reach) * millimeters_per_pace).to_int() else panic("it's a few meters")
-  Criteria { distance: distance + 20, min_duration: @min_duration, max_gap: @max_gap }
+  Criteria {
+    distance: distance + 20,
+    min_duration: @min_duration,
+    max_gap: @max_gap,
+    max_parting: @max_parting,
+  }
 }
 
 fn position(readings: [Reading], time: Int, max_gap: Int) -> F64? {
@@ -46,18 +52,24 @@ fn position(readings: [Reading], time: Int, max_gap: Int) -> F64? {
 }
 
 pub fn encounters_of(a: [Reading], b: [Reading], criteria: Criteria) -> List<Encounter> {
-  var found = List<Encounter>()
+  var found = List<Encounter>(), seconds_apart = 0
   for time in 0..=(a.last()?.time else 0) {
     here = position(a, time, criteria.max_gap) else continue
     there = position(b, time, criteria.max_gap) else continue
     millimeters = (here - there).abs() / F64(units_per_pace) * millimeters_per_pace
-    if millimeters > F64(criteria.distance) { continue }
+    if millimeters > F64(criteria.distance) {
+      seconds_apart += 1
+      continue
+    }
 
-    if found.last()?.last == time - 1 {
+    // They have to have been seen apart in every second since they were last close.
+    if found.last()?.last == time - 1 - seconds_apart and seconds_apart <= criteria.max_parting {
       found[found.size - 1].last = time
     } else {
       found.push(Encounter { first: time, last: time })
     }
+
+    seconds_apart = 0
   }
 
   found.filter(each => each.last - each.first >= criteria.min_duration)

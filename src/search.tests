@@ -91,6 +91,16 @@ test "an encounter that spans many pages is found once and whole, from any marke
   check(a, b, criteria, pace, pace)
 }
 
+test "a marker inside a parting stays at the last close second, whether or not they come back" {
+  a = List.filled_by(60, time => fix(time, 0))
+  b = List.filled_by(60, time => fix(time, if time % 20 < 5 { 0 } else { 50 }))
+  criteria = Criteria { distance: 20_000, min_duration: 0, max_gap: 1, max_parting: each(14, 15) }
+  expect model.encounters_of(a, b, criteria).size == if criteria.max_parting == 15 { 1 } else { 3 }
+
+  pace = Pace { page_size: 4, max_steps: 1 }
+  check(a, b, criteria, pace, pace)
+}
+
 test "a search skips the part of one track that's long before the other begins" {
   var saved = State.new()
   add(edit saved, "a", List.filled_by(1_000, time => fix(time, 0)))
