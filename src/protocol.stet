@@ -1,5 +1,5 @@
 // Parses a line into a request. README.md describes the protocol.
-import ./encounters { Criteria, Millimeters, Seconds }
+import ./encounters { Criteria, longest_parting, Millimeters, Parting, Seconds }
 import ./estimate { Gap }
 import ./herd_marker { HerdMarker }
 import ./marker { Marker }
@@ -10,8 +10,8 @@ import ./roll { max_animals, Roll }
 pub const max_line_size = 1 << 20
 const max_readings_per_upload = 5_000  // An upload is one change, and other writers wait for it.
 
-const herd_usage =
-  "HERD id animal,animal,... [animal,...] " + "distance=METERS min_duration=SECONDS max_gap=SECONDS"
+const criteria_usage = "distance=METERS min_duration=SECONDS max_gap=SECONDS [max_parting=SECONDS]"
+const herd_usage = "HERD id animal,animal,... [animal,...] " + criteria_usage
 
 const name_characters =
   ascii_set_where(c => c is 'a'..='z' | 'A'..='Z' | '0'..='9' | '.' | '-' | '_')
@@ -40,15 +40,22 @@ pub fn parse(line: [u8]) -> Request {
     ["TRACKS", ..] => fail Refusal.usage("TRACKS")
     ["DELETE", animal] => :delete(parse_name(animal))
     ["DELETE", ..] => fail Refusal.usage("DELETE animal")
-    ["SEARCH", id, a, b, _, _, _] => {
+    ["SEARCH", id, a, b, ..] if could_be_criteria(words[4..]) => {
       if a == b { fail Refusal.same_animal }
       :search(parse_name(id), parse_name(a), parse_name(b), parse_criteria(words[4..]))
     }
-    ["SEARCH", ..] => fail Refusal.usage(
-      "SEARCH id animal animal distance=METERS min_duration=SECONDS max_gap=SECONDS"
-    )
-    ["HERD", id, _, _, _, _] | ["HERD", id, _, _, _, _, _] =>
-      parse_herd(parse_name(id), words[2..words.size - 3], words.last_items(3))
+    ["SEARCH", ..] => fail Refusal.usage("SEARCH id animal animal {criteria_usage}")
+    ["HERD", id, _, second, _, _, ..] => {
+      has_one_list = words.size == 6 or is_criterion(second)
+      (lists, criteria) = if has_one_list {
+        (words[2..3], words[3..])
+      } else {
+        (words[2..4], words[4..])
+      }
+
+      if not could_be_criteria(criteria) { fail Refusal.usage(herd_usage) }
+      parse_herd(parse_name(id), lists, criteria)
+    }
     ["HERD", ..] => fail Refusal.usage(herd_usage)
     ["CANCEL", id] => :cancel(parse_name(id))
     ["CANCEL", ..] => fail Refusal.usage("CANCEL id")
@@ -99,7 +106,16 @@ fn parse_readings(words: [Str]) -> List<Reading> {
   readings
 }
 
-// The three words may come in any order.
+fn is_criterion(word: Str) -> Bool {
+  ["distance=", "min_duration=", "max_gap=", "max_parting="].any(name => word.starts_with(name))
+}
+
+// There's just one word for each criterion, so an unknown or repeated one leaves another missing.
+fn could_be_criteria(words: [Str]) -> Bool {
+  words.size == 3 or words.size == 4 and value_of(words, "max_parting=") is not none
+}
+
+// The words may come in any order.
 fn parse_criteria(words: [Str]) -> Criteria {
   Criteria {
     distance: parse_distance(words)
@@ -108,6 +124,8 @@ fn parse_criteria(words: [Str]) -> Criteria {
       else fail Refusal.bad_criterion("min_duration", "0 to {reading.last_second} whole seconds"),
     max_gap: parse_max_gap(words)
       else fail Refusal.bad_criterion("max_gap", "1 to {reading.last_second} whole seconds"),
+    max_parting: parse_max_parting(words)
+      else fail Refusal.bad_criterion("max_parting", "0 to {longest_parting} whole seconds"),
   }
 }
 
@@ -122,6 +140,11 @@ fn parse_min_duration(words: [Str]) -> Seconds? {
 }
 
 fn parse_max_gap(words: [Str]) -> Gap? { Gap.of(try value_of(words, "max_gap=")?.to_int()) }
+
+fn parse_max_parting(words: [Str]) -> Parting? {
+  value = value_of(words, "max_parting=") else return 0
+  Parting.of(try value.to_int())
+}
 
 fn value_of(words: [Str], prefix: Str) -> Str? {
   (try words.first_where(word => word.starts_with(prefix))).strip_prefix(prefix)
