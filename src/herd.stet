@@ -4,7 +4,7 @@
 //
 // A pair that has parted keeps its place in line, and looks ahead until it knows whether that ended
 // its encounter. So no encounter is ever held back for another. But if it looks further than its
-// animals have room to keep, that part of their tracks is read again.
+// animals have room to keep, scouts read that part of their tracks for it alone.
 //
 // A marker has no room to say when each open encounter began. So a continued search starts
 // `max_parting` before its marker, and takes the pairs that are close there further and further
@@ -108,6 +108,17 @@ fn Animal.recall(self, time: Int) -> Stretch? {
   none
 }
 
+// To get to the pair's next second, it would have to drop a stretch that other pairs still need.
+fn Animal.is_outrun_by(self, progress: Progress) -> Bool {
+  progress.apart_since is some(parted)
+    and @known.size == @room
+    and parted < @known[0].stretch.until
+    and @known[@room - 1].stretch.until <= progress.next
+}
+
+// A place among a herd's animals. Each member has two: its own, and then its scout's.
+type Slot = Int where 0 <= it < 2 * max_animals
+
 // ## Turns
 
 pub type Herd {
@@ -139,8 +150,11 @@ pub fn Herd.new(roll: Roll, position: Position, room: Size) -> Herd {
   }
 
   // A pair looks at most `max_parting` seconds ahead, and a stretch lasts at least one.
-  animal = Animal { room: min(room, roll.criteria.max_parting + 1) }
-  animals = List.filled(roll.members.size, animal)
+  kept = min(room, roll.criteria.max_parting + 1)
+  animals = List.filled_by(2 * roll.members.size, slot => Animal {
+    room: if slot % 2 == 0 { kept } else { 1 },
+  })
+
   herd = Herd { roll, position, origin, pairs: Heap.of(pairs, goes_before), animals }
 
   prove every tracks: Tracks { herd.is_true_to(tracks) } by {
@@ -210,7 +224,8 @@ pub fn Herd.take_turn<E>(
     }
 
     time = pair.progress.next
-    match (@stretch_at(pair.a, time), @stretch_at(pair.b, time)) {
+    (slot_a, slot_b) = (@slot_for(pair.a, pair.progress), @slot_for(pair.b, pair.progress))
+    match (@stretch_at(slot_a, time), @stretch_at(slot_b, time)) {
       (some(a), some(b)) => {
         spec (earlier, found_earlier) = (self, found)
         stepped = @step(pair, a, b)
@@ -235,7 +250,7 @@ pub fn Herd.take_turn<E>(
         steps += 1
       }
       (a, _) => {
-        @read_more(if a is none { pair.a } else { pair.b }, read_page, read_last)
+        @read_more(if a is none { slot_a } else { slot_b }, read_page, read_last)
         steps += steps_per_page
       }
     }
@@ -244,27 +259,31 @@ pub fn Herd.take_turn<E>(
   found
 }
 
-fn Herd.stretch_at(edit self, index: Index, time: Int) -> Stretch? {
+fn Herd.slot_for(self, index: Index, progress: Progress) -> Slot {
+  if @animals[2 * index].is_outrun_by(progress) { 2 * index + 1 } else { 2 * index }
+}
+
+fn Herd.stretch_at(edit self, slot: Slot, time: Int) -> Stretch? {
   require 0 <= time < end_of_time
   claim identical(self, Herd { ..old self, animals: @animals })
-  claim identical(@animals[..], (old @animals).with_item_at(index, @animals[index]))
+  claim identical(@animals[..], (old @animals).with_item_at(slot, @animals[slot]))
   claim reading_done(@animals, time) >= reading_done(old @animals, time)
-  claim result is not none or @animals[index].is_waiting_at(time)
+  claim result is not none or @animals[slot].is_waiting_at(time)
   claim every tracks: Tracks {
     if (old self).is_true_to(tracks) {
       @is_true_to(tracks)
         and if result is some(stretch) {
-          guarantees.describes(stretch, tracks.at(@roll, index), @roll.criteria.max_gap, time)
+          guarantees.describes(stretch, tracks.at(@roll, slot / 2), @roll.criteria.max_gap, time)
         }
     }
   }
 
-  @animals[index].stretch_at(time, @roll.criteria.max_gap)
+  @animals[slot].stretch_at(time, @roll.criteria.max_gap)
 }
 
 fn Herd.read_more<E>(
   edit self,
-  index: Index,
+  slot: Slot,
   read_page: fn(Version, Second) -> Page fails E,
   read_last: fn(Version, Second) -> Reading? fails E,
 ) fails E {
@@ -274,13 +293,13 @@ fn Herd.read_more<E>(
   }
 
   claim every tracks: Tracks {
-    if succeeds and (old @animals)[index].is_waiting_at(@now()) and reads_are_from(tracks) {
+    if succeeds and (old @animals)[slot].is_waiting_at(@now()) and reads_are_from(tracks) {
       reading_done(@animals, @now()) > reading_done(old @animals, @now())
     }
   }
 
-  (version, time) = (@roll.members[index].version, @animals[index].reached)
-  edit reader = @animals[index].reader
+  (version, time) = (@roll.members[slot / 2].version, @animals[slot].reached)
+  edit reader = @animals[slot].reader
 
   // Otherwise it would start `max_gap` ago, which may be the whole track, each time it goes back.
   if reader.is_new() and time > 0 and fetch_last(version, time - 1, read_last) is some(last) {

@@ -170,6 +170,19 @@ test "partings that an animal has room for don't make it read a page twice" {
   for name in names { expect whole.pages[name] == 25 }
 }
 
+test "a parting that's a little too long for that costs each of its animals just one more page" {
+  saved = save(
+    List.filled_by(
+      4,
+      i => List.filled_by(100, time => fix(time, if time == 0 { 0 } else { i * 50 })),
+    )
+  )
+  criteria = Criteria { distance: 0, min_duration: 0, max_gap: 60, max_parting: 4 }
+  whole = run(saved, roll_of(saved, names, [], criteria), :long_turns(4))
+  expect whole.meetings.size == 6
+  for name in names { expect whole.pages[name] <= 25 + 3 }
+}
+
 test "continuing near the end goes back only over the pairs that have long been together" {
   together = List.filled_by(4_000, time => fix(time, 0))
   visitor = List.filled_by(4_000, time => fix(time, if time % 10 < 5 { 0 } else { 50 }))

@@ -249,8 +249,8 @@ spec fn Pair.has_missed_nothing(self, position: Position, roll: Roll, tracks: Tr
 }
 
 spec fn are_true_animals(animals: [Animal], roll: Roll, tracks: Tracks) -> Bool {
-  animals.size == roll.members.size and every i in 0..animals.size {
-    animals[i].is_true_to(tracks.at(roll, i), roll.criteria.max_gap)
+  animals.size == 2 * roll.members.size and every i in 0..animals.size {
+    animals[i].is_true_to(tracks.at(roll, i / 2), roll.criteria.max_gap)
   }
 }
 

@@ -18,7 +18,8 @@ const max_herd_searches = 4
 const page_size = 1_000
 const steps_per_turn = 2_000
 
-// A herd holds at most this many readings, and as many stretches, so a large one has smaller pages.
+// A large herd has smaller pages, so that it holds at most this many readings. With `max_parting`,
+// it may hold as many again for looking ahead, and as many stretches.
 const readings_per_herd = 25_000
 
 fn share_per_animal(roll: Roll) -> Size { min(page_size, readings_per_herd / roll.members.size) }
