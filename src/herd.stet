@@ -96,10 +96,14 @@ fn Animal.stretch_at(edit self, time: Int, max_gap: Gap) -> Stretch? {
 }
 
 fn Animal.recall(self, time: Int) -> Stretch? {
+  // The latest stretch is tried first, since it's usually the one.
+  latest = try @known.last()
+  if time >= latest.stretch.until { return none }
+  if time >= latest.from { return latest.stretch }
+
   var low = 0, high = @known.size
   while low < high {
-    // The latest stretch is tried first, since it's usually the one.
-    middle = if high == @known.size { high - 1 } else { low + (high - low) / 2 }
+    middle = low + (high - low) / 2
     Known { from, stretch } = @known[middle]
     if from <= time < stretch.until { return stretch }
     if time < from { high = middle } else { low = middle + 1 }
