@@ -54,25 +54,37 @@ def upload_a_herd():
         upload(client, animal, [f"{stamp(0)},0,0", f"{stamp(60)},0,0"])
 
 
+def search_each_pair(client, criteria):
+    found, total_time = [], 0
+    for a, b in itertools.combinations(DEER, 2):
+        lines, seconds = timed_search(client, f"SEARCH s {a} {b} {criteria}")
+        found += [(first, last, a, b) for first, last in encounters(lines)]
+        total_time += seconds
+    return sorted(found, key=lambda meeting: meeting[1:]), total_time
+
+
 def a_herd_search_is_its_pairs_merged_and_no_slower():
     global all_meetings
-    client = Client()
-    all_meetings, pairs_time = [], 0
-    for a, b in itertools.combinations(DEER, 2):
-        lines, seconds = timed_search(client, f"SEARCH s {a} {b} {HERD_CRITERIA}")
-        all_meetings += [(first, last, a, b) for first, last in encounters(lines)]
-        pairs_time += seconds
-    all_meetings.sort(key=lambda meeting: meeting[1:])
+    all_meetings = check_against_its_pairs(HERD_CRITERIA)
 
-    lines, herd_time = timed_search(client, f"HERD h {HERD}")
-    assert meetings(lines) == all_meetings and len(all_meetings) > 10_000
+
+def so_it_is_with_the_longest_partings():
+    assert len(check_against_its_pairs(f"{HERD_CRITERIA} max_parting=86400")) < len(all_meetings)
+
+
+def check_against_its_pairs(criteria):
+    client = Client()
+    expected, pairs_time = search_each_pair(client, criteria)
+    lines, herd_time = timed_search(client, f"HERD h {','.join(reversed(DEER))} {criteria}")
+    assert meetings(lines) == expected and len(expected) > 10_000
     assert herd_time < pairs_time
 
     sent = lines[: len(lines) * 99 // 100]
     rest, rest_time = timed_search(client, f"CONTINUE h {last_marker(sent)} {lines[0].split()[2]}")
-    assert meetings(sent + rest) == all_meetings
+    assert meetings(sent + rest) == expected
     assert rest_time < herd_time / 2
     print(f"  pairs {pairs_time:.2f} s, herd {herd_time:.2f} s, its last 1% {rest_time:.2f} s")
+    return expected
 
 
 def four_herd_searches_leave_room_for_other_requests():
@@ -107,6 +119,23 @@ def four_of_the_largest_herds():
         assert meetings(lines, f"h{i}") == expected
 
 
+# They all meet at first, and again after more readings than a herd of 100 has room to keep.
+def the_largest_herd_parts_for_a_whole_day():
+    client = Client()
+    names = [f"goose{i:02}" for i in range(100)]
+    for i, name in enumerate(names):
+        away = [f"{stamp(second)},0,{i / 100}" for second in [*range(1, 86400, 270), 86400]]
+        upload(client, name, [f"{stamp(0)},0,0", *away, f"{stamp(86401)},0,0"])
+
+    pairs = list(itertools.combinations(names, 2))
+    herd = f"HERD h {','.join(names)} distance=50 min_duration=0 max_gap=270"
+    lines, _ = timed_search(client, f"{herd} max_parting=86400")
+    assert meetings(lines) == [(stamp(0), stamp(86401), a, b) for a, b in pairs]
+
+    lines, _ = timed_search(client, f"{herd} max_parting=86399")
+    assert meetings(lines) == [(stamp(t), stamp(t), a, b) for t in [0, 86401] for a, b in pairs]
+
+
 def most_names_in_a_line():
     client = Client()
     room = MAX_LINE_SIZE - len(f"HERD h  {CRITERIA}")
@@ -120,7 +149,9 @@ def most_names_in_a_line():
 run([
     upload_a_herd,
     a_herd_search_is_its_pairs_merged_and_no_slower,
+    so_it_is_with_the_longest_partings,
     four_herd_searches_leave_room_for_other_requests,
     four_of_the_largest_herds,
+    the_largest_herd_parts_for_a_whole_day,
     most_names_in_a_line,
 ])
