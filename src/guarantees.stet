@@ -1,6 +1,6 @@
 // What an encounter is, second by second, and proofs that a search's steps find exactly those.
 // Nothing here is built into the server.
-import ./encounters { Criteria, Progress }
+import ./encounters { Criteria, Progress, Step }
 import ./estimate { end_of_time, Gap, Leg, Stretch }
 import ./motion { Motion }
 import ./reading { last_second, Place, Reading }
@@ -60,12 +60,41 @@ pub spec fn are_close(a: Places, b: Places, criteria: Criteria, time: Int) -> Bo
     and motion.are_close(first, second, criteria.distance * 1_000_000, time)
 }
 
-// The animals were close for long enough, and weren't just before or just after.
+// Both animals have a position, and those are farther apart than the distance.
+pub spec fn are_apart(a: Places, b: Places, criteria: Criteria, time: Int) -> Bool {
+  motion_at(a, criteria.max_gap, time) is not none
+    and motion_at(b, criteria.max_gap, time) is not none
+    and not are_close(a, b, criteria, time)
+}
+
+// They were close in those two seconds, and apart for no more than `max_parting` in between.
+pub spec fn is_brief_parting(
+  a: Places,
+  b: Places,
+  criteria: Criteria,
+  left: Int,
+  back: Int,
+) -> Bool {
+  back - left - 1 <= criteria.max_parting
+    and are_close(a, b, criteria, left)
+    and are_close(a, b, criteria, back)
+    and every time in left + 1..back { are_apart(a, b, criteria, time) }
+}
+
+pub spec fn are_together(a: Places, b: Places, criteria: Criteria, time: Int) -> Bool {
+  opaque
+
+  are_close(a, b, criteria, time) or any left in 0..time {
+    any back in time + 1..end_of_time { is_brief_parting(a, b, criteria, left, back) }
+  }
+}
+
+// The animals were together for long enough, and weren't just before or just after.
 pub spec fn is_encounter(a: Places, b: Places, criteria: Criteria, first: Int, last: Int) -> Bool {
   last - first >= criteria.min_duration
-    and every time in first..=last { are_close(a, b, criteria, time) }
-    and not are_close(a, b, criteria, first - 1)
-    and not are_close(a, b, criteria, last + 1)
+    and every time in first..=last { are_together(a, b, criteria, time) }
+    and not are_together(a, b, criteria, first - 1)
+    and not are_together(a, b, criteria, last + 1)
 }
 
 pub proof fn swapping_changes_nothing(
@@ -80,6 +109,10 @@ pub proof fn swapping_changes_nothing(
   prove every time: Int {
     are_close(a, b, criteria, time) == are_close(b, a, criteria, time)
   }
+
+  prove every time in first - 1..=last + 1 {
+    are_together(a, b, criteria, time) == are_together(b, a, criteria, time)
+  }
 }
 
 pub proof fn an_encounter_is_within_time(
@@ -91,8 +124,130 @@ pub proof fn an_encounter_is_within_time(
 ) {
   claim if is_encounter(a, b, criteria, first, last) { 0 <= first <= last <= last_second }
 
-  prove if is_encounter(a, b, criteria, first, last) {
+  an_encounter_begins_and_ends_close(a, b, criteria, first, last)
+}
+
+// ## Partings
+
+pub proof fn without_partings_every_second_is_close(
+  a: Places,
+  b: Places,
+  criteria: Criteria,
+  first: Int,
+  last: Int,
+) {
+  require criteria.max_parting == 0
+
+  claim is_encounter(a, b, criteria, first, last)
+    == (last - first >= criteria.min_duration
+      and every time in first..=last { are_close(a, b, criteria, time) }
+      and not are_close(a, b, criteria, first - 1)
+      and not are_close(a, b, criteria, last + 1))
+}
+
+pub proof fn an_encounter_begins_and_ends_close(
+  a: Places,
+  b: Places,
+  criteria: Criteria,
+  first: Int,
+  last: Int,
+) {
+  claim if is_encounter(a, b, criteria, first, last) {
     are_close(a, b, criteria, first) and are_close(a, b, criteria, last)
+  }
+
+  if is_encounter(a, b, criteria, first, last) {
+    a_parting_is_all_one(a, b, criteria, first, first - 1)
+    a_parting_is_all_one(a, b, criteria, last, last + 1)
+  }
+}
+
+// However many partings an encounter has, none is too long.
+pub proof fn no_encounter_has_a_long_parting(
+  a: Places,
+  b: Places,
+  criteria: Criteria,
+  from: Int,
+  until: Int,
+  first: Int,
+  last: Int,
+) {
+  require until - from > criteria.max_parting
+  require every time in from..until { not are_close(a, b, criteria, time) }
+
+  claim if is_encounter(a, b, criteria, first, last) { last < from or first >= until }
+
+  is_no_brief_parting(a, b, criteria, from, until)
+  prove not are_together(a, b, criteria, max(first, from)) or first >= until
+}
+
+pub proof fn raising_max_parting_loses_nothing(
+  a: Places,
+  b: Places,
+  criteria: Criteria,
+  raised: Criteria,
+  first: Int,
+  last: Int,
+) {
+  require raised == Criteria { ..criteria, max_parting: raised.max_parting }
+  require raised.max_parting >= criteria.max_parting, is_encounter(a, b, criteria, first, last)
+
+  spec (from, to) = (together_from(a, b, raised, first), together_through(a, b, raised, last))
+  claim from <= first and last <= to and is_encounter(a, b, raised, from, to)
+
+  an_encounter_is_within_time(a, b, criteria, first, last)
+  prove every time in first..=last { are_together(a, b, raised, time) } by {
+    prove are_together(a, b, criteria, time)
+  }
+}
+
+// The first and the last second of the time together that includes `time`.
+pub spec fn together_from(a: Places, b: Places, criteria: Criteria, time: Int) -> Int {
+  claim result <= time and not are_together(a, b, criteria, result - 1)
+  claim every earlier in result..time { are_together(a, b, criteria, earlier) }
+  decreases time
+
+  if time <= 0 or not are_together(a, b, criteria, time - 1) { return time }
+  together_from(a, b, criteria, time - 1)
+}
+
+pub spec fn together_through(a: Places, b: Places, criteria: Criteria, time: Int) -> Int {
+  claim result >= time and not are_together(a, b, criteria, result + 1)
+  claim every later in time + 1..=result { are_together(a, b, criteria, later) }
+  decreases end_of_time - time
+
+  if time >= end_of_time or not are_together(a, b, criteria, time + 1) { return time }
+  together_through(a, b, criteria, time + 1)
+}
+
+// If one second is in a brief parting, the animals are together in the seconds on each side of it.
+proof fn a_parting_is_all_one(a: Places, b: Places, criteria: Criteria, time: Int, beside: Int) {
+  require time - 1 <= beside <= time + 1
+  claim if are_together(a, b, criteria, time) and not are_close(a, b, criteria, time) {
+    are_together(a, b, criteria, beside)
+  }
+}
+
+proof fn a_brief_parting_is_together(
+  a: Places,
+  b: Places,
+  criteria: Criteria,
+  left: Int,
+  back: Int,
+) {
+  require is_brief_parting(a, b, criteria, left, back)
+  claim every time in left..=back { are_together(a, b, criteria, time) }
+}
+
+// Seconds that aren't close are in no encounter if there are too many of them, if an animal lacks a
+// position in one, or if they don't follow on from time together.
+pub proof fn is_no_brief_parting(a: Places, b: Places, criteria: Criteria, from: Int, until: Int) {
+  require every time in from..until { not are_close(a, b, criteria, time) }
+
+  claim if until - from > criteria.max_parting
+      or (any time in from..until { not are_apart(a, b, criteria, time) })
+      or not are_together(a, b, criteria, from - 1) {
+    every time in from..until { not are_together(a, b, criteria, time) }
   }
 }
 
@@ -125,6 +280,7 @@ pub proof fn no_encounter_enters_a_long_gap(
   claim if is_encounter(a, b, criteria, first, last) { last <= from or first >= to }
 
   prove motion_at(a, criteria.max_gap, max(first, from + 1)) is none or first >= to
+  prove not are_together(a, b, criteria, max(first, from + 1)) or first >= to
 }
 
 // ## Pages
@@ -198,16 +354,41 @@ pub proof fn stretches_ignore_where_a_search_starts(leg: Leg, max_gap: Gap, time
 
 // A marker's progress has the true start of the encounter that's open, if there is one.
 pub spec fn is_true_to(progress: Progress, a: Places, b: Places, criteria: Criteria) -> Bool {
-  start = progress.close_since else progress.next
-  not are_close(a, b, criteria, start - 1)
-    and every time in start..progress.next { are_close(a, b, criteria, time) }
+  has_seen(progress, a, b, criteria)
+    and not are_together(a, b, criteria, (progress.close_since else progress.next) - 1)
+}
+
+// They were together from `close_since`, and have since been apart for no longer than is allowed.
+pub spec fn has_seen(progress: Progress, a: Places, b: Places, criteria: Criteria) -> Bool {
+  opaque
+
+  parted = progress.undecided()
+  if progress.close_since is some(start) {
+    (every time in start..parted { are_together(a, b, criteria, time) })
+      and are_close(a, b, criteria, parted - 1)
+      and (every time in parted..progress.next { are_apart(a, b, criteria, time) })
+      and progress.next - parted <= criteria.max_parting
+  }
+}
+
+// No parting lasts to the end, since nobody has a position in the last second that's looked at.
+pub proof fn the_end_decides_everything(
+  progress: Progress,
+  a: Places,
+  b: Places,
+  criteria: Criteria,
+) {
+  require has_seen(progress, a, b, criteria), progress.is_finished()
+  claim progress.undecided() == end_of_time
+
+  prove not are_apart(a, b, criteria, last_second + 1)
 }
 
 pub proof fn a_search_starts_true(a: Places, b: Places, criteria: Criteria) {
   claim is_true_to(Progress {}, a, b, criteria)
 }
 
-// Each encounter is reported whole, by the one step that looks at the second after it, and nothing
+// Each encounter is reported whole, by the one step that decides the second after it, and nothing
 // else is reported. A step depends on no earlier one except through its progress, so it makes no
 // difference whether that came from the last step or from a marker.
 pub proof fn a_step_is_exact(
@@ -225,12 +406,68 @@ pub proof fn a_step_is_exact(
   require describes(stretch_b, b, criteria.max_gap, progress.next)
 
   claim if progress.step(stretch_a, stretch_b, criteria) returns step {
-    step.progress.next > progress.next and is_true_to(step.progress, a, b, criteria)
+    step.progress.next > progress.next
+      and step.progress.undecided() >= progress.undecided()
+      and is_true_to(step.progress, a, b, criteria)
   }
 
   claim if progress.step(stretch_a, stretch_b, criteria) returns step {
     is_reported = step.encounter is some(found) and found.first == first and found.last == last
-    has_just_ended = progress.next <= last + 1 < step.progress.next
+    has_just_ended = progress.undecided() <= last + 1 < step.progress.undecided()
     is_reported == (is_encounter(a, b, criteria, first, last) and has_just_ended)
   }
+
+  if progress.step(stretch_a, stretch_b, criteria) returns step {
+    a_step_decides(a, b, criteria, progress, stretch_a, stretch_b, step)
+  }
+}
+
+// What a step finds out, even if it lacks the true start of its encounter.
+pub proof fn a_step_decides(
+  a: Places,
+  b: Places,
+  criteria: Criteria,
+  progress: Progress,
+  stretch_a: Stretch,
+  stretch_b: Stretch,
+  step: Step,
+) {
+  spec (from, until) = (progress.undecided(), step.progress.undecided())
+  spec start = progress.close_since else progress.next
+
+  require has_seen(progress, a, b, criteria)
+  require describes(stretch_a, a, criteria.max_gap, progress.next)
+  require describes(stretch_b, b, criteria.max_gap, progress.next)
+  require progress.step(stretch_a, stretch_b, criteria) returns _
+  require progress.step(stretch_a, stretch_b, criteria) == step
+
+  claim progress.next < step.progress.next and has_seen(step.progress, a, b, criteria)
+  claim if step.progress.apart_since is none { from < until } else { from == until }
+  claim if step.progress.close_since is some(since) {
+    since == start
+      and step.encounter is none
+      and every time in from..until { are_together(a, b, criteria, time) }
+  } else {
+    every time in from..until { not are_close(a, b, criteria, time) }
+  }
+
+  claim if step.progress.close_since is none
+      and (progress.close_since is not none or not are_together(a, b, criteria, start - 1)) {
+    every time in from..until { not are_together(a, b, criteria, time) }
+  }
+
+  spec is_run_close = are_close(a, b, criteria, progress.next)
+  prove every time in progress.next..step.progress.next {
+    are_close(a, b, criteria, time) == is_run_close
+  }
+
+  prove is_run_close
+    == (step.progress.close_since is not none and step.progress.apart_since is none)
+  prove are_apart(a, b, criteria, progress.next)
+    == (not is_run_close and stretch_a.motion is not none and stretch_b.motion is not none)
+  if is_run_close and progress.close_since is not none {
+    a_brief_parting_is_together(a, b, criteria, from - 1, progress.next)
+  }
+
+  if step.progress.close_since is none { is_no_brief_parting(a, b, criteria, from, until) }
 }

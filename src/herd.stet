@@ -46,7 +46,7 @@ fn Pair.rank(self) -> Int { rank(@progress.undecided(), @a, @b) }
 // An encounter that seems to begin within a parting of `origin`, where the pair started, may have
 // begun before.
 fn Pair.lacks_its_start(self, origin: Int, criteria: Criteria) -> Bool {
-  origin > 0 and (@progress.close_since else @progress.next) <= origin + criteria.max_parting
+  origin > 0 and (@progress.close_since else @progress.next) - criteria.max_parting <= origin
 }
 
 fn Pair.rewound(self, origin: Int, earlier: Second, criteria: Criteria) -> Pair {

@@ -50,11 +50,32 @@ pub proof fn a_marker_and_its_roll_read_back(roll: Roll, position: Position) {
   spec marker = HerdMarker { roll: fingerprint(roll), position }
   claim if not time.has('/') { parse(marker.text(), roll_text(roll)) == (roll, marker) }
 
-  spec contents = bytes.encode(marker)
-  contents_read_back(position.complete_before(), contents)
-  prove identical(bytes.try_decode<HerdMarker>(contents), some(marker))
-  prove if not time.has('/') { parse_marker(marker.text()) == marker }
+  a_marker_reads_back(marker)
   codec.base64_round_trip(bytes.encode(roll), codec.base64_url_safe)
   prove codec.from_base64_exact(roll_text(roll), codec.base64_url_safe) == bytes.encode(roll)
   prove identical(bytes.try_decode<Roll>(bytes.encode(roll)), some(roll))
+}
+
+// Whichever release wrote a roll, it goes with every marker of the search that's continued from it.
+pub proof fn a_roll_goes_with_later_markers(marker_word: Str, roll_word: Str, position: Position) {
+  spec time = format_time(position.complete_before())
+  claim if not time.has('/') and parse(marker_word, roll_word) is some((roll, from)) {
+    later = HerdMarker { ..from, position }
+    parse(later.text(), roll_word) == (roll, later)
+  }
+
+  if parse(marker_word, roll_word) is some((_, from)) {
+    a_marker_reads_back(HerdMarker { ..from, position })
+  }
+}
+
+proof fn a_marker_reads_back(marker: HerdMarker) {
+  require marker.text() returns _
+
+  spec time = format_time(marker.position.complete_before())
+  claim if not time.has('/') { parse_marker(marker.text()) == marker }
+
+  spec contents = bytes.encode(marker)
+  contents_read_back(marker.position.complete_before(), contents)
+  prove identical(bytes.try_decode<HerdMarker>(contents), some(marker))
 }

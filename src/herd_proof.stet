@@ -175,6 +175,16 @@ pub proof fn a_finished_search_is_complete(
   ) {
     spec wanted = Found { encounter, position: Position { time: encounter.last + 1, a, b } }
     nothing_is_missed(herd, tracks, wanted)
+    if herd.pairs.peek() is some(pair) {
+      prove pair.is_true_to(herd.origin, herd.roll, tracks)
+      guarantees.the_end_decides_everything(
+        pair.progress,
+        tracks.at(herd.roll, pair.a),
+        tracks.at(herd.roll, pair.b),
+        herd.roll.criteria,
+      )
+    }
+
     prove found.has(wanted)
   } else {
     prove every each in found { found.has(each) and is_real(each, herd.roll, tracks) }
@@ -191,7 +201,7 @@ pub spec fn was_sent(found: [Found], a: Index, b: Index, encounter: Encounter) -
 
 pub spec fn Herd.is_true_to(self, tracks: Tracks) -> Bool {
   0 <= @origin
-    and (@origin == 0 or @origin < @position.time)
+    and (@origin == 0 or @origin + @roll.criteria.max_parting < @position.time)
     and are_in_line(@pairs.items(), @roll)
     and are_true_pairs(@pairs.items(), @origin, @position, @roll, tracks)
     and are_true_animals(@animals, @roll, tracks)
@@ -230,11 +240,15 @@ spec fn Pair.is_true_to(self, origin: Int, roll: Roll, tracks: Tracks) -> Bool {
 
   (a, b) = (tracks.at(roll, @a), tracks.at(roll, @b))
   start = @progress.close_since else @progress.next
+  is_first_since_origin = every time in origin..start {
+    not guarantees.are_close(a, b, roll.criteria, time)
+  }
+
   roll.has_pair(@a, @b)
     and origin <= start
-    and (every time in start..@progress.next { guarantees.are_close(a, b, roll.criteria, time) })
-    and (@lacks_its_start(origin, roll.criteria)
-      or not guarantees.are_close(a, b, roll.criteria, start - 1))
+    and guarantees.has_seen(@progress, a, b, roll.criteria)
+    and (@lacks_its_start(origin, roll.criteria) and is_first_since_origin
+      or not guarantees.are_together(a, b, roll.criteria, start - 1))
 }
 
 // The pair hasn't gone past an encounter that's still to be reported.
@@ -316,7 +330,8 @@ proof fn a_pairs_step_is_exact(
   tracks: Tracks,
 ) {
   spec (track_a, track_b) = (tracks.at(roll, pair.a), tracks.at(roll, pair.b))
-  spec time = pair.progress.next
+  spec (time, from, until) =
+    (pair.progress.next, pair.progress.undecided(), step.progress.undecided())
 
   require pair.is_true_to(origin, roll, tracks)
   require guarantees.describes(a, track_a, roll.criteria.max_gap, time)
@@ -325,24 +340,43 @@ proof fn a_pairs_step_is_exact(
   require pair.progress.step(a, b, roll.criteria) == step
 
   claim time < step.progress.next
+  claim if step.progress.apart_since is none {
+    from < until
+  } else {
+    from == until and step.encounter is none
+  }
+
   claim Pair { ..pair, progress: step.progress }.is_true_to(origin, roll, tracks)
   claim every each: Encounter {
     if guarantees.is_encounter(track_a, track_b, roll.criteria, each.first, each.last) {
-      not time < each.last + 1 < step.progress.next
+      not from < each.last + 1 < until
     }
   }
 
   claim every each: Encounter {
-    if not pair.lacks_its_start(origin, roll.criteria) {
+    if not pair.lacks_its_start(origin, roll.criteria) and from < until {
       (step.encounter == each)
         == (guarantees.is_encounter(track_a, track_b, roll.criteria, each.first, each.last)
-          and each.last + 1 == time)
+          and each.last + 1 == from)
     }
   }
 
-  prove every later in time..step.progress.next {
-    guarantees.are_close(track_a, track_b, roll.criteria, later)
-      == (step.progress.close_since is not none)
+  guarantees.a_step_decides(track_a, track_b, roll.criteria, pair.progress, a, b, step)
+  prove every each: Encounter {
+    if guarantees.is_encounter(track_a, track_b, roll.criteria, each.first, each.last) {
+      guarantees.are_close(track_a, track_b, roll.criteria, each.last)
+    }
+  } by {
+    guarantees.an_encounter_begins_and_ends_close(
+      track_a, track_b, roll.criteria, each.first, each.last,
+    )
+  }
+
+  // Once it has gone more than `max_parting` without a close second, nothing earlier matters.
+  if every later in origin..until {
+    not guarantees.are_close(track_a, track_b, roll.criteria, later)
+  } {
+    guarantees.is_no_brief_parting(track_a, track_b, roll.criteria, origin, until)
   }
 
   // A pair that has its start is where a search of its own would be.
@@ -410,7 +444,7 @@ proof fn a_step_leads_on(
 ) {
   spec (roll, origin) = (before.roll, before.origin)
   spec moved = Pair { ..pair, progress: step.progress }
-  spec is_new = pair.rank() > before.position.rank()
+  spec is_new = pair.rank() > before.position.rank() and step.progress.apart_since is none
 
   require before.can_step(pair, a, b, tracks)
   require pair.progress.step(a, b, roll.criteria) returns _
@@ -418,7 +452,7 @@ proof fn a_step_leads_on(
   require identical(after, Herd { ..before, pairs: after.pairs, position: after.position })
   require are_in_line(after.pairs.items(), roll)
   require every each in after.pairs.items() { each == moved or before.pairs.items().has(each) }
-  require after.position.rank() == max(pair.rank(), before.position.rank())
+  require after.position.rank() == if is_new { pair.rank() } else { before.position.rank() }
   require if is_new and step.encounter is some(encounter) {
     found == Found { encounter, position: after.position }
   } else {

@@ -27,7 +27,7 @@ pub spec fn leads_to(from: Marker, found: [Found], to: Marker, tracks: Tracks) -
   to.a == from.a
     and to.b == from.b
     and to.criteria == from.criteria
-    and from.progress.next <= to.progress.next
+    and from.progress.undecided() <= to.progress.undecided()
     and is_true_marker(to, tracks)
     and every wanted: Encounter {
       count_of(found, wanted) == times_due(wanted, from, to, tracks)
@@ -40,7 +40,11 @@ pub spec fn count_of(found: [Found], wanted: Encounter) -> Int {
 
 spec fn times_due(wanted: Encounter, from: Marker, to: Marker, tracks: Tracks) -> Int {
   is_real = guarantees.is_encounter(tracks.a, tracks.b, from.criteria, wanted.first, wanted.last)
-  if is_real and from.progress.next <= wanted.last + 1 < to.progress.next { 1 } else { 0 }
+  if is_real and from.progress.undecided() <= wanted.last + 1 < to.progress.undecided() {
+    1
+  } else {
+    0
+  }
 }
 
 // That holds of the last marker, and of the marker beside each encounter.
@@ -97,6 +101,8 @@ pub proof fn a_finished_search_is_complete(
   spec is_real =
     guarantees.is_encounter(tracks.a, tracks.b, start.criteria, wanted.first, wanted.last)
   claim count_of(found, wanted) == if is_real { 1 } else { 0 }
+
+  guarantees.the_end_decides_everything(to.progress, tracks.a, tracks.b, start.criteria)
 
   // The search has looked at the second after the last that an encounter can have.
   guarantees.an_encounter_is_within_time(
