@@ -155,11 +155,6 @@ pub proof fn an_encounter_begins_and_ends_close(
   claim if is_encounter(a, b, criteria, first, last) {
     are_close(a, b, criteria, first) and are_close(a, b, criteria, last)
   }
-
-  if is_encounter(a, b, criteria, first, last) {
-    a_parting_is_all_one(a, b, criteria, first, first - 1)
-    a_parting_is_all_one(a, b, criteria, last, last + 1)
-  }
 }
 
 // However many partings an encounter has, none is too long.
@@ -176,9 +171,6 @@ pub proof fn no_encounter_has_a_long_parting(
   require every time in from..until { not are_close(a, b, criteria, time) }
 
   claim if is_encounter(a, b, criteria, first, last) { last < from or first >= until }
-
-  is_no_brief_parting(a, b, criteria, from, until)
-  prove not are_together(a, b, criteria, max(first, from)) or first >= until
 }
 
 pub proof fn raising_max_parting_loses_nothing(
@@ -195,10 +187,7 @@ pub proof fn raising_max_parting_loses_nothing(
   spec (from, to) = (together_from(a, b, raised, first), together_through(a, b, raised, last))
   claim from <= first and last <= to and is_encounter(a, b, raised, from, to)
 
-  an_encounter_is_within_time(a, b, criteria, first, last)
-  prove every time in first..=last { are_together(a, b, raised, time) } by {
-    prove are_together(a, b, criteria, time)
-  }
+  prove every time in first..=last { are_together(a, b, raised, time) }
 }
 
 // The first and the last second of the time together that includes `time`.
@@ -218,25 +207,6 @@ pub spec fn together_through(a: Places, b: Places, criteria: Criteria, time: Int
 
   if time >= end_of_time or not are_together(a, b, criteria, time + 1) { return time }
   together_through(a, b, criteria, time + 1)
-}
-
-// If one second is in a brief parting, the animals are together in the seconds on each side of it.
-proof fn a_parting_is_all_one(a: Places, b: Places, criteria: Criteria, time: Int, beside: Int) {
-  require time - 1 <= beside <= time + 1
-  claim if are_together(a, b, criteria, time) and not are_close(a, b, criteria, time) {
-    are_together(a, b, criteria, beside)
-  }
-}
-
-proof fn a_brief_parting_is_together(
-  a: Places,
-  b: Places,
-  criteria: Criteria,
-  left: Int,
-  back: Int,
-) {
-  require is_brief_parting(a, b, criteria, left, back)
-  claim every time in left..=back { are_together(a, b, criteria, time) }
 }
 
 // Seconds that aren't close are in no encounter if there are too many of them, if an animal lacks a
@@ -280,7 +250,6 @@ pub proof fn no_encounter_enters_a_long_gap(
   claim if is_encounter(a, b, criteria, first, last) { last <= from or first >= to }
 
   prove motion_at(a, criteria.max_gap, max(first, from + 1)) is none or first >= to
-  prove not are_together(a, b, criteria, max(first, from + 1)) or first >= to
 }
 
 // ## Pages
@@ -461,13 +430,6 @@ pub proof fn a_step_decides(
     are_close(a, b, criteria, time) == is_run_close
   }
 
-  prove is_run_close
-    == (step.progress.close_since is not none and step.progress.apart_since is none)
-  prove are_apart(a, b, criteria, progress.next)
-    == (not is_run_close and stretch_a.motion is not none and stretch_b.motion is not none)
-  if is_run_close and progress.close_since is not none {
-    a_brief_parting_is_together(a, b, criteria, from - 1, progress.next)
-  }
-
+  // A step only leaves no encounter open for one of the three reasons that this lemma gives.
   if step.progress.close_since is none { is_no_brief_parting(a, b, criteria, from, until) }
 }

@@ -388,7 +388,5 @@ fn Herd.rewind(edit self) {
         tracks,
       )
     }
-
-    prove are_in_line(@pairs.items(), @roll)
   }
 }

@@ -176,7 +176,6 @@ pub proof fn a_finished_search_is_complete(
     spec wanted = Found { encounter, position: Position { time: encounter.last + 1, a, b } }
     nothing_is_missed(herd, tracks, wanted)
     if herd.pairs.peek() is some(pair) {
-      prove pair.is_true_to(herd.origin, herd.roll, tracks)
       guarantees.the_end_decides_everything(
         pair.progress,
         tracks.at(herd.roll, pair.a),
@@ -184,10 +183,6 @@ pub proof fn a_finished_search_is_complete(
         herd.roll.criteria,
       )
     }
-
-    prove found.has(wanted)
-  } else {
-    prove every each in found { found.has(each) and is_real(each, herd.roll, tracks) }
   }
 }
 
@@ -277,11 +272,6 @@ spec fn Animal.is_true_to(self, track: Places, max_gap: Gap) -> Bool {
 }
 
 // ## Why it holds
-
-proof fn the_first_pair_is_earliest(pairs: [Pair], roll: Roll) {
-  require are_in_line(pairs, roll)
-  claim every pair in pairs { pairs[0].rank() <= pair.rank() }
-}
 
 // No encounter that's still to be reported comes before the next step.
 proof fn nothing_is_missed(herd: Herd, tracks: Tracks, wanted: Found) {
@@ -462,10 +452,7 @@ proof fn a_step_leads_on(
   claim after.is_true_to(tracks)
     and is_exact(before.position, listed(found), after.position, roll, tracks)
 
-  prove pair.is_true_to(origin, roll, tracks)
-    and pair.has_missed_nothing(before.position, roll, tracks)
   a_pairs_step_is_exact(pair, a, b, step, origin, roll, tracks)
-  the_first_pair_is_earliest(before.pairs.items(), roll)
   prove every each in before.pairs.items() { each.has_missed_nothing(after.position, roll, tracks) }
   prove every wanted: Found {
     if is_real(wanted, roll, tracks) {

@@ -81,10 +81,6 @@ pub proof fn a_markers_time_is_true(
   claim every i in 0..found.size {
     if wanted.last < found[i].marker.complete_before() { count_of(found[..i + 1], wanted) == 1 }
   }
-
-  guarantees.an_encounter_is_within_time(
-    tracks.a, tracks.b, start.criteria, wanted.first, wanted.last,
-  )
 }
 
 // A finished search has sent every encounter once, and nothing else.
