@@ -37,7 +37,14 @@ With a calf that stays beside the elk, one herd search covers all three pairs. I
 ## What an encounter is
 - An animal has a position at each of its readings, and in each second between two consecutive readings that are at most `max_gap` seconds apart. It's taken to travel between them along a great circle at a steady pace. It has no position at any other time.
 - Two animals are close in a second if both have a position, and those are at most `distance` meters apart in a straight line. Positions are on the WGS 84 ellipsoid, with no altitude, and are computed to within a few centimeters for gaps of up to a year.
-- An encounter is an unbroken run of close seconds, as long as it can be, whose last second is at least `min_duration` after its first.
+- A parting is the seconds between two close ones, if in each of them both animals have a position and they aren't close. It's brief if it has at most `max_parting` seconds. So animals that are last close at 06:10:00, and next at 06:12:01, parted for 120 seconds.
+- An encounter is an unbroken run of close seconds and brief partings, as long as it can be, whose last second is at least `min_duration` after its first. It may have any number of partings, and each is judged alone.
+
+`max_parting` is 0 if it's left out, and any parting then ends an encounter. To allow for ten minutes:
+
+    > SEARCH s2 elk wolf distance=100 min_duration=300 max_gap=3600 max_parting=600
+
+A second in which either animal has no position isn't a parting, and always ends an encounter. To join across missing readings, raise `max_gap`.
 
 ## The protocol
 A request is a line of words, and gets one reply, `OK …` or `ERR word explanation`, in order. [refusal.stet](src/refusal.stet) lists the words for a refusal, which changes nothing. If the disk fails, the word is `unavailable` when nothing was saved, and `unconfirmed` when it may have been.
@@ -48,12 +55,14 @@ A request is a line of words, and gets one reply, `OK …` or `ERR word explanat
 | `UPLOAD animal time,latitude,longitude …` | `OK added` | Saves all of the readings or none. They may be in any order, and may fall between older ones. Repeats are ignored, and another place for the same time is a `conflict`. |
 | `TRACKS` | `OK n`, and n lines of `TRACK animal readings` | |
 | `DELETE animal` | `OK` | Removes the whole track. Its name can be used again at once. |
-| `SEARCH id animal animal distance=M min_duration=S max_gap=S` | `OK marker` | Searches the two tracks as they are now. The client chooses the id. |
-| `HERD id animal,animal,… distance=M min_duration=S max_gap=S` | `OK marker roll` | Searches every pair in the list, with all of the tracks as they are now. |
-| `HERD id animal,… animal,… distance=M min_duration=S max_gap=S` | `OK marker roll` | Searches each animal in the first list with each in the second. |
+| `SEARCH id animal animal criteria` | `OK marker` | Searches the two tracks as they are now. The client chooses the id. |
+| `HERD id animal,animal,… criteria` | `OK marker roll` | Searches every pair in the list, with all of the tracks as they are now. |
+| `HERD id animal,… animal,… criteria` | `OK marker roll` | Searches each animal in the first list with each in the second. |
 | `CANCEL id` | `OK marker` | The search sends nothing after this reply. |
 | `CONTINUE id marker` | `OK marker` | Sends all that would have followed the marker. |
 | `CONTINUE id marker roll` | `OK marker roll` | The same, for a herd search. |
+
+The criteria are `distance=M min_duration=S max_gap=S`, and optionally `max_parting=S`, in any order. A request with an unknown or repeated one is refused, and a continued search keeps those that it began with.
 
 These lines can come between replies. Each search sends its encounters in order of their last second, and a herd search then goes by the first name and the second.
 
@@ -66,13 +75,13 @@ These lines can come between replies. Each search sends its encounters in order 
 | `FAILED id word explanation` | It ended early, because a track was deleted (`stale_marker`) or couldn't be read (`unavailable`). |
 | `BYE reason` | The server is closing the connection: `idle`, `full`, `too_long` or `shutdown`. |
 
-**A marker** is one word, which begins with a time and a slash. Every encounter that ended before that time has been sent, on that line or earlier. One that's still open is sent later, whole. Keep the marker from a search's last complete line. It works on any of that customer's connections, and after a restart, until any of its tracks is deleted or a restored backup lacks an upload that it searches. It's then refused with `stale_marker`. A continued search doesn't see readings that were uploaded after the original began.
+**A marker** is one word, which begins with a time and a slash. Every encounter that ended before that time has been sent, on that line or earlier. One that's still open is sent later, whole, and during a parting the time stays at its last close second. Keep the marker from a search's last complete line. It works on any of that customer's connections, and after a restart, until any of its tracks is deleted or a restored backup lacks an upload that it searches. It's then refused with `stale_marker`. A continued search doesn't see readings that were uploaded after the original began.
 
-**A roll** is one word that stands for a herd search's tracks, pairs and criteria. It's sent only in the reply, so keep it with the marker. That lets a herd's marker stay under 200 characters, and its time covers every pair. Without its own roll, whole, the marker gets `bad_marker`. Continuing goes back only for the pairs that were together at the marker, so it's quick unless they had been for long.
+**A roll** is one word that stands for a herd search's tracks, pairs and criteria. It's sent only in the reply, so keep it with the marker. That lets a herd's marker stay under 200 characters, and its time covers every pair. Without its own roll, whole, the marker gets `bad_marker`. Continuing goes back `max_parting` seconds, and further only for the pairs that were together about then, so it's quick unless they had been for long.
 
 **A herd** has 2 to 100 animals in all. It's refused with `bad_name` for an empty or bad name, `same_animal` for one that's given twice, `usage` for too few, `quota` for too many, and `no_track` for the first that has no track, in that order.
 
-**Formats and limits.** A time is RFC 3339, in whole seconds, from 1970 to 9999. Degrees are rounded to 7 decimals. An animal or an id is 1 to 64 letters, digits, dots, hyphens and underscores. A distance is 0 to 1,000,000 meters, with up to 3 decimals, and `max_gap` is at least 1. A line may have 1 MiB, an upload 5,000 readings and a connection 64 searches, of which 4 may be herd searches. A customer may store 10,000 tracks and 100 million readings.
+**Formats and limits.** A time is RFC 3339, in whole seconds, from 1970 to 9999. Degrees are rounded to 7 decimals. An animal or an id is 1 to 64 letters, digits, dots, hyphens and underscores. A distance is 0 to 1,000,000 meters, with up to 3 decimals, `max_gap` is at least 1, and `max_parting` is 0 to 86,400. A line may have 1 MiB, an upload 5,000 readings and a connection 64 searches, of which 4 may be herd searches. A customer may store 10,000 tracks and 100 million readings.
 
 **Deleted tracks** count toward both of those limits until the server has cleared them away, even across a restart. An upload that would fit but for them gets `ERR clearing`, and can be sent again later. One that wouldn't fit anyway gets `ERR quota`, and a `conflict` comes before either. An upload that only repeats stored readings still gets `OK 0`, and no `DELETE` is refused for this.
 
@@ -85,6 +94,8 @@ The proofs assume that nothing panics, as on an overflow, and that Stet's store 
 - A search finishes, and by then has found every encounter once, whole, and nothing else. That holds however it's split into pages and turns, and from whichever of its own markers it's continued.
 - At each marker, including the one beside an encounter, every encounter that ended before the time that it shows has been found. That the time keeps up with the search is only tested.
 - An animal has a position exactly at its readings and in gaps that are no longer than `max_gap`, and no encounter enters or crosses a longer gap.
+- Every encounter begins and ends on a close second, and has no parting that's longer than `max_parting`. If that's 0, the encounters are just the unbroken runs of close seconds that last long enough.
+- If `max_parting` is raised, each encounter lies within one of the new ones.
 - Swapping the two animals gives the same encounters.
 - A marker's text begins with that time, and reads back as the same marker.
 
@@ -95,9 +106,9 @@ These proofs use the server's own code to place an animal between two readings a
 - A herd search finishes, and by then has found every encounter of each of those pairs once, whole and in order, and nothing else. So a pair's encounters don't depend on the other animals.
 - From any marker, it finds just the encounters that come after that marker, including those that were open.
 - At each marker, every pair's encounters that ended before the time that it shows have been found.
-- A marker's text begins with that time, and with its roll it reads back as the same search.
+- A marker's text begins with that time, and with its roll it reads back as the same search. A roll that a search was continued from also reads back with that search's later markers.
 
-These are only tested: that a marker's time keeps up, that it's under 200 characters, that a damaged or wrong roll is refused (by a 64-bit hash), that the tracks are taken at one moment, and how fast a herd search runs and continues.
+These are only tested: that a marker's time keeps up, that it's under 200 characters, that a damaged or wrong roll is refused (by a 64-bit hash), that earlier releases' markers and rolls still work, that the tracks are taken at one moment, and how fast a herd search runs and continues.
 
 **Stored tracks** ([state.stet](src/state.stet), [state_proof.stet](src/state_proof.stet)). These are proved:
 - A search starts from all of a track's readings, and each page has just the readings that the track had then, in order.
@@ -120,4 +131,4 @@ That other customers make no difference to what your own upload stores, to its r
 - That an upload is saved whole or not at all, and that a confirmed one survives a crash.
 - What a client is told when the disk fails, and that a search which fails that way can be continued for exactly the rest.
 
-Whole searches are also compared with a plain second-by-second model, and continued from every one of their markers. [real_size.py](test/real_size.py) tries the built server with large tracks, and when it's full. [real_herds.py](test/real_herds.py) compares a herd of 30 with its 435 searches, for results and speed, and [herd_year.sh](slow/herd_year.sh) does that with a year of readings.
+Whole searches are also compared with a plain second-by-second model, and continued from every one of their markers. [real_size.py](test/real_size.py) tries the built server with large tracks, and when it's full. [real_herds.py](test/real_herds.py) compares a herd of 30 with its 435 searches, for results and speed, with and without partings, and [herd_year.sh](slow/herd_year.sh) does that with a year of readings.
