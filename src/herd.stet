@@ -73,6 +73,13 @@ type Animal {
   reached: Int = 0,  // the last second that the reader was asked about
 } where room >= 1 and 0 <= reached < end_of_time
 
+// A deque that grew by itself could take twice the room.
+fn Animal.new(room: Size) -> Animal {
+  var animal = Animal { room }
+  animal.known.reserve(room)
+  animal
+}
+
 // Returns none if it takes another page to know.
 fn Animal.stretch_at(edit self, time: Int, max_gap: Gap) -> Stretch? {
   require 0 <= time < end_of_time
@@ -86,7 +93,7 @@ fn Animal.stretch_at(edit self, time: Int, max_gap: Gap) -> Stretch? {
   }
 
   if @recall(time) is some(stretch) { return stretch }
-  if time < @reached { self = Animal { room: @room } }
+  if time < @reached { self = Animal(@room) }
 
   @reached = time
   stretch = try @reader.stretch_at(time, max_gap)
@@ -155,10 +162,8 @@ pub fn Herd.new(roll: Roll, position: Position, room: Size) -> Herd {
 
   // A pair looks at most `max_parting` seconds ahead, and a stretch lasts at least one.
   kept = min(room, roll.criteria.max_parting + 1)
-  animals = List.filled_by(2 * roll.members.size, slot => Animal {
-    room: if slot % 2 == 0 { kept } else { 1 },
-  })
-
+  animals =
+    List.filled_by(2 * roll.members.size, slot => Animal(if slot % 2 == 0 { kept } else { 1 }))
   herd = Herd { roll, position, origin, pairs: Heap.of(pairs, goes_before), animals }
 
   prove every tracks: Tracks { herd.is_true_to(tracks) } by {
