@@ -90,43 +90,45 @@ These lines can come between replies. Each search sends its encounters in order 
 ## What's proved and what's tested
 The proofs assume that nothing panics, as on an overflow, and that Stet's store and libraries do what they claim. `stet prove --list-claims` lists them.
 
-**Searches** ([guarantees.stet](src/guarantees.stet), [search.stet](src/search.stet), [search_proof.stet](src/search_proof.stet), [marker.stet](src/marker.stet)). Given true pages of two tracks, these are proved of the turns that the server runs:
-- A search finishes, and by then has found every encounter once, whole, and nothing else. That holds however it's split into pages and turns, and from whichever of its own markers it's continued.
-- At each marker, including the one beside an encounter, every encounter that ended before the time that it shows has been found. That the time keeps up with the search is only tested.
+**Searches** ([guarantees.stet](src/guarantees.stet), [search.stet](src/search.stet), [search_proof.stet](src/search_proof.stet), [marker.stet](src/marker.stet)). These are proved, as long as the search is handed its tracks' stored readings:
+- A search finishes, and by then has found every encounter once, whole, and nothing else. That still holds if it's stopped, and continued from any of its own markers.
+- At each marker, including the one beside an encounter, every encounter that ended before the time that it shows has been found.
 - An animal has a position exactly at its readings and in gaps that are no longer than `max_gap`, and no encounter enters or crosses a longer gap.
 - Every encounter begins and ends on a close second, and has no parting that's longer than `max_parting`. If that's 0, the encounters are just the unbroken runs of close seconds that last long enough.
 - If `max_parting` is raised, each encounter lies within one of the new ones.
 - Swapping the two animals gives the same encounters.
-- A marker's text begins with that time, and reads back as the same marker.
-
-These proofs use the server's own code to place an animal between two readings and to write a time, so the accuracy of positions and the spelling of times are only tested. They say nothing of a forged marker.
+- A marker begins with its time, and reads back as the same search at the same place.
 
 **Herd searches** ([herd.stet](src/herd.stet), [herd_proof.stet](src/herd_proof.stet), [roll.stet](src/roll.stet), [herd_marker.stet](src/herd_marker.stet)). These are proved on the same terms, and with the same definition of an encounter:
 - A roll has just the tracks that it was given, in order of name, and just the pairs that its one or two lists call for.
 - A herd search finishes, and by then has found every encounter of each of those pairs once, whole and in order, and nothing else. So a pair's encounters don't depend on the other animals.
 - From any marker, it finds just the encounters that come after that marker, including those that were open.
 - At each marker, every pair's encounters that ended before the time that it shows have been found.
-- A marker's text begins with that time, and with its roll it reads back as the same search. A roll that a search was continued from also reads back with that search's later markers.
+- A marker begins with its time, and with its roll it reads back as the same search at the same place. The same roll goes on working with a continued search's later markers.
 
-These are only tested: that a marker's time keeps up, that it's under 200 characters, that a damaged or wrong roll is refused (by a 64-bit hash), that earlier releases' markers and rolls still work, that the tracks are taken at one moment, and how fast a herd search runs and continues.
+For both kinds of search, the proofs say nothing of a forged marker, and these are only tested:
+- That positions are accurate, both at readings and between them, and that times are written correctly. The proofs take the server's own word for those.
+- How long a search takes to run or to continue, and that its markers' times keep up with it.
+- That a damaged marker, or a damaged or wrong roll, is refused, and that earlier releases' markers and rolls still work.
+- That a search takes all of its tracks at one moment, and that a herd's marker is under 200 characters.
 
 **Stored tracks** ([state.stet](src/state.stet), [state_proof.stet](src/state_proof.stet)). These are proved:
-- A search starts from all of a track's readings, and each page has just the readings that the track had then, in order.
+- When a track is read for a search, it gives just the readings that it had when the search began, in order.
 - No change that the server makes, including any that's added later, alters what an earlier marker searches. Once its track is deleted, the marker is refused for good.
 - An upload doesn't make a refused marker work again, unless the clock shows the very microsecond of the upload that the marker names.
-- An upload that succeeds adds all of its readings to the track, and no others. A delete removes only the track that it names.
-- A deleted track stays on record, in full and against its own customer alone, until none of its readings is left. Adding those records up, and so keeping each customer within their limits, is only tested.
+- After an upload succeeds, its track has just the readings that it had before and those that were sent. A delete removes only the track that it names.
+- A deleted track's count of readings stays on record, against its own customer alone, until none of its readings is left. That a track's count is right, here and in `TRACKS`, is only tested. So is adding up the counts to keep each customer within their limits.
 
-The proofs about changes start from an empty store, and take it that data from earlier releases is as consistent. Restoring a backup is only tested. The store also checks, on every change, that a reading is never altered, and is only removed after its track is deleted.
+These proofs assume that data which an earlier release saved is consistent. Restoring a backup is only tested. The store also checks, on every change, that a reading is never altered, and is only removed after its track is deleted.
 
 **Privacy** ([privacy.stet](src/privacy.stet)). It's proved that an upload or a delete leaves other customers' tracks as they were, and that clearing away deleted readings leaves everyone's. It's also proved that these depend only on what's stored for you: your list of tracks, your searches' first markers and encounters, and whether a delete succeeds or a marker's tracks are found.
 
-That other customers make no difference to what your own upload stores, to its reply, or to where PROGRESS lines fall is only tested, by giving one customer the same requests with and without another's, and comparing what they get. Nothing hides how busy or full the server is, which also shows in how long `clearing` lasts, and the markers of a track that the first release saved still have a number from a counter that all customers shared.
+It's only tested that other customers make no difference to what your own upload stores, to its reply, or to where `PROGRESS` lines fall. Two things aren't hidden. You can tell how busy or full the server is, as from how long `clearing` lasts. And the markers of a track that the first release saved have a number from a counter that all customers shared.
 
 **Connections** ([admission.stet](src/admission.stet)). It's proved that no customer is counted for more connections than the limit above, that one is refused only at that limit, and that one customer's signing in or leaving never changes another's count. That the server's room is read correctly, and that each connection is counted from its sign-in until it ends, are only tested.
 
-**Only tested.** The proofs stop at [session.stet](src/session.stet), which passes the signed-in customer to the store, hands its pages to a search, and writes the lines. So these are only tested:
-- Signing in, the protocol, the limits, and when an upload is accepted or refused.
+**Only tested.** The proofs stop at [session.stet](src/session.stet), which passes the signed-in customer to the store, hands the stored readings to a search, and writes the lines. So these are only tested:
+- Signing in, the protocol, the limits, and when an upload is accepted or refused. That includes reading a request's times, places and criteria, and taking a missing `max_parting` as 0.
 - That a deleted track's readings leave the disk, and that customers take turns at that.
 - That an upload is saved whole or not at all, and that a confirmed one survives a crash.
 - What a client is told when the disk fails, and that a search which fails that way can be continued for exactly the rest.
