@@ -643,6 +643,23 @@ test "a herd's marker is refused without its own roll, for another customer, or 
   })
 }
 
+test "a herd's whole marker isn't blamed for a roll that's missing, cut short or another's" {
+  with_server(() => {
+    readings = walk("00:00:00", 44.9, "01:00:00", 44.9)
+    for animal in ["a", "b"] { expect send("tool", "UPLOAD {animal} {readings}") == "OK 2" }
+
+    herd = "HERD h a,b min_duration=0 max_gap=3600"
+    (from, roll) = marker_and_roll(send("tool", "{herd} distance=100"))
+    other_roll = marker_and_roll(send("tool", "{herd} distance=50")).1
+    for wrong in ["", roll[..roll.size - 3], other_roll] {
+      expect send("tool", "CONTINUE h {from} {wrong}")
+        == "ERR bad_marker a herd's marker needs its own roll, whole"
+    }
+
+    expect meetings_in(send("tool", "CONTINUE h {from} {roll}")) == ["00:00:00 01:00:00 a b"]
+  })
+}
+
 test "100 animals that part in one second come in order, and can be continued from among them" {
   set_time_limit(120s)
   with_server(() => {
