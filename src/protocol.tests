@@ -1,3 +1,5 @@
+import ./herd { Position }
+
 test "a command with any words after it is parsed or refused, in one line" (words: [Text]) {
   command = each("UPLOAD", "TRACKS", "DELETE", "SEARCH s a b", "HERD s a,b", "CANCEL", "CONTINUE s")
   _ = parse("{command} {words.join(" ")}") catch reason {
@@ -42,4 +44,34 @@ test "a bad second list isn't taken for a criterion" {
 test "a name has at most 64 characters" {
   expect parse("DELETE {"x".repeat(64)}") is :delete(_)
   expect parse("DELETE {"x".repeat(65)}") fails Refusal.bad_name
+}
+
+// Returns what a client is told of a CONTINUE.
+fn reply_to(marker_word: Str, roll_word: Str) -> Text {
+  _ = parse("CONTINUE s {marker_word} {roll_word}") catch reason { return reason.describe() }
+  "OK"
+}
+
+// Leaves at least one character, and takes off at least one.
+fn cut_short(word: Str, size: Size) -> Str { word[..1 + size % (word.size - 1)] }
+
+test "a CONTINUE is told that its marker is damaged just when it is, whatever comes with it" (
+  pair: Marker,
+  roll: Roll,
+  other: Roll,
+  position: Position,
+  size: Size,
+) {
+  pair_word = pair.text()
+  herd_word = HerdMarker { roll: herd_marker.fingerprint(roll), position }.text()
+  own = herd_marker.roll_text(roll)
+  for given in ["", own[..], cut_short(own, size), herd_marker.roll_text(other), herd_word[..]] {
+    expect reply_to(herd_word, given)
+      == if given == own { "OK" } else { "bad_marker a herd's marker needs its own roll, whole" }
+    expect reply_to(pair_word, given)
+      == if given == "" { "OK" } else { "bad_marker a pair's marker takes no roll" }
+    for word in [herd_word, pair_word] {
+      expect reply_to(cut_short(word, size), given) == "bad_marker that isn't a whole marker"
+    }
+  }
 }
