@@ -31,6 +31,7 @@ None.
 - While a search is inside a parting, its markers stay at the last close second, since the encounter may have ended there (rules 5 and 13).
 - A fourth criterion that isn't `max_parting`, or a fifth of any kind, gets `usage`.
 - A continued herd search replies with the roll that it was given, and its markers go with that roll, even one from an earlier release.
+- `bad_marker` only says that a marker isn't whole if it isn't. A pair's whole marker with a roll after it is told that it takes none.
 - Times are whole seconds. A finer one is refused, and not rounded.
 - Customers don't share tracks. Each signs in with a token, and has animals of their own.
 - A failed sign-in closes the connection, and so does any line that isn't a command, including a blank line or a second AUTH. A known command with bad arguments doesn't.

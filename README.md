@@ -77,7 +77,7 @@ These lines can come between replies. Each search sends its encounters in order 
 
 **A marker** is one word, which begins with a time and a slash. Every encounter that ended before that time has been sent, on that line or earlier. One that's still open is sent later, whole, and during a parting the time stays at its last close second. Keep the marker from a search's last complete line. It works on any of that customer's connections, and after a restart, until any of its tracks is deleted or a restored backup lacks an upload that it searches. It's then refused with `stale_marker`. A continued search doesn't see readings that were uploaded after the original began.
 
-**A roll** is one word that stands for a herd search's tracks, pairs and criteria. It's sent only in the reply, so keep it with the marker. That lets a herd's marker stay under 200 characters, and its time covers every pair. Without its own roll, whole, the marker gets `bad_marker`. Continuing goes back `max_parting` seconds, and further only for the pairs that were together about then, so it's quick unless they had been for long.
+**A roll** is one word that stands for a herd search's tracks, pairs and criteria. It's sent only in the reply, so keep it with the marker. That lets a herd's marker stay under 200 characters, and its time covers every pair. Without its own roll, whole, the marker gets `bad_marker`, with an explanation that names the roll. Continuing goes back `max_parting` seconds, and further only for the pairs that were together about then, so it's quick unless they had been for long.
 
 **A herd** has 2 to 100 animals in all. It's refused with `bad_name` for an empty or bad name, `same_animal` for one that's given twice, `usage` for too few, `quota` for too many, and `no_track` for the first that has no track, in that order.
 

@@ -38,7 +38,7 @@ pub fn parse(marker_word: Str, roll_word: Str) -> (Roll, HerdMarker)? {
   (try bytes.try_decode<Roll>(contents), marker)
 }
 
-fn parse_marker(text: Str) -> HerdMarker? {
+pub fn parse_marker(text: Str) -> HerdMarker? {
   contents = try contents_of(text)
   marker = try bytes.try_decode<HerdMarker>(contents)
   if spell(marker.position.complete_before(), contents) == text { marker } else { none }

@@ -60,15 +60,22 @@ pub fn parse(line: [u8]) -> Request {
     ["CANCEL", id] => :cancel(parse_name(id))
     ["CANCEL", ..] => fail Refusal.usage("CANCEL id")
     ["CONTINUE", id, from] =>
-      :resume(parse_name(id), marker.parse(from) else fail Refusal.bad_marker)
+      :resume(parse_name(id), marker.parse(from) else fail why_not_continued(from))
     ["CONTINUE", id, marker_word, roll_word] => {
       name = parse_name(id)
-      (roll, from) = herd_marker.parse(marker_word, roll_word) else fail Refusal.bad_marker
+      (roll, from) =
+        herd_marker.parse(marker_word, roll_word) else fail why_not_continued(marker_word)
       :resume_herd(name, roll, roll_word, from)
     }
     ["CONTINUE", ..] => fail Refusal.usage("CONTINUE id marker [roll]")
     else => fail Refusal.unknown_command
   }
+}
+
+// If the marker is whole, the fault is in what followed it.
+fn why_not_continued(marker_word: Str) -> Refusal {
+  if herd_marker.parse_marker(marker_word) is not none { return :bad_roll }
+  if marker.parse(marker_word) is not none { :needless_roll } else { :bad_marker }
 }
 
 fn parse_name(word: Str) -> Name { Name.of(word) else fail Refusal.bad_name }

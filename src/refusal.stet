@@ -19,6 +19,8 @@ pub type Refusal =
   | id_in_use
   | no_search
   | bad_marker
+  | bad_roll
+  | needless_roll
 
 // Returns a word for programs, followed by an explanation for people.
 pub fn Refusal.describe(self) -> Text {
@@ -42,5 +44,7 @@ pub fn Refusal.describe(self) -> Text {
     :id_in_use => "id_in_use a search with that id is running on this connection"
     :no_search => "no_search no search with that id is running on this connection"
     :bad_marker => "bad_marker that isn't a whole marker"
+    :bad_roll => "bad_marker a herd's marker needs its own roll, whole"
+    :needless_roll => "bad_marker a pair's marker takes no roll"
   }
 }
