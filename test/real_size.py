@@ -5,6 +5,7 @@ The test runner sets PROGRAM and PORT. UPLOADS is the number of full uploads for
 """
 import datetime
 import os
+import random
 import socket
 import struct
 import subprocess
@@ -233,6 +234,28 @@ def an_ended_connection_stops_counting():
     assert Client(sign_in=False).ask(f"AUTH {TOKEN}") == OVER_4
 
 
+def a_connection_closed_in_a_search_makes_way_at_once():
+    kill_and_restart(STET_MEMORY="256M", TOKENS=f"ann:{TOKEN},bo:{BO_TOKEN}")
+    kept, client = [Client() for _ in range(3)], Client()
+    for animal in "xy":
+        for first in range(0, 100_000, UPLOAD_SIZE):
+            readings = " ".join(
+                f"{stamp(i * 30)},{44.9 + random.random() / 300:.7f},-110.2"
+                for i in range(first, first + UPLOAD_SIZE)
+            )
+            assert client.ask(f"UPLOAD {animal} {readings}") == f"OK {UPLOAD_SIZE}"
+
+    for _ in range(100):
+        assert client.ask("SEARCH s x y distance=5 min_duration=0 max_gap=60").startswith("OK ")
+        client.close()
+        client = Client()
+
+    began = time.monotonic()
+    assert Client(sign_in=False).ask(f"AUTH {TOKEN}") == OVER_4
+    assert time.monotonic() - began < 1
+    assert Client(sign_in=False).ask(f"AUTH {BO_TOKEN}") == "OK"
+
+
 def a_deleted_track_counts_toward_the_10_000():
     settings = {"TOKENS": f"cy:{TOKEN}"}
     kill_and_restart(**settings)
@@ -283,5 +306,6 @@ if __name__ == "__main__":
         a_full_server_turns_away_only_the_newcomer,
         one_customer_gets_half_of_the_connections,
         an_ended_connection_stops_counting,
+        a_connection_closed_in_a_search_makes_way_at_once,
         a_deleted_track_counts_toward_the_10_000,
     ])
