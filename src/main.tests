@@ -1298,7 +1298,7 @@ fn start_searches(socket: net.Conn) {
 
 type Ending = close | reset | not_a_command | too_long | close_in_a_search | reset_in_a_search
 
-// Returns once the server has had time to see the connection end.
+// Gives the server no time to see the connection end.
 fn end(take socket: net.Conn, ending: Ending) {
   match ending {
     :close => {}
@@ -1313,7 +1313,6 @@ fn end(take socket: net.Conn, ending: Ending) {
   }
 
   Net.close(socket)
-  wait(100ms)
 }
 
 // Without an ending, the customer opens a connection. With one, they end their oldest.
@@ -1374,6 +1373,22 @@ test "a connection that ends 100 times over leaves its customer's limit as it wa
 
     sign_in("fourth")
     expect send("fifth", "AUTH {ann_token}") == over_4
+  })
+}
+
+test "a connection that ends while its upload waits for the disk makes way for a new one" {
+  (ending, delay): (Ending, Duration) = each((:close, 100ms), (:reset, 5s))
+  (is_full, token) = each((false, ann_token), (true, ann_token), (true, bo_token))
+  tokens = "TOKENS=ann:{ann_token},bo:{bo_token},cy:cys-token"
+  scenarios.run(() => main_with_limits(2), settings: ["--listen", "127.0.0.1:8090", tokens], () => {
+    if is_full { sign_in("cy", "cys-token") }
+    socket = connect()
+    expect ask(socket, "AUTH {ann_token}") == "OK"
+    set_disk_fault(:slow(delay))
+    expect Net.write(socket, "UPLOAD elk {at(0, 0.0)}\n") is :sent
+    wait(10ms)
+    end(socket, ending)
+    expect ask(connect(), "AUTH {token}") == "OK"
   })
 }
 

@@ -38,11 +38,12 @@ def start_server(**settings):
 
 
 class Client:
-    def __init__(self, sign_in=True):
+    def __init__(self, sign_in=True, token=TOKEN):
         self.socket = socket.create_connection(("127.0.0.1", PORT), timeout=60)
         self.lines = self.socket.makefile("r")
         if sign_in:
-            assert self.ask(f"AUTH {TOKEN}") == "OK"
+            reply = self.ask(f"AUTH {token}")
+            assert reply == "OK", reply
 
     def send(self, line):
         self.socket.sendall(f"{line}\n".encode())
@@ -203,35 +204,35 @@ def one_customer_gets_half_of_the_connections():
             assert client.lines.read() == ""
 
 
-def sign_in_once_the_last_has_ended():
-    deadline = time.monotonic() + 10
-    while True:
-        client = Client(sign_in=False)
-        reply = client.ask(f"AUTH {TOKEN}")
-        if reply == "OK":
-            return client
-        assert reply == OVER_4 and time.monotonic() < deadline, reply
-        client.close()
-        time.sleep(0.01)
+def end_a_connection(client, ending):
+    if ending == "not a command":
+        assert client.ask("HELLO").startswith("ERR unknown_command ")
+    elif ending == "too long":
+        assert client.ask("x" * (MAX_LINE_SIZE + 1)) == "BYE too_long"
+    elif ending.endswith("in a search"):
+        client.send(f"SEARCH s elk wolf {CRITERIA}")
+        client.read_through("PROGRESS s")
+    if ending.startswith("reset"):
+        client.socket.setsockopt(socket.SOL_SOCKET, socket.SO_LINGER, struct.pack("ii", 1, 0))
+    client.close()
 
 
+# It makes no difference whether it's the customer's limit or the server's room that's used up.
 def an_ended_connection_stops_counting():
-    kill_and_restart(STET_MEMORY="256M", TOKENS=f"ann:{TOKEN},bo:{BO_TOKEN}")
-    kept = [Client() for _ in range(3)]
-    for ending in ["close", "not a command", "too long", "reset"] * 25:
-        client = sign_in_once_the_last_has_ended()
-        if ending == "not a command":
-            assert client.ask("HELLO").startswith("ERR unknown_command ")
-        elif ending == "too long":
-            assert client.ask("x" * (MAX_LINE_SIZE + 1)) == "BYE too_long"
-        elif ending == "reset":
-            client.send(f"SEARCH s elk wolf {CRITERIA}")
-            client.read_through("PROGRESS s")
-            client.socket.setsockopt(socket.SOL_SOCKET, socket.SO_LINGER, struct.pack("ii", 1, 0))
-        client.close()
+    both = f"ann:{TOKEN},bo:{BO_TOKEN}"
+    endings = ["close", "close in a search", "reset", "reset in a search", "not a command", "too long"]
+    for tokens, others, refusal in [
+        (both, [TOKEN] * 3, OVER_4),
+        (both, [TOKEN] * 3 + [BO_TOKEN] * 4, "BYE full"),
+        (f"ann:{TOKEN}", [TOKEN] * 7, "BYE full"),
+    ]:
+        kill_and_restart(STET_MEMORY="256M", TOKENS=tokens)
+        kept = [Client(token=token) for token in others]
+        for ending in endings * 25:
+            end_a_connection(Client(), ending)
 
-    kept.append(sign_in_once_the_last_has_ended())
-    assert Client(sign_in=False).ask(f"AUTH {TOKEN}") == OVER_4
+        kept.append(Client())
+        assert Client(sign_in=False).ask(f"AUTH {TOKEN}") == refusal
 
 
 def a_connection_closed_in_a_search_makes_way_at_once():
