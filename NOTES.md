@@ -40,7 +40,9 @@ None.
 - A client may send 4 MiB ahead while it isn't reading its results. Past that, the server waits for it to read.
 - A client that closes only its sending side still gets all of its results, and its connection counts toward the customer's limit until they've been sent.
 - A customer's tokens all share one limit on connections. A sign-in past it isn't a wrong token, and doesn't disturb the customer's other connections.
-- A connection counts for nobody until it signs in. Ones that send nothing can fill the server for 5 seconds, and then give way to newcomers.
+- A sign-in that has no place waits 0.7 seconds for one, and longer while a connection that's in its way has been reset and hasn't yet left. As many of a customer's sign-ins may wait as their limit, and one more has the earliest refused at once.
+- Until the server writes to a closed connection, it can't tell it from one that has closed only its sending side. So one that's closed while its upload waits for a slow disk counts until the reply has been sent.
+- A connection counts for nobody until it signs in. The server keeps twice as many open as can be signed in, so with a low limit on open files it has room for three eighths of that limit. Ones that send nothing can fill it for 5 seconds, and then give way to newcomers.
 - A shutdown doesn't wait for searches. They're continued from their markers.
 - A search needs two different animals, and its id is free again once it has ended. Canceling one that has ended is refused with `no_search`.
 - A search's first marker shows 1970-01-01T00:00:00Z, and one with nothing left to search may show 9999-12-31T23:59:59Z. Two markers in a row may show the same time.

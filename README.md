@@ -85,7 +85,7 @@ These lines can come between replies. Each search sends its encounters in order 
 
 **Deleted tracks** count toward both of those limits until the server has cleared them away, even across a restart. An upload that would fit but for them gets `ERR clearing`, and can be sent again later. One that wouldn't fit anyway gets `ERR quota`, and a `conflict` comes before either. An upload that only repeats stored readings still gets `OK 0`, and no `DELETE` is refused for this.
 
-**Connections.** The server has room for 32 connections for each GB of its memory (`STET_MEMORY`), or fewer if it may open few files. A customer may be signed in on half of them, rounded down, and on at least one. Past that, `AUTH` gets `ERR quota the limit is N connections`, and the connection is closed. If `TOKENS` names only one customer, that customer may have them all. Several customers together can still fill the server, and a newcomer then gets `BYE full`.
+**Connections.** The server has room for 32 connections for each GB of its memory (`STET_MEMORY`), or fewer if it may open few files. A customer may be signed in on half of them, rounded down, and on at least one. Past that, `AUTH` gets `ERR quota the limit is N connections`, and the connection is closed. If `TOKENS` names only one customer, that customer may have them all. Several customers together can still fill the server, and a newcomer then gets `BYE full`. Either refusal may take up to a second, since the server first waits to see whether a connection that's in the way has ended.
 
 ## What's proved and what's tested
 The proofs assume that nothing panics, as on an overflow, and that Stet's store and libraries do what they claim. `stet prove --list-claims` lists them.
@@ -125,7 +125,7 @@ These proofs assume that data which an earlier release saved is consistent. Rest
 
 It's only tested that other customers make no difference to what your own upload stores, to its reply, or to where `PROGRESS` lines fall. Two things aren't hidden. You can tell how busy or full the server is, as from how long `clearing` lasts. And the markers of a track that the first release saved have a number from a counter that all customers shared.
 
-**Connections** ([admission.stet](src/admission.stet)). It's proved that no customer is counted for more connections than the limit above, that one is refused only at that limit, and that one customer's signing in or leaving never changes another's count. That the server's room is read correctly, and that each connection is counted from its sign-in until it ends, are only tested.
+**Connections** ([admission.stet](src/admission.stet)). It's proved that no customer is counted for more connections than the limit above, nor all of them for more than the server's room, that one is refused only at that limit or when that room is used up, and that one customer's signing in or leaving never changes another's count. That the server's room is read correctly, that each connection is counted from its sign-in until it ends, and that a sign-in waits for one that has ended, are only tested.
 
 **Only tested.** The proofs stop at [session.stet](src/session.stet), which passes the signed-in customer to the store, hands the stored readings to a search, and writes the lines. So these are only tested:
 - Signing in, the protocol, the limits, and when an upload is accepted or refused. That includes reading a request's times, places and criteria, and taking a missing `max_parting` as 0.

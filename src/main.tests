@@ -1208,7 +1208,8 @@ test "a request has 2 minutes to arrive, however steadily it trickles in" {
 
 // Room for 8 connections is what STET_MEMORY=256M gives the built server.
 fn main_with_limits(room: Int = 8, quota: Quota = Quota {}) -> u8 {
-  run(listener.Options { ..talk.options, max_connections: room }, quota) catch _ { return 1 }
+  slots = room * talk.slots_per_place
+  run(listener.Options { ..talk.options, max_connections: slots }, quota) catch _ { return 1 }
   0
 }
 
@@ -1266,6 +1267,32 @@ test "refused connections that are left open don't keep another customer out" {
     for i in 4..32 { expect send("ann-{i}", "AUTH {ann_token}") == over_4 }
     for i in 0..4 { sign_in("bo-{i}", bo_token) }
     expect send("newcomer", "AUTH {bo_token}") == "BYE full"
+  })
+}
+
+test "a newcomer to a full server is told so, even if it says nothing" {
+  with_room_for(2, () => {
+    sign_in("tool")
+    sign_in("bo", bo_token)
+    reply = write_bytes("newcomer", "", 1s)
+    expect reply.bytes() == "BYE full\n" and reply.is_closed()
+  })
+}
+
+test "sign-ins that wait at the limit are refused within a second, and don't keep Bo out" {
+  with_room_for(8, () => {
+    for i in 0..4 { sign_in("ann-{i}") }
+    _ = tasks.map_index(40, i => {
+      _ = tasks.sleep(10ms * i)
+      (socket, began) = (connect(), Clock.monotonic())
+      if i % 10 == 9 {
+        expect ask(socket, "AUTH {bo_token}") == "OK"
+      } else {
+        expect ask(socket, "AUTH {ann_token}") == over_4
+      }
+
+      expect Clock.monotonic() - began < 1s
+    })
   })
 }
 
@@ -1373,6 +1400,25 @@ test "a connection that ends 100 times over leaves its customer's limit as it wa
 
     sign_in("fourth")
     expect send("fifth", "AUTH {ann_token}") == over_4
+  })
+}
+
+test "a customer who closes every connection in a search can open them all again at once" {
+  with_room_for(8, () => {
+    for i in 0..4 { sign_in("bo-{i}", bo_token) }
+    sign_in("tool")
+    upload_visits(80)
+    close("tool")
+
+    simulate(only: [], () => {
+      _ = tasks.map_index(4, _ => {
+        for _ in 0..2 {
+          socket = connect()
+          expect ask(socket, "AUTH {ann_token}") == "OK"
+          end(socket, :close_in_a_search)
+        }
+      })
+    })
   })
 }
 

@@ -4,7 +4,7 @@ import tasks
 import server/auth_throttle
 import server/config
 import server/listener
-import ./admission { Pass, SignedIn }
+import ./admission { Pass, patience, roster_changed, SignedIn }
 import ./protocol { max_line_size }
 import ./refusal { Refusal }
 import ./session { Session }
@@ -17,12 +17,17 @@ const max_unread_size = 4 * max_line_size
 
 const nothing_else = tasks.Notify.new()
 
+// The listener has a slot for each connection that can be signed in, and another for a sign-in
+// that's waiting for its place. So a signed-in connection has the memory of both.
+pub const slots_per_place = 2
+const memory_per_place = 16 << 20
+
 pub const options: listener.Options = listener.Options {
   idle_timeout: 5m,
   request_read_timeout: 2m,
   shutdown_timeout: 4s,
   files_per_connection: 0,
-  memory_per_connection: 16 << 20,
+  memory_per_connection: memory_per_place / slots_per_place,
   limits: tasks.Limits { cpu: :per_slice(10s), memory: 64 << 20 },
 }
 
@@ -76,10 +81,15 @@ fn send_turn(edit connection: listener.Connection, edit session: Session) {
 
 fn sign_in(edit connection: listener.Connection, tokens: config.Tokens) -> Pass {
   connection.mark_idle()
+
+  // A newcomer is told that the server is full, even if it says nothing.
+  heard = connection.wait_for_input_or(roster_changed, patience, () => not SignedIn.is_full())
+  if heard is :timed_out { fail listener.EndReason.full }
+
   line = connection.read_line(max_sign_in_size)
   token = protocol.parse_sign_in(line) else fail Refusal.unauthorized
   match auth_throttle.verify_token_text(connection.socket, token, tokens) {
-    :valid(customer) => SignedIn.enter(customer)
+    :valid(customer) => admission.admit(customer, connection.socket)
     :invalid => fail Refusal.unauthorized
     :try_later => fail Refusal.throttled
   }
