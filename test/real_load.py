@@ -10,11 +10,12 @@ import sys
 import time
 
 sys.dont_write_bytecode = True
-from real_size import BO_TOKEN, TOKEN, UPLOAD_SIZE, Client, kill_and_restart, run, stamp
+import real_size
+from real_size import BO_TOKEN, MAX_LINE_SIZE, TOKEN, UPLOAD_SIZE, Client, kill_and_restart, run, stamp
 
 READINGS = int(os.environ.get("READINGS", 10_000))
 MEGABYTES = int(os.environ.get("MEGABYTES", 64))
-SECONDS = int(os.environ.get("SECONDS_BUSY", 5))
+SECONDS = int(os.environ.get("SECONDS_BUSY", 2))
 DEER = [f"d{i:02}" for i in range(100)]
 CRITERIA = "distance=5 min_duration=0 max_gap=60 max_parting=86400"
 TOKENS = f"ann:{TOKEN},bo:{BO_TOKEN}"
@@ -51,10 +52,10 @@ def keep_busy(client, requests):
     assert lines.pop() == "OK 100" and all(line.startswith(("DONE ", *RESULTS)) for line in lines)
 
 
-def fill_the_server(make_requests):
-    clients = [Client(token=token) for token in [TOKEN, BO_TOKEN] for _ in range(MEGABYTES // 64)]
+def fill_the_server(megabytes, requests):
+    clients = [Client(token=token) for token in [TOKEN, BO_TOKEN] for _ in range(megabytes // 64)]
     with concurrent.futures.ThreadPoolExecutor(len(clients)) as pool:
-        list(pool.map(keep_busy, clients, [make_requests() for _ in clients]))
+        list(pool.map(keep_busy, clients, [requests] * len(clients)))
     for client in clients:
         client.close()
 
@@ -63,7 +64,53 @@ def every_connection_runs_all_the_searches_that_it_may():
     kill_and_restart(TOKENS=TOKENS, STET_MEMORY=f"{MEGABYTES}M")
     herds = [f"HERD h{i} {','.join(DEER)} {CRITERIA}" for i in range(4)]
     pairs = [f"SEARCH s{i} {DEER[i]} d99 {CRITERIA}" for i in range(60)]
-    fill_the_server(lambda: herds + pairs)
+    fill_the_server(MEGABYTES, herds + pairs)
 
 
-run([upload_herds, every_connection_runs_all_the_searches_that_it_may])
+def draw_searches():
+    def criteria():
+        max_gap, max_parting = rng.choice([60, 10**9]), rng.choice([0, 600, 86400, 86400, 86400])
+        return f"distance=5 min_duration=0 max_gap={max_gap} max_parting={max_parting}"
+
+    def lists():
+        deer = rng.sample(DEER, rng.choice([2, 25, 100, 100, 100]))
+        split = rng.choice([1, len(deer) // 2, len(deer)])
+        return f"{','.join(deer[:split])} {','.join(deer[split:])}"
+
+    herd_count = rng.choice([1, 2, 3, 4, 4])
+    requests = [f"HERD h{i} {lists()} {criteria()}" for i in range(herd_count)]
+    for i in range(rng.choice([0, 30, 64 - herd_count])):
+        requests.append(f"SEARCH s{i} {' '.join(rng.sample(DEER, 2))} {criteria()}")
+    rng.shuffle(requests)
+    requests[-1] = requests[-1].ljust(rng.choice([0, MAX_LINE_SIZE]))
+    return requests
+
+
+def peak_megabytes():
+    with open(f"/proc/{real_size.server.pid}/status") as status:
+        return next(int(line.split()[1]) for line in status if line.startswith("VmHWM:")) / 1024
+
+
+# That's what is left for each connection once the store has taken all that it will.
+def whatever_it_searches_a_connection_takes_under_9_mb():
+    kill_and_restart(TOKENS=TOKENS, STET_MEMORY="256M")
+    for token in [TOKEN, BO_TOKEN]:  # This fills the store's cache.
+        client = Client(token=token)
+        for a, b in zip(DEER[:50], DEER[50:]):
+            client.send(f"SEARCH s {a} {b} distance=0 min_duration=9 max_gap=60")
+            client.read_through("DONE s")
+        client.close()
+
+    idle = peak_megabytes()
+    for _ in range(10):
+        fill_the_server(256, draw_searches())
+    each = (peak_megabytes() - idle) / 8
+    print(f"  {each:.1f} MB for each connection")
+    assert each < 9
+
+
+run([
+    upload_herds,
+    whatever_it_searches_a_connection_takes_under_9_mb,
+    every_connection_runs_all_the_searches_that_it_may,
+])
