@@ -20,6 +20,7 @@ None.
 14. With `max_parting` left out or 0, an encounter is an unbroken run of close seconds.
 15. Every encounter begins and ends on a second in which the two animals are close.
 16. Raising `max_parting` never loses anything: each encounter that I got before lies within one that I get now.
+17. While I keep within the limits and read my results, I don't lose my connection because of what anyone stores or searches.
 
 ## Other rules that a user would notice
 - A continued search doesn't see later uploads, since a late reading could join an encounter that was already sent to the next one.
@@ -27,6 +28,7 @@ None.
 - `HERD` checks its names and their number, then its criteria, its tracks, its id, the limit of 64 searches, and last the limit of 4. A continued herd search counts toward both limits.
 - The order of the names or of the two lists makes no difference to a roll. The same animals in other pairs have another roll.
 - A continued herd search goes back `max_parting` seconds for every pair, and further for the encounters that were open at its marker. Until it has found where they began, its `PROGRESS` lines repeat one marker.
+- A herd search that has given up memory for other searches on its connection doesn't get it back when they end. Canceling and continuing it does.
 - A parting is time in which both animals have a position. One second without a position ends an encounter, whatever `max_parting` is (rule 2).
 - While a search is inside a parting, its markers stay at the last close second, since the encounter may have ended there (rules 5 and 13).
 - A fourth criterion that isn't `max_parting`, or a fifth of any kind, gets `usage`.

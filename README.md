@@ -87,6 +87,8 @@ These lines can come between replies. Each search sends its encounters in order 
 
 **Connections.** The server has room for 32 connections for each GB of its memory (`STET_MEMORY`), or fewer if it may open few files. A customer may be signed in on half of them, rounded down, and on at least one. Past that, `AUTH` gets `ERR quota the limit is N connections`, and the connection is closed. If `TOKENS` names only one customer, that customer may have them all. Several customers together can still fill the server, and a newcomer then gets `BYE full`. Either refusal may take up to a second, since the server first waits to see whether a connection that's in the way has ended.
 
+**Memory.** All of a connection's searches share 4 MB, so a large herd may be slower once other searches have started beside it. The store's caches are limited by `STET_MEMORY` too, but its list of tracks and the top of its index are not. Those take a few MB for a customer who's at both limits, so allow at least 64 MB for each such customer.
+
 ## What's proved and what's tested
 The proofs assume that nothing panics, as on an overflow, and that Stet's store and libraries do what they claim. `stet prove --list-claims` lists them.
 
@@ -128,9 +130,10 @@ It's only tested that other customers make no difference to what your own upload
 **Connections** ([admission.stet](src/admission.stet)). It's proved that no customer is counted for more connections than the limit above, nor all of them for more than the server's room, that one is refused only at that limit or when that room is used up, and that one customer's signing in or leaving never changes another's count. That the server's room is read correctly, that each connection is counted from its sign-in until it ends, and that a sign-in waits for one that has ended, are only tested.
 
 **Only tested.** The proofs stop at [session.stet](src/session.stet), which passes the signed-in customer to the store, hands the stored readings to a search, and writes the lines. So these are only tested:
+- That searches stay within their memory, so that a busy server keeps its connections.
 - Signing in, the protocol, the limits, and when an upload is accepted or refused. That includes reading a request's times, places and criteria, and taking a missing `max_parting` as 0.
 - That a deleted track's readings leave the disk, and that customers take turns at that.
 - That an upload is saved whole or not at all, and that a confirmed one survives a crash.
 - What a client is told when the disk fails, and that a search which fails that way can be continued for exactly the rest.
 
-Whole searches are also compared with a plain second-by-second model, and continued from every one of their markers. [real_size.py](test/real_size.py) tries the built server with large tracks, and when it's full. [real_herds.py](test/real_herds.py) compares a herd of 30 with its 435 searches, for results and speed, with and without partings, and [herd_year.sh](slow/herd_year.sh) does that with a year of readings.
+Whole searches are also compared with a plain second-by-second model, and continued from every one of their markers. [real_size.py](test/real_size.py) tries the built server with large tracks, and when it's full. [real_herds.py](test/real_herds.py) compares a herd of 30 with its 435 searches, for results and speed, with and without partings, and [herd_year.sh](slow/herd_year.sh) does that with a year of readings. [real_load.py](test/real_load.py) fills every connection with searches and measures the memory, and [busy_server.sh](slow/busy_server.sh) does that with 31 million readings stored.

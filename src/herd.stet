@@ -73,13 +73,6 @@ type Animal {
   reached: Int = 0,  // the last second that the reader was asked about
 } where room >= 1 and 0 <= reached < end_of_time
 
-// A deque that grew by itself could take twice the room.
-fn Animal.new(room: Size) -> Animal {
-  var animal = Animal { room }
-  animal.known.reserve(room)
-  animal
-}
-
 // Returns none if it takes another page to know.
 fn Animal.stretch_at(edit self, time: Int, max_gap: Gap) -> Stretch? {
   require 0 <= time < end_of_time
@@ -93,10 +86,13 @@ fn Animal.stretch_at(edit self, time: Int, max_gap: Gap) -> Stretch? {
   }
 
   if @recall(time) is some(stretch) { return stretch }
-  if time < @reached { self = Animal(@room) }
+  if time < @reached { self = Animal { room: @room } }
 
   @reached = time
   stretch = try @reader.stretch_at(time, max_gap)
+
+  // A deque that grew by itself could take twice the room.
+  if @known.is_empty() { @known.reserve(@room) }
   if @known.size == @room { @known.pop_front() }
   @known.push_back(Known { from: time, stretch })
   stretch
@@ -130,17 +126,28 @@ fn Animal.is_outrun_by(self, progress: Progress) -> Bool {
 // A place among a herd's animals. Each member has two: its own, and then its scout's.
 type Slot = Int where 0 <= it < 2 * max_animals
 
+fn new_animals(roll: Roll, room: Size) -> List<Animal> {
+  require room >= 1
+  claim every tracks: Tracks { are_true_animals(result, roll, tracks) }
+
+  // A pair looks at most `max_parting` seconds ahead, and a stretch lasts at least one.
+  kept = min(room, roll.criteria.max_parting + 1)
+  List.filled_by(2 * roll.members.size, slot => Animal {
+    room: if slot % 2 == 0 { kept } else { 1 },
+  })
+}
+
 // ## Turns
 
 pub type Herd {
   pub readonly roll: Roll,
   pub readonly position: Position,  // what steps up to this one find has been reported
+  pub readonly room: Size,          // how many stretches it may keep for each animal
   origin: Int,                      // the earliest second that any pair has started from
   pairs: Heap<Pair>,
   animals: List<Animal>,
-}
+} where room >= 1
 
-// `room` is how many stretches it may keep for each animal.
 pub fn Herd.new(roll: Roll, position: Position, room: Size) -> Herd {
   require room >= 1
   claim result.roll == roll and result.position == position
@@ -160,11 +167,9 @@ pub fn Herd.new(roll: Roll, position: Position, room: Size) -> Herd {
     }
   }
 
-  // A pair looks at most `max_parting` seconds ahead, and a stretch lasts at least one.
-  kept = min(room, roll.criteria.max_parting + 1)
-  animals =
-    List.filled_by(2 * roll.members.size, slot => Animal(if slot % 2 == 0 { kept } else { 1 }))
-  herd = Herd { roll, position, origin, pairs: Heap.of(pairs, goes_before), animals }
+  pairs.shrink_to_fit()
+  animals = new_animals(roll, room)
+  herd = Herd { roll, position, room, origin, pairs: Heap.of(pairs, goes_before), animals }
 
   prove every tracks: Tracks { herd.is_true_to(tracks) } by {
     prove every pair in herd.pairs.items() {
@@ -176,6 +181,22 @@ pub fn Herd.new(roll: Roll, position: Position, room: Size) -> Herd {
 
   herd
 }
+
+// Makes way for other searches. What its animals have read is only a cache, so they start again.
+pub fn Herd.limit_room(edit self, room: Size) {
+  require room >= 1
+  claim @room == min(old @room, room) and @roll == old @roll and @position == old @position
+  claim every tracks: Tracks {
+    if (old self).is_true_to(tracks) { @is_true_to(tracks) }
+  }
+
+  if room < @room {
+    @room = room
+    @animals = new_animals(@roll, room)
+  }
+}
+
+pub fn Herd.pair_count(self) -> Size { @pairs.size }
 
 fn Herd.next_pair(self) -> Pair? {
   pair = try @pairs.peek()

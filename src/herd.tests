@@ -121,6 +121,32 @@ test "from any position, a herd search finds just the rest of the model's encoun
   check(herd.map(moves => model.track(moves)), split, question.criteria(), pace, later_pace)
 }
 
+test "a herd that has to make way for other searches finds the same encounters" (
+  moves: [[Move; 6]; 4],
+  question: Question,
+  turns_at_each_size: Few,
+) {
+  (tracks, criteria) = (moves.map(each => model.track(each)), question.criteria())
+  saved = save(tracks)
+  var herd = Herd(roll_of(saved, names, [], criteria), Position {}, 8)
+  var found = List<Encounter>(), turns = 0
+  while not herd.is_finished() {
+    room = max(8 - turns / turns_at_each_size, 1)
+    herd.limit_room(room)
+    turn = herd.take_turn(
+      300,
+      (version, start) => saved.page("ann", version, start, room),
+      (version, time) => saved.last_reading("ann", version, time, room),
+    )
+
+    expect herd.animals.all(animal => animal.known.size <= room)
+    found.append(turn.map(each => each.encounter))
+    turns += 1
+  }
+
+  expect found == model.meetings_of(names, tracks, 4, criteria).map(each => each.encounter)
+}
+
 test "a pair that stays together, or a collar that died, holds back nothing" {
   together = List.filled_by(100, time => fix(time, 0))
   visitor = List.filled_by(100, time => fix(time, if time % 10 == 5 { 0 } else { 50 }))

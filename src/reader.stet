@@ -71,6 +71,7 @@ pub fn Reader.add(edit self, page: Page) {
   claim @behind == old @behind and @unread_from == page.next
   claim @ahead.items() == (old @ahead).items() + page.readings
 
+  @ahead.reserve(page.readings.size)
   for each in page.readings { @ahead.push_back(each) }
   @unread_from = page.next
 }

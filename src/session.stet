@@ -18,11 +18,15 @@ const max_herd_searches = 4
 const page_size = 1_000
 const steps_per_turn = 2_000
 
-// A large herd has smaller pages, so that it holds at most this many readings. With `max_parting`,
-// it may hold as many again for looking ahead, and as many stretches.
-const readings_per_herd = 25_000
+// All of a connection's searches share this. The store takes up to 40% of the server's memory, and
+// tasks are stopped from about 70%. That leaves each connection 9 MB, for these and for its lines.
+const memory_for_searches = 4 << 20
 
-fn share_per_animal(roll: Roll) -> Size { min(page_size, readings_per_herd / roll.members.size) }
+// About how many bytes each of these takes. A herd's room for a reading is a place in each of an
+// animal's two pages, and a stretch.
+const memory_per_pair_search = 2 * 16 * page_size
+const memory_per_herd_pair = 48
+const memory_per_room = 144
 
 type AnySearch = pair(Search) | herd(Herd, Fingerprint)
 
@@ -131,7 +135,7 @@ fn report_store_failure(failure: error.Error) -> Text {
 
 fn Session.start(edit self, id: Name, from: Marker) -> Text {
   @check_room_for(id)
-  @searches.push(Running { id, search: :pair(Search(from)) })
+  @add(Running { id, search: :pair(Search(from)) })
   "OK {from.text()}\n"
 }
 
@@ -141,9 +145,31 @@ fn Session.start_herd(edit self, id: Name, roll: Roll, roll_word: Str, from: Her
     fail Refusal.quota("{max_herd_searches} herd searches at once")
   }
 
-  search = Herd(roll, from.position, share_per_animal(roll))
-  @searches.push(Running { id, search: :herd(search, from.roll) })
+  @add(Running { id, search: :herd(Herd(roll, from.position, page_size), from.roll) })
   "OK {from.text()} {roll_word}\n"
+}
+
+// The herds' animals get equal shares of the memory that's left over. A share never grows again, or
+// searches that kept coming and going could keep a herd from getting anywhere.
+fn Session.add(edit self, take running: Running) {
+  @searches.push(running)
+
+  var memory = memory_for_searches, animals = 0
+  for each in @searches {
+    match each.search {
+      :pair(_) => memory -= memory_per_pair_search
+      :herd(search, _) => {
+        memory -= search.pair_count() * memory_per_herd_pair
+        animals += search.roll.members.size
+      }
+    }
+  }
+
+  for edit each in @searches {
+    if edit each.search is :herd(search, _) {
+      search.limit_room(memory / memory_per_room / animals)
+    }
+  }
 }
 
 fn Session.check_room_for(self, id: Name) {
@@ -189,7 +215,7 @@ fn Running.take_turn(edit self, customer: Customer) -> Text {
       }
     }
     :herd(search, roll) => {
-      size = share_per_animal(search.roll)
+      size = search.room
       turn = search.take_turn(
         steps_per_turn,
         (version, from) => read_page(customer, version, from, size),
