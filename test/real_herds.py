@@ -146,12 +146,13 @@ def most_names_in_a_line():
     assert client.ask(f"HERD h {','.join(names)} {CRITERIA}") == "ERR quota the limit is 100 animals"
 
 
-run([
-    upload_a_herd,
-    a_herd_search_is_its_pairs_merged_and_no_slower,
-    so_it_is_with_the_longest_partings,
-    four_herd_searches_leave_room_for_other_requests,
-    four_of_the_largest_herds,
-    the_largest_herd_parts_for_a_whole_day,
-    most_names_in_a_line,
-])
+if __name__ == "__main__":
+    run([
+        upload_a_herd,
+        a_herd_search_is_its_pairs_merged_and_no_slower,
+        so_it_is_with_the_longest_partings,
+        four_herd_searches_leave_room_for_other_requests,
+        four_of_the_largest_herds,
+        the_largest_herd_parts_for_a_whole_day,
+        most_names_in_a_line,
+    ])
