@@ -56,10 +56,11 @@ data Transcript {
   meetings: List<Meeting> = [],
   positions: List<(Size, Position)> = [],
   pages: Map<Text, Int> = Map(),  // how many were read of each track
+  reads: Size = 0,                // of either kind
 }
 
 fn run(saved: State, roll: Roll, pace: Pace, from: Position = Position {}) -> Transcript {
-  var herd = Herd(roll, from, pace.page_size()), transcript = Transcript {}
+  var herd = Herd(roll, from, pace.page_size()), transcript = Transcript {}, looks_back = 0
   while not herd.is_finished() {
     turn = herd.take_turn(
       if pace is :single_steps(_) { 1 } else { 1_000 },
@@ -67,7 +68,10 @@ fn run(saved: State, roll: Roll, pace: Pace, from: Position = Position {}) -> Tr
         transcript.pages.increment(version.animal)
         saved.page("ann", version, start, pace.page_size())
       },
-      (version, time) => saved.last_reading("ann", version, time, pace.page_size()),
+      (version, time) => {
+        looks_back += 1
+        saved.last_reading("ann", version, time, pace.page_size())
+      },
     )
 
     for Found { encounter, position } in turn {
@@ -79,6 +83,7 @@ fn run(saved: State, roll: Roll, pace: Pace, from: Position = Position {}) -> Tr
     transcript.positions.push((transcript.meetings.size, herd.position))
   }
 
+  transcript.reads = transcript.pages.values().sum() + looks_back
   transcript
 }
 
@@ -242,4 +247,73 @@ test "from any position at all, a herd search finds what the whole one does afte
   })
 
   expect run(saved, roll, :long_turns(4), from).meetings == later
+}
+
+// ## What later uploads cost
+
+type Period = Int where 1 <= it <= 8
+type Time = Int where 0 <= it <= 2_000
+
+// Eight animals have a reading every 50 seconds, and each visits one place every so often.
+data Visits { periods: [Period; 8], is_one_against_all: Bool, has_long_gaps: Bool, from: Time }
+
+const last_visit = 2_000
+const rows_per_read = 4
+
+fn Visits.save(self) -> (State, Roll) {
+  var saved = State.new(), versions = List<Version>()
+  for i, period in @periods {
+    track = List.filled_by(
+      last_visit / 50 + 1,
+      n => fix(n * 50, if n % period == 0 { 0 } else { 90 * (i + 1) }),
+    )
+    _ = saved.upload("ann", "a{i}", track, Moment.epoch())
+    versions.push(saved.latest_version("ann", "a{i}"))
+  }
+
+  max_gap = if @has_long_gaps { reading.last_second } else { 50 }
+  criteria = Criteria { distance: 20_000, min_duration: 0, max_gap, max_parting: 400 }
+  split = if @is_one_against_all { 1 } else { 8 }
+  (saved, Roll(versions[..split], versions[split..], criteria))
+}
+
+fn upload_later(edit saved: State, index: Int, from: Second, until: Second) {
+  seconds = range_of(from, until).filter(time => time % 50 != 0 or time > last_visit)
+  _ = saved.upload("ann", "a{index}", seconds.map(time => fix(time, 9)), Moment.epoch())
+}
+
+fn range_of(from: Int, until: Int) -> List<Int> { List.filled_by(until - from, i => from + i) }
+
+fn Visits.run(self, saved: State, roll: Roll) -> Transcript {
+  run(saved, roll, :long_turns(rows_per_read), Position { time: @from })
+}
+
+test "newer readings make no difference to how much a continued herd search reads" (
+  visits: Visits,
+) {
+  set_time_limit(120s)
+  var (saved, roll) = visits.save()
+  before = visits.run(saved, roll)
+  for i in 0..8 {
+    upload_later(edit saved, i, last_visit + 1, last_visit + 200)
+  }
+
+  after = visits.run(saved, roll)
+  expect after.reads == before.reads and after.meetings == before.meetings
+}
+
+test "a continued herd search goes over a filled-in track about once, however many its pairs" (
+  visits: Visits,
+  filled: Period,
+) {
+  set_time_limit(120s)
+  var (saved, roll) = visits.save()
+  before = visits.run(saved, roll)
+  upload_later(edit saved, filled - 1, 0, last_visit)
+  after = visits.run(saved, roll)
+  expect after.meetings == before.meetings
+
+  // Going back for the starts of open encounters covers part of it again.
+  passes = if visits.from == 0 { 1 } else { 3 }
+  expect after.reads <= before.reads + passes * last_visit / rows_per_read
 }
