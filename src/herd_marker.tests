@@ -51,6 +51,7 @@ test "a marker is refused with the roll of other tracks, pairs or criteria" {
     Roll([elk, fox], [wolf], criteria),
     Roll([elk, fox, Version { ..wolf, uploads: 4 }], [], criteria),
     Roll([elk, Version { ..fox, stamp: 81 }, wolf], [], criteria),
+    Roll([Version { ..elk, ends_by: 99 }, fox, wolf], [], criteria),
     Roll([elk, fox, wolf], [], Criteria { ..criteria, max_gap: 3_599 }),
     Roll([elk, fox, wolf], [], Criteria { ..criteria, max_parting: 1 }),
   )

@@ -1076,7 +1076,7 @@ test "a search that can't read a track fails, and its last marker gives exactly 
   set_time_limit(120s)
   with_server(() => {
     move_visits_to_disk(2_400)
-    places = [15, 45, 70, 75, 80]  // The end of the file is its index, which a start has read.
+    places = [15, 45, 70, 75]
     sim.allow_panics(places.size)
 
     var failures_partway = 0
@@ -1096,6 +1096,18 @@ test "a search that can't read a track fails, and its last marker gives exactly 
     }
 
     expect failures_partway >= 2
+  })
+}
+
+test "a search that can't read where a track ends is refused, and can be sent again" {
+  with_server(() => {
+    move_visits_to_disk(2_400)
+    sim.allow_panics(1)
+    flip_a_bit(80)  // These are the last readings. The rest is the index, which a start has read.
+    expect send("later", "SEARCH s elk wolf {criteria}") == "ERR unavailable try again later"
+
+    flip_a_bit(80)
+    expect encounters_in(send("later", "SEARCH s elk wolf {criteria}"), "s") == visit_times(2_400)
   })
 }
 

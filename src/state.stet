@@ -236,8 +236,15 @@ fn State.check_quota(self, customer: Customer, quota: Quota) {
 // ## Reading a track as it was
 
 // A track as it stood after some upload. Readings are only ever added, so that never changes.
-// Uploads that earlier releases saved have no stamp.
-pub data Version { animal: Name, serial: Serial, uploads: Size, stamp: Stamp? = none }
+// Uploads that earlier releases saved have no stamp, and their markers don't say where a track
+// ends.
+pub data Version {
+  animal: Name,
+  serial: Serial,
+  uploads: Size,
+  stamp: Stamp? = none,
+  ends_by: Second = last_second,  // so that newer readings needn't be looked at
+}
 
 pub Version is Bytes { serial as "id" }
 
@@ -254,7 +261,22 @@ pub fn State.latest_version(self, customer: Customer, animal: Name) -> Version {
 
   track = @tracks.get((customer, animal)) else fail Refusal.no_track(animal)
   stamp = @stamps.get((track.id, track.uploads))
-  Version { animal, serial: track.serial, uploads: track.uploads, stamp }
+  Version {
+    animal,
+    serial: track.serial,
+    uploads: track.uploads,
+    stamp,
+    ends_by: @end_of(track.id),
+  }
+}
+
+// Returns the time of the track's last reading.
+fn State.end_of(self, id: TrackId) -> Second {
+  claim every time: Second { time <= result or @readings.row((id, time)) is none }
+  claim result == 0 or @readings.row((id, result)) is not none
+
+  for row in @readings.all().under(id).reversed() { return row.key().1 }
+  0
 }
 
 // A version comes back from the client in a marker, so it may be old, lost, or someone else's.
@@ -305,6 +327,7 @@ pub fn State.page(self, customer: Customer, version: Version, from: Second, size
     }
 
     time = row.key().1
+    if time > version.ends_by { break }
     if seen == size { return Page { readings, next: time } }
     seen += 1
     spec done_until = time + 1
@@ -332,7 +355,8 @@ pub fn State.last_reading(
   }
 
   id = @track_id(customer, version)
-  for row in @readings.all().under(id).through((id, time)).reversed().limit(size) {
+  latest = min(time, version.ends_by)
+  for row in @readings.all().under(id).through((id, latest)).reversed().limit(size) {
     Row { place, upload } = row.value()
     if upload <= version.uploads { return Reading { time: row.key().1, place } }
   }

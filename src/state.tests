@@ -108,11 +108,11 @@ test "a version can't be read by another customer, or once its track has been de
 
 test "if two customers' tracks have the same serial, each still reads only their own" {
   var state = State {}
-  _ = state.add("ann", "elk", [10])
-  _ = state.add("bo", "elk", [20])
+  _ = state.add("ann", "elk", [10, 30])
+  _ = state.add("bo", "elk", [20, 30])
   version = state.latest_version("ann", "elk")
   expect version == state.latest_version("bo", "elk")
-  expect state.page("bo", version, 0, 9).readings == readings_at([20])
+  expect state.page("bo", version, 0, 9).readings == readings_at([20, 30])
 }
 
 // ## Other customers

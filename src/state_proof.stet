@@ -15,7 +15,7 @@ pub spec fn State.has_version(self, customer: Customer, version: Version) -> Boo
 pub spec fn State.place_at(self, customer: Customer, version: Version, time: Second) -> Place? {
   track = try @tracks.row((customer, version.animal))
   row = try @readings.row((track.id, time))
-  if row.upload <= version.uploads { row.place } else { none }
+  if row.upload <= version.uploads and time <= version.ends_by { row.place } else { none }
 }
 
 pub spec fn State.stands_for(self, customer: Customer, version: Version, track: Places) -> Bool {
