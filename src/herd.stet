@@ -4,7 +4,8 @@
 //
 // A pair that has parted keeps its place in line, and looks ahead until it knows whether that ended
 // its encounter. So no encounter is ever held back for another. But if it looks further than its
-// animals have room to keep, scouts read that part of their tracks for it alone.
+// animals have room to keep, scouts read that part of their tracks for it alone. Where later
+// uploads make that costly, what they find is kept for the other pairs.
 //
 // A marker has no room to say when each open encounter began. So a continued search starts
 // `max_parting` before its marker, and takes the pairs that are close there further and further
@@ -18,6 +19,7 @@ import ./reader { fetch, fetch_last, Reader }
 import ./reading { last_second, Reading, Second }
 import ./roll { Index, max_animals, Roll }
 import ./state { Page, Version }
+import ./thin_pages { ThinPages }
 
 // Reading a page, or a rewind, counts as this many of a turn's steps.
 const steps_per_page = 200
@@ -71,6 +73,7 @@ type Animal {
   known: Deque<Known> = Deque(),
   reader: Reader = Reader(),
   reached: Int = 0,  // the last second that the reader was asked about
+  scouted: ThinPages = ThinPages(),
 } where room >= 1 and 0 <= reached < end_of_time
 
 // Returns none if it takes another page to know.
@@ -126,6 +129,8 @@ fn Animal.is_outrun_by(self, progress: Progress) -> Bool {
 // A place among a herd's animals. Each member has two: its own, and then its scout's.
 type Slot = Int where 0 <= it < 2 * max_animals
 
+fn own_slot(slot: Slot) -> Slot { slot / 2 * 2 }
+
 fn new_animals(roll: Roll, room: Size) -> List<Animal> {
   require room >= 1
   claim every tracks: Tracks { are_true_animals(result, roll, tracks) }
@@ -142,7 +147,7 @@ fn new_animals(roll: Roll, room: Size) -> List<Animal> {
 pub type Herd {
   pub readonly roll: Roll,
   pub readonly position: Position,  // what steps up to this one find has been reported
-  pub readonly room: Size,          // how many stretches it may keep for each animal
+  pub readonly room: Size,          // a page's rows, and the stretches that an animal may keep
   origin: Int,                      // the earliest second that any pair has started from
   pairs: Heap<Pair>,
   animals: List<Animal>,
@@ -329,16 +334,45 @@ fn Herd.read_more<E>(
   }
 
   (version, time) = (@roll.members[slot / 2].version, @animals[slot].reached)
-  edit reader = @animals[slot].reader
+
+  // A scout sets out with what its animal has read already.
+  own = @animals[own_slot(slot)]
+  if own.reached <= time and own.reader.is_ahead_of(@animals[slot].reader) {
+    @animals[slot].reader = own.reader
+    return
+  }
 
   // Otherwise it would start `max_gap` ago, which may be the whole track, each time it goes back.
+  edit reader = @animals[slot].reader
   if reader.is_new() and time > 0 and fetch_last(version, time - 1, read_last) is some(last) {
     reader = Reader.after(last)
   }
 
   if reader.page_wanted(time, @roll.criteria.max_gap) is some(from) {
-    reader.add(fetch(version, from, read_page))
+    page = @page_for(slot, from, read_page)
+    @animals[slot].reader.add(page)
   }
+}
+
+fn Herd.page_for<E>(
+  edit self,
+  slot: Slot,
+  from: Second,
+  read_page: fn(Version, Second) -> Page fails E,
+) -> Page fails E {
+  own = own_slot(slot)
+  if slot == own { @animals[own].scouted.forget_before(from) }
+  if @animals[own].scouted.get(from) is some(page) { return page }
+
+  page = fetch(@roll.members[slot / 2].version, from, read_page)
+  if slot != own {
+    // Each animal may keep one page, and there are as many again for whichever needs them.
+    extra = @animals.sum(animal => max(animal.scouted.size() - 1, 0))
+    may_grow = @animals[own].scouted.size() == 0 or extra < @roll.members.size
+    @animals[own].scouted.offer(from, page, @room, may_grow)
+  }
+
+  page
 }
 
 // Moves the next pair on, given its animals' stretches.

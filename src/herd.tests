@@ -317,3 +317,21 @@ test "a continued herd search goes over a filled-in track about once, however ma
   passes = if visits.from == 0 { 1 } else { 3 }
   expect after.reads <= before.reads + passes * last_visit / rows_per_read
 }
+
+test "an earlier release's roll, which doesn't say where tracks end, costs one pass over newer rows" (
+  visits: Visits,
+) {
+  set_time_limit(120s)
+  var (saved, roll) = visits.save()
+  for edit member in roll.members { member.version.ends_by = reading.last_second }
+  before = visits.run(saved, roll)
+  for i in 0..8 {
+    upload_later(edit saved, i, last_visit + 1, last_visit + 201)
+  }
+
+  after = visits.run(saved, roll)
+  expect after.meetings == before.meetings
+
+  passes = if visits.from == 0 { 1 } else { 3 }
+  expect after.reads <= before.reads + passes * 8 * (200 / rows_per_read + 1)
+}

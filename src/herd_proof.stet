@@ -266,9 +266,11 @@ spec fn are_true_animals(animals: [Animal], roll: Roll, tracks: Tracks) -> Bool 
 spec fn Animal.is_true_to(self, track: Places, max_gap: Gap) -> Bool {
   opaque
 
-  @reader.is_true_to(track, max_gap, @reached) and every each in @known.items() {
-    guarantees.describes(each.stretch, track, max_gap, each.from)
-  }
+  @reader.is_true_to(track, max_gap, @reached)
+    and @scouted.is_true_to(track)
+    and every each in @known.items() {
+      guarantees.describes(each.stretch, track, max_gap, each.from)
+    }
 }
 
 // ## Why it holds

@@ -31,6 +31,10 @@ pub fn Reader.after(reading: Reading) -> Reader {
 
 pub fn Reader.is_new(self) -> Bool { @unread_from == 0 }
 
+pub fn Reader.is_ahead_of(self, other: Reader) -> Bool {
+  (@unread_from else last_second + 1) > (other.unread_from else last_second + 1)
+}
+
 pub fn Reader.is_used_up(self) -> Bool { @ahead.is_empty() and @unread_from is not none }
 
 // Returns none if it takes another page to know.

@@ -22,8 +22,8 @@ const steps_per_turn = 2_000
 // tasks are stopped from about 70%. That leaves each connection 9 MB, for these and for its lines.
 const memory_for_searches = 4 << 20
 
-// About how many bytes each of these takes. A herd's room for a reading is a place in each of an
-// animal's two pages, and a stretch.
+// About how many bytes each of these takes. A herd's room for a reading is a stretch, and a place
+// in each of an animal's four pages.
 const memory_per_pair_search = 2 * 16 * page_size
 const memory_per_herd_pair = 48
 const memory_per_room = 144
