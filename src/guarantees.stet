@@ -4,7 +4,7 @@ import ./encounters { Criteria, Progress, Step }
 import ./estimate { end_of_time, Gap, Leg, Stretch }
 import ./motion { Motion }
 import ./reading { last_second, Place, Reading }
-import ./state { Page }
+import ./state { LastReading, Page }
 
 // ## Where an animal is
 
@@ -283,6 +283,13 @@ pub spec fn is_page_of(page: Page, track: Places, from: Int) -> Bool {
 // It's one of the track's readings, from no later than that time.
 pub spec fn is_reading_by(reading: Reading, track: Places, time: Int) -> Bool {
   reading.time <= time and track.get(reading.time) == reading.place
+}
+
+pub spec fn is_looked_back_from(last: LastReading, track: Places, time: Int) -> Bool {
+  match last {
+    :found(reading) => is_reading_by(reading, track, time)
+    :none_since(earliest) => earliest <= time
+  }
 }
 
 // ## Steps

@@ -18,7 +18,7 @@ import ./guarantees { Places }
 import ./reader { fetch, fetch_last, Reader }
 import ./reading { last_second, Reading, Second }
 import ./roll { Index, max_animals, Roll }
-import ./state { Page, Version }
+import ./state { LastReading, Page, Version }
 import ./thin_pages { ThinPages }
 
 // Reading a page, or a rewind, counts as this many of a turn's steps.
@@ -72,7 +72,8 @@ type Animal {
   room: Size,  // how many stretches it keeps
   known: Deque<Known> = Deque(),
   reader: Reader = Reader(),
-  reached: Int = 0,  // the last second that the reader was asked about
+  reached: Int = 0,                // the last second that the reader was asked about
+  looked_back_to: Second? = none,  // how far it has got in finding a reading to start from
   scouted: ThinPages = ThinPages(),
 } where room >= 1 and 0 <= reached < end_of_time
 
@@ -213,12 +214,12 @@ pub fn Herd.is_finished(self) -> Bool { @next_pair() is none }
 // An encounter, and the step that found it, which says whose it is.
 pub data Found { encounter: Encounter, position: Position }
 
-// `read_last` may return a track's last reading at or before a time, which saves reading up to it.
+// `read_last` looks for a track's last reading at or before a time, which saves reading up to it.
 pub fn Herd.take_turn<E>(
   edit self,
   max_steps: Size,
   read_page: fn(Version, Second) -> Page fails E,
-  read_last: fn(Version, Second) -> Reading? fails E,
+  read_last: fn(Version, Second) -> LastReading fails E,
 ) -> List<Found> fails E {
   // Given true reads, a turn finds just the encounters between its first position and its last.
   claim every tracks: Tracks {
@@ -320,7 +321,7 @@ fn Herd.read_more<E>(
   edit self,
   slot: Slot,
   read_page: fn(Version, Second) -> Page fails E,
-  read_last: fn(Version, Second) -> Reading? fails E,
+  read_last: fn(Version, Second) -> LastReading fails E,
 ) fails E {
   claim identical(self, Herd { ..old self, animals: @animals })
   claim every tracks: Tracks {
@@ -343,12 +344,20 @@ fn Herd.read_more<E>(
   }
 
   // Otherwise it would start `max_gap` ago, which may be the whole track, each time it goes back.
-  edit reader = @animals[slot].reader
-  if reader.is_new() and time > 0 and fetch_last(version, time - 1, read_last) is some(last) {
-    reader = Reader.after(last)
+  max_gap = @roll.criteria.max_gap
+  edit animal = @animals[slot]
+  latest = min(time, animal.looked_back_to else time) - 1
+  if animal.reader.is_new() and latest >= max(time - max_gap, 0) {
+    match fetch_last(version, latest, read_last) {
+      :found(last) => animal.reader = Reader.after(last)
+      :none_since(earliest) => {
+        animal.looked_back_to = earliest
+        return
+      }
+    }
   }
 
-  if reader.page_wanted(time, @roll.criteria.max_gap) is some(from) {
+  if animal.reader.page_wanted(time, max_gap) is some(from) {
     page = @page_for(slot, from, read_page)
     @animals[slot].reader.add(page)
   }

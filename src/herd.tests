@@ -335,3 +335,15 @@ test "an earlier release's roll, which doesn't say where tracks end, costs one p
   passes = if visits.from == 0 { 1 } else { 3 }
   expect after.reads <= before.reads + passes * 8 * (200 / rows_per_read + 1)
 }
+
+test "continuing near the end doesn't go over the start of a track that has been filled in" {
+  tracks = List.filled_by(2, i => List.filled_by(41, n => fix(n * 50, 90 * i)))
+  var saved = save(tracks)
+  criteria = Criteria { distance: 20_000, min_duration: 0, max_gap: each(50, reading.last_second) }
+  roll = roll_of(saved, names[..2], [], criteria)
+  log = range_of(0, 2_000).filter(time => time % 50 != 0).map(time => fix(time, 9))
+  _ = saved.upload("ann", names[0], log, Moment.epoch())
+
+  // It goes back to the last reading, and then forward from there.
+  expect run(saved, roll, :long_turns(4), Position { time: 1_990 }).reads < 2 * 50 / 4 + 10
+}

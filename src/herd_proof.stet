@@ -19,7 +19,7 @@ spec fn reads_are_from(tracks: Tracks) -> Bool {
     guarantees.is_page_of(page, tracks.of(version), from)
   })
     and every fetch_last(version, time, _) returned last {
-      if last is some(reading) { guarantees.is_reading_by(reading, tracks.of(version), time) }
+      guarantees.is_looked_back_from(last, tracks.of(version), time)
     }
 }
 
@@ -74,14 +74,15 @@ spec fn seconds_passed(pairs: [Pair]) -> Int {
 }
 
 spec fn reading_done(animals: [Animal], time: Int) -> Int {
-  claim result <= 2 * animals.size * end_of_time
+  claim result <= 3 * animals.size * end_of_time
 
   animals.sum(animal => animal.work_done(time))
 }
 
 // An animal that's past that time may have to start again.
 spec fn Animal.work_done(self, time: Int) -> Int {
-  if time < @reached { 0 } else { @reader.work_done() }
+  if time < @reached { return 0 }
+  @reader.work_done() + end_of_time - (@looked_back_to else end_of_time)
 }
 
 spec fn Animal.is_waiting_at(self, time: Int) -> Bool { @reached == time and @reader.is_used_up() }

@@ -2,7 +2,7 @@
 import ./estimate { end_of_time, Gap, Leg, Stretch }
 import ./guarantees { Places }
 import ./reading { last_second, Reading, Second }
-import ./state { Page, Version }
+import ./state { LastReading, Page, Version }
 
 // The part of one track that has been read. `behind` is the latest reading that the search has
 // reached, and `ahead` has those that follow it, up to the time `unread_from`.
@@ -92,8 +92,8 @@ pub fn fetch<E>(
 pub fn fetch_last<E>(
   version: Version,
   time: Second,
-  read_last: fn(Version, Second) -> Reading? fails E,
-) -> Reading? fails E {
+  read_last: fn(Version, Second) -> LastReading fails E,
+) -> LastReading fails E {
   read_last(version, time)
 }
 

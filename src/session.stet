@@ -5,11 +5,11 @@ import ./herd { Herd, Position }
 import ./herd_marker { Fingerprint, HerdMarker }
 import ./marker { Marker }
 import ./protocol { Name, Request }
-import ./reading { format_time, Reading, Second }
+import ./reading { format_time, Second }
 import ./refusal { Refusal }
 import ./roll { Roll }
 import ./search { Search }
-import ./state { Customer, database, Page, Quota, Version }
+import ./state { Customer, database, LastReading, Page, Quota, Version }
 
 const max_searches = 64
 const max_herd_searches = 4
@@ -243,7 +243,7 @@ fn read_page(customer: Customer, version: Version, from: Second, size: Size) -> 
   store.read_state(database.state(), saved => saved.page(customer, version, from, size))
 }
 
-fn read_last(customer: Customer, version: Version, time: Second, size: Size) -> Reading? {
+fn read_last(customer: Customer, version: Version, time: Second, size: Size) -> LastReading {
   store.read_state(database.state(), saved => saved.last_reading(customer, version, time, size))
 }
 

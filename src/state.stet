@@ -339,29 +339,34 @@ pub fn State.page(self, customer: Customer, version: Version, from: Second, size
   Page { readings, next: none }
 }
 
-// Returns the version's last reading at or before `time`, if that's within `size` rows.
+// `none_since` says how far back it had got when it stopped looking.
+pub type LastReading = found(Reading) | none_since(Second)
+
+// Looks through up to `size` rows for the version's last reading at or before `time`.
 pub fn State.last_reading(
   self,
   customer: Customer,
   version: Version,
   time: Second,
   size: Size,
-) -> Reading? {
+) -> LastReading {
   claim fails == not @has_version(customer, version)
   claim every track: Places {
-    if succeeds and @stands_for(customer, version, track) and result is some(reading) {
-      guarantees.is_reading_by(reading, track, time)
+    if succeeds and @stands_for(customer, version, track) {
+      guarantees.is_looked_back_from(result, track, time)
     }
   }
 
   id = @track_id(customer, version)
   latest = min(time, version.ends_by)
+  var earliest: Second = 0
   for row in @readings.all().under(id).through((id, latest)).reversed().limit(size) {
+    earliest = row.key().1
     Row { place, upload } = row.value()
-    if upload <= version.uploads { return Reading { time: row.key().1, place } }
+    if upload <= version.uploads { return :found(Reading { time: earliest, place }) }
   }
 
-  none
+  :none_since(earliest)
 }
 
 // ## Deleting
