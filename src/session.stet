@@ -22,11 +22,15 @@ const steps_per_turn = 2_000
 // tasks are stopped from about 70%. That leaves each connection 9 MB, for these and for its lines.
 const memory_for_searches = 4 << 20
 
-// About how many bytes each of these takes. A herd's room for a reading is a stretch, and a place
-// in each of an animal's four pages.
+// About how many bytes each of these takes.
 const memory_per_pair_search = 2 * 16 * page_size
 const memory_per_herd_pair = 48
-const memory_per_room = 144
+
+// For each row of its pages, an animal holds a reading. With partings, it also holds a stretch, and
+// what scouts have read.
+fn memory_per_row(roll: Roll) -> Size {
+  roll.members.size * if roll.criteria.max_parting == 0 { 32 } else { 144 }
+}
 
 type AnySearch = pair(Search) | herd(Herd, Fingerprint)
 
@@ -149,26 +153,24 @@ fn Session.start_herd(edit self, id: Name, roll: Roll, roll_word: Str, from: Her
   "OK {from.text()} {roll_word}\n"
 }
 
-// The herds' animals get equal shares of the memory that's left over. A share never grows again, or
+// The herds get pages as large as the memory that's left over allows. Those never grow again, or
 // searches that kept coming and going could keep a herd from getting anywhere.
 fn Session.add(edit self, take running: Running) {
   @searches.push(running)
 
-  var memory = memory_for_searches, animals = 0
+  var memory = memory_for_searches, per_row = 0
   for each in @searches {
     match each.search {
       :pair(_) => memory -= memory_per_pair_search
       :herd(search, _) => {
         memory -= search.pair_count() * memory_per_herd_pair
-        animals += search.roll.members.size
+        per_row += memory_per_row(search.roll)
       }
     }
   }
 
   for edit each in @searches {
-    if edit each.search is :herd(search, _) {
-      search.limit_room(memory / memory_per_room / animals)
-    }
+    if edit each.search is :herd(search, _) { search.limit_room(memory / per_row) }
   }
 }
 
