@@ -1,7 +1,7 @@
 # Notes
 
 ## Open questions
-None.
+- Should the server limit how much all of its customers store together? Each one's list of tracks stays in memory, so rule 17 relies on whoever runs it allowing 64 MB for each customer who's at both limits, as README.md says. A shared limit would break rule 10, so there's none.
 
 ## Rules that must always hold
 1. I'm told of every time that my two animals stayed within my distance for my minimum duration, except for partings no longer than I allow, and of nothing else.
@@ -15,7 +15,7 @@ None.
 9. What I have stored, together with what I've deleted and is still waiting to be cleared, never exceeds my limits.
 10. What another customer stores or deletes never counts toward my limits.
 11. For each of its pairs, a herd search gives me exactly the encounters that `SEARCH` gives, whichever other animals are in it and in whatever order I name them.
-12. Continuing a herd search from any of its markers never repeats, splits or loses an encounter of any pair.
+12. Continuing a herd search from any of its markers never repeats, splits or loses an encounter of any pair, whatever has been uploaded since.
 13. When a herd's marker shows a time, I already have every pair's encounters that ended before then.
 14. With `max_parting` left out or 0, an encounter is an unbroken run of close seconds.
 15. Every encounter begins and ends on a second in which the two animals are close.
@@ -28,6 +28,7 @@ None.
 - `HERD` checks its names and their number, then its criteria, its tracks, its id, the limit of 64 searches, and last the limit of 4. A continued herd search counts toward both limits.
 - The order of the names or of the two lists makes no difference to a roll. The same animals in other pairs have another roll.
 - A continued herd search goes back `max_parting` seconds for every pair, and further for the encounters that were open at its marker. Until it has found where they began, its `PROGRESS` lines repeat one marker.
+- An earlier release's marker or roll doesn't say where its tracks end, so continuing it passes over their newer readings about once.
 - A herd search that has given up memory for other searches on its connection doesn't get it back when they end. Canceling and continuing it does.
 - A parting is time in which both animals have a position. One second without a position ends an encounter, whatever `max_parting` is (rule 2).
 - While a search is inside a parting, its markers stay at the last close second, since the encounter may have ended there (rules 5 and 13).

@@ -77,7 +77,7 @@ These lines can come between replies. Each search sends its encounters in order 
 
 **A marker** is one word, which begins with a time and a slash. Every encounter that ended before that time has been sent, on that line or earlier. One that's still open is sent later, whole, and during a parting the time stays at its last close second. Keep the marker from a search's last complete line. It works on any of that customer's connections, and after a restart, until any of its tracks is deleted or a restored backup lacks an upload that it searches. It's then refused with `stale_marker`. A continued search doesn't see readings that were uploaded after the original began.
 
-**A roll** is one word that stands for a herd search's tracks, pairs and criteria. It's sent only in the reply, so keep it with the marker. That lets a herd's marker stay under 200 characters, and its time covers every pair. Without its own roll, whole, the marker gets `bad_marker`, with an explanation that names the roll. Continuing goes back `max_parting` seconds, and further only for the pairs that were together about then, so it's quick unless they had been for long.
+**A roll** is one word that stands for a herd search's tracks, pairs and criteria. It's sent only in the reply, so keep it with the marker. That lets a herd's marker stay under 200 characters, and its time covers every pair. Without its own roll, whole, the marker gets `bad_marker`, with an explanation that names the roll. Continuing goes back `max_parting` seconds, and further only for the pairs that were together about then, so it's quick unless they had been for long. Readings that were uploaded later don't slow it if they're newer than the rest of their track. Others are passed over about once, and not once for each pair.
 
 **A herd** has 2 to 100 animals in all. It's refused with `bad_name` for an empty or bad name, `same_animal` for one that's given twice, `usage` for too few, `quota` for too many, and `no_track` for the first that has no track, in that order.
 
@@ -101,7 +101,7 @@ The proofs assume that nothing panics, as on an overflow, and that Stet's store 
 - Swapping the two animals gives the same encounters.
 - A marker begins with its time, and reads back as the same search at the same place.
 
-**Herd searches** ([herd.stet](src/herd.stet), [herd_proof.stet](src/herd_proof.stet), [roll.stet](src/roll.stet), [herd_marker.stet](src/herd_marker.stet)). These are proved on the same terms, and with the same definition of an encounter:
+**Herd searches** ([herd.stet](src/herd.stet), [herd_proof.stet](src/herd_proof.stet), [thin_pages.stet](src/thin_pages.stet), [roll.stet](src/roll.stet), [herd_marker.stet](src/herd_marker.stet)). These are proved on the same terms, and with the same definition of an encounter:
 - A roll has just the tracks that it was given, in order of name, and just the pairs that its one or two lists call for.
 - A herd search finishes, and by then has found every encounter of each of those pairs once, whole and in order, and nothing else. So a pair's encounters don't depend on the other animals.
 - From any marker, it finds just the encounters that come after that marker, including those that were open.
@@ -110,8 +110,8 @@ The proofs assume that nothing panics, as on an overflow, and that Stet's store 
 
 For both kinds of search, the proofs say nothing of a forged marker, and these are only tested:
 - That positions are accurate, both at readings and between them, and that times are written correctly. The proofs take the server's own word for those.
-- How long a search takes to run or to continue, and that its markers' times keep up with it.
-- That a damaged marker, or a damaged or wrong roll, is refused, and that earlier releases' markers and rolls still work.
+- How long a search takes to run or to continue, with or without later uploads, and that its markers' times keep up with it.
+- That a damaged marker, or a damaged or wrong roll, is refused with the right explanation, and that earlier releases' markers and rolls still work.
 - That a search takes all of its tracks at one moment, and that a herd's marker is under 200 characters.
 
 **Stored tracks** ([state.stet](src/state.stet), [state_proof.stet](src/state_proof.stet)). These are proved:
@@ -136,4 +136,4 @@ It's only tested that other customers make no difference to what your own upload
 - That an upload is saved whole or not at all, and that a confirmed one survives a crash.
 - What a client is told when the disk fails, and that a search which fails that way can be continued for exactly the rest.
 
-Whole searches are also compared with a plain second-by-second model, and continued from every one of their markers. [real_size.py](test/real_size.py) tries the built server with large tracks, and when it's full. [real_herds.py](test/real_herds.py) compares a herd of 30 with its 435 searches, for results and speed, with and without partings, and [herd_year.sh](slow/herd_year.sh) does that with a year of readings. [real_load.py](test/real_load.py) fills every connection with searches and measures the memory, and [busy_server.sh](slow/busy_server.sh) does that with 31 million readings stored.
+Whole searches are also compared with a plain second-by-second model, and continued from every one of their markers. [real_size.py](test/real_size.py) tries the built server with large tracks, and when it's full. [real_herds.py](test/real_herds.py) compares a herd of 30 with its 435 searches, for results and speed, with and without partings, and [herd_year.sh](slow/herd_year.sh) does that with a year of readings. [real_later.py](test/real_later.py) times herds that are continued after more uploads, and [later_months.sh](slow/later_months.sh) does that with 60 days of them. [real_load.py](test/real_load.py) fills every connection with searches and measures the memory, and [busy_server.sh](slow/busy_server.sh) does that with 31 million readings stored.
