@@ -38,9 +38,9 @@ def upload_herds():
                 assert client.ask(f"UPLOAD {deer} {' '.join(readings)}") == f"OK {UPLOAD_SIZE}"
 
 
-def keep_busy(client, requests):
+def keep_busy(client, requests, seconds):
     client.send("\n".join(requests))
-    started, done, deadline = 0, 0, time.monotonic() + SECONDS
+    started, done, deadline = 0, 0, time.monotonic() + seconds
     while started < len(requests) or (done < started and time.monotonic() < deadline):
         line = client.lines.readline()
         assert line.startswith(("OK ", "DONE ", *RESULTS)), line
@@ -52,10 +52,10 @@ def keep_busy(client, requests):
     assert lines.pop() == "OK 100" and all(line.startswith(("DONE ", *RESULTS)) for line in lines)
 
 
-def fill_the_server(megabytes, requests):
+def fill_the_server(megabytes, requests, seconds):
     clients = [Client(token=token) for token in [TOKEN, BO_TOKEN] for _ in range(megabytes // 64)]
     with concurrent.futures.ThreadPoolExecutor(len(clients)) as pool:
-        list(pool.map(keep_busy, clients, [requests] * len(clients)))
+        list(pool.map(lambda client: keep_busy(client, requests, seconds), clients))
     for client in clients:
         client.close()
 
@@ -64,7 +64,7 @@ def every_connection_runs_all_the_searches_that_it_may():
     kill_and_restart(TOKENS=TOKENS, STET_MEMORY=f"{MEGABYTES}M")
     herds = [f"HERD h{i} {','.join(DEER)} {CRITERIA}" for i in range(4)]
     pairs = [f"SEARCH s{i} {DEER[i]} d99 {CRITERIA}" for i in range(60)]
-    fill_the_server(MEGABYTES, herds + pairs)
+    fill_the_server(MEGABYTES, herds + pairs, SECONDS)
 
 
 def draw_searches():
@@ -103,7 +103,7 @@ def whatever_it_searches_a_connection_takes_under_9_mb():
 
     idle = peak_megabytes()
     for _ in range(10):
-        fill_the_server(256, draw_searches())
+        fill_the_server(256, draw_searches(), 2)
     each = (peak_megabytes() - idle) / 8
     print(f"  {each:.1f} MB for each connection")
     assert each < 9
