@@ -12,14 +12,24 @@ with scenarios
 
 const ann_token = "0123456789abcdef-ann"
 const bo_token = "0123456789abcdef-bo"
-const settings: [Str] = ["--listen", "127.0.0.1:8090", "TOKENS=ann:{ann_token},bo:{bo_token}"]
+const ann_and_bo = "ann:{ann_token},bo:{bo_token}"
+
+fn settings(tokens: Str = ann_and_bo) -> List<Text> {
+  ["--listen", "127.0.0.1:8090", "TOKENS={tokens}"]
+}
 
 // Starts the server, and signs in as Ann on the connection "tool".
 fn with_server(scene: fn()) {
-  scenarios.run(main, settings: settings, () => {
+  scenarios.run(main, settings: settings(), () => {
     sign_in("tool")
     scene()
   })
+}
+
+// The test runs once with a power loss, and once with a shutdown.
+fn restart_each_way() {
+  if each(true, false) { power_loss() } else { send_sigterm() }
+  start([])
 }
 
 // Sends a line on the named connection, which stays open, and returns all that comes back.
@@ -45,15 +55,10 @@ test "without a valid token, the connection is closed and nothing is run" {
   })
 }
 
-// A scene's own connections come from a local address, and those aren't limited.
-fn sign_in_from(address: Str, token: Str) -> Text {
+// A scene's own connections come from a local address, and those aren't throttled.
+fn connect_from(address: Str) -> net.Conn {
   fake_net.at(address)
-  socket = connect()
-  expect Net.write(socket, "AUTH {token}\n") is :sent
-
-  var reply = List<u8>()
-  expect Net.read(socket, edit reply, 1_000) is :ok(_)
-  reply.utf8_lossy()
+  connect()
 }
 
 const guesser = "93.184.216.34"
@@ -61,16 +66,16 @@ const guesser = "93.184.216.34"
 test "after 30 wrong tokens, an address has to wait to guess, but a long token still signs in" {
   with_server(() => {
     for _ in 0..30 {
-      expect sign_in_from(guesser, "guess").starts_with("ERR unauthorized ")
+      expect ask(connect_from(guesser), "AUTH guess").starts_with("ERR unauthorized ")
     }
 
-    expect sign_in_from(guesser, "guess")
-      == "ERR throttled too many wrong tokens have come from this address\n"
-    expect sign_in_from(guesser, ann_token) == "OK\n"
-    expect sign_in_from("93.184.216.35", "guess").starts_with("ERR unauthorized ")
+    expect ask(connect_from(guesser), "AUTH guess")
+      == "ERR throttled too many wrong tokens have come from this address"
+    expect ask(connect_from(guesser), "AUTH {ann_token}") == "OK"
+    expect ask(connect_from("93.184.216.35"), "AUTH guess").starts_with("ERR unauthorized ")
 
     wait(2s)
-    expect sign_in_from(guesser, "guess").starts_with("ERR unauthorized ")
+    expect ask(connect_from(guesser), "AUTH guess").starts_with("ERR unauthorized ")
   })
 }
 
@@ -349,8 +354,7 @@ test "after a restart and more uploads, the last marker that arrived gives just 
 
     // The client has only some of the output, which stops in the middle of a line.
     first = copy send("tool", "SEARCH s elk wolf {criteria}")[..100_000]
-    if each(true, false) { power_loss() } else { send_sigterm() }
-    start([])
+    restart_each_way()
 
     // This reading makes the last encounter begin sooner.
     sign_in("later")
@@ -408,17 +412,19 @@ test "a search that races an upload sees all of it or none" {
   })
 }
 
+// A tern and a skua fly far together. Each kilometer is a step, so a search takes many turns.
+fn upload_flights() {
+  flights = List.filled_by(3, i => at(i * 100_000, F64(i % 2) * 170.0)).join(" ")
+  for animal in ["tern", "skua"] { expect send("tool", "UPLOAD {animal} {flights}") == "OK 3" }
+}
+
+const flight_search = "tern skua distance=1 min_duration=0 max_gap=100000"
+
 test "a connection runs 64 searches at once, and refuses one more" {
   set_time_limit(120s)
   with_server(() => {
-    // Each stretch of these flights is a step, so a search takes many turns.
-    flights = List.filled_by(3, i => at(i * 100_000, F64(i % 2) * 170.0)).join(" ")
-    for animal in ["tern", "skua"] { expect send("tool", "UPLOAD {animal} {flights}") == "OK 3" }
-
-    requests = List.filled_by(65, i => {
-      "SEARCH s{i} tern skua distance=1 min_duration=0 max_gap=100000"
-    })
-
+    upload_flights()
+    requests = List.filled_by(65, i => "SEARCH s{i} {flight_search}")
     output = send("tool", requests.join("\n"))
     expect output.lines().filter(line => line.starts_with("ERR "))
       == ["ERR quota the limit is 64 searches at once"]
@@ -431,21 +437,22 @@ test "a connection runs 64 searches at once, and refuses one more" {
 const usual = "distance=100 min_duration=300 max_gap=3600"
 const all_five = "wolf,fox,elk,calf,bear"
 
-// Two readings, on the day and the meridian of all these tests.
-fn walk(from: Str, from_latitude: F64, to: Str, to_latitude: F64) -> Text {
-  "2026-05-01T{from}Z,{from_latitude},-110.2 2026-05-01T{to}Z,{to_latitude},-110.2"
+// Readings at one latitude, on the meridian 110.2 W, at these times of 2026-05-01.
+fn stays(latitude: F64, times: Str) -> Text {
+  times.words().map(time => "2026-05-01T{time}Z,{latitude},-110.2").join(" ")
 }
 
-const elks_walk = walk("06:00:00", 44.9, "07:00:00", 44.9)
-const bears_walk = walk("06:00:00", 45.9, "07:00:00", 45.9)
+const elks_readings = stays(44.9, "06:00:00 07:00:00")
+const bears_readings = stays(45.9, "06:00:00 07:00:00")
+const wolfs_readings = "{stays(44.896, "06:10:00")} {stays(44.904, "06:50:00")}"
 
 fn with_five_animals(scene: fn()) {
   with_server(() => {
-    expect send("tool", "UPLOAD elk {elks_walk}") == "OK 2"
-    expect send("tool", "UPLOAD calf {elks_walk}") == "OK 2"
-    expect send("tool", "UPLOAD fox {walk("06:20:00", 44.9, "06:30:00", 44.9)}") == "OK 2"
-    expect send("tool", "UPLOAD wolf {walk("06:10:00", 44.896, "06:50:00", 44.904)}") == "OK 2"
-    expect send("tool", "UPLOAD bear {bears_walk}") == "OK 2"
+    expect send("tool", "UPLOAD elk {elks_readings}") == "OK 2"
+    expect send("tool", "UPLOAD calf {elks_readings}") == "OK 2"
+    expect send("tool", "UPLOAD fox {stays(44.9, "06:20:00 06:30:00")}") == "OK 2"
+    expect send("tool", "UPLOAD wolf {wolfs_readings}") == "OK 2"
+    expect send("tool", "UPLOAD bear {bears_readings}") == "OK 2"
     scene()
   })
 }
@@ -534,15 +541,13 @@ test "a herd search that can't be run is refused for the first reason that appli
 test "herd searches share a connection's ids and its 64 searches, and 4 may run at once" {
   set_time_limit(120s)
   with_server(() => {
-    flights = List.filled_by(3, i => at(i * 100_000, F64(i % 2) * 170.0)).join(" ")
-    for animal in ["tern", "skua"] { expect send("tool", "UPLOAD {animal} {flights}") == "OK 3" }
-
-    words = "tern skua distance=1 min_duration=0 max_gap=100000"
+    upload_flights()
     first: List<Text> = [
       "SEARCH s", "HERD s", "HERD h0", "SEARCH h0", "HERD h1", "HERD h2", "HERD h3", "HERD h4",
     ]
     rest = List.filled_by(60, i => "SEARCH s{i}") + ["HERD h4"]
-    requests = (first + rest).map(each => "{each} {words}") + ["CANCEL h3", "HERD h4 {words}"]
+    requests = (first + rest).map(each => "{each} {flight_search}")
+      + ["CANCEL h3", "HERD h4 {flight_search}"]
 
     output = send("tool", requests.join("\n"))
     expect output.lines().filter(line => line.starts_with("ERR ")) == [
@@ -611,9 +616,8 @@ test "after an upload and a restart, a herd's marker gives the rest, with open e
     (from, roll) = (marker_on(encounter_lines(output)[0]), marker_and_roll(output).1)
     expect from.starts_with("2026-05-01T06:30:00Z/")
 
-    expect send("tool", "UPLOAD elk 2026-05-01T06:30:00Z,45.5,-110.2") == "OK 1"
-    if each(true, false) { power_loss() } else { send_sigterm() }
-    start([])
+    expect send("tool", "UPLOAD elk {stays(45.5, "06:30:00")}") == "OK 1"
+    restart_each_way()
     sign_in("later")
     expect meetings_in(send("later", "CONTINUE h {from} {roll}")) == five_meetings[1..]
     expect meetings_in(send("later", "HERD h {all_five} {usual}")) != five_meetings
@@ -635,7 +639,7 @@ test "a herd's marker is refused without its own roll, for another customer, or 
     sign_in("bo", bo_token)
     expect send("bo", "CONTINUE k {from} {roll}").starts_with("ERR stale_marker ")
 
-    (animal, readings) = each(("bear", bears_walk), ("elk", elks_walk))
+    (animal, readings) = each(("bear", bears_readings), ("elk", elks_readings))
     expect send("tool", "DELETE {animal}") == "OK"
     expect send("tool", "UPLOAD {animal} {readings}") == "OK 2"
     expect send("tool", "CONTINUE k {from} {roll}")
@@ -645,7 +649,7 @@ test "a herd's marker is refused without its own roll, for another customer, or 
 
 test "a herd's whole marker isn't blamed for a roll that's missing, cut short or another's" {
   with_server(() => {
-    readings = walk("00:00:00", 44.9, "01:00:00", 44.9)
+    readings = stays(44.9, "00:00:00 01:00:00")
     for animal in ["a", "b"] { expect send("tool", "UPLOAD {animal} {readings}") == "OK 2" }
 
     herd = "HERD h a,b min_duration=0 max_gap=3600"
@@ -664,7 +668,7 @@ test "100 animals that part in one second come in order, and can be continued fr
   set_time_limit(120s)
   with_server(() => {
     names = long_names(100)
-    uploads = names.map(name => "UPLOAD {name} {elks_walk}")
+    uploads = names.map(name => "UPLOAD {name} {elks_readings}")
     expect send("tool", uploads.join("\n")).count("OK 2") == 100
 
     var expected = List<Text>()
@@ -768,18 +772,13 @@ test "a herd search fails if a track is deleted, and doesn't pass for complete" 
 
 const within_100 = "distance=100 max_gap=3600"
 
-// Readings at one latitude, on the day and the meridian of the herd's tests.
-fn stays(latitude: F64, times: Str) -> Text {
-  times.words().map(time => "2026-05-01T{time}Z,{latitude},-110.2").join(" ")
-}
-
 // The wolf leaves the elk for 120 seconds, for 300, and then for good. The fox leaves it for 369.
 fn with_partings(scene: fn()) {
   with_server(() => {
     wolf_near = stays(44.9, "06:00:00 06:10:00 06:12:01 06:20:00 06:25:01 06:27:00")
     wolf_far = stays(44.91, "06:10:01 06:12:00 06:20:01 06:25:00 06:27:01 07:00:00")
     fox = "{stays(44.9, "06:02:00 06:22:00")} {stays(44.9013, "06:12:00")}"
-    expect send("tool", "UPLOAD elk {elks_walk}") == "OK 2"
+    expect send("tool", "UPLOAD elk {elks_readings}") == "OK 2"
     expect send("tool", "UPLOAD wolf {wolf_near} {wolf_far}") == "OK 12"
     expect send("tool", "UPLOAD fox {fox}") == "OK 3"
     scene()
@@ -860,8 +859,7 @@ test "after a restart, a continued search keeps its max_parting" {
     pair = send("tool", "SEARCH s elk wolf {within_100} min_duration=0 max_parting=300")
     herd = send("tool", "HERD h wolf,fox,elk {up_to_369}")
     (first, roll) = marker_and_roll(herd)
-    if each(true, false) { power_loss() } else { send_sigterm() }
-    start([])
+    restart_each_way()
 
     sign_in("later")
     expect meetings_in(send("later", "CONTINUE h {marker_on(pair.lines()[0])}"))
@@ -934,7 +932,7 @@ test "after a restore, a marker is refused if its upload was lost, and works if 
 test "after a restore, a herd's marker is refused for the animal whose upload was lost" {
   with_five_animals(() => {
     (kept, kept_roll) = marker_and_roll(send("tool", "HERD h {all_five} {usual}"))
-    late_upload = "UPLOAD fox 2026-05-01T06:40:00Z,44.9,-110.2"
+    late_upload = "UPLOAD fox {stays(44.9, "06:40:00")}"
     output = restore_after(() => {
       expect send("lost", late_upload) == "OK 1"
       send("lost", "HERD h {all_five} {usual}")
@@ -978,7 +976,7 @@ fn main_in_whole_seconds() -> u8 {
 }
 
 fn with_ann_and_bo(scene: fn()) {
-  scenarios.run(main_in_whole_seconds, settings: settings, () => {
+  scenarios.run(main_in_whole_seconds, settings: settings(), () => {
     sign_in("tool")
     sign_in("bo", bo_token)
     scene()
@@ -1227,15 +1225,14 @@ fn main_with_limits(room: Int = 8, quota: Quota = Quota {}) -> u8 {
 
 test "the only customer may have every connection, even with two tokens" {
   tokens = each("ann:{ann_token}", "ann:{ann_token},ann:{bo_token}")
-  only_ann = ["--listen", "127.0.0.1:8090", "TOKENS={tokens}"]
-  scenarios.run(() => main_with_limits(), settings: only_ann, () => {
+  with_room_for(8, tokens, () => {
     for i in 0..8 { sign_in("ann-{i}") }
     expect send("ninth", "AUTH {ann_token}") == "BYE full"
   })
 }
 
-fn with_room_for(room: Int, scene: fn()) {
-  scenarios.run(() => main_with_limits(room), settings: settings, scene)
+fn with_room_for(room: Int, tokens: Str = ann_and_bo, scene: fn()) {
+  scenarios.run(() => main_with_limits(room), settings: settings(tokens), scene)
 }
 
 const over_4 = "ERR quota the limit is 4 connections"
@@ -1265,11 +1262,10 @@ test "of 6 sign-ins at once, just 4 succeed" {
 }
 
 test "a customer's tokens share one limit, and passing it isn't a wrong try" {
-  tokens = "TOKENS=ann:{ann_token},ann:short,bo:{bo_token}"
-  scenarios.run(() => main_with_limits(), settings: ["--listen", "127.0.0.1:8090", tokens], () => {
+  with_room_for(8, "ann:{ann_token},ann:short,bo:{bo_token}", () => {
     for i in 0..4 { sign_in("ann-{i}") }
-    for _ in 0..40 { expect sign_in_from(guesser, "short") == "{over_4}\n" }
-    expect sign_in_from(guesser, "guess").starts_with("ERR unauthorized ")
+    for _ in 0..40 { expect ask(connect_from(guesser), "AUTH short") == over_4 }
+    expect ask(connect_from(guesser), "AUTH guess").starts_with("ERR unauthorized ")
   })
 }
 
@@ -1314,13 +1310,16 @@ fn connect() -> net.Conn {
   socket
 }
 
-// Returns the first of what comes back.
+const most_read = 1_000
+
+// Sends a line, and returns the first of what comes back, without its last line feed.
 fn ask(socket: net.Conn, request: Str) -> Text {
   expect Net.write(socket, "{request}\n") is :sent
 
   var reply = List<u8>()
-  expect Net.read(socket, edit reply, 1_000) is :ok(_)
-  reply.utf8_lossy().trim_end()
+  expect Net.read(socket, edit reply, most_read) is :ok(_)
+  expect reply.ends_with("\n") or reply.size == most_read
+  reply.utf8_lossy().trim_suffix("\n")
 }
 
 fn read_to_the_end(socket: net.Conn) -> Text {
@@ -1437,8 +1436,7 @@ test "a customer who closes every connection in a search can open them all again
 test "a connection that ends while its upload waits for the disk makes way for a new one" {
   (ending, delay): (Ending, Duration) = each((:close, 100ms), (:reset, 5s))
   (is_full, token) = each((false, ann_token), (true, ann_token), (true, bo_token))
-  tokens = "TOKENS=ann:{ann_token},bo:{bo_token},cy:cys-token"
-  scenarios.run(() => main_with_limits(2), settings: ["--listen", "127.0.0.1:8090", tokens], () => {
+  with_room_for(2, "{ann_and_bo},cy:cys-token", () => {
     if is_full { sign_in("cy", "cys-token") }
     socket = connect()
     expect ask(socket, "AUTH {ann_token}") == "OK"
@@ -1489,7 +1487,7 @@ test "a connection stops counting when it's dropped for its silence, or for not 
 const clearing = "ERR clearing deleted tracks are still being removed, so try again later"
 
 fn with_quota(quota: Quota, scene: fn()) {
-  scenarios.run(() => main_with_limits(quota: quota), settings: settings, () => {
+  scenarios.run(() => main_with_limits(quota: quota), settings: settings(), () => {
     sign_in("tool")
     scene()
   })
@@ -1522,8 +1520,7 @@ test "a deleted track still counts after a restart, and only for its own custome
   with_quota(Quota { readings: 10 }, () => {
     expect upload("tool", "elk", 8) == "OK 8"
     expect send("tool", "DELETE elk") == "OK"
-    if each(true, false) { power_loss() } else { send_sigterm() }
-    start([])
+    restart_each_way()
 
     sign_in("ann")
     sign_in("bo", bo_token)
@@ -1599,7 +1596,7 @@ test "an earlier release's marker works, and what it deleted is cleared away and
   scenarios.run(
     () => main_with_limits(quota: Quota { tracks: 3, readings: 11 }),
     autostart: false,
-    settings: settings,
+    settings: settings(),
     () => {
       for (name, contents) in earlier_data { write_file("data/{name}", contents) }
       since = checkpoint()
@@ -1627,7 +1624,7 @@ const earlier_roll =
     + "0hG2Ui2F0eV_cSDnpkBgFEd29sZh5X9xIOemQG"
 
 test "an earlier release's roll works with its marker, and with the markers that follow" {
-  scenarios.run(main, autostart: false, settings: settings, () => {
+  scenarios.run(main, autostart: false, settings: settings(), () => {
     for (name, contents) in earlier_data { write_file("data/{name}", contents) }
     start([])
     sign_in("tool")
