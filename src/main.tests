@@ -219,9 +219,30 @@ fn visit_times(visits: Int) -> List<Text> {
   List.filled_by(visits, i => "{format_time(i * 120 + 58)} {format_time(i * 120 + 62)}")
 }
 
-// Returns the first and last time of each encounter that one search has sent.
+// Returns the lines that begin with these words.
+fn lines_of(output: Str, words: Str) -> List<Text> {
+  output.lines().filter(line => line.starts_with("{words} ")).map(line => copy line)
+}
+
+// Returns the two times of each encounter that one search has sent, and in a herd search the two
+// names. A time on 2026-05-01 is shortened to the form that `stays` takes.
 fn encounters_in(output: Str, id: Str) -> List<Text> {
-  output.lines().filter_map(line => { (try line.strip_prefix("ENCOUNTER {id} ")).cut_last(' ').0 })
+  lines_of(output, "ENCOUNTER {id}").map(line => {
+    words = line.split(' ').list()
+    words[2..words.size - 1].map(word => shortened(word)).join(" ")
+  })
+}
+
+fn shortened(word: Str) -> Str {
+  word.strip_prefix("2026-05-01T")?.strip_suffix("Z") else word
+}
+
+// Starts or continues a search, which has to finish, and returns its encounters.
+fn run_search(connection: Str, request: Str) -> List<Text> {
+  id = request.words().get(1) else panic("the id follows the command")
+  output = send(connection, request)
+  expect output.ends_with("\nDONE {id}")
+  encounters_in(output, id)
 }
 
 test "a search sends its encounters, and then says that it's done" {
@@ -246,7 +267,7 @@ test "each criterion is applied" {
       ("max_gap=59 min_duration=0 distance=50", ["1970-01-01T00:01:00Z 1970-01-01T00:01:00Z"]),
       ("max_gap=60 min_duration=0 distance=18.6", ["1970-01-01T00:00:59Z 1970-01-01T00:01:01Z"]),
     )
-    expect encounters_in(send("tool", "SEARCH s wolf elk {words}"), "s") == expected
+    expect run_search("tool", "SEARCH s wolf elk {words}") == expected
   })
 }
 
@@ -291,11 +312,16 @@ test "searches on one connection take turns, and each needs its own id" {
 
 // ## Canceling and continuing
 
-// Returns the marker on the last whole line that has one.
+// Returns the marker on the last line that has one.
 fn last_marker(output: Str) -> Text {
-  whole_lines = output.cut_last('\n').0.lines()
-  line = whole_lines.last_where(each => each.has('/')) else panic("there's no marker")
+  line = output.lines().last_where(each => each.has('/')) else panic("there's no marker")
   line.cut_last(' ').1 else panic("a marker follows a space")
+}
+
+// Returns the marker in the reply that begins a pair search's output.
+fn first_marker(output: Str) -> Text {
+  ["OK", marker] = output.lines()[0].words().list() else panic("it was refused")
+  marker
 }
 
 fn receive(connection: Str) -> Text { write_bytes(connection, "", 10s).bytes().utf8_lossy() }
@@ -309,7 +335,7 @@ test "each line's marker shows a time that covers just the encounters that have 
     var sent = 0
     for line in lines[1..lines.size - 1] {
       if line.starts_with("ENCOUNTER ") { sent += 1 }
-      shown = last_marker("{line}\n").cut('/').0
+      shown = last_marker(line).cut('/').0
       expect format_time(sent * 120 - 58) < shown <= format_time(sent * 120 + 62)
     }
 
@@ -341,10 +367,9 @@ test "an encounter that's open when a search is canceled is sent once and whole"
     }
 
     first = send("tool", "SEARCH s elk wolf {criteria}\nCANCEL s")
-    from = last_marker("{first}\n")
+    from = last_marker(first)
     expect from.starts_with("1970-01-01T16:38:59Z/") and encounters_in(first, "s") == []
-    expect encounters_in(send("tool", "CONTINUE s {from}"), "s")
-      == ["{format_time(0)} {format_time(2_999 * 60)}"]
+    expect run_search("tool", "CONTINUE s {from}") == ["{format_time(0)} {format_time(2_999 * 60)}"]
   })
 }
 
@@ -352,8 +377,8 @@ test "after a restart and more uploads, the last marker that arrived gives just 
   with_server(() => {
     upload_visits(2_400)
 
-    // The client has only some of the output, which stops in the middle of a line.
-    first = copy send("tool", "SEARCH s elk wolf {criteria}")[..100_000]
+    // The client has only some of the output, and drops the line that's cut short.
+    first = copy send("tool", "SEARCH s elk wolf {criteria}")[..100_000].cut_last('\n').0
     restart_each_way()
 
     // This reading makes the last encounter begin sooner.
@@ -361,9 +386,8 @@ test "after a restart and more uploads, the last marker that arrived gives just 
     expect send("later", "UPLOAD wolf {at(2_399 * 120 + 10, 0.0)}") == "OK 1"
 
     rest = send("later", "CONTINUE s {last_marker(first)}")
-    expect encounters_in(first.cut_last('\n').0, "s") + encounters_in(rest, "s")
-      == visit_times(2_400)
-    expect encounters_in(send("later", "SEARCH s elk wolf {criteria}"), "s").last()
+    expect encounters_in(first, "s") + encounters_in(rest, "s") == visit_times(2_400)
+    expect run_search("later", "SEARCH s elk wolf {criteria}").last()
       == "{format_time(2_399 * 120 + 10)} {format_time(2_399 * 120 + 62)}"
   })
 }
@@ -426,8 +450,7 @@ test "a connection runs 64 searches at once, and refuses one more" {
     upload_flights()
     requests = List.filled_by(65, i => "SEARCH s{i} {flight_search}")
     output = send("tool", requests.join("\n"))
-    expect output.lines().filter(line => line.starts_with("ERR "))
-      == ["ERR quota the limit is 64 searches at once"]
+    expect lines_of(output, "ERR") == ["ERR quota the limit is 64 searches at once"]
     expect output.count("DONE ") == 64
   })
 }
@@ -465,16 +488,10 @@ const five_meetings: List<Text> = [
   "06:00:00 07:00:00 calf elk",
 ]
 
-// Returns the encounters of the search h, which has to have finished, without their dates.
-fn meetings_in(output: Str) -> List<Text> {
-  expect output.ends_with("\nDONE h")
-  encounters_in(output, "h").map(each => each.replace("2026-05-01T", "").replace("Z", ""))
-}
-
 test "a herd search sends every pair's encounters in order, however the animals are named" {
   with_five_animals(() => {
     for names in [all_five, "bear,calf,elk,fox,wolf", "elk,wolf,bear,fox,calf"] {
-      expect meetings_in(send("tool", "HERD h {names} {usual}")) == five_meetings
+      expect run_search("tool", "HERD h {names} {usual}") == five_meetings
     }
   })
 }
@@ -482,19 +499,19 @@ test "a herd search sends every pair's encounters in order, however the animals 
 test "with two lists, only the pairs across them are searched" {
   with_five_animals(() => {
     for lists in ["wolf,fox elk,calf", "elk,calf wolf,fox"] {
-      expect meetings_in(send("tool", "HERD h {lists} {usual}")) == five_meetings[..4]
+      expect run_search("tool", "HERD h {lists} {usual}") == five_meetings[..4]
     }
 
-    expect meetings_in(send("tool", "HERD h bear calf,elk,fox,wolf {usual}")) == []
+    expect run_search("tool", "HERD h bear calf,elk,fox,wolf {usual}") == []
   })
 }
 
 test "a herd search applies the criteria" {
   with_five_animals(() => {
     brief: List<Text> = ["06:25:31 06:30:00 fox wolf"]
-    expect meetings_in(send("tool", "HERD h {all_five} distance=100 min_duration=0 max_gap=3600"))
+    expect run_search("tool", "HERD h {all_five} distance=100 min_duration=0 max_gap=3600")
       == five_meetings[..2] + brief + five_meetings[2..]
-    expect meetings_in(send("tool", "HERD h {all_five} distance=100 min_duration=0 max_gap=3599"))
+    expect run_search("tool", "HERD h {all_five} distance=100 min_duration=0 max_gap=3599")
       == ["06:00:00 06:00:00 calf elk", brief[0], "07:00:00 07:00:00 calf elk"]
   })
 }
@@ -550,7 +567,7 @@ test "herd searches share a connection's ids and its 64 searches, and 4 may run 
       + ["CANCEL h3", "HERD h4 {flight_search}"]
 
     output = send("tool", requests.join("\n"))
-    expect output.lines().filter(line => line.starts_with("ERR ")) == [
+    expect lines_of(output, "ERR") == [
       "ERR id_in_use a search with that id is running on this connection",
       "ERR id_in_use a search with that id is running on this connection",
       "ERR quota the limit is 4 herd searches at once",
@@ -578,7 +595,9 @@ test "a herd search that races two uploads sees the tracks as they stood at one 
     )
 
     // It can't have the wolf's upload without the fox's, which came first.
-    found = meetings_in(output).map(each => each.cut_last(' ').1 else panic("it ends with a name"))
+    expect output.ends_with("\nDONE h")
+    found =
+      encounters_in(output, "h").map(each => each.cut_last(' ').1 else panic("it ends with a name"))
     expect ["fox wolf", "fox wolf fox", "fox wolf fox wolf"].has(found.join(" "))
   })
 }
@@ -591,21 +610,15 @@ fn marker_and_roll(output: Str) -> (Text, Text) {
   (marker, roll)
 }
 
-fn encounter_lines(output: Str) -> List<Text> {
-  output.lines().filter(line => line.starts_with("ENCOUNTER ")).map(line => copy line)
-}
-
-fn marker_on(line: Str) -> Text { last_marker("{line}\n") }
-
 test "from each of its markers, a herd search sends the very lines that followed it" {
   with_five_animals(() => {
     output = send("tool", "HERD h {all_five} {usual}")
     (start, roll) = marker_and_roll(output)
-    lines = encounter_lines(output)
-    for sent, from in [start] + lines.map(line => marker_on(line)) {
+    lines = lines_of(output, "ENCOUNTER")
+    for sent, from in [start] + lines.map(line => last_marker(line)) {
       rest = send("tool", "CONTINUE h {from} {roll}")
       expect marker_and_roll(rest) == (from, roll)
-      expect encounter_lines(rest) == lines[sent..] and rest.ends_with("\nDONE h")
+      expect lines_of(rest, "ENCOUNTER") == lines[sent..] and rest.ends_with("\nDONE h")
     }
   })
 }
@@ -613,14 +626,14 @@ test "from each of its markers, a herd search sends the very lines that followed
 test "after an upload and a restart, a herd's marker gives the rest, with open encounters whole" {
   with_five_animals(() => {
     output = send("tool", "HERD h {all_five} {usual}")
-    (from, roll) = (marker_on(encounter_lines(output)[0]), marker_and_roll(output).1)
+    (from, roll) = (last_marker(lines_of(output, "ENCOUNTER")[0]), marker_and_roll(output).1)
     expect from.starts_with("2026-05-01T06:30:00Z/")
 
     expect send("tool", "UPLOAD elk {stays(45.5, "06:30:00")}") == "OK 1"
     restart_each_way()
     sign_in("later")
-    expect meetings_in(send("later", "CONTINUE h {from} {roll}")) == five_meetings[1..]
-    expect meetings_in(send("later", "HERD h {all_five} {usual}")) != five_meetings
+    expect run_search("later", "CONTINUE h {from} {roll}") == five_meetings[1..]
+    expect run_search("later", "HERD h {all_five} {usual}") != five_meetings
   })
 }
 
@@ -660,7 +673,7 @@ test "a herd's whole marker isn't blamed for a roll that's missing, cut short or
         == "ERR bad_marker a herd's marker needs its own roll, whole"
     }
 
-    expect meetings_in(send("tool", "CONTINUE h {from} {roll}")) == ["00:00:00 01:00:00 a b"]
+    expect run_search("tool", "CONTINUE h {from} {roll}") == ["00:00:00 01:00:00 a b"]
   })
 }
 
@@ -677,12 +690,12 @@ test "100 animals that part in one second come in order, and can be continued fr
     }
 
     output = send("tool", "HERD h {names.reversed().join(",")} {usual}")
-    expect expected.size == 4_950 and meetings_in(output) == expected
+    expect expected.size == 4_950 and encounters_in(output, "h") == expected
+    expect output.ends_with("\nDONE h")
     expect output.words().all(word => not word.has('/') or word.size <= 200)
 
-    from = marker_on(encounter_lines(output)[1_999])
-    expect meetings_in(send("tool", "CONTINUE h {from} {marker_and_roll(output).1}"))
-      == expected[2_000..]
+    from = last_marker(lines_of(output, "ENCOUNTER")[1_999])
+    expect run_search("tool", "CONTINUE h {from} {marker_and_roll(output).1}") == expected[2_000..]
   })
 }
 
@@ -701,7 +714,7 @@ test "a herd search gives what its pairs' searches give, and its markers' times 
     upload_visited_herd(1_200)
     var expected = List<Text>()
     for pair in ["calf elk", "calf fox", "calf wolf", "elk fox", "elk wolf", "fox wolf"] {
-      found = encounters_in(send("tool", "SEARCH s {pair} {criteria}"), "s")
+      found = run_search("tool", "SEARCH s {pair} {criteria}")
       expected.append(found.map(times => "{times} {pair}"))
     }
 
@@ -715,7 +728,7 @@ test "a herd search gives what its pairs' searches give, and its markers' times 
     var sent = 0
     for line in lines[1..lines.size - 1] {
       if line.starts_with("ENCOUNTER ") { sent += 1 }
-      shown = marker_on(line).cut('/').0
+      shown = last_marker(line).cut('/').0
       expect ends[sent] <= shown and (sent == expected.size or shown <= ends[sent + 1])
     }
   })
@@ -733,12 +746,12 @@ test "a herd search that's canceled again and again sends each encounter once" {
       ["OK", marker] = (part.lines().last() else "").words().list() else panic("it had ended")
       expect marker > from
       from = marker
-      sent.append(encounter_lines(part))
+      sent.append(lines_of(part, "ENCOUNTER"))
     }
 
     expect receive("tool") == ""
-    expect sent + encounter_lines(send("tool", "CONTINUE h {from} {roll}"))
-      == encounter_lines(whole)
+    expect sent + lines_of(send("tool", "CONTINUE h {from} {roll}"), "ENCOUNTER")
+      == lines_of(whole, "ENCOUNTER")
   })
 }
 
@@ -748,22 +761,20 @@ test "continued herd searches count toward the 4, and don't hold up a short sear
     (from, roll) = marker_and_roll(send("tool", visited_herd))
     requests = List.filled_by(5, i => "CONTINUE h{i} {from} {roll}")
     output = send("tool", "{requests.join("\n")}\nSEARCH s fox calf {criteria}")
-    expect output.lines().filter(line => line.starts_with("ERR "))
-      == ["ERR quota the limit is 4 herd searches at once"]
-    expect output.lines().filter(line => line.starts_with("DONE "))
-      == ["DONE s", "DONE h0", "DONE h1", "DONE h2", "DONE h3"]
+    expect lines_of(output, "ERR") == ["ERR quota the limit is 4 herd searches at once"]
+    expect lines_of(output, "DONE") == ["DONE s", "DONE h0", "DONE h1", "DONE h2", "DONE h3"]
   })
 }
 
 test "a herd search fails if a track is deleted, and doesn't pass for complete" {
   with_server(() => {
     upload_visited_herd(1_200)
-    whole = encounter_lines(send("tool", visited_herd))
+    whole = lines_of(send("tool", visited_herd), "ENCOUNTER")
     output = send("tool", "{visited_herd}\nDELETE wolf")
     expect output.ends_with(
       "FAILED h stale_marker the track of wolf that was being searched is gone"
     )
-    found = encounter_lines(output)
+    found = lines_of(output, "ENCOUNTER")
     expect found == whole[..found.size]
   })
 }
@@ -786,7 +797,7 @@ fn with_partings(scene: fn()) {
 }
 
 fn elk_and_wolf(words: Str) -> List<Text> {
-  meetings_in(send("tool", "SEARCH h elk wolf {within_100} {words}"))
+  run_search("tool", "SEARCH s elk wolf {within_100} {words}")
 }
 
 test "a parting that's longer than max_parting ends an encounter, and by default any does" {
@@ -822,9 +833,9 @@ test "min_duration applies to the whole encounter, with its partings" {
 
 test "a parting between readings is measured to the second" {
   with_partings(() => {
-    expect meetings_in(send("tool", "SEARCH h fox elk max_parting=368 min_duration=0 {within_100}"))
+    expect run_search("tool", "SEARCH s fox elk max_parting=368 min_duration=0 {within_100}")
       == ["06:02:00 06:08:55", "06:15:05 06:22:00"]
-    expect meetings_in(send("tool", "SEARCH h fox elk max_parting=369 min_duration=0 {within_100}"))
+    expect run_search("tool", "SEARCH s fox elk max_parting=369 min_duration=0 {within_100}")
       == ["06:02:00 06:22:00"]
   })
 }
@@ -833,7 +844,7 @@ test "no max_parting joins two encounters across a gap that's longer than max_ga
   with_partings(() => {
     words = "distance=100 max_gap=599 min_duration=0 max_parting=86400"
     expect send("tool", "UPLOAD calf {stays(44.9, "06:02:00 06:22:00")}") == "OK 2"
-    expect meetings_in(send("tool", "SEARCH h fox calf {words}"))
+    expect run_search("tool", "SEARCH s fox calf {words}")
       == ["06:02:00 06:02:00", "06:22:00 06:22:00"]
   })
 }
@@ -848,8 +859,8 @@ const three_meetings: List<Text> = [
 
 test "a herd search allows for partings, with one list or two" {
   with_partings(() => {
-    expect meetings_in(send("tool", "HERD h wolf,fox,elk {up_to_369}")) == three_meetings
-    expect meetings_in(send("tool", "HERD h wolf fox,elk {up_to_369}"))
+    expect run_search("tool", "HERD h wolf,fox,elk {up_to_369}") == three_meetings
+    expect run_search("tool", "HERD h wolf fox,elk {up_to_369}")
       == [three_meetings[0], three_meetings[2]]
   })
 }
@@ -862,10 +873,9 @@ test "after a restart, a continued search keeps its max_parting" {
     restart_each_way()
 
     sign_in("later")
-    expect meetings_in(send("later", "CONTINUE h {marker_on(pair.lines()[0])}"))
-      == ["06:00:00 06:27:00"]
-    for sent, from in [first] + encounter_lines(herd).map(line => marker_on(line)) {
-      expect meetings_in(send("later", "CONTINUE h {from} {roll}")) == three_meetings[sent..]
+    expect run_search("later", "CONTINUE h {first_marker(pair)}") == ["06:00:00 06:27:00"]
+    for sent, from in [first] + lines_of(herd, "ENCOUNTER").map(line => last_marker(line)) {
+      expect run_search("later", "CONTINUE h {from} {roll}") == three_meetings[sent..]
     }
   })
 }
@@ -909,7 +919,7 @@ test "after a restore, a marker is refused if its upload was lost, and works if 
     upload_wolf = "UPLOAD wolf {at(0, 0.0)} {at(60, 0.0)}"
     expect send("tool", "UPLOAD elk {at(0, 0.0)} {at(60, 0.0)} {at(120, 0.0)}") == "OK 3"
     expect send("tool", upload_wolf) == "OK 2"
-    kept = send("tool", "SEARCH s elk wolf {criteria}").lines()[0].trim_prefix("OK ")
+    kept = first_marker(send("tool", "SEARCH s elk wolf {criteria}"))
 
     output = restore_after(() => {
       expect send("lost", "UPLOAD wolf {at(120, 0.0)}") == "OK 1"
@@ -917,14 +927,13 @@ test "after a restore, a marker is refused if its upload was lost, and works if 
     })
 
     expect encounters_in(output, "s") == ["{format_time(0)} {format_time(120)}"]
-    lost = output.lines()[0].trim_prefix("OK ")
+    lost = first_marker(output)
 
     // The tool sends its readings again, and then some new ones.
     for (upload, reply) in [(upload_wolf, "OK 0"), ("UPLOAD wolf {at(600, 0.0)}", "OK 1")] {
       expect send("restored", upload) == reply
       expect send("restored", "CONTINUE s {lost}").starts_with("ERR stale_marker ")
-      expect encounters_in(send("restored", "CONTINUE s {kept}"), "s")
-        == ["{format_time(0)} {format_time(60)}"]
+      expect run_search("restored", "CONTINUE s {kept}") == ["{format_time(0)} {format_time(60)}"]
     }
   })
 }
@@ -941,7 +950,7 @@ test "after a restore, a herd's marker is refused for the animal whose upload wa
     expect send("restored", late_upload) == "OK 1"
     expect send("restored", "CONTINUE h {last_marker(output)} {marker_and_roll(output).1}")
       == "ERR stale_marker the track of fox that was being searched is gone"
-    expect meetings_in(send("restored", "CONTINUE h {kept} {kept_roll}")) == five_meetings
+    expect run_search("restored", "CONTINUE h {kept} {kept_roll}") == five_meetings
   })
 }
 
@@ -1105,7 +1114,7 @@ test "a search that can't read where a track ends is refused, and can be sent ag
     expect send("later", "SEARCH s elk wolf {criteria}") == "ERR unavailable try again later"
 
     flip_a_bit(80)
-    expect encounters_in(send("later", "SEARCH s elk wolf {criteria}"), "s") == visit_times(2_400)
+    expect run_search("later", "SEARCH s elk wolf {criteria}") == visit_times(2_400)
   })
 }
 
@@ -1113,18 +1122,18 @@ test "a herd search that can't read a track fails, and its last marker gives exa
   set_time_limit(120s)
   with_server(() => {
     upload_visited_herd(2_400)
-    whole = encounter_lines(send("tool", visited_herd))
+    whole = lines_of(send("tool", visited_herd), "ENCOUNTER")
     move_to_disk()
 
     sim.allow_panics(1)
     flip_a_bit(20)  // This is past the first pages of the elk, whose readings come first.
     first = send("later", visited_herd)
     expect first.ends_with("\nFAILED h unavailable continue from the last marker later")
-    expect 0 < encounter_lines(first).size < whole.size
+    expect 0 < lines_of(first, "ENCOUNTER").size < whole.size
 
     flip_a_bit(20)
     rest = send("later", "CONTINUE h {last_marker(first)} {marker_and_roll(first).1}")
-    expect encounter_lines(first) + encounter_lines(rest) == whole
+    expect lines_of(first, "ENCOUNTER") + lines_of(rest, "ENCOUNTER") == whole
   })
 }
 
@@ -1608,9 +1617,8 @@ test "an earlier release's marker works, and what it deleted is cleared away and
 
       wait(10s)
       expect since.was_logged("the readings of deleted tracks have been removed")
-      output = send("tool", "CONTINUE s {earlier_marker}")
-      expect encounters_in(output, "s") == ["2020-01-01T00:02:58Z 2020-01-01T00:03:02Z"]
-      expect output.ends_with("DONE s")
+      expect run_search("tool", "CONTINUE s {earlier_marker}")
+        == ["2020-01-01T00:02:58Z 2020-01-01T00:03:02Z"]
     },
   )
 }
@@ -1631,6 +1639,6 @@ test "an earlier release's roll works with its marker, and with the markers that
     output = send("tool", "CONTINUE h {earlier_herd_marker} {earlier_roll}")
     expect marker_and_roll(output) == (earlier_herd_marker, earlier_roll)
     expect encounters_in(output, "h") == ["2020-01-01T00:02:58Z 2020-01-01T00:03:02Z elk wolf"]
-    expect meetings_in(send("tool", "CONTINUE h {last_marker(output)} {earlier_roll}")) == []
+    expect run_search("tool", "CONTINUE h {last_marker(output)} {earlier_roll}") == []
   })
 }
