@@ -1,17 +1,26 @@
 // These tests run the real main on a simulated network, disk and clock.
-import fake_net
 import sim
 import tasks
 import server/scenarios {
   checkpoint, close, main_host, move_clock, power_loss, send_sigterm, set_disk_fault, start, wait,
   write_bytes, write_bytes_until, write_file,
 }
-import ./reading { format_time, Second }
+import ./reading { format_time }
+import ./scenes/helpers/client {
+  ann_token, ask, bo_token, connect, connect_from, guesser, read_to_the_end, receive, run_search,
+  send, sign_in,
+}
+import ./scenes/helpers/output {
+  encounters_in, first_marker, last_marker, lines_of, marker_and_roll,
+}
+import ./scenes/helpers/samples {
+  all_five, at, bears_readings, criteria, elks_readings, five_meetings, flight_search, stays,
+  upload_flights, upload_seconds, upload_visited_herd, upload_visits, usual, visit_times,
+  visited_herd, with_five_animals,
+}
 
 with scenarios
 
-const ann_token = "0123456789abcdef-ann"
-const bo_token = "0123456789abcdef-bo"
 const ann_and_bo = "ann:{ann_token},bo:{bo_token}"
 
 fn settings(tokens: Str = ann_and_bo) -> List<Text> {
@@ -19,7 +28,7 @@ fn settings(tokens: Str = ann_and_bo) -> List<Text> {
 }
 
 // Starts the server, and signs in as Ann on the connection "tool".
-fn with_server(scene: fn()) {
+pub fn with_server(scene: fn()) {
   scenarios.run(main, settings: settings(), () => {
     sign_in("tool")
     scene()
@@ -32,18 +41,6 @@ fn restart_each_way() {
   start([])
 }
 
-// Sends a line on the named connection, which stays open, and returns all that comes back.
-fn send(connection: Str, request: Str) -> Text {
-  write_bytes(connection, "{request}\n", 10s).bytes().utf8_lossy().trim_end()
-}
-
-fn sign_in(connection: Str, token: Str = ann_token) {
-  expect send(connection, "AUTH {token}") == "OK"
-}
-
-// A reading on the equator, where a thousandth of a degree is 111.3 meters.
-fn at(time: Second, longitude: F64) -> Text { "{format_time(time)},0,{longitude}" }
-
 // ## Customers
 
 test "without a valid token, the connection is closed and nothing is run" {
@@ -54,14 +51,6 @@ test "without a valid token, the connection is closed and nothing is run" {
     expect reply.is_closed()
   })
 }
-
-// A scene's own connections come from a local address, and those aren't throttled.
-fn connect_from(address: Str) -> net.Conn {
-  fake_net.at(address)
-  connect()
-}
-
-const guesser = "93.184.216.34"
 
 test "after 30 wrong tokens, an address has to wait to guess, but a long token still signs in" {
   with_server(() => {
@@ -203,48 +192,6 @@ test "a deleted track's name can be used again, and the sweep leaves the new tra
 
 // ## Searches
 
-const criteria = "distance=50 min_duration=0 max_gap=60"
-
-// The elk stays put. The wolf has a reading every minute, and visits it for every other one, so
-// it's within 50 meters for 2 seconds on each side of those.
-fn upload_visits(visits: Int) {
-  minutes = List.filled_by(2 * visits + 1, minute => minute)
-  elk = minutes.map(minute => at(minute * 60, 0.0))
-  wolf = minutes.map(minute => at(minute * 60, if minute % 2 == 1 { 0.0 } else { 0.01 }))
-  expect send("tool", "UPLOAD elk {elk.join(" ")}") == "OK {minutes.size}"
-  expect send("tool", "UPLOAD wolf {wolf.join(" ")}") == "OK {minutes.size}"
-}
-
-fn visit_times(visits: Int) -> List<Text> {
-  List.filled_by(visits, i => "{format_time(i * 120 + 58)} {format_time(i * 120 + 62)}")
-}
-
-// Returns the lines that begin with these words.
-fn lines_of(output: Str, words: Str) -> List<Text> {
-  output.lines().filter(line => line.starts_with("{words} ")).map(line => copy line)
-}
-
-// Returns the two times of each encounter that one search has sent, and in a herd search the two
-// names. A time on 2026-05-01 is shortened to the form that `stays` takes.
-fn encounters_in(output: Str, id: Str) -> List<Text> {
-  lines_of(output, "ENCOUNTER {id}").map(line => {
-    words = line.split(' ').list()
-    words[2..words.size - 1].map(word => shortened(word)).join(" ")
-  })
-}
-
-fn shortened(word: Str) -> Str {
-  word.strip_prefix("2026-05-01T")?.strip_suffix("Z") else word
-}
-
-// Starts or continues a search, which has to finish, and returns its encounters.
-fn run_search(connection: Str, request: Str) -> List<Text> {
-  id = request.words().get(1) else panic("the id follows the command")
-  output = send(connection, request)
-  expect output.ends_with("\nDONE {id}")
-  encounters_in(output, id)
-}
-
 test "a search sends its encounters, and then says that it's done" {
   with_server(() => {
     upload_visits(2)
@@ -311,20 +258,6 @@ test "searches on one connection take turns, and each needs its own id" {
 }
 
 // ## Canceling and continuing
-
-// Returns the marker on the last line that has one.
-fn last_marker(output: Str) -> Text {
-  line = output.lines().last_where(each => each.has('/')) else panic("there's no marker")
-  line.cut_last(' ').1 else panic("a marker follows a space")
-}
-
-// Returns the marker in the reply that begins a pair search's output.
-fn first_marker(output: Str) -> Text {
-  ["OK", marker] = output.lines()[0].words().list() else panic("it was refused")
-  marker
-}
-
-fn receive(connection: Str) -> Text { write_bytes(connection, "", 10s).bytes().utf8_lossy() }
 
 test "each line's marker shows a time that covers just the encounters that have been sent" {
   with_server(() => {
@@ -436,14 +369,6 @@ test "a search that races an upload sees all of it or none" {
   })
 }
 
-// A tern and a skua fly far together. Each kilometer is a step, so a search takes many turns.
-fn upload_flights() {
-  flights = List.filled_by(3, i => at(i * 100_000, F64(i % 2) * 170.0)).join(" ")
-  for animal in ["tern", "skua"] { expect send("tool", "UPLOAD {animal} {flights}") == "OK 3" }
-}
-
-const flight_search = "tern skua distance=1 min_duration=0 max_gap=100000"
-
 test "a connection runs 64 searches at once, and refuses one more" {
   set_time_limit(120s)
   with_server(() => {
@@ -456,37 +381,6 @@ test "a connection runs 64 searches at once, and refuses one more" {
 }
 
 // ## Herd searches
-
-const usual = "distance=100 min_duration=300 max_gap=3600"
-const all_five = "wolf,fox,elk,calf,bear"
-
-// Readings at one latitude, on the meridian 110.2 W, at these times of 2026-05-01.
-fn stays(latitude: F64, times: Str) -> Text {
-  times.words().map(time => "2026-05-01T{time}Z,{latitude},-110.2").join(" ")
-}
-
-const elks_readings = stays(44.9, "06:00:00 07:00:00")
-const bears_readings = stays(45.9, "06:00:00 07:00:00")
-const wolfs_readings = "{stays(44.896, "06:10:00")} {stays(44.904, "06:50:00")}"
-
-fn with_five_animals(scene: fn()) {
-  with_server(() => {
-    expect send("tool", "UPLOAD elk {elks_readings}") == "OK 2"
-    expect send("tool", "UPLOAD calf {elks_readings}") == "OK 2"
-    expect send("tool", "UPLOAD fox {stays(44.9, "06:20:00 06:30:00")}") == "OK 2"
-    expect send("tool", "UPLOAD wolf {wolfs_readings}") == "OK 2"
-    expect send("tool", "UPLOAD bear {bears_readings}") == "OK 2"
-    scene()
-  })
-}
-
-const five_meetings: List<Text> = [
-  "06:20:00 06:30:00 calf fox",
-  "06:20:00 06:30:00 elk fox",
-  "06:25:31 06:34:29 calf wolf",
-  "06:25:31 06:34:29 elk wolf",
-  "06:00:00 07:00:00 calf elk",
-]
 
 test "a herd search sends every pair's encounters in order, however the animals are named" {
   with_five_animals(() => {
@@ -604,12 +498,6 @@ test "a herd search that races two uploads sees the tracks as they stood at one 
 
 // ## Continuing a herd search
 
-// Returns the first marker and the roll, from the reply that begins the output.
-fn marker_and_roll(output: Str) -> (Text, Text) {
-  ["OK", marker, roll] = output.lines()[0].words().list() else panic("it was refused")
-  (marker, roll)
-}
-
 test "from each of its markers, a herd search sends the very lines that followed it" {
   with_five_animals(() => {
     output = send("tool", "HERD h {all_five} {usual}")
@@ -698,16 +586,6 @@ test "100 animals that part in one second come in order, and can be continued fr
     expect run_search("tool", "CONTINUE h {from} {marker_and_roll(output).1}") == expected[2_000..]
   })
 }
-
-// A calf never leaves the elk that the wolf visits, and a fox's collar stops after one visit.
-fn upload_visited_herd(visits: Int) {
-  upload_visits(visits)
-  calf = List.filled_by(2 * visits + 1, minute => at(minute * 60, 0.0))
-  expect send("tool", "UPLOAD calf {calf.join(" ")}") == "OK {calf.size}"
-  expect send("tool", "UPLOAD fox {calf[..3].join(" ")}") == "OK 3"
-}
-
-const visited_herd = "HERD h wolf,elk,fox,calf {criteria}"
 
 test "a herd search gives what its pairs' searches give, and its markers' times keep up" {
   with_server(() => {
@@ -1313,30 +1191,6 @@ test "sign-ins that wait at the limit are refused within a second, and don't kee
   })
 }
 
-// A scene's named connections can't be reset or half closed, so the tests below use sockets.
-fn connect() -> net.Conn {
-  :ok(socket) = Net.connect("127.0.0.1", 8090) else panic("the server is listening")
-  socket
-}
-
-const most_read = 1_000
-
-// Sends a line, and returns the first of what comes back, without its last line feed.
-fn ask(socket: net.Conn, request: Str) -> Text {
-  expect Net.write(socket, "{request}\n") is :sent
-
-  var reply = List<u8>()
-  expect Net.read(socket, edit reply, most_read) is :ok(_)
-  expect reply.ends_with("\n") or reply.size == most_read
-  reply.utf8_lossy().trim_suffix("\n")
-}
-
-fn read_to_the_end(socket: net.Conn) -> Text {
-  var output = List<u8>()
-  while Net.read(socket, edit output, 1 << 20) is :ok(_) {}
-  output.utf8_lossy()
-}
-
 // A client can leave 64 KB unread, so these searches last until it reads them.
 fn start_searches(socket: net.Conn) {
   requests = List.filled_by(8, i => "SEARCH s{i} elk wolf {criteria}")
@@ -1502,56 +1356,50 @@ fn with_quota(quota: Quota, scene: fn()) {
   })
 }
 
-// Uploads a reading for each of `count` seconds.
-fn upload(connection: Str, animal: Str, count: Int, from: Second = 0) -> Text {
-  readings = List.filled_by(count, i => at(from + i, 0.0))
-  send(connection, "UPLOAD {animal} {readings.join(" ")}")
-}
-
 // The first sweep comes 5 seconds after a start, and each request takes a tenth of a second.
 test "a deleted track's readings count until it has been cleared away" {
   with_quota(Quota { readings: 10 }, () => {
-    expect upload("tool", "elk", 8) == "OK 8"
+    expect upload_seconds("tool", "elk", 8) == "OK 8"
     expect send("tool", "DELETE elk") == "OK"
-    expect upload("tool", "wolf", 3) == clearing
+    expect upload_seconds("tool", "wolf", 3) == clearing
     expect send("tool", "TRACKS") == "OK 0"
-    expect upload("tool", "wolf", 2) == "OK 2"
-    expect upload("tool", "wolf", 2) == "OK 0"
-    expect upload("tool", "wolf", 9, from: 2) == "ERR quota the limit is 10 readings"
+    expect upload_seconds("tool", "wolf", 2) == "OK 2"
+    expect upload_seconds("tool", "wolf", 2) == "OK 0"
+    expect upload_seconds("tool", "wolf", 9, from: 2) == "ERR quota the limit is 10 readings"
     expect send("tool", "UPLOAD wolf {at(5, 0.0)} {at(0, 1.0)}").starts_with("ERR conflict ")
 
     wait(10s)
-    expect upload("tool", "wolf", 8, from: 2) == "OK 8"
+    expect upload_seconds("tool", "wolf", 8, from: 2) == "OK 8"
   })
 }
 
 test "a deleted track still counts after a restart, and only for its own customer" {
   with_quota(Quota { readings: 10 }, () => {
-    expect upload("tool", "elk", 8) == "OK 8"
+    expect upload_seconds("tool", "elk", 8) == "OK 8"
     expect send("tool", "DELETE elk") == "OK"
     restart_each_way()
 
     sign_in("ann")
     sign_in("bo", bo_token)
-    expect upload("ann", "elk", 3) == clearing
-    expect upload("bo", "elk", 10) == "OK 10"
-    expect upload("ann", "elk", 3) == clearing
+    expect upload_seconds("ann", "elk", 3) == clearing
+    expect upload_seconds("bo", "elk", 10) == "OK 10"
+    expect upload_seconds("ann", "elk", 3) == clearing
 
     wait(10s)
-    expect upload("ann", "elk", 3) == "OK 3"
+    expect upload_seconds("ann", "elk", 3) == "OK 3"
   })
 }
 
 test "a deleted track counts as a track until it has been cleared away" {
   with_quota(Quota { tracks: 3 }, () => {
-    for animal in ["elk", "wolf", "bear"] { expect upload("tool", animal, 1) == "OK 1" }
+    for animal in ["elk", "wolf", "bear"] { expect upload_seconds("tool", animal, 1) == "OK 1" }
     expect send("tool", "DELETE elk") == "OK"
-    expect upload("tool", "fox", 1) == clearing
-    expect upload("tool", "wolf", 1, from: 1) == "OK 1"
+    expect upload_seconds("tool", "fox", 1) == clearing
+    expect upload_seconds("tool", "wolf", 1, from: 1) == "OK 1"
 
     wait(10s)
-    expect upload("tool", "fox", 1) == "OK 1"
-    expect upload("tool", "lynx", 1) == "ERR quota the limit is 3 tracks"
+    expect upload_seconds("tool", "fox", 1) == "OK 1"
+    expect upload_seconds("tool", "lynx", 1) == "ERR quota the limit is 3 tracks"
   })
 }
 
@@ -1585,11 +1433,11 @@ test "a customer's deleted track is cleared away without waiting for all of anot
       expect send(connection, (uploads + deletes).join("\n")).count("OK") == 20 + deleted
     }
 
-    expect upload("bo", "wolf", 1) == clearing
+    expect upload_seconds("bo", "wolf", 1) == clearing
     since = checkpoint()
     set_disk_fault(:slow(1s))
     wait(15s)
-    expect upload("bo", "wolf", 1) == "OK 1"
+    expect upload_seconds("bo", "wolf", 1) == "OK 1"
     expect not since.was_logged("the readings of deleted tracks have been removed")
   })
 }
@@ -1612,7 +1460,7 @@ test "an earlier release's marker works, and what it deleted is cleared away and
       start([])
       sign_in("tool")
       expect send("tool", "TRACKS") == "OK 2\nTRACK elk 5\nTRACK wolf 5"
-      expect upload("tool", "bear", 1) == "OK 1"
+      expect upload_seconds("tool", "bear", 1) == "OK 1"
       expect not since.was_logged("the readings of deleted tracks have been removed")
 
       wait(10s)
