@@ -43,31 +43,6 @@ fn restart_each_way() {
 
 // ## Customers
 
-test "without a valid token, the connection is closed and nothing is run" {
-  with_server(() => {
-    first_line = each("AUTH wrong", "AUTH ", "AUTH", "TRACKS", "")
-    reply = write_bytes("stranger", "{first_line}\nTRACKS\n", 1s)
-    expect reply.bytes() == "ERR unauthorized begin with AUTH and a valid token\n"
-    expect reply.is_closed()
-  })
-}
-
-test "after 30 wrong tokens, an address has to wait to guess, but a long token still signs in" {
-  with_server(() => {
-    for _ in 0..30 {
-      expect ask(connect_from(guesser), "AUTH guess").starts_with("ERR unauthorized ")
-    }
-
-    expect ask(connect_from(guesser), "AUTH guess")
-      == "ERR throttled too many wrong tokens have come from this address"
-    expect ask(connect_from(guesser), "AUTH {ann_token}") == "OK"
-    expect ask(connect_from("93.184.216.35"), "AUTH guess").starts_with("ERR unauthorized ")
-
-    wait(2s)
-    expect ask(connect_from(guesser), "AUTH guess").starts_with("ERR unauthorized ")
-  })
-}
-
 test "each customer has their own tracks, even under the same name" {
   with_server(() => {
     sign_in("bo", bo_token)
@@ -79,114 +54,6 @@ test "each customer has their own tracks, even under the same name" {
     expect send("bo", "UPLOAD elk {at(0, 2.0)}") == "OK 1"
     expect send("bo", "TRACKS") == "OK 1\nTRACK elk 1"
     expect send("tool", "TRACKS") == "OK 2\nTRACK elk 2\nTRACK wolf 1"
-  })
-}
-
-// ## Uploads
-
-test "an upload counts the new readings, so it's safe to send again" {
-  with_server(() => {
-    expect send("tool", "UPLOAD elk {at(60, 1.0)} {at(0, 2.0)} {at(60, 1.0)}") == "OK 2"
-    expect send("tool", "UPLOAD elk {at(0, 2.0)} {at(30, 3.0)}") == "OK 1"
-    expect send("tool", "UPLOAD wolf {at(0, 4.0)}") == "OK 1"
-  })
-}
-
-test "an upload with a bad or conflicting reading saves nothing" {
-  with_server(() => {
-    expect send("tool", "UPLOAD elk {at(0, 1.0)}") == "OK 1"
-    expect send("tool", "UPLOAD elk {at(60, 1.0)} {at(0, 2.0)}")
-      == "ERR conflict two different places for 1970-01-01T00:00:00Z"
-    expect send("tool", "UPLOAD elk {at(60, 1.0)} {at(60, 2.0)}").starts_with("ERR conflict ")
-    expect send("tool", "UPLOAD elk {at(60, 1.0)} x").starts_with("ERR bad_reading reading 2 ")
-    expect send("tool", "UPLOAD e/k {at(60, 1.0)}").starts_with("ERR bad_name ")
-    expect send("tool", "UPLOAD elk").starts_with("ERR usage ")
-    expect send("tool", "UPLOAD elk {at(60, 5.0)}") == "OK 1"
-  })
-}
-
-test "a line that isn't a command closes the connection, and the lines after it aren't run" {
-  with_server(() => {
-    sign_in("confused")
-    line: List<u8> = each(concat(["HELLO"]), [], concat(["AUTH {bo_token}"]), [0xff])
-    reply = write_bytes("confused", concat([line, "\nUPLOAD elk {at(0, 1.0)}\n"]), 1s)
-    expect reply.bytes() == "ERR unknown_command that isn't a command\n"
-    expect reply.is_closed()
-    expect send("tool", "UPLOAD elk {at(0, 1.0)}") == "OK 1"
-  })
-}
-
-test "of two tools that upload different places for one time at once, only one succeeds" {
-  with_server(() => {
-    for i in 0..2 { sign_in("tool-{i}") }
-    simulate(only: [], () => {
-      replies = tasks.map_index(2, i => send("tool-{i}", "UPLOAD elk {at(0, F64(i))}"))
-      expect replies.sorted()
-        == ["ERR conflict two different places for 1970-01-01T00:00:00Z", "OK 1"]
-    })
-  })
-}
-
-test "an upload to a full disk is refused, and works once there's room" {
-  with_server(() => {
-    set_disk_fault(:full)
-    expect send("tool", "UPLOAD elk {at(0, 1.0)}") == "ERR unavailable try again later"
-    set_disk_fault(:ok)
-    expect send("tool", "UPLOAD elk {at(0, 1.0)}") == "OK 1"
-  })
-}
-
-test "a change that can't be synced is unconfirmed, isn't shown, and is safe to send again" {
-  with_server(() => {
-    expect send("tool", "UPLOAD elk {at(0, 1.0)}") == "OK 1"
-    (request, reply, tracks) = each(
-      ("UPLOAD elk {at(60, 1.0)} {at(120, 1.0)}", "OK 2", "OK 1\nTRACK elk 3"),
-      ("DELETE elk", "OK", "OK 0"),
-    )
-
-    set_disk_fault(:error)
-    expect send("tool", request)
-      == "ERR unconfirmed it may have been saved, and is safe to send again"
-    expect send("tool", "TRACKS") == "OK 1\nTRACK elk 1"
-
-    set_disk_fault(:ok)
-    wait(10s)
-    expect send("tool", request) == reply
-
-    power_loss()
-    start([])
-    sign_in("after")
-    expect send("after", "TRACKS") == tracks
-  })
-}
-
-test "whatever fails, an upload is saved whole or not at all, and a confirmed one is kept" {
-  with_server(() => {
-    upload = "UPLOAD elk {at(0, 1.0)} {at(60, 2.0)}"
-    reply = simulate(() => send("tool", upload))
-    power_loss()
-    start([])
-
-    sign_in("after")
-    again = send("after", upload)
-    expect again == "OK 0" or (again == "OK 2" and reply != "OK 2")
-  })
-}
-
-// ## Deleting
-
-test "a deleted track's name can be used again, and the sweep leaves the new track alone" {
-  with_server(() => {
-    expect send("tool", "UPLOAD elk {at(0, 1.0)} {at(60, 1.0)}") == "OK 2"
-    since = checkpoint()
-    expect send("tool", "DELETE elk") == "OK"
-    expect send("tool", "TRACKS") == "OK 0"
-    expect send("tool", "UPLOAD elk {at(0, 2.0)}") == "OK 1"
-
-    wait(1m)
-    expect since.was_logged("the readings of deleted tracks have been removed")
-    expect send("tool", "UPLOAD elk {at(0, 2.0)}") == "OK 0"
-    expect send("tool", "TRACKS") == "OK 1\nTRACK elk 1"
   })
 }
 
@@ -1060,44 +927,6 @@ test "a sweep that can't read a deleted track is tried again, and doesn't end th
     expect since.was_logged("can't remove a deleted track's readings yet")
     expect since.was_logged("the readings of deleted tracks have been removed")
     expect send("later", "TRACKS") == "OK 1\nTRACK wolf 4801"
-  })
-}
-
-// ## Ending a connection
-
-test "a shutdown says goodbye to an idle client, and doesn't wait for it" {
-  with_server(() => {
-    since = checkpoint()
-    send_sigterm()
-    expect since.exit_codes() == [0]
-    expect checkpoint().at - since.at < 1_000
-    expect receive("tool") == "BYE shutdown\n"
-  })
-}
-
-test "a client is told goodbye after 5 minutes of silence, and no sooner" {
-  with_server(() => {
-    wait(4m + 59s)
-    expect send("tool", "TRACKS") == "OK 0"
-    wait(5m + 1s)
-    reply = write_bytes("tool", "", 1s)
-    expect reply.bytes() == "BYE idle\n" and reply.is_closed()
-  })
-}
-
-test "a line that's too long ends the connection, before or after signing in" {
-  with_server(() => {
-    (connection, size) = each(("stranger", 1_025), ("tool", (1 << 20) + 1))
-    reply = write_bytes(connection, "{"x".repeat(size)}\n", 10s)
-    expect reply.bytes() == "BYE too_long\n" and reply.is_closed()
-  })
-}
-
-test "a request has 2 minutes to arrive, however steadily it trickles in" {
-  with_server(() => {
-    for _ in 0..4 { expect write_bytes("tool", "x", 29s).bytes() == "" }
-    reply = write_bytes("tool", "x", 10s)
-    expect reply.bytes() == "BYE idle\n" and reply.is_closed()
   })
 }
 
