@@ -36,7 +36,7 @@ pub fn with_server(scene: fn()) {
 }
 
 // The test runs once with a power loss, and once with a shutdown.
-fn restart_each_way() {
+pub fn restart_each_way() {
   if each(true, false) { power_loss() } else { send_sigterm() }
   start([])
 }
@@ -54,196 +54,6 @@ test "each customer has their own tracks, even under the same name" {
     expect send("bo", "UPLOAD elk {at(0, 2.0)}") == "OK 1"
     expect send("bo", "TRACKS") == "OK 1\nTRACK elk 1"
     expect send("tool", "TRACKS") == "OK 2\nTRACK elk 2\nTRACK wolf 1"
-  })
-}
-
-// ## Searches
-
-test "a search sends its encounters, and then says that it's done" {
-  with_server(() => {
-    upload_visits(2)
-    output = send("tool", "SEARCH s elk wolf {criteria}")
-    expect output.lines().map(line => line.cut('/').0) == [
-      "OK 1970-01-01T00:00:00Z",
-      "ENCOUNTER s 1970-01-01T00:00:58Z 1970-01-01T00:01:02Z 1970-01-01T00:01:29Z",
-      "ENCOUNTER s 1970-01-01T00:02:58Z 1970-01-01T00:03:02Z 1970-01-01T00:03:29Z",
-      "DONE s",
-    ]
-  })
-}
-
-test "each criterion is applied" {
-  with_server(() => {
-    upload_visits(1)
-    (words, expected): (Text, List<Text>) = each(
-      ("max_gap=60 min_duration=4 distance=50", ["1970-01-01T00:00:58Z 1970-01-01T00:01:02Z"]),
-      ("max_gap=60 min_duration=5 distance=50", []),
-      ("max_gap=59 min_duration=0 distance=50", ["1970-01-01T00:01:00Z 1970-01-01T00:01:00Z"]),
-      ("max_gap=60 min_duration=0 distance=18.6", ["1970-01-01T00:00:59Z 1970-01-01T00:01:01Z"]),
-    )
-    expect run_search("tool", "SEARCH s wolf elk {words}") == expected
-  })
-}
-
-test "a search that can't be run is refused, and the connection stays open" {
-  with_server(() => {
-    upload_visits(1)
-    for (request, word) in [
-      ("s elk bear {criteria}", "no_track"),
-      ("s elk elk {criteria}", "same_animal"),
-      ("s/1 elk wolf {criteria}", "bad_name"),
-      ("s elk wolf 50 0", "usage"),
-      ("s elk wolf distance=-1 min_duration=0 max_gap=60", "bad_criterion distance"),
-      ("s elk wolf distance=1000000.001 min_duration=0 max_gap=60", "bad_criterion distance"),
-      ("s elk wolf distance=0.0001 min_duration=0 max_gap=60", "bad_criterion distance"),
-      ("s elk wolf distance=1 min_duration=-1 max_gap=60", "bad_criterion min_duration"),
-      ("s elk wolf distance=1 distance=1 max_gap=60", "bad_criterion min_duration"),
-      ("s elk wolf distance=1 min_duration=0 max_gap=0", "bad_criterion max_gap"),
-    ] {
-      expect send("tool", "SEARCH {request}").starts_with("ERR {word} ")
-    }
-
-    sign_in("bo", bo_token)
-    expect send("bo", "SEARCH s elk wolf {criteria}").starts_with("ERR no_track ")
-  })
-}
-
-test "searches on one connection take turns, and each needs its own id" {
-  with_server(() => {
-    upload_visits(1_200)
-    requests = ["s elk wolf", "t wolf elk", "t elk wolf"].map(each => "SEARCH {each} {criteria}")
-    output = send("tool", requests.join("\n"))
-    for id in ["s", "t"] { expect encounters_in(output, id) == visit_times(1_200) }
-
-    before_done = output.cut_text("DONE ").0
-    for words in ["PROGRESS s ", "PROGRESS t ", "ERR id_in_use "] {
-      expect before_done.contains(words)
-    }
-
-    expect output.count("DONE ") == 2
-  })
-}
-
-// ## Canceling and continuing
-
-test "each line's marker shows a time that covers just the encounters that have been sent" {
-  with_server(() => {
-    upload_visits(1_200)
-    lines = send("tool", "SEARCH s elk wolf {criteria}").lines()
-    expect lines.count(line => line.starts_with("PROGRESS ")) >= 2
-
-    var sent = 0
-    for line in lines[1..lines.size - 1] {
-      if line.starts_with("ENCOUNTER ") { sent += 1 }
-      shown = last_marker(line).cut('/').0
-      expect format_time(sent * 120 - 58) < shown <= format_time(sent * 120 + 62)
-    }
-
-    expect sent == 1_200
-  })
-}
-
-test "a canceled search sends nothing more, and continues where it stopped" {
-  with_server(() => {
-    upload_visits(2_400)
-    first = send("tool", "SEARCH s elk wolf {criteria}\nCANCEL s")
-    reply = first.lines().last() else panic("there's no reply")
-    from = reply.strip_prefix("OK ") else panic("the search wasn't canceled")
-    expect receive("tool") == ""
-    expect send("tool", "CANCEL s").starts_with("ERR no_search ")
-
-    rest = send("tool", "CONTINUE t {from}")
-    expect 0 < encounters_in(first, "s").size < 2_400
-    expect encounters_in(first, "s") + encounters_in(rest, "t") == visit_times(2_400)
-    expect rest.ends_with("DONE t")
-  })
-}
-
-test "an encounter that's open when a search is canceled is sent once and whole" {
-  with_server(() => {
-    readings = List.filled_by(3_000, minute => at(minute * 60, 0.0)).join(" ")
-    for animal in ["elk", "wolf"] {
-      expect send("tool", "UPLOAD {animal} {readings}") == "OK 3000"
-    }
-
-    first = send("tool", "SEARCH s elk wolf {criteria}\nCANCEL s")
-    from = last_marker(first)
-    expect from.starts_with("1970-01-01T16:38:59Z/") and encounters_in(first, "s") == []
-    expect run_search("tool", "CONTINUE s {from}") == ["{format_time(0)} {format_time(2_999 * 60)}"]
-  })
-}
-
-test "after a restart and more uploads, the last marker that arrived gives just the rest" {
-  with_server(() => {
-    upload_visits(2_400)
-
-    // The client has only some of the output, and drops the line that's cut short.
-    first = copy send("tool", "SEARCH s elk wolf {criteria}")[..100_000].cut_last('\n').0
-    restart_each_way()
-
-    // This reading makes the last encounter begin sooner.
-    sign_in("later")
-    expect send("later", "UPLOAD wolf {at(2_399 * 120 + 10, 0.0)}") == "OK 1"
-
-    rest = send("later", "CONTINUE s {last_marker(first)}")
-    expect encounters_in(first, "s") + encounters_in(rest, "s") == visit_times(2_400)
-    expect run_search("later", "SEARCH s elk wolf {criteria}").last()
-      == "{format_time(2_399 * 120 + 10)} {format_time(2_399 * 120 + 62)}"
-  })
-}
-
-test "a marker is refused if it's damaged, another customer's, or for a deleted track" {
-  with_server(() => {
-    upload_visits(1)
-    from = last_marker(send("tool", "SEARCH s elk wolf {criteria}"))
-    expect send("tool", "CONTINUE s {from[1..]}").starts_with("ERR bad_marker ")
-
-    sign_in("bo", bo_token)
-    for animal in ["elk", "wolf"] { expect send("bo", "UPLOAD {animal} {at(0, 0.0)}") == "OK 1" }
-    expect send("bo", "CONTINUE s {from}").starts_with("ERR stale_marker ")
-
-    expect send("tool", "DELETE wolf") == "OK"
-    expect send("tool", "UPLOAD wolf {at(0, 0.0)}") == "OK 1"
-    expect send("tool", "CONTINUE s {from}").starts_with("ERR stale_marker ")
-  })
-}
-
-test "a search fails if its track is deleted, and doesn't pass for complete" {
-  with_server(() => {
-    upload_visits(2_400)
-    output = send("tool", "SEARCH s elk wolf {criteria}\nDELETE wolf")
-    expect output.ends_with(
-      "FAILED s stale_marker the track of wolf that was being searched is gone"
-    )
-    found = encounters_in(output, "s")
-    expect found == visit_times(found.size)
-  })
-}
-
-test "a search that races an upload sees all of it or none" {
-  with_server(() => {
-    upload_visits(1)
-    sign_in("uploader")
-    (output, _) = simulate(
-      only: [],
-      () => tasks.all(
-        () => send("tool", "SEARCH s elk wolf {criteria}"),
-        () => send("uploader", "UPLOAD wolf {at(30, 0.0)} {at(90, 0.0)}"),
-      ),
-    )
-    found = encounters_in(output, "s")
-    expect found == visit_times(1) or found == ["{format_time(29)} {format_time(91)}"]
-  })
-}
-
-test "a connection runs 64 searches at once, and refuses one more" {
-  set_time_limit(120s)
-  with_server(() => {
-    upload_flights()
-    requests = List.filled_by(65, i => "SEARCH s{i} {flight_search}")
-    output = send("tool", requests.join("\n"))
-    expect lines_of(output, "ERR") == ["ERR quota the limit is 64 searches at once"]
-    expect output.count("DONE ") == 64
   })
 }
 
@@ -521,123 +331,6 @@ test "a herd search fails if a track is deleted, and doesn't pass for complete" 
     )
     found = lines_of(output, "ENCOUNTER")
     expect found == whole[..found.size]
-  })
-}
-
-// ## Partings
-
-const within_100 = "distance=100 max_gap=3600"
-
-// The wolf leaves the elk for 120 seconds, for 300, and then for good. The fox leaves it for 369.
-fn with_partings(scene: fn()) {
-  with_server(() => {
-    wolf_near = stays(44.9, "06:00:00 06:10:00 06:12:01 06:20:00 06:25:01 06:27:00")
-    wolf_far = stays(44.91, "06:10:01 06:12:00 06:20:01 06:25:00 06:27:01 07:00:00")
-    fox = "{stays(44.9, "06:02:00 06:22:00")} {stays(44.9013, "06:12:00")}"
-    expect send("tool", "UPLOAD elk {elks_readings}") == "OK 2"
-    expect send("tool", "UPLOAD wolf {wolf_near} {wolf_far}") == "OK 12"
-    expect send("tool", "UPLOAD fox {fox}") == "OK 3"
-    scene()
-  })
-}
-
-fn elk_and_wolf(words: Str) -> List<Text> {
-  run_search("tool", "SEARCH s elk wolf {within_100} {words}")
-}
-
-test "a parting that's longer than max_parting ends an encounter, and by default any does" {
-  with_partings(() => {
-    for words in ["", "max_parting=0", "max_parting=119"] {
-      expect elk_and_wolf("min_duration=0 {words}")
-        == ["06:00:00 06:10:00", "06:12:01 06:20:00", "06:25:01 06:27:00"]
-    }
-  })
-}
-
-test "each parting is judged alone, and an encounter ends on a close second" {
-  with_partings(() => {
-    for seconds in [120, 299] {
-      expect elk_and_wolf("min_duration=0 max_parting={seconds}")
-        == ["06:00:00 06:20:00", "06:25:01 06:27:00"]
-    }
-
-    for seconds in [300, 86_400] {
-      expect elk_and_wolf("min_duration=0 max_parting={seconds}") == ["06:00:00 06:27:00"]
-    }
-  })
-}
-
-test "min_duration applies to the whole encounter, with its partings" {
-  with_partings(() => {
-    expect elk_and_wolf("min_duration=1200") == []
-    expect elk_and_wolf("min_duration=1200 max_parting=120") == ["06:00:00 06:20:00"]
-    expect elk_and_wolf("min_duration=1201 max_parting=120") == []
-    expect elk_and_wolf("min_duration=1201 max_parting=300") == ["06:00:00 06:27:00"]
-  })
-}
-
-test "a parting between readings is measured to the second" {
-  with_partings(() => {
-    expect run_search("tool", "SEARCH s fox elk max_parting=368 min_duration=0 {within_100}")
-      == ["06:02:00 06:08:55", "06:15:05 06:22:00"]
-    expect run_search("tool", "SEARCH s fox elk max_parting=369 min_duration=0 {within_100}")
-      == ["06:02:00 06:22:00"]
-  })
-}
-
-test "no max_parting joins two encounters across a gap that's longer than max_gap" {
-  with_partings(() => {
-    words = "distance=100 max_gap=599 min_duration=0 max_parting=86400"
-    expect send("tool", "UPLOAD calf {stays(44.9, "06:02:00 06:22:00")}") == "OK 2"
-    expect run_search("tool", "SEARCH s fox calf {words}")
-      == ["06:02:00 06:02:00", "06:22:00 06:22:00"]
-  })
-}
-
-const up_to_369 = "{within_100} min_duration=0 max_parting=369"
-
-const three_meetings: List<Text> = [
-  "06:02:00 06:20:00 fox wolf",
-  "06:02:00 06:22:00 elk fox",
-  "06:00:00 06:27:00 elk wolf",
-]
-
-test "a herd search allows for partings, with one list or two" {
-  with_partings(() => {
-    expect run_search("tool", "HERD h wolf,fox,elk {up_to_369}") == three_meetings
-    expect run_search("tool", "HERD h wolf fox,elk {up_to_369}")
-      == [three_meetings[0], three_meetings[2]]
-  })
-}
-
-test "after a restart, a continued search keeps its max_parting" {
-  with_partings(() => {
-    pair = send("tool", "SEARCH s elk wolf {within_100} min_duration=0 max_parting=300")
-    herd = send("tool", "HERD h wolf,fox,elk {up_to_369}")
-    (first, roll) = marker_and_roll(herd)
-    restart_each_way()
-
-    sign_in("later")
-    expect run_search("later", "CONTINUE h {first_marker(pair)}") == ["06:00:00 06:27:00"]
-    for sent, from in [first] + lines_of(herd, "ENCOUNTER").map(line => last_marker(line)) {
-      expect run_search("later", "CONTINUE h {from} {roll}") == three_meetings[sent..]
-    }
-  })
-}
-
-test "a bad max_parting is named, and an unknown or repeated criterion is refused" {
-  with_partings(() => {
-    request = "{each("SEARCH s elk wolf", "HERD s elk,wolf", "HERD s elk wolf")} {within_100}"
-    for value in ["-1", "1.5", "86401", ""] {
-      expect send("tool", "{request} min_duration=0 max_parting={value}")
-        == "ERR bad_criterion max_parting has to be given once, as 0 to 86400 whole seconds"
-    }
-
-    for words in ["max_partng=120", "max_parting=120 max_parting=300", "min_duration=0"] {
-      expect send("tool", "{request} min_duration=0 {words}").starts_with("ERR usage ")
-    }
-
-    expect send("tool", "{request} max_parting=120").starts_with("ERR bad_criterion min_duration ")
   })
 }
 
