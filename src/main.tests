@@ -1,22 +1,15 @@
 // These tests run the real main on a simulated network, disk and clock.
-import sim
 import tasks
 import server/scenarios {
-  checkpoint, close, main_host, move_clock, power_loss, send_sigterm, set_disk_fault, start, wait,
-  write_bytes, write_bytes_until, write_file,
+  checkpoint, close, power_loss, send_sigterm, set_disk_fault, start, wait, write_bytes,
+  write_bytes_until, write_file,
 }
-import ./reading { format_time }
 import ./scenes/helpers/client {
   ann_token, ask, bo_token, connect, connect_from, guesser, read_to_the_end, run_search, send,
   sign_in,
 }
-import ./scenes/helpers/output {
-  encounters_in, first_marker, last_marker, lines_of, marker_and_roll,
-}
-import ./scenes/helpers/samples {
-  all_five, at, criteria, five_meetings, stays, upload_seconds, upload_visited_herd, upload_visits,
-  usual, visit_times, visited_herd, with_five_animals,
-}
+import ./scenes/helpers/output { encounters_in, last_marker, marker_and_roll }
+import ./scenes/helpers/samples { at, criteria, upload_seconds, upload_visits }
 
 with scenarios
 
@@ -40,97 +33,6 @@ pub fn restart_each_way() {
   start([])
 }
 
-// ## Customers
-
-test "each customer has their own tracks, even under the same name" {
-  with_server(() => {
-    sign_in("bo", bo_token)
-    expect send("tool", "UPLOAD wolf {at(0, 1.0)}") == "OK 1"
-    expect send("tool", "UPLOAD elk {at(0, 1.0)} {at(60, 1.0)}") == "OK 2"
-    expect send("bo", "TRACKS") == "OK 0"
-    expect send("bo", "DELETE elk") == "ERR no_track there are no readings for elk"
-
-    expect send("bo", "UPLOAD elk {at(0, 2.0)}") == "OK 1"
-    expect send("bo", "TRACKS") == "OK 1\nTRACK elk 1"
-    expect send("tool", "TRACKS") == "OK 2\nTRACK elk 2\nTRACK wolf 1"
-  })
-}
-
-// ## Restoring a backup
-
-// Backs the data up, runs `lose`, and restores the backup. Each start has a connection of its own:
-// "lost" during `lose`, and "restored" afterwards.
-fn restore_after(lose: fn() -> Text) -> Text {
-  send_sigterm()
-  backup = main_host().edit_disk(disk => copy disk.files)
-  start([])
-  sign_in("lost")
-  output = lose()
-
-  send_sigterm()
-  main_host().edit_disk(disk => { disk.files = backup })
-  start([])
-  sign_in("restored")
-  output
-}
-
-test "after a restore, a marker is refused if its upload was lost, and works if it was kept" {
-  with_server(() => {
-    upload_wolf = "UPLOAD wolf {at(0, 0.0)} {at(60, 0.0)}"
-    expect send("tool", "UPLOAD elk {at(0, 0.0)} {at(60, 0.0)} {at(120, 0.0)}") == "OK 3"
-    expect send("tool", upload_wolf) == "OK 2"
-    kept = first_marker(send("tool", "SEARCH s elk wolf {criteria}"))
-
-    output = restore_after(() => {
-      expect send("lost", "UPLOAD wolf {at(120, 0.0)}") == "OK 1"
-      send("lost", "SEARCH s elk wolf {criteria}")
-    })
-
-    expect encounters_in(output, "s") == ["{format_time(0)} {format_time(120)}"]
-    lost = first_marker(output)
-
-    // The tool sends its readings again, and then some new ones.
-    for (upload, reply) in [(upload_wolf, "OK 0"), ("UPLOAD wolf {at(600, 0.0)}", "OK 1")] {
-      expect send("restored", upload) == reply
-      expect send("restored", "CONTINUE s {lost}").starts_with("ERR stale_marker ")
-      expect run_search("restored", "CONTINUE s {kept}") == ["{format_time(0)} {format_time(60)}"]
-    }
-  })
-}
-
-test "after a restore, a herd's marker is refused for the animal whose upload was lost" {
-  with_five_animals(() => {
-    (kept, kept_roll) = marker_and_roll(send("tool", "HERD h {all_five} {usual}"))
-    late_upload = "UPLOAD fox {stays(44.9, "06:40:00")}"
-    output = restore_after(() => {
-      expect send("lost", late_upload) == "OK 1"
-      send("lost", "HERD h {all_five} {usual}")
-    })
-
-    expect send("restored", late_upload) == "OK 1"
-    expect send("restored", "CONTINUE h {last_marker(output)} {marker_and_roll(output).1}")
-      == "ERR stale_marker the track of fox that was being searched is gone"
-    expect run_search("restored", "CONTINUE h {kept} {kept_roll}") == five_meetings
-  })
-}
-
-// ## What one customer can learn of another
-
-type Animal = elk | wolf
-type Small = Int where 0 <= it <= 3
-
-// `resume` continues from the latest marker that was sent to Ann, or to Bo.
-type Action =
-  | upload(Animal, minute: Small, place: Small)
-  | delete(Animal)
-  | list
-  | search
-  | herd
-  | resume(is_anns: Bool)
-
-// The clock is set before each step, so it often stands still or goes back.
-data Step { is_anns: Bool, action: Action, tick: Small }
-
 // A marker has the time at which its tracks were begun. A simulated request may arrive a
 // millisecond late, so these tests give the server a clock that only shows seconds.
 data WholeSeconds {}
@@ -144,204 +46,11 @@ fn main_in_whole_seconds() -> u8 {
   with Clock = WholeSeconds {} { main() }
 }
 
-fn with_ann_and_bo(scene: fn()) {
+pub fn with_ann_and_bo(scene: fn()) {
   scenarios.run(main_in_whole_seconds, settings: settings(), () => {
     sign_in("tool")
     sign_in("bo", bo_token)
     scene()
-  })
-}
-
-fn send_at(tick: Small, connection: Str, request: Str) -> Text {
-  move_clock(Duration.from_ms(1_900_000_000_500 + tick * 30_000 - checkpoint().at))
-  send(connection, request)
-}
-
-// Takes the steps, and then only Bo's on a new server. He has to be sent the very same bytes.
-fn check_bo_learns_nothing(steps: [Step]) {
-  var bos_exchanges = List<(Small, Text, Text)>()
-  with_ann_and_bo(() => {
-    var markers: List<Text> = ["none", "none"]
-    for Step { is_anns, action, tick } in steps {
-      request: Text = match action {
-        :upload(animal, minute, place) =>
-          "UPLOAD {animal.name} {at(minute * 60, F64(place) / 5_000.0)}"
-        :delete(animal) => "DELETE {animal.name}"
-        :list => "TRACKS"
-        :search => "SEARCH s elk wolf {criteria}"
-        :herd => "HERD s elk,wolf {criteria}"
-        :resume(from_ann) => "CONTINUE s {markers[if from_ann { 0 } else { 1 }]}"
-      }
-
-      reply = send_at(tick, if is_anns { "tool" } else { "bo" }, request)
-      if reply.has('/') {
-        roll = reply.lines()[0].words().get(2) else ""
-        markers[if is_anns { 0 } else { 1 }] = "{last_marker(reply)} {roll}"
-      }
-
-      if not is_anns { bos_exchanges.push((tick, request, reply)) }
-    }
-  })
-
-  with_ann_and_bo(() => {
-    for (tick, request, reply) in bos_exchanges { expect send_at(tick, "bo", request) == reply }
-  })
-}
-
-// Gives the customer two animals that meet, and a marker.
-fn first_steps(is_anns: Bool, tick: Small) -> List<Step> {
-  actions: List<Action> = [:upload(:elk, 1, 0), :upload(:wolf, 1, 1), :search]
-  actions.map(action => Step { is_anns, action, tick })
-}
-
-test "Bo's markers don't show whether Ann has added a track" {
-  check_bo_learns_nothing(first_steps(true, each(0, 1, 2)) + first_steps(false, 1))
-}
-
-test "whatever Ann does, Bo is sent the same bytes" (steps: [Step; 16]) {
-  set_time_limit(120s)
-  last: List<Action> = [:list, :search, :herd, :resume(true)]
-  check_bo_learns_nothing(
-    first_steps(true, 1)
-      + first_steps(false, 1)
-      + steps
-      + last.map(action => Step { is_anns: false, action, tick: 1 })
-  )
-}
-
-// ## A disk that can't be read
-
-fn move_visits_to_disk(visits: Int) {
-  upload_visits(visits)
-  move_to_disk()
-}
-
-// Signs in on "later", once all that has been uploaded is only in the store's files.
-fn move_to_disk() {
-  start([])
-  wait(1m)
-  start([])
-  sign_in("later")
-}
-
-// The store tries a read twice, and then gives up by panicking.
-fn fail_the_next_read() {
-  sim.allow_panics(1)
-  for _ in 0..2 { Disk.read_at_yielding.answer_next(:failed(:other)) }
-}
-
-// Flips a bit part of the way through the file of readings. Doing that again repairs it.
-fn flip_a_bit(percent: Int) {
-  main_host().edit_disk(disk => {
-    [name] = disk.files.keys().filter(name => name.ends_with(".table")) else panic("one file")
-    at = disk.files[name].size * percent / 100
-    disk.files[name][at] ^= 1
-  })
-}
-
-test "a search that can't read a track fails, and its last marker gives exactly the rest" {
-  set_time_limit(120s)
-  with_server(() => {
-    move_visits_to_disk(2_400)
-    places = [15, 45, 70, 75]
-    sim.allow_panics(places.size)
-
-    var failures_partway = 0
-    for place in places {
-      start([])  // This empties the cache.
-      tool = "tool-{place}"
-      sign_in(tool)
-      flip_a_bit(place)
-      first = send(tool, "SEARCH s elk wolf {criteria}")
-      expect first.ends_with("\nFAILED s unavailable continue from the last marker later")
-      if 0 < encounters_in(first, "s").size < 2_400 { failures_partway += 1 }
-
-      flip_a_bit(place)
-      rest = send(tool, "CONTINUE s {last_marker(first)}")
-      expect encounters_in(first, "s") + encounters_in(rest, "s") == visit_times(2_400)
-      expect rest.ends_with("DONE s")
-    }
-
-    expect failures_partway >= 2
-  })
-}
-
-test "a search that can't read where a track ends is refused, and can be sent again" {
-  with_server(() => {
-    move_visits_to_disk(2_400)
-    sim.allow_panics(1)
-    flip_a_bit(80)  // These are the last readings. The rest is the index, which a start has read.
-    expect send("later", "SEARCH s elk wolf {criteria}") == "ERR unavailable try again later"
-
-    flip_a_bit(80)
-    expect run_search("later", "SEARCH s elk wolf {criteria}") == visit_times(2_400)
-  })
-}
-
-test "a herd search that can't read a track fails, and its last marker gives exactly the rest" {
-  set_time_limit(120s)
-  with_server(() => {
-    upload_visited_herd(2_400)
-    whole = lines_of(send("tool", visited_herd), "ENCOUNTER")
-    move_to_disk()
-
-    sim.allow_panics(1)
-    flip_a_bit(20)  // This is past the first pages of the elk, whose readings come first.
-    first = send("later", visited_herd)
-    expect first.ends_with("\nFAILED h unavailable continue from the last marker later")
-    expect 0 < lines_of(first, "ENCOUNTER").size < whole.size
-
-    flip_a_bit(20)
-    rest = send("later", "CONTINUE h {last_marker(first)} {marker_and_roll(first).1}")
-    expect lines_of(first, "ENCOUNTER") + lines_of(rest, "ENCOUNTER") == whole
-  })
-}
-
-test "an upload that can't read its track is refused, and the connection stays open" {
-  with_server(() => {
-    move_visits_to_disk(2_400)
-    upload = "UPLOAD elk {at(1, 0.0)} {at(120_000, 0.0)}"
-    fail_the_next_read()
-    expect send("later", upload) == "ERR unavailable try again later"
-    expect send("later", upload) == "OK 1"
-  })
-}
-
-fn upload_one_by_one(animal: Str) {
-  uploads = List.filled_by(1_000, time => "UPLOAD {animal} {at(time, 0.0)}")
-  expect send("tool", uploads.join("\n")).count("OK 1") == uploads.size
-}
-
-test "a search that can't read its tracks' versions is refused, and can be sent again" {
-  with_server(() => {
-    // A start reads both ends of a table, so these put the elk's and wolf's stamps in the middle.
-    upload_one_by_one("fox")
-    upload_visits(2_400)
-    upload_one_by_one("bear")
-    move_to_disk()
-
-    from = last_marker(send("later", "SEARCH s elk wolf {criteria}"))
-    request = each("SEARCH s elk wolf {criteria}", "CONTINUE s {from}")
-    start([])  // This empties the cache.
-    sign_in("again")
-
-    fail_the_next_read()
-    expect send("again", request) == "ERR unavailable try again later"
-    expect send("again", request).ends_with("DONE s")
-  })
-}
-
-test "a sweep that can't read a deleted track is tried again, and doesn't end the server" {
-  with_server(() => {
-    move_visits_to_disk(2_400)
-    since = checkpoint()
-    fail_the_next_read()
-    expect send("later", "DELETE elk") == "OK"
-
-    wait(1m)
-    expect since.was_logged("can't remove a deleted track's readings yet")
-    expect since.was_logged("the readings of deleted tracks have been removed")
-    expect send("later", "TRACKS") == "OK 1\nTRACK wolf 4801"
   })
 }
 
@@ -463,12 +172,14 @@ fn end(take socket: net.Conn, ending: Ending) {
 // Without an ending, the customer opens a connection. With one, they end their oldest.
 data Move { is_anns: Bool, ending: Ending? }
 
+type Room = Int where 2 <= it <= 5
+
 test "a customer gets in just when they have under half of the room, whatever came before" (
-  room: Small,
+  room: Room,
   moves: [Move; 16],
 ) {
   set_time_limit(120s)
-  with_room_for(room + 2, () => {
+  with_room_for(room, () => {
     tokens = [ann_token, bo_token]
     for token in tokens {
       sign_in("tool", token)
@@ -477,7 +188,7 @@ test "a customer gets in just when they have under half of the room, whatever ca
       wait(100ms)
     }
 
-    limit = (room + 2) / 2
+    limit = room / 2
     var open = [List<net.Conn>(), List<net.Conn>()]
     for Move { is_anns, ending } in moves {
       who = if is_anns { 0 } else { 1 }
@@ -486,7 +197,7 @@ test "a customer gets in just when they have under half of the room, whatever ca
         continue
       }
 
-      expected: Text = if open[0].size + open[1].size == room + 2 {
+      expected: Text = if open[0].size + open[1].size == room {
         "BYE full"
       } else if open[who].size == limit {
         "ERR quota the limit is {limit} connections"
