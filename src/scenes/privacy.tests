@@ -1,6 +1,6 @@
 // What one customer can learn of another.
 import server/scenarios { checkpoint, move_clock }
-import ../main { with_ann_and_bo, with_server }
+import ../main { with_server, with_whole_seconds }
 import ./helpers/client { bo_token, send, sign_in }
 import ./helpers/output { last_marker }
 import ./helpers/samples { at, criteria }
@@ -46,7 +46,7 @@ fn send_at(tick: Small, connection: Str, request: Str) -> Text {
 // Takes the steps, and then only Bo's on a new server. He has to be sent the very same bytes.
 fn check_bo_learns_nothing(steps: [Step]) {
   var bos_exchanges = List<(Small, Text, Text)>()
-  with_ann_and_bo(() => {
+  with_whole_seconds(() => {
     var markers: List<Text> = ["none", "none"]
     for Step { is_anns, action, tick } in steps {
       request: Text = match action {
@@ -69,7 +69,7 @@ fn check_bo_learns_nothing(steps: [Step]) {
     }
   })
 
-  with_ann_and_bo(() => {
+  with_whole_seconds(() => {
     for (tick, request, reply) in bos_exchanges { expect send_at(tick, "bo", request) == reply }
   })
 }
