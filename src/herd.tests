@@ -1,4 +1,5 @@
 import ./encounters { Criteria }
+import ./helpers { fill_between, fill_in }
 import ./model { fix, Meeting, Move, Question }
 import ./state { State }
 
@@ -104,9 +105,7 @@ fn check(tracks: [List<Reading>], split: Split, criteria: Criteria, pace: Pace, 
   expect whole.meetings == expected
 
   for i, track in tracks {
-    seconds = List.filled_by((track.last()?.time else 0) + 3, time => time)
-    missing = seconds.filter(time => not track.any(each => each.time == time))
-    _ = saved.upload("ann", names[i], missing.map(time => fix(time, 9)), Moment.epoch())
+    _ = saved.upload("ann", names[i], fill_in(track), Moment.epoch())
   }
 
   for (sent, position) in Set.of(whole.positions) {
@@ -260,14 +259,16 @@ data Visits { periods: [Period; 8], is_one_against_all: Bool, has_long_gaps: Boo
 const last_visit = 2_000
 const rows_per_read = 4
 
+fn Visits.track(self, index: Int) -> List<Reading> {
+  List.filled_by(last_visit / 50 + 1, n => {
+    fix(n * 50, if n % @periods[index] == 0 { 0 } else { 90 * (index + 1) })
+  })
+}
+
 fn Visits.save(self) -> (State, Roll) {
   var saved = State.new(), versions = List<Version>()
-  for i, period in @periods {
-    track = List.filled_by(
-      last_visit / 50 + 1,
-      n => fix(n * 50, if n % period == 0 { 0 } else { 90 * (i + 1) }),
-    )
-    _ = saved.upload("ann", "a{i}", track, Moment.epoch())
+  for i in 0..@periods.size {
+    _ = saved.upload("ann", "a{i}", @track(i), Moment.epoch())
     versions.push(saved.latest_version("ann", "a{i}"))
   }
 
@@ -277,12 +278,9 @@ fn Visits.save(self) -> (State, Roll) {
   (saved, Roll(versions[..split], versions[split..], criteria))
 }
 
-fn upload_later(edit saved: State, index: Int, from: Second, until: Second) {
-  seconds = range_of(from, until).filter(time => time % 50 != 0 or time > last_visit)
-  _ = saved.upload("ann", "a{index}", seconds.map(time => fix(time, 9)), Moment.epoch())
+fn Visits.upload_later(self, edit saved: State, index: Int, from: Second, until: Second) {
+  _ = saved.upload("ann", "a{index}", fill_between(@track(index), from, until), Moment.epoch())
 }
-
-fn range_of(from: Int, until: Int) -> List<Int> { List.filled_by(until - from, i => from + i) }
 
 fn Visits.run(self, saved: State, roll: Roll) -> Transcript {
   run(saved, roll, :long_turns(rows_per_read), Position { time: @from })
@@ -295,7 +293,7 @@ test "newer readings make no difference to how much a continued herd search read
   var (saved, roll) = visits.save()
   before = visits.run(saved, roll)
   for i in 0..8 {
-    upload_later(edit saved, i, last_visit + 1, last_visit + 200)
+    visits.upload_later(edit saved, i, last_visit + 1, last_visit + 200)
   }
 
   after = visits.run(saved, roll)
@@ -309,7 +307,7 @@ test "a continued herd search goes over a filled-in track about once, however ma
   set_time_limit(120s)
   var (saved, roll) = visits.save()
   before = visits.run(saved, roll)
-  upload_later(edit saved, filled - 1, 0, last_visit)
+  visits.upload_later(edit saved, filled - 1, 0, last_visit)
   after = visits.run(saved, roll)
   expect after.meetings == before.meetings
 
@@ -326,7 +324,7 @@ test "an earlier release's roll, which doesn't say where tracks end, costs one p
   for edit member in roll.members { member.version.ends_by = reading.last_second }
   before = visits.run(saved, roll)
   for i in 0..8 {
-    upload_later(edit saved, i, last_visit + 1, last_visit + 201)
+    visits.upload_later(edit saved, i, last_visit + 1, last_visit + 201)
   }
 
   after = visits.run(saved, roll)
@@ -341,8 +339,7 @@ test "continuing near the end doesn't go over the start of a track that has been
   var saved = save(tracks)
   criteria = Criteria { distance: 20_000, min_duration: 0, max_gap: each(50, reading.last_second) }
   roll = roll_of(saved, names[..2], [], criteria)
-  log = range_of(0, 2_000).filter(time => time % 50 != 0).map(time => fix(time, 9))
-  _ = saved.upload("ann", names[0], log, Moment.epoch())
+  _ = saved.upload("ann", names[0], fill_between(tracks[0], 0, 2_000), Moment.epoch())
 
   // It goes back to the last reading, and then forward from there.
   expect run(saved, roll, :long_turns(4), Position { time: 1_990 }).reads < 2 * 50 / 4 + 10

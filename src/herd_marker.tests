@@ -1,4 +1,5 @@
 import ./encounters { Criteria }
+import ./helpers { damaged_forms }
 import ./state { Version }
 
 const elk = Version { animal: "elk", serial: 7, uploads: 1, stamp: 70 }
@@ -27,16 +28,6 @@ test "a marker and a roll are a word each, and read back as they were written" (
 test "the longest marker is under 200 characters" {
   last = Position { time: reading.last_second + 1, a: 98, b: 99 }
   expect HerdMarker { roll: u64.max_value(), position: last }.text().size < 200
-}
-
-fn damaged_forms(text: Str) -> List<Text> {
-  var forms: List<Text> = [text + "A"]
-  for at in 0..text.size {
-    forms.push(text[..at])
-    for wrong in ["0", "1", "A", "/"] { forms.push(text[..at] + wrong + text[at + 1..]) }
-  }
-
-  forms.filter(form => form != text)
 }
 
 test "a marker or a roll that's cut short or has a wrong character is refused" {

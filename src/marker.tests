@@ -1,3 +1,5 @@
+import ./helpers { damaged_forms }
+
 const sample = Marker {
   a: Version { animal: "elk", serial: 7, uploads: 1 },
   b: Version { animal: "wolf", serial: 8, uploads: 2 },
@@ -13,14 +15,7 @@ test "a marker is one word, and reads back as it was written" (marker: Marker) {
 }
 
 test "a marker that's cut short or has a wrong character is refused" {
-  text = sample.text()
-  for at in 0..text.size {
-    expect parse(text[..at]) is none
-    for wrong in ["0", "1", "A", "/"] {
-      damaged = text[..at] + wrong + text[at + 1..]
-      expect damaged == text or parse(damaged) is none
-    }
-  }
+  for damaged in damaged_forms(sample.text()) { expect parse(damaged) is none }
 }
 
 // Clients keep markers, so a change to the types inside one mustn't stop this from being read.

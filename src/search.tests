@@ -1,4 +1,5 @@
 import ./encounters { Criteria }
+import ./helpers { fill_in }
 import ./model { fix, Move, Question }
 import ./state { State }
 
@@ -48,12 +49,8 @@ fn check(a: [Reading], b: [Reading], criteria: Criteria, pace: Pace, later_pace:
   expect whole.encounters == expected
   expect run(saved, Marker { ..start, a: start.b, b: start.a }, pace).encounters == expected
 
-  for (animal, track) in [("a", a), ("b", b)] {
-    seconds = List.filled_by((track.last()?.time else 0) + 3, time => time)
-    missing = seconds.filter(time => not track.any(each => each.time == time))
-    add(edit saved, animal, missing.map(time => fix(time, 9)))
-  }
-
+  add(edit saved, "a", fill_in(a))
+  add(edit saved, "b", fill_in(b))
   for (sent, point) in whole.markers {
     text = point.text()
     complete_before = time_shown(text)
