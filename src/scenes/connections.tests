@@ -1,8 +1,8 @@
-// How a connection begins and ends.
+// How a connection begins, is read and ends.
 import server/scenarios { checkpoint, send_sigterm, wait, write_bytes }
 import ../main { with_server }
 import ./helpers/client { ann_token, ask, bo_token, connect_from, guesser, receive, send, sign_in }
-import ./helpers/samples { at }
+import ./helpers/samples { at, stays }
 
 with scenarios
 
@@ -30,6 +30,23 @@ test "after 30 wrong tokens, an address has to wait to guess, but a long token s
 
     wait(2s)
     expect ask(connect_from(guesser), "AUTH guess").starts_with("ERR unauthorized ")
+  })
+}
+
+// ## Lines
+
+test "a line may end in CR LF and have any blanks between its words, but a command is in capitals" {
+  with_server(() => {
+    for (request, reply) in [
+      ("AUTH {ann_token}", "OK\n"),
+      ("UPLOAD  elk\t{stays(44.9, "00:00:00")} ", "OK 1\n"),
+      ("TRACKS", "OK 1\nTRACK elk 1\n"),
+    ] {
+      expect write_bytes("windows", "{request}\r\n", 1s).bytes() == reply
+    }
+
+    reply = write_bytes("windows", "tracks\r\n", 1s)
+    expect reply.bytes() == "ERR unknown_command that isn't a command\n" and reply.is_closed()
   })
 }
 

@@ -7,7 +7,7 @@ import ./helpers/client { bo_token, receive, run_search, send, sign_in }
 import ./helpers/output { encounters_in, last_marker, lines_of, marker_and_roll }
 import ./helpers/samples {
   all_five, at, bears_readings, criteria, elks_readings, five_meetings, flight_search, stays,
-  upload_flights, upload_visited_herd, usual, visited_herd, with_five_animals,
+  upload_flights, upload_visited_herd, usual, visited_herd, with_a_and_b, with_five_animals,
 }
 
 with scenarios
@@ -44,6 +44,24 @@ test "a herd search applies the criteria" {
       == five_meetings[..2] + brief + five_meetings[2..]
     expect run_search("tool", "HERD h {all_five} distance=100 min_duration=0 max_gap=3599")
       == ["06:00:00 06:00:00 calf elk", brief[0], "07:00:00 07:00:00 calf elk"]
+  })
+}
+
+// The fox is halfway along the goose's leg by latitude, and the hare by distance on the ground.
+test "an animal covers a long leg at a steady angle, and not at a steady ground speed" {
+  with_server(() => {
+    goose = "2026-05-01T00:00:00Z,40,-110 2026-05-02T00:00:00Z,49,-110"
+    expect send("tool", "UPLOAD goose {goose}") == "OK 2"
+    expect send("tool", "UPLOAD fox 2026-05-01T12:00:00Z,44.5,-110") == "OK 1"
+    expect send("tool", "UPLOAD hare 2026-05-01T12:00:00Z,44.5017764,-110") == "OK 1"
+
+    herd = "HERD h goose fox,hare min_duration=0 max_gap=86400"
+    for distance in [1, 197] {
+      expect run_search("tool", "{herd} distance={distance}") == ["12:00:00 12:00:00 fox goose"]
+    }
+
+    expect run_search("tool", "{herd} distance=198")
+      == ["12:00:00 12:00:00 fox goose", "12:00:00 12:00:00 goose hare"]
   })
 }
 
@@ -181,10 +199,7 @@ test "a herd's marker is refused without its own roll, for another customer, or 
 }
 
 test "a herd's whole marker isn't blamed for a roll that's missing, cut short or another's" {
-  with_server(() => {
-    readings = stays(44.9, "00:00:00 01:00:00")
-    for animal in ["a", "b"] { expect send("tool", "UPLOAD {animal} {readings}") == "OK 2" }
-
+  with_a_and_b(() => {
     herd = "HERD h a,b min_duration=0 max_gap=3600"
     (from, roll) = marker_and_roll(send("tool", "{herd} distance=100"))
     other_roll = marker_and_roll(send("tool", "{herd} distance=50")).1

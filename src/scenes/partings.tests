@@ -3,7 +3,7 @@ import server/scenarios
 import ../main { restart_each_way, with_server }
 import ./helpers/client { run_search, send, sign_in }
 import ./helpers/output { first_marker, last_marker, lines_of, marker_and_roll }
-import ./helpers/samples { elks_readings, stays }
+import ./helpers/samples { elks_readings, stays, with_a_and_b }
 
 with scenarios
 
@@ -80,6 +80,16 @@ test "no max_parting joins two encounters across a gap that's longer than max_ga
     expect send("tool", "UPLOAD calf {stays(44.9, "06:02:00 06:22:00")}") == "OK 2"
     expect run_search("tool", "SEARCH s fox calf {words}")
       == ["06:02:00 06:02:00", "06:22:00 06:22:00"]
+  })
+}
+
+test "a reading that's a second late makes a gap, which only max_gap can allow" {
+  with_a_and_b(() => {
+    expect send("tool", "UPLOAD a {stays(44.9, "02:00:00")}") == "OK 1"
+    expect send("tool", "UPLOAD b {stays(44.9, "02:00:01")}") == "OK 1"
+    search = "SEARCH s a b distance=100 min_duration=0"
+    expect run_search("tool", "{search} max_gap=3600 max_parting=86400") == ["00:00:00 01:00:00"]
+    expect run_search("tool", "{search} max_gap=3601") == ["00:00:00 02:00:00"]
   })
 }
 

@@ -4,8 +4,10 @@ import server/scenarios
 import ../main { restart_each_way, with_server }
 import ../reading { format_time }
 import ./helpers/client { bo_token, receive, run_search, send, sign_in }
-import ./helpers/output { encounters_in, last_marker, lines_of }
-import ./helpers/samples { at, criteria, flight_search, upload_flights, upload_visits, visit_times }
+import ./helpers/output { encounters_in, first_marker, last_marker, lines_of, marker_and_roll }
+import ./helpers/samples {
+  at, criteria, flight_search, upload_flights, upload_visits, usual, visit_times, with_a_and_b,
+}
 
 with scenarios
 
@@ -57,6 +59,24 @@ test "a search that can't be run is refused, and the connection stays open" {
 
     sign_in("bo", bo_token)
     expect send("bo", "SEARCH s elk wolf {criteria}").starts_with("ERR no_track ")
+  })
+}
+
+test "a request with two faults is refused for the one that its command checks first" {
+  with_a_and_b(() => {
+    pair = first_marker(send("tool", "SEARCH s a b {usual}"))
+    (herd, roll) = marker_and_roll(send("tool", "HERD h a,b {usual}"))
+    bad_distance = "distance=-1 min_duration=0 max_gap=1"
+    for (request, word) in [
+      ("SEARCH s/1 a a {usual}", "same_animal"),
+      ("HERD s/1 a,a {usual}", "bad_name"),
+      ("SEARCH s a yak {bad_distance}", "bad_criterion distance"),
+      ("HERD h a,yak {bad_distance}", "bad_criterion distance"),
+      ("CONTINUE s/1 {pair[..pair.size - 1]}", "bad_name"),
+      ("CONTINUE s/1 {herd[..herd.size - 1]} {roll}", "bad_name"),
+    ] {
+      expect send("tool", request).starts_with("ERR {word} ")
+    }
   })
 }
 

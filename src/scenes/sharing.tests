@@ -72,6 +72,24 @@ test "a newcomer to a full server is told so, even if it says nothing" {
   })
 }
 
+test "a full server still checks a newcomer's token, answers within a second and disturbs nobody" {
+  with_room_for(8, () => {
+    for i in 0..8 {
+      sign_in("tool-{i}", if i < 4 { ann_token } else { bo_token })
+    }
+
+    for (token, expected) in [
+      ("wrong", "ERR unauthorized begin with AUTH and a valid token\n"),
+      (ann_token, "BYE full\n"),
+    ] {
+      reply = write_bytes("newcomer-{token}", "AUTH {token}\n", 1s)
+      expect reply.bytes() == expected and reply.is_closed()
+    }
+
+    for i in 0..8 { expect send("tool-{i}", "TRACKS") == "OK 0" }
+  })
+}
+
 test "sign-ins that wait at the limit are refused within a second, and don't keep Bo out" {
   with_room_for(8, () => {
     for i in 0..4 { sign_in("ann-{i}") }

@@ -2,7 +2,7 @@
 import tasks
 import server/scenarios { checkpoint, power_loss, set_disk_fault, start, wait }
 import ../main { with_server }
-import ./helpers/client { send, sign_in }
+import ./helpers/client { run_search, send, sign_in }
 import ./helpers/samples { at }
 
 with scenarios
@@ -27,6 +27,26 @@ test "an upload with a bad or conflicting reading saves nothing" {
     expect send("tool", "UPLOAD e/k {at(60, 1.0)}").starts_with("ERR bad_name ")
     expect send("tool", "UPLOAD elk").starts_with("ERR usage ")
     expect send("tool", "UPLOAD elk {at(60, 5.0)}") == "OK 1"
+  })
+}
+
+test "a time is the same however it's written, and a place is rounded to 7 decimals" {
+  with_server(() => {
+    expect send("tool", "UPLOAD elk 2016-12-31T23:59:60Z,44.9,-110.2") == "OK 1"
+    expect send("tool", "UPLOAD elk 2017-01-01T00:00:00Z,44.9,-110.2") == "OK 0"
+    expect send("tool", "UPLOAD elk 2016-12-31T17:00:00-07:00,44.90000004,-110.2") == "OK 0"
+    expect send("tool", "UPLOAD elk 2017-01-01T00:00:00Z,44.9000001,-110.2")
+      == "ERR conflict two different places for 2017-01-01T00:00:00Z"
+  })
+}
+
+test "longitudes 180 and -180 conflict in one track, and are one place to a search" {
+  with_server(() => {
+    expect send("tool", "UPLOAD tern 2026-05-01T00:00:00Z,0,180") == "OK 1"
+    expect send("tool", "UPLOAD tern 2026-05-01T00:00:00Z,0,-180").starts_with("ERR conflict ")
+    expect send("tool", "UPLOAD skua 2026-05-01T00:00:00Z,0,-180") == "OK 1"
+    expect run_search("tool", "SEARCH s tern skua distance=0.001 min_duration=0 max_gap=1")
+      == ["00:00:00 00:00:00"]
   })
 }
 

@@ -58,6 +58,17 @@ pub fn upload_flights() {
 
 pub const flight_search = "tern skua distance=1 min_duration=0 max_gap=100000"
 
+// ## Two animals
+
+// They stay together for the first hour of the day.
+pub fn with_a_and_b(scene: fn()) {
+  with_server(() => {
+    readings = stays(44.9, "00:00:00 01:00:00")
+    for animal in ["a", "b"] { expect send("tool", "UPLOAD {animal} {readings}") == "OK 2" }
+    scene()
+  })
+}
+
 // ## Five animals
 
 pub const usual = "distance=100 min_duration=300 max_gap=3600"
