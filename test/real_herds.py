@@ -7,36 +7,15 @@ import itertools
 import os
 import random
 import string
-import sys
 import time
 
-sys.dont_write_bytecode = True
-from real_size import (
-    CRITERIA, MAX_LINE_SIZE, UPLOAD_SIZE, Client, encounters, last_marker, run, stamp,
-)
+from harness import MAX_LINE_SIZE, Client, encounters, last_marker, roll_of, run, stamp
 
 DAYS = int(os.environ.get("DAYS", 90))
 DEER = [f"deer{i:02}" for i in range(30)]
+CRITERIA = "distance=50 min_duration=0 max_gap=60"
 HERD_CRITERIA = "distance=20 min_duration=60 max_gap=3600"
 HERD = f"{','.join(reversed(DEER))} {HERD_CRITERIA}"
-
-
-def upload(client, animal, readings):
-    for first in range(0, len(readings), UPLOAD_SIZE):
-        batch = readings[first : first + UPLOAD_SIZE]
-        assert client.ask(f"UPLOAD {animal} {' '.join(batch)}") == f"OK {len(batch)}"
-
-
-def meetings(lines, search="h"):
-    return [tuple(line.split()[2:6]) for line in lines if line.startswith(f"ENCOUNTER {search} ")]
-
-
-def timed_search(client, request):
-    began = time.monotonic()
-    client.send(request)
-    lines = client.read_through(("DONE ", "ERR ", "FAILED "))
-    assert lines[-1].startswith("DONE "), lines[-1]
-    return lines, time.monotonic() - began
 
 
 # They wander about one meadow. The first two stay together, and the last one's collar
@@ -48,17 +27,17 @@ def upload_a_herd():
         offset = rng.randrange(3600)
         hours = range(24 * (30 if deer == DEER[-1] else DAYS))
         places = [f"{rng.random() / 150:.7f},{rng.random() / 150:.7f}" for _ in hours]
-        upload(client, deer, [f"{stamp(hour * 3600 + offset)},{places[hour]}" for hour in hours])
+        client.upload({deer: [f"{stamp(hour * 3600 + offset)},{places[hour]}" for hour in hours]})
 
     for animal in ["elk", "wolf"]:
-        upload(client, animal, [f"{stamp(0)},0,0", f"{stamp(60)},0,0"])
+        client.upload({animal: [f"{stamp(0)},0,0", f"{stamp(60)},0,0"]})
 
 
 def search_each_pair(client, criteria):
     found, total_time = [], 0
     for a, b in itertools.combinations(DEER, 2):
-        lines, seconds = timed_search(client, f"SEARCH s {a} {b} {criteria}")
-        found += [(first, last, a, b) for first, last in encounters(lines)]
+        lines, seconds = client.timed_search(f"SEARCH s {a} {b} {criteria}")
+        found += [(first, last, a, b) for first, last in encounters(lines, "s")]
         total_time += seconds
     return sorted(found, key=lambda meeting: meeting[1:]), total_time
 
@@ -75,13 +54,13 @@ def so_it_is_with_the_longest_partings():
 def check_against_its_pairs(criteria):
     client = Client()
     expected, pairs_time = search_each_pair(client, criteria)
-    lines, herd_time = timed_search(client, f"HERD h {','.join(reversed(DEER))} {criteria}")
-    assert meetings(lines) == expected and len(expected) > 10_000
+    lines, herd_time = client.timed_search(f"HERD h {','.join(reversed(DEER))} {criteria}")
+    assert encounters(lines, "h") == expected and len(expected) > 10_000
     assert herd_time < pairs_time
 
     sent = lines[: len(lines) * 99 // 100]
-    rest, rest_time = timed_search(client, f"CONTINUE h {last_marker(sent)} {lines[0].split()[2]}")
-    assert meetings(sent + rest) == expected
+    rest, rest_time = client.timed_search(f"CONTINUE h {last_marker(sent)} {roll_of(lines)}")
+    assert encounters(sent + rest, "h") == expected
     assert rest_time < herd_time / 2
     print(f"  pairs {pairs_time:.2f} s, herd {herd_time:.2f} s, its last 1% {rest_time:.2f} s")
     return expected
@@ -101,8 +80,8 @@ def four_herd_searches_leave_room_for_other_requests():
     assert time.monotonic() - began < 1
     client.close()
 
-    rest, _ = timed_search(Client(), f"CONTINUE h {last_marker(first)} {first[0].split()[2]}")
-    assert meetings(first) + meetings(rest) == all_meetings
+    rest, _ = Client().timed_search(f"CONTINUE h {last_marker(first)} {roll_of(first)}")
+    assert encounters(first, "h") + encounters(rest, "h") == all_meetings
 
 
 def four_of_the_largest_herds():
@@ -110,13 +89,13 @@ def four_of_the_largest_herds():
     names = [f"{i:064}" for i in range(100)]
     readings = [f"{stamp(minute * 60)},0,0" for minute in range(300)]
     for name in names:
-        upload(client, name, readings)
+        client.upload({name: readings})
 
     client.send("\n".join(f"HERD h{i} {','.join(names)} {CRITERIA}" for i in range(4)))
     lines = client.read_through("DONE h3")
     expected = [(stamp(0), stamp(299 * 60), a, b) for a, b in itertools.combinations(names, 2)]
     for i in range(4):
-        assert meetings(lines, f"h{i}") == expected
+        assert encounters(lines, f"h{i}") == expected
 
 
 # They all meet at first, and again after more readings than a herd of 100 has room to keep.
@@ -125,15 +104,16 @@ def the_largest_herd_parts_for_a_whole_day():
     names = [f"goose{i:02}" for i in range(100)]
     for i, name in enumerate(names):
         away = [f"{stamp(second)},0,{i / 100}" for second in [*range(1, 86400, 270), 86400]]
-        upload(client, name, [f"{stamp(0)},0,0", *away, f"{stamp(86401)},0,0"])
+        client.upload({name: [f"{stamp(0)},0,0", *away, f"{stamp(86401)},0,0"]})
 
     pairs = list(itertools.combinations(names, 2))
     herd = f"HERD h {','.join(names)} distance=50 min_duration=0 max_gap=270"
-    lines, _ = timed_search(client, f"{herd} max_parting=86400")
-    assert meetings(lines) == [(stamp(0), stamp(86401), a, b) for a, b in pairs]
+    lines, _ = client.timed_search(f"{herd} max_parting=86400")
+    assert encounters(lines, "h") == [(stamp(0), stamp(86401), a, b) for a, b in pairs]
 
-    lines, _ = timed_search(client, f"{herd} max_parting=86399")
-    assert meetings(lines) == [(stamp(t), stamp(t), a, b) for t in [0, 86401] for a, b in pairs]
+    lines, _ = client.timed_search(f"{herd} max_parting=86399")
+    moments = [stamp(0), stamp(86401)]
+    assert encounters(lines, "h") == [(when, when, a, b) for when in moments for a, b in pairs]
 
 
 def most_names_in_a_line():
@@ -143,16 +123,16 @@ def most_names_in_a_line():
 
     characters = string.ascii_letters + string.digits + ".-_"
     names = ["".join(name) for name in itertools.product(characters, repeat=3)][: room // 4]
-    assert client.ask(f"HERD h {','.join(names)} {CRITERIA}") == "ERR quota the limit is 100 animals"
+    reply = client.ask(f"HERD h {','.join(names)} {CRITERIA}")
+    assert reply == "ERR quota the limit is 100 animals"
 
 
-if __name__ == "__main__":
-    run([
-        upload_a_herd,
-        a_herd_search_is_its_pairs_merged_and_no_slower,
-        so_it_is_with_the_longest_partings,
-        four_herd_searches_leave_room_for_other_requests,
-        four_of_the_largest_herds,
-        the_largest_herd_parts_for_a_whole_day,
-        most_names_in_a_line,
-    ])
+run([
+    upload_a_herd,
+    a_herd_search_is_its_pairs_merged_and_no_slower,
+    so_it_is_with_the_longest_partings,
+    four_herd_searches_leave_room_for_other_requests,
+    four_of_the_largest_herds,
+    the_largest_herd_parts_for_a_whole_day,
+    most_names_in_a_line,
+])

@@ -4,11 +4,8 @@
 DAYS is how many days of newer readings there are. slow/later_months.sh runs this with 60.
 """
 import os
-import sys
 
-sys.dont_write_bytecode = True
-from real_herds import meetings, timed_search, upload
-from real_size import Client, last_marker, run, stamp
+from harness import Client, encounters, last_marker, roll_of, run, stamp
 
 DAYS = int(os.environ.get("DAYS", 5))
 DAY = 86400
@@ -16,9 +13,9 @@ DEER = [f"d{i:02}" for i in range(100)]
 
 
 def check_continuing(client, marker, whole, expected):
-    lines, seconds = timed_search(client, f"CONTINUE h {marker} {whole[0].split()[2]}")
+    lines, seconds = client.timed_search(f"CONTINUE h {marker} {roll_of(whole)}")
     print(f"  continued in {seconds:.2f} s")
-    assert meetings(lines) == expected and seconds < 10
+    assert encounters(lines, "h") == expected and seconds < 10
 
 
 # They're released together, and each goes to a place of its own.
@@ -26,21 +23,21 @@ def newer_readings_do_not_slow_a_herd():
     def upload_minutes(seconds):
         stamps = [stamp(second) for second in seconds]
         for i, deer in enumerate(DEER):
-            upload(client, deer, [f"{each},44.9,{-110.2 + i / 100:.2f}" for each in stamps])
+            client.upload({deer: [f"{each},44.9,{-110.2 + i / 100:.2f}" for each in stamps]})
 
     client = Client()
     for deer in DEER:
-        upload(client, deer, [f"{stamp(0)},44.9,-110.2"])
+        client.upload({deer: [f"{stamp(0)},44.9,-110.2"]})
     upload_minutes(range(60, 6 * 3600 + 1, 60))
 
     criteria = "distance=100 min_duration=0 max_gap=3600 max_parting=86400"
-    whole, _ = timed_search(client, f"HERD h {','.join(DEER)} {criteria}")
-    assert [first for first, *_ in meetings(whole)] == [stamp(0)] * 4950
+    whole, _ = client.timed_search(f"HERD h {','.join(DEER)} {criteria}")
+    assert [first for first, *_ in encounters(whole, "h")] == [stamp(0)] * 4950
 
     upload_minutes(range(6 * 3600 + 60, 6 * 3600 + DAYS * DAY + 1, 60))
     last = last_marker([line for line in whole if line.startswith("ENCOUNTER ")])
     check_continuing(client, last, whole, [])
-    check_continuing(client, whole[0].split()[1], whole, meetings(whole))
+    check_continuing(client, whole[0].split()[1], whole, encounters(whole, "h"))
 
 
 # The goats visit the wolf at each midnight.
@@ -48,18 +45,18 @@ def nor_does_filling_in_a_track():
     client = Client()
     goats = [f"g{i:02}" for i in range(99)]
     seconds = range(0, 10 * DAY + 1, 300)
-    upload(client, "wolf", [f"{stamp(second)},44.9,-110.2" for second in seconds])
+    client.upload({"wolf": [f"{stamp(second)},44.9,-110.2" for second in seconds]})
     visits = [f"{stamp(second)},44.9,{-110.1 if second % DAY else -110.2}" for second in seconds]
     for goat in goats:
-        upload(client, goat, visits)
+        client.upload({goat: visits})
 
     criteria = "distance=100 min_duration=0 max_gap=2592000 max_parting=86400"
-    whole, _ = timed_search(client, f"HERD h wolf {','.join(goats)} {criteria}")
-    assert meetings(whole) == [(stamp(0), stamp(10 * DAY), goat, "wolf") for goat in goats]
+    whole, _ = client.timed_search(f"HERD h wolf {','.join(goats)} {criteria}")
+    assert encounters(whole, "h") == [(stamp(0), stamp(10 * DAY), goat, "wolf") for goat in goats]
 
     log = [f"{stamp(second)},44.9,-110.2" for second in range(10 * DAY) if second % 300]
-    upload(client, "wolf", log)
-    check_continuing(client, whole[0].split()[1], whole, meetings(whole))
+    client.upload({"wolf": log})
+    check_continuing(client, whole[0].split()[1], whole, encounters(whole, "h"))
 
 
 run([newer_readings_do_not_slow_a_herd, nor_does_filling_in_a_track])

@@ -6,12 +6,10 @@ READINGS is how many Ann stores for each of 100 animals. slow/busy_server.sh run
 import concurrent.futures
 import os
 import random
-import sys
 import time
 
-sys.dont_write_bytecode = True
-import real_size
-from real_size import BO_TOKEN, MAX_LINE_SIZE, TOKEN, UPLOAD_SIZE, Client, kill_and_restart, run, stamp
+import harness
+from harness import BO_TOKEN, MAX_LINE_SIZE, TOKEN, Client, kill_and_restart, run, stamp
 
 READINGS = int(os.environ.get("READINGS", 10_000))
 MEGABYTES = int(os.environ.get("MEGABYTES", 64))
@@ -30,12 +28,9 @@ def upload_herds():
         f",{44.9 + rng.random() / 300:.7f},{-110.2 + rng.random() / 300:.7f}" for _ in range(50_000)
     ]
     for token, count in [(TOKEN, READINGS), (BO_TOKEN, 10_000)]:
-        client = Client(token=token)
-        for first in range(0, count, UPLOAD_SIZE):
-            times = [stamp(i * 30) for i in range(first, first + UPLOAD_SIZE)]
-            for deer in DEER:
-                readings = map(str.__add__, times, rng.choices(places, k=UPLOAD_SIZE))
-                assert client.ask(f"UPLOAD {deer} {' '.join(readings)}") == f"OK {UPLOAD_SIZE}"
+        times = [stamp(i * 30) for i in range(count)]
+        tracks = {deer: (when + rng.choice(places) for when in times) for deer in DEER}
+        Client(token=token).upload(tracks)
 
 
 def keep_busy(client, requests, seconds):
@@ -87,7 +82,7 @@ def draw_searches():
 
 
 def peak_megabytes():
-    with open(f"/proc/{real_size.server.pid}/status") as status:
+    with open(f"/proc/{harness.server.pid}/status") as status:
         return next(int(line.split()[1]) for line in status if line.startswith("VmHWM:")) / 1024
 
 

@@ -1,78 +1,24 @@
 #!/usr/bin/env python3
 """Checks the built server for what a simulation can't show: real sockets, sizes and timing.
 
-The test runner sets PROGRAM and PORT. UPLOADS is the number of full uploads for each animal.
+UPLOADS is the number of full uploads for each animal.
 """
-import datetime
 import os
 import random
 import socket
 import struct
-import subprocess
 import time
 
-PORT = int(os.environ["PORT"])
-TOKEN = "0123456789abcdef0123456789abcdef"
-BO_TOKEN = "fedcba9876543210fedcba9876543210"
-UPLOAD_SIZE = 5_000
+import harness
+from harness import (
+    BO_TOKEN, MAX_LINE_SIZE, TOKEN, UPLOAD_SIZE, Client, encounters, kill_and_restart, last_marker,
+    run, stamp,
+)
+
 READINGS = int(os.environ.get("UPLOADS", 40)) * UPLOAD_SIZE
-MAX_LINE_SIZE = 1 << 20
-START = datetime.datetime(2020, 1, 1)
 CRITERIA = "distance=50 min_duration=0 max_gap=60"
 OVER_4 = "ERR quota the limit is 4 connections"
 CLEARING = "ERR clearing deleted tracks are still being removed, so try again later"
-
-
-def stamp(second):
-    return (START + datetime.timedelta(seconds=second)).isoformat() + "Z"
-
-
-def start_server(**settings):
-    server = subprocess.Popen(
-        [os.environ["PROGRAM"], "--listen", f"127.0.0.1:{PORT}", "--data", "data"],
-        env={**os.environ, "TOKENS": f"ann:{TOKEN}", **settings},
-        stdout=subprocess.PIPE,
-    )
-    assert server.stdout.readline().startswith(b"listening on ")
-    return server
-
-
-class Client:
-    def __init__(self, sign_in=True, token=TOKEN):
-        self.socket = socket.create_connection(("127.0.0.1", PORT), timeout=60)
-        self.lines = self.socket.makefile("r")
-        if sign_in:
-            reply = self.ask(f"AUTH {token}")
-            assert reply == "OK", reply
-
-    def send(self, line):
-        self.socket.sendall(f"{line}\n".encode())
-
-    def ask(self, line):
-        self.send(line)
-        return self.lines.readline().rstrip("\n")
-
-    def close(self):
-        self.socket.close()
-        self.lines.close()
-
-    def read_through(self, prefix):
-        """Returns the lines up to and including the first that begins with `prefix`."""
-        found = []
-        for line in self.lines:
-            found.append(line.rstrip("\n"))
-            if line.startswith(prefix):
-                return found
-        raise AssertionError(f"the connection ended before {prefix!r}: {found[-1:]}")
-
-
-def encounters(lines):
-    return [tuple(line.split()[2:4]) for line in lines if line.startswith("ENCOUNTER ")]
-
-
-def last_marker(lines):
-    return next(line for line in reversed(lines) if "/" in line).split()[-1]
-
 
 # The elk stays put. The wolf's collar records half a minute after the elk's, and it visits at
 # every other reading, so it's within 50 meters for 2 seconds on each side of those.
@@ -80,13 +26,10 @@ VISITS = [(stamp(i * 60 + 28), stamp(i * 60 + 32)) for i in range(1, READINGS - 
 
 
 def upload_tracks():
-    client = Client()
-    for first in range(0, READINGS, UPLOAD_SIZE):
-        minutes = range(first, first + UPLOAD_SIZE)
-        elk = " ".join(f"{stamp(i * 60)},0,0" for i in minutes)
-        wolf = " ".join(f"{stamp(i * 60 + 30)},0,{0 if i % 2 else 0.01}" for i in minutes)
-        assert client.ask(f"UPLOAD elk {elk}") == f"OK {UPLOAD_SIZE}"
-        assert client.ask(f"UPLOAD wolf {wolf}") == f"OK {UPLOAD_SIZE}"
+    Client().upload({
+        "elk": (f"{stamp(i * 60)},0,0" for i in range(READINGS)),
+        "wolf": (f"{stamp(i * 60 + 30)},0,{0 if i % 2 else 0.01}" for i in range(READINGS)),
+    })
 
 
 def largest_upload_line():
@@ -99,14 +42,15 @@ def largest_upload_line():
 
 def most_words_in_a_line():
     client = Client()
-    assert client.ask("UPLOAD" + " x" * (MAX_LINE_SIZE // 2 - 3)).startswith("ERR too_many_readings ")
+    line = "UPLOAD" + " x" * (MAX_LINE_SIZE // 2 - 3)
+    assert client.ask(line).startswith("ERR too_many_readings ")
 
 
 def search_after_closing_the_sending_side():
     client = Client()
     client.send(f"SEARCH s elk wolf {CRITERIA}")
     client.socket.shutdown(socket.SHUT_WR)
-    assert encounters(client.read_through("DONE s")) == VISITS
+    assert encounters(client.read_through("DONE s"), "s") == VISITS
     assert client.lines.read() == ""
 
 
@@ -119,13 +63,13 @@ def cancel_a_running_search():
     assert first[-1].startswith("OK "), "the search ran to its end"
 
     assert client.ask(f"CONTINUE s {last_marker(first)}").startswith("OK ")
-    assert encounters(first + client.read_through("DONE s")) == VISITS
+    assert encounters(first + client.read_through("DONE s"), "s") == VISITS
 
 
 def searches_go_on_during_half_a_request():
     client = Client()
     client.socket.sendall(f"SEARCH s elk wolf {CRITERIA}\nTRA".encode())
-    assert encounters(client.read_through("DONE s")) == VISITS
+    assert encounters(client.read_through("DONE s"), "s") == VISITS
     assert client.ask("CKS") == "OK 3"
 
 
@@ -136,7 +80,7 @@ def upload_without_reading_results():
     for _ in range(3):
         client.send(f"UPLOAD bear {stamp(0)},0,0".ljust(MAX_LINE_SIZE))
     lines = client.read_through("DONE s")
-    assert encounters(lines) == VISITS and lines.count("OK 0") == 3
+    assert encounters(lines, "s") == VISITS and lines.count("OK 0") == 3
 
 
 def busy_clients_do_not_block_another():
@@ -149,7 +93,7 @@ def busy_clients_do_not_block_another():
     began = time.monotonic()
     other = Client()
     other.send(f"SEARCH s bear elk {CRITERIA}")
-    assert encounters(other.read_through("DONE s")) == [(stamp(0), stamp(UPLOAD_SIZE - 1))]
+    assert encounters(other.read_through("DONE s"), "s") == [(stamp(0), stamp(UPLOAD_SIZE - 1))]
     assert time.monotonic() - began < 10
 
     for client in busy:
@@ -157,25 +101,17 @@ def busy_clients_do_not_block_another():
 
 
 def shutdown_during_a_search():
-    global server
     client = Client()
     client.send(f"SEARCH s elk wolf {CRITERIA}")
     first = client.read_through("PROGRESS s")
-    server.terminate()
+    harness.server.terminate()
     first += client.read_through("BYE shutdown")
-    assert server.wait(20) == 0
+    assert harness.server.wait(20) == 0
 
-    server = start_server()
+    kill_and_restart()
     client = Client()
     client.send(f"CONTINUE s {last_marker(first)}")
-    assert encounters(first + client.read_through("DONE s")) == VISITS
-
-
-def kill_and_restart(**settings):
-    global server
-    server.kill()
-    server.wait()
-    server = start_server(**settings)
+    assert encounters(first + client.read_through("DONE s"), "s") == VISITS
 
 
 def a_full_server_turns_away_only_the_newcomer():
@@ -204,6 +140,9 @@ def one_customer_gets_half_of_the_connections():
             assert client.lines.read() == ""
 
 
+ENDINGS = ["close", "close in a search", "reset", "reset in a search", "not a command", "too long"]
+
+
 def end_a_connection(client, ending):
     if ending == "not a command":
         assert client.ask("HELLO").startswith("ERR unknown_command ")
@@ -220,7 +159,6 @@ def end_a_connection(client, ending):
 # It makes no difference whether it's the customer's limit or the server's room that's used up.
 def an_ended_connection_stops_counting():
     both = f"ann:{TOKEN},bo:{BO_TOKEN}"
-    endings = ["close", "close in a search", "reset", "reset in a search", "not a command", "too long"]
     for tokens, others, refusal in [
         (both, [TOKEN] * 3, OVER_4),
         (both, [TOKEN] * 3 + [BO_TOKEN] * 4, "BYE full"),
@@ -228,7 +166,7 @@ def an_ended_connection_stops_counting():
     ]:
         kill_and_restart(STET_MEMORY="256M", TOKENS=tokens)
         kept = [Client(token=token) for token in others]
-        for ending in endings * 25:
+        for ending in ENDINGS * 25:
             end_a_connection(Client(), ending)
 
         kept.append(Client())
@@ -239,12 +177,9 @@ def a_connection_closed_in_a_search_makes_way_at_once():
     kill_and_restart(STET_MEMORY="256M", TOKENS=f"ann:{TOKEN},bo:{BO_TOKEN}")
     kept, client = [Client() for _ in range(3)], Client()
     for animal in "xy":
-        for first in range(0, 100_000, UPLOAD_SIZE):
-            readings = " ".join(
-                f"{stamp(i * 30)},{44.9 + random.random() / 300:.7f},-110.2"
-                for i in range(first, first + UPLOAD_SIZE)
-            )
-            assert client.ask(f"UPLOAD {animal} {readings}") == f"OK {UPLOAD_SIZE}"
+        latitudes = (44.9 + random.random() / 300 for _ in range(100_000))
+        readings = (f"{stamp(i * 30)},{north:.7f},-110.2" for i, north in enumerate(latitudes))
+        client.upload({animal: readings})
 
     for _ in range(100):
         assert client.ask("SEARCH s x y distance=5 min_duration=0 max_gap=60").startswith("OK ")
@@ -279,34 +214,20 @@ def a_deleted_track_counts_toward_the_10_000():
     assert client.ask(f"UPLOAD another {stamp(0)},0,0") == "ERR quota the limit is 10000 tracks"
 
 
-def run(checks):
-    global server
-    server = start_server()
-    try:
-        for check in checks:
-            began = time.monotonic()
-            check()
-            print(f"{check.__name__}: {time.monotonic() - began:.2f} s", flush=True)
-    finally:
-        server.kill()
-        server.wait()
-
-
-if __name__ == "__main__":
-    run([
-        upload_tracks,
-        largest_upload_line,
-        most_words_in_a_line,
-        kill_and_restart,
-        search_after_closing_the_sending_side,
-        cancel_a_running_search,
-        searches_go_on_during_half_a_request,
-        upload_without_reading_results,
-        busy_clients_do_not_block_another,
-        shutdown_during_a_search,
-        a_full_server_turns_away_only_the_newcomer,
-        one_customer_gets_half_of_the_connections,
-        an_ended_connection_stops_counting,
-        a_connection_closed_in_a_search_makes_way_at_once,
-        a_deleted_track_counts_toward_the_10_000,
-    ])
+run([
+    upload_tracks,
+    largest_upload_line,
+    most_words_in_a_line,
+    kill_and_restart,
+    search_after_closing_the_sending_side,
+    cancel_a_running_search,
+    searches_go_on_during_half_a_request,
+    upload_without_reading_results,
+    busy_clients_do_not_block_another,
+    shutdown_during_a_search,
+    a_full_server_turns_away_only_the_newcomer,
+    one_customer_gets_half_of_the_connections,
+    an_ended_connection_stops_counting,
+    a_connection_closed_in_a_search_makes_way_at_once,
+    a_deleted_track_counts_toward_the_10_000,
+])
