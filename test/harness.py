@@ -1,17 +1,22 @@
 """What the scripts in this folder share: the built server, a client, and reading its output.
 
-The test runner sets PROGRAM and PORT, and starts each script in an empty folder.
+The test runner sets PROGRAM and PORT, and starts each script in an empty folder. Each check is
+given a Server of its own, so any can run alone: name it as the script's argument.
 """
 import datetime
+import functools
 import itertools
 import os
+import shutil
 import socket
 import subprocess
+import sys
 import time
 
 PORT = int(os.environ["PORT"])
 TOKEN = "0123456789abcdef0123456789abcdef"
 BO_TOKEN = "fedcba9876543210fedcba9876543210"
+ANN_AND_BO = f"ann:{TOKEN},bo:{BO_TOKEN}"
 UPLOAD_SIZE = 5_000
 MAX_LINE_SIZE = 1 << 20
 START = datetime.datetime(2020, 1, 1)
@@ -21,21 +26,53 @@ def stamp(second):
     return (START + datetime.timedelta(seconds=second)).isoformat() + "Z"
 
 
-def start_server(**settings):
-    server = subprocess.Popen(
-        [os.environ["PROGRAM"], "--listen", f"127.0.0.1:{PORT}", "--data", "data"],
-        env={**os.environ, "TOKENS": f"ann:{TOKEN}", **settings},
-        stdout=subprocess.PIPE,
-    )
-    assert server.stdout.readline().startswith(b"listening on ")
-    return server
+class Server:
+    def __init__(self, folder):
+        self.folder, self.process, self.settings = folder, None, {}
+
+    def start(self, uploads=None, **settings):
+        """Starts afresh, with just the tracks that the function `uploads` sends, if there is one.
+
+        The settings are environment variables. Ann is the only customer, unless they have TOKENS.
+        """
+        self.discard()
+        if uploads:
+            shutil.copytree(folder_with(uploads), self.folder)
+        self.settings = {"TOKENS": f"ann:{TOKEN}", **settings}
+        self.restart()
+
+    def restart(self):
+        """Kills the server if it's running, and starts it on the same data."""
+        self.kill()
+        self.process = subprocess.Popen(
+            [os.environ["PROGRAM"], "--listen", f"127.0.0.1:{PORT}", "--data", self.folder],
+            env={**os.environ, **self.settings},
+            stdout=subprocess.PIPE,
+        )
+        assert self.process.stdout.readline().startswith(b"listening on ")
+
+    def kill(self):
+        if self.process:
+            self.process.kill()
+            self.process.wait()
+
+    def discard(self):
+        self.kill()
+        if os.path.exists(self.folder):
+            shutil.rmtree(self.folder)
 
 
-def kill_and_restart(**settings):
-    global server
-    server.kill()
-    server.wait()
-    server = start_server(**settings)
+# Uploading is slow, so it's done once, and checks get copies of the data. The server is killed and
+# not shut down, so those checks also show that confirmed uploads survive that.
+@functools.cache
+def folder_with(uploads):
+    server = Server(uploads.__name__)
+    try:
+        server.start(TOKENS=ANN_AND_BO)
+        uploads()
+    finally:
+        server.kill()
+    return server.folder
 
 
 class Client:
@@ -103,13 +140,11 @@ def roll_of(lines):
 
 
 def run(checks):
-    global server
-    server = start_server()
-    try:
-        for check in checks:
-            began = time.monotonic()
-            check()
-            print(f"{check.__name__}: {time.monotonic() - began:.2f} s", flush=True)
-    finally:
-        server.kill()
-        server.wait()
+    by_name = {check.__name__: check for check in checks}
+    for name in sys.argv[1:] or by_name:
+        server, began = Server("data"), time.monotonic()
+        try:
+            by_name[name](server)
+        finally:
+            server.discard()
+        print(f"{name}: {time.monotonic() - began:.2f} s", flush=True)

@@ -42,15 +42,6 @@ def search_each_pair(client, criteria):
     return sorted(found, key=lambda meeting: meeting[1:]), total_time
 
 
-def a_herd_search_is_its_pairs_merged_and_no_slower():
-    global all_meetings
-    all_meetings = check_against_its_pairs(HERD_CRITERIA)
-
-
-def so_it_is_with_the_longest_partings():
-    assert len(check_against_its_pairs(f"{HERD_CRITERIA} max_parting=86400")) < len(all_meetings)
-
-
 def check_against_its_pairs(criteria):
     client = Client()
     expected, pairs_time = search_each_pair(client, criteria)
@@ -66,7 +57,20 @@ def check_against_its_pairs(criteria):
     return expected
 
 
-def four_herd_searches_leave_room_for_other_requests():
+def a_herd_search_is_its_pairs_merged_and_no_slower(server):
+    server.start(upload_a_herd)
+    check_against_its_pairs(HERD_CRITERIA)
+
+
+def so_it_is_with_the_longest_partings(server):
+    server.start(upload_a_herd)
+    joined = check_against_its_pairs(f"{HERD_CRITERIA} max_parting=86400")
+    lines, _ = Client().timed_search(f"HERD h {HERD}")
+    assert len(joined) < len(encounters(lines, "h"))
+
+
+def four_herd_searches_leave_room_for_other_requests(server):
+    server.start(upload_a_herd)
     client = Client()
     client.send("\n".join(f"HERD {name} {HERD}" for name in ["h", "h2", "h3", "h4", "h5"]))
     client.send(f"SEARCH s elk wolf {CRITERIA}")
@@ -81,10 +85,12 @@ def four_herd_searches_leave_room_for_other_requests():
     client.close()
 
     rest, _ = Client().timed_search(f"CONTINUE h {last_marker(first)} {roll_of(first)}")
-    assert encounters(first, "h") + encounters(rest, "h") == all_meetings
+    expected, _ = search_each_pair(Client(), HERD_CRITERIA)
+    assert encounters(first, "h") + encounters(rest, "h") == expected
 
 
-def four_of_the_largest_herds():
+def four_of_the_largest_herds(server):
+    server.start()
     client = Client()
     names = [f"{i:064}" for i in range(100)]
     readings = [f"{stamp(minute * 60)},0,0" for minute in range(300)]
@@ -99,7 +105,8 @@ def four_of_the_largest_herds():
 
 
 # They all meet at first, and again after more readings than a herd of 100 has room to keep.
-def the_largest_herd_parts_for_a_whole_day():
+def the_largest_herd_parts_for_a_whole_day(server):
+    server.start()
     client = Client()
     names = [f"goose{i:02}" for i in range(100)]
     for i, name in enumerate(names):
@@ -116,7 +123,8 @@ def the_largest_herd_parts_for_a_whole_day():
     assert encounters(lines, "h") == [(when, when, a, b) for when in moments for a, b in pairs]
 
 
-def most_names_in_a_line():
+def most_names_in_a_line(server):
+    server.start()
     client = Client()
     room = MAX_LINE_SIZE - len(f"HERD h  {CRITERIA}")
     assert client.ask(f"HERD h {'x,' * (room // 2 - 1)}x {CRITERIA}").startswith("ERR same_animal ")
@@ -128,7 +136,6 @@ def most_names_in_a_line():
 
 
 run([
-    upload_a_herd,
     a_herd_search_is_its_pairs_merged_and_no_slower,
     so_it_is_with_the_longest_partings,
     four_herd_searches_leave_room_for_other_requests,

@@ -19,12 +19,13 @@ def check_continuing(client, marker, whole, expected):
 
 
 # They're released together, and each goes to a place of its own.
-def newer_readings_do_not_slow_a_herd():
+def newer_readings_do_not_slow_a_herd(server):
     def upload_minutes(seconds):
         stamps = [stamp(second) for second in seconds]
         for i, deer in enumerate(DEER):
             client.upload({deer: [f"{each},44.9,{-110.2 + i / 100:.2f}" for each in stamps]})
 
+    server.start()
     client = Client()
     for deer in DEER:
         client.upload({deer: [f"{stamp(0)},44.9,-110.2"]})
@@ -41,7 +42,8 @@ def newer_readings_do_not_slow_a_herd():
 
 
 # The goats visit the wolf at each midnight.
-def nor_does_filling_in_a_track():
+def nor_does_filling_in_a_track(server):
+    server.start()
     client = Client()
     goats = [f"g{i:02}" for i in range(99)]
     seconds = range(0, 10 * DAY + 1, 300)

@@ -8,22 +8,18 @@ import os
 import random
 import time
 
-import harness
-from harness import BO_TOKEN, MAX_LINE_SIZE, TOKEN, Client, kill_and_restart, run, stamp
+from harness import ANN_AND_BO, BO_TOKEN, MAX_LINE_SIZE, TOKEN, Client, run, stamp
 
 READINGS = int(os.environ.get("READINGS", 10_000))
 MEGABYTES = int(os.environ.get("MEGABYTES", 64))
 SECONDS = int(os.environ.get("SECONDS_BUSY", 2))
 DEER = [f"d{i:02}" for i in range(100)]
 CRITERIA = "distance=5 min_duration=0 max_gap=60 max_parting=86400"
-TOKENS = f"ann:{TOKEN},bo:{BO_TOKEN}"
 RESULTS = ("ENCOUNTER ", "PROGRESS ")
-
-rng = random.Random(1)
 
 
 def upload_herds():
-    kill_and_restart(TOKENS=TOKENS)
+    rng = random.Random(1)
     places = [
         f",{44.9 + rng.random() / 300:.7f},{-110.2 + rng.random() / 300:.7f}" for _ in range(50_000)
     ]
@@ -55,14 +51,14 @@ def fill_the_server(megabytes, requests, seconds):
         client.close()
 
 
-def every_connection_runs_all_the_searches_that_it_may():
-    kill_and_restart(TOKENS=TOKENS, STET_MEMORY=f"{MEGABYTES}M")
+def every_connection_runs_all_the_searches_that_it_may(server):
+    server.start(upload_herds, TOKENS=ANN_AND_BO, STET_MEMORY=f"{MEGABYTES}M")
     herds = [f"HERD h{i} {','.join(DEER)} {CRITERIA}" for i in range(4)]
     pairs = [f"SEARCH s{i} {DEER[i]} d99 {CRITERIA}" for i in range(60)]
     fill_the_server(MEGABYTES, herds + pairs, SECONDS)
 
 
-def draw_searches():
+def draw_searches(rng):
     def criteria():
         max_gap, max_parting = rng.choice([60, 10**9]), rng.choice([0, 600, 86400, 86400, 86400])
         return f"distance=5 min_duration=0 max_gap={max_gap} max_parting={max_parting}"
@@ -81,14 +77,14 @@ def draw_searches():
     return requests
 
 
-def peak_megabytes():
-    with open(f"/proc/{harness.server.pid}/status") as status:
+def peak_megabytes(server):
+    with open(f"/proc/{server.process.pid}/status") as status:
         return next(int(line.split()[1]) for line in status if line.startswith("VmHWM:")) / 1024
 
 
 # That's what is left for each connection once the store has taken all that it will.
-def whatever_it_searches_a_connection_takes_under_9_mb():
-    kill_and_restart(TOKENS=TOKENS, STET_MEMORY="256M")
+def whatever_it_searches_a_connection_takes_under_9_mb(server):
+    server.start(upload_herds, TOKENS=ANN_AND_BO, STET_MEMORY="256M")
     for token in [TOKEN, BO_TOKEN]:  # This fills the store's cache.
         client = Client(token=token)
         for a, b in zip(DEER[:50], DEER[50:]):
@@ -96,16 +92,15 @@ def whatever_it_searches_a_connection_takes_under_9_mb():
             client.read_through("DONE s")
         client.close()
 
-    idle = peak_megabytes()
+    idle, rng = peak_megabytes(server), random.Random(1)
     for _ in range(10):
-        fill_the_server(256, draw_searches(), 2)
-    each = (peak_megabytes() - idle) / 8
+        fill_the_server(256, draw_searches(rng), 2)
+    each = (peak_megabytes(server) - idle) / 8
     print(f"  {each:.1f} MB for each connection")
     assert each < 9
 
 
 run([
-    upload_herds,
     whatever_it_searches_a_connection_takes_under_9_mb,
     every_connection_runs_all_the_searches_that_it_may,
 ])

@@ -9,10 +9,9 @@ import socket
 import struct
 import time
 
-import harness
 from harness import (
-    BO_TOKEN, MAX_LINE_SIZE, TOKEN, UPLOAD_SIZE, Client, encounters, kill_and_restart, last_marker,
-    run, stamp,
+    ANN_AND_BO, BO_TOKEN, MAX_LINE_SIZE, TOKEN, UPLOAD_SIZE, Client, encounters, last_marker, run,
+    stamp,
 )
 
 READINGS = int(os.environ.get("UPLOADS", 40)) * UPLOAD_SIZE
@@ -25,28 +24,36 @@ CLEARING = "ERR clearing deleted tracks are still being removed, so try again la
 VISITS = [(stamp(i * 60 + 28), stamp(i * 60 + 32)) for i in range(1, READINGS - 1, 2)]
 
 
-def upload_tracks():
+def upload_visits():
     Client().upload({
         "elk": (f"{stamp(i * 60)},0,0" for i in range(READINGS)),
         "wolf": (f"{stamp(i * 60 + 30)},0,{0 if i % 2 else 0.01}" for i in range(READINGS)),
     })
 
 
-def largest_upload_line():
+def largest_upload_line(server):
+    server.start()
     client = Client()
     line = "UPLOAD bear " + " ".join(f"{stamp(i)},0,0" for i in range(UPLOAD_SIZE))
     assert client.ask(f"{line} {stamp(-1)},0,0").startswith("ERR too_many_readings ")
     assert client.ask(line.ljust(MAX_LINE_SIZE)) == f"OK {UPLOAD_SIZE}"
     assert client.ask(line.ljust(MAX_LINE_SIZE + 1)) == "BYE too_long"
 
+    server.restart()
+    client = Client()
+    client.send("TRACKS")
+    assert client.read_through("TRACK ") == ["OK 1", f"TRACK bear {UPLOAD_SIZE}"]
 
-def most_words_in_a_line():
+
+def most_words_in_a_line(server):
+    server.start()
     client = Client()
     line = "UPLOAD" + " x" * (MAX_LINE_SIZE // 2 - 3)
     assert client.ask(line).startswith("ERR too_many_readings ")
 
 
-def search_after_closing_the_sending_side():
+def search_after_closing_the_sending_side(server):
+    server.start(upload_visits)
     client = Client()
     client.send(f"SEARCH s elk wolf {CRITERIA}")
     client.socket.shutdown(socket.SHUT_WR)
@@ -54,7 +61,8 @@ def search_after_closing_the_sending_side():
     assert client.lines.read() == ""
 
 
-def cancel_a_running_search():
+def cancel_a_running_search(server):
+    server.start(upload_visits)
     client = Client()
     assert client.ask(f"SEARCH s elk wolf {CRITERIA}").startswith("OK ")
     first = client.read_through("PROGRESS s")
@@ -66,24 +74,28 @@ def cancel_a_running_search():
     assert encounters(first + client.read_through("DONE s"), "s") == VISITS
 
 
-def searches_go_on_during_half_a_request():
+def searches_go_on_during_half_a_request(server):
+    server.start(upload_visits)
     client = Client()
     client.socket.sendall(f"SEARCH s elk wolf {CRITERIA}\nTRA".encode())
     assert encounters(client.read_through("DONE s"), "s") == VISITS
-    assert client.ask("CKS") == "OK 3"
+    assert client.ask("CKS") == "OK 2"
 
 
-def upload_without_reading_results():
+def upload_without_reading_results(server):
+    server.start(upload_visits)
     client = Client()
     client.send(f"SEARCH s elk wolf {CRITERIA}")
     time.sleep(0.5)  # By now the server is waiting for this client to read.
     for _ in range(3):
-        client.send(f"UPLOAD bear {stamp(0)},0,0".ljust(MAX_LINE_SIZE))
+        client.send(f"UPLOAD elk {stamp(0)},0,0".ljust(MAX_LINE_SIZE))
     lines = client.read_through("DONE s")
     assert encounters(lines, "s") == VISITS and lines.count("OK 0") == 3
 
 
-def busy_clients_do_not_block_another():
+def busy_clients_do_not_block_another(server):
+    server.start(upload_visits)
+    Client().upload({"bear": (f"{stamp(i)},0,0" for i in range(UPLOAD_SIZE))})
     busy = [Client() for _ in range(4)]
     for client in busy:
         for i in range(64):
@@ -100,31 +112,32 @@ def busy_clients_do_not_block_another():
         client.close()
 
 
-def shutdown_during_a_search():
+def shutdown_during_a_search(server):
+    server.start(upload_visits)
     client = Client()
     client.send(f"SEARCH s elk wolf {CRITERIA}")
     first = client.read_through("PROGRESS s")
-    harness.server.terminate()
+    server.process.terminate()
     first += client.read_through("BYE shutdown")
-    assert harness.server.wait(20) == 0
+    assert server.process.wait(20) == 0
 
-    kill_and_restart()
+    server.restart()
     client = Client()
     client.send(f"CONTINUE s {last_marker(first)}")
     assert encounters(first + client.read_through("DONE s"), "s") == VISITS
 
 
-def a_full_server_turns_away_only_the_newcomer():
-    kill_and_restart(STET_MEMORY="256M")  # Half of that is room for 8 connections.
+def a_full_server_turns_away_only_the_newcomer(server):
+    server.start(upload_visits, STET_MEMORY="256M")  # Half of that is room for 8 connections.
     admitted = [Client() for _ in range(8)]
     newcomer = Client(sign_in=False)
     assert newcomer.ask(f"AUTH {TOKEN}") == "BYE full"
     for client in admitted:
-        assert client.ask("TRACKS") == "OK 3"
+        assert client.ask("TRACKS") == "OK 2"
 
 
-def one_customer_gets_half_of_the_connections():
-    kill_and_restart(STET_MEMORY="256M", TOKENS=f"ann:{TOKEN},bo:{BO_TOKEN}")
+def one_customer_gets_half_of_the_connections(server):
+    server.start(upload_visits, STET_MEMORY="256M", TOKENS=ANN_AND_BO)
     clients = [Client(sign_in=False) for _ in range(6)]
     for client in clients:
         client.send(f"AUTH {TOKEN}")
@@ -135,7 +148,7 @@ def one_customer_gets_half_of_the_connections():
     assert bo.ask(f"AUTH {BO_TOKEN}") == "OK"
     for client, reply in zip(clients, replies):
         if reply == "OK":
-            assert client.ask("TRACKS") == "OK 3"
+            assert client.ask("TRACKS") == "OK 2"
         else:
             assert client.lines.read() == ""
 
@@ -157,14 +170,13 @@ def end_a_connection(client, ending):
 
 
 # It makes no difference whether it's the customer's limit or the server's room that's used up.
-def an_ended_connection_stops_counting():
-    both = f"ann:{TOKEN},bo:{BO_TOKEN}"
+def an_ended_connection_stops_counting(server):
     for tokens, others, refusal in [
-        (both, [TOKEN] * 3, OVER_4),
-        (both, [TOKEN] * 3 + [BO_TOKEN] * 4, "BYE full"),
+        (ANN_AND_BO, [TOKEN] * 3, OVER_4),
+        (ANN_AND_BO, [TOKEN] * 3 + [BO_TOKEN] * 4, "BYE full"),
         (f"ann:{TOKEN}", [TOKEN] * 7, "BYE full"),
     ]:
-        kill_and_restart(STET_MEMORY="256M", TOKENS=tokens)
+        server.start(upload_visits, STET_MEMORY="256M", TOKENS=tokens)
         kept = [Client(token=token) for token in others]
         for ending in ENDINGS * 25:
             end_a_connection(Client(), ending)
@@ -173,8 +185,8 @@ def an_ended_connection_stops_counting():
         assert Client(sign_in=False).ask(f"AUTH {TOKEN}") == refusal
 
 
-def a_connection_closed_in_a_search_makes_way_at_once():
-    kill_and_restart(STET_MEMORY="256M", TOKENS=f"ann:{TOKEN},bo:{BO_TOKEN}")
+def a_connection_closed_in_a_search_makes_way_at_once(server):
+    server.start(STET_MEMORY="256M", TOKENS=ANN_AND_BO)
     kept, client = [Client() for _ in range(3)], Client()
     for animal in "xy":
         latitudes = (44.9 + random.random() / 300 for _ in range(100_000))
@@ -192,15 +204,14 @@ def a_connection_closed_in_a_search_makes_way_at_once():
     assert Client(sign_in=False).ask(f"AUTH {BO_TOKEN}") == "OK"
 
 
-def a_deleted_track_counts_toward_the_10_000():
-    settings = {"TOKENS": f"cy:{TOKEN}"}
-    kill_and_restart(**settings)
+def a_deleted_track_counts_toward_the_10_000(server):
+    server.start(upload_visits, TOKENS=f"cy:{TOKEN}")  # Ann's tracks don't count toward Cy's limit.
     client = Client()
     for first in range(0, 10_000, 100):
         client.send("\n".join(f"UPLOAD a{first + i} {stamp(0)},0,0" for i in range(100)))
         assert [client.lines.readline() for _ in range(100)] == ["OK 1\n"] * 100
 
-    kill_and_restart(**settings)  # Nothing is cleared away in the next 5 seconds.
+    server.restart()  # Nothing is cleared away in the next 5 seconds.
     client = Client()
     assert client.ask("DELETE a0") == "OK"
     upload_new = f"UPLOAD new {stamp(0)},0,0"
@@ -215,10 +226,8 @@ def a_deleted_track_counts_toward_the_10_000():
 
 
 run([
-    upload_tracks,
     largest_upload_line,
     most_words_in_a_line,
-    kill_and_restart,
     search_after_closing_the_sending_side,
     cancel_a_running_search,
     searches_go_on_during_half_a_request,
