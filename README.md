@@ -136,4 +136,4 @@ It's only tested that other customers make no difference to what your own upload
 - That an upload is saved whole or not at all, and that a confirmed one survives a crash.
 - What a client is told when the disk fails, and that a search which fails that way can be continued for exactly the rest.
 
-Whole searches are also compared with a plain second-by-second model, and continued from every one of their markers. [real_size.py](test/real_size.py) tries the built server with large tracks, and when it's full. [real_herds.py](test/real_herds.py) compares a herd of 30 with its 435 searches, for results and speed, with and without partings, and [herd_year.sh](slow/herd_year.sh) does that with a year of readings. [real_later.py](test/real_later.py) times herds that are continued after more uploads, and [later_months.sh](slow/later_months.sh) does that with 60 days of them. [real_load.py](test/real_load.py) fills every connection with searches and measures the memory, and [busy_server.sh](slow/busy_server.sh) does that with 31 million readings stored.
+Whole searches are also compared with a plain second-by-second model, and continued from every one of their markers. [real_size.py](test/real_size.py) tries the built server with large tracks, and when it's full. [real_herds.py](test/real_herds.py) compares a herd of 30 with its 435 searches, for results and speed, with and without partings, and [full_size.sh](slow/full_size.sh) does that with a year of readings. [real_later.py](test/real_later.py) times herds that are continued after more uploads, and [full_size.sh](slow/full_size.sh) does that with 60 days of them. [real_load.py](test/real_load.py) fills every connection with searches and measures the memory, and [full_size.sh](slow/full_size.sh) does that with 31 million readings stored.

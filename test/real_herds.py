@@ -1,7 +1,7 @@
 #!/usr/bin/env python3
 """Checks herd searches on the built server, at their real sizes and for their speed.
 
-DAYS is how long the herd is followed. slow/herd_year.sh runs this for a whole year.
+DAYS is how long the herd is followed. slow/full_size.sh runs this for a whole year.
 """
 import itertools
 import os

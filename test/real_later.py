@@ -1,7 +1,7 @@
 #!/usr/bin/env python3
 """Checks that herd searches on the built server are quick to continue after more uploads.
 
-DAYS is how many days of newer readings there are. slow/later_months.sh runs this with 60.
+DAYS is how many days of newer readings there are. slow/full_size.sh runs this with 60.
 """
 import os
 

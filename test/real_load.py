@@ -1,7 +1,7 @@
 #!/usr/bin/env python3
 """Checks that the built server keeps every connection when all of them are as busy as they may be.
 
-READINGS is how many Ann stores for each of 100 animals. slow/busy_server.sh runs this with more.
+READINGS is how many Ann stores for each of 100 animals. slow/full_size.sh runs this with more.
 """
 import concurrent.futures
 import os
