@@ -316,7 +316,7 @@ test "a continued herd search goes over a filled-in track about once, however ma
   expect after.reads <= before.reads + passes * last_visit / rows_per_read
 }
 
-test "an earlier release's roll, which doesn't say where tracks end, costs one pass over newer rows" (
+test "a roll from before saved/0007, which lacks `ends_by`, costs one pass over newer rows" (
   visits: Visits,
 ) {
   set_time_limit(120s)

@@ -4,8 +4,8 @@ import bytes { Bytes }
 import codec
 import xxh
 import ./herd { Position }
-import ./marker { contents_of, contents_read_back, spell }
-import ./reading { format_time }
+import ./marker_form { contents_read_back, ShowsTime }
+import ./reading { format_time, Second }
 import ./roll { Roll }
 
 // Like a marker's checksum, it catches damage and mix-ups, but not forgery.
@@ -15,18 +15,23 @@ pub data HerdMarker { roll: Fingerprint, position: Position }
 
 HerdMarker is Bytes
 
+pub HerdMarker is ShowsTime {
+  fn complete_before(self) -> Second { @position.complete_before() }
+}
+
 pub fn HerdMarker.text(self) -> Text {
   claim result.starts_with("{format_time(@position.complete_before())}/")
 
-  spell(@position.complete_before(), bytes.encode(self))
+  marker_form.write(self)
 }
 
 pub fn roll_text(roll: Roll) -> Text { codec.base64_url(bytes.encode(roll)) }
 
 pub fn fingerprint(roll: Roll) -> Fingerprint { xxh.xxh64(bytes.encode(roll)) }
 
-// Returns none unless both are whole, and the marker was given out with that roll. An earlier
-// release's roll may be written differently now, so a continued search keeps this fingerprint.
+// Returns none unless both are whole, and the marker was given out with that roll. A roll from
+// before saved/0007 would now be written with more fields, and so get another fingerprint. So a
+// continued search keeps the one in its marker.
 pub fn parse(marker_word: Str, roll_word: Str) -> (Roll, HerdMarker)? {
   claim if result is some((_, marker)) {
     marker_word.starts_with("{format_time(marker.position.complete_before())}/")
@@ -38,11 +43,7 @@ pub fn parse(marker_word: Str, roll_word: Str) -> (Roll, HerdMarker)? {
   (try bytes.try_decode<Roll>(contents), marker)
 }
 
-pub fn parse_marker(text: Str) -> HerdMarker? {
-  contents = try contents_of(text)
-  marker = try bytes.try_decode<HerdMarker>(contents)
-  if spell(marker.position.complete_before(), contents) == text { marker } else { none }
-}
+pub fn parse_marker(text: Str) -> HerdMarker? { marker_form.parse<HerdMarker>(text) }
 
 // That a time is written without a slash is only tested.
 pub proof fn a_marker_and_its_roll_read_back(roll: Roll, position: Position) {
@@ -56,7 +57,7 @@ pub proof fn a_marker_and_its_roll_read_back(roll: Roll, position: Position) {
   prove identical(bytes.try_decode<Roll>(bytes.encode(roll)), some(roll))
 }
 
-// Whichever release wrote a roll, it goes with every marker of the search that's continued from it.
+// Whichever form a roll has, it goes with every marker of the search that's continued from it.
 pub proof fn a_roll_goes_with_later_markers(marker_word: Str, roll_word: Str, position: Position) {
   spec time = format_time(position.complete_before())
   claim if not time.has('/') and parse(marker_word, roll_word) is some((roll, from)) {

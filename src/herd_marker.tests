@@ -1,6 +1,7 @@
 import ./encounters { Criteria }
 import ./helpers { damaged_forms }
 import ./state { Version }
+import ./marker
 
 const elk = Version { animal: "elk", serial: 7, uploads: 1, stamp: 70 }
 const fox = Version { animal: "fox", serial: 8, uploads: 2, stamp: 80 }
@@ -55,7 +56,7 @@ test "neither kind of marker passes for the other" {
 }
 
 // Clients keep these, so a change to the types inside them mustn't stop this from being read.
-test "a marker and a roll from the first release that had them still work" {
+test "a marker and a roll in their first form, from saved/0005, still work" {
   marker_word = "1970-01-01T00:01:30Z/guErRd0fIqaCJZr_7KyD2MbpyiDNGFsCAQ/00e94f84"
   roll_word = "gh5l8n-DkTXROuZ2GRAOGVDDGDyjAjVB5ugAhMYNIRtlIthdGEYBQ2VsawcBhMYNIRtlIthdGFACQ2ZveA"
     + "gChMYNIRtlIthd4ANEd29sZgk"

@@ -19,7 +19,7 @@ test "a marker that's cut short or has a wrong character is refused" {
 }
 
 // Clients keep markers, so a change to the types inside one mustn't stop this from being read.
-test "a marker from the first release still works" {
+test "a marker in its first form, from saved/0001, still works" {
   contents = "hB5lToXpyiDNg5E10TrmdhkQDhlQwxg8glQwXtEYHhhbgyEbZSLYXQJEd29sZgiDIRtlIthdAUNlbGsH"
   expect parse("1970-01-01T00:01:30Z/{contents}/ff01f1e2") == sample
 }

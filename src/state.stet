@@ -33,7 +33,8 @@ data Track { id: TrackId, serial: Serial, uploads: Size = 0, reading_count: Size
 Track is store.Row {
   version = 2
 
-  // The markers that were given out for these tracks have their ids.
+  // A track from before saved/0002 has no serial. The markers that were given out for it have its
+  // id there.
   fn upgrade(take old: TrackV1) -> Track {
     Track { id: old.id, serial: old.id, uploads: old.uploads, reading_count: old.reading_count }
   }
@@ -44,7 +45,7 @@ data TrackV1 { id: TrackId, uploads: Size = 0, reading_count: Size = 0 }
 // `upload` is the number of the track's upload that first had this reading, counting from 1.
 data Row { place: Place, upload: Size }
 
-// Owns the leftovers that earlier releases saved. No customer's name is empty.
+// Owns the leftovers from before saved/0004, which had no `owner`. No customer's name is empty.
 const nobody = ""
 
 // A deleted track whose readings are still on the disk, from this time on. All that it had count
@@ -236,8 +237,8 @@ fn State.check_quota(self, customer: Customer, quota: Quota) {
 // ## Reading a track as it was
 
 // A track as it stood after some upload. Readings are only ever added, so that never changes.
-// Uploads that earlier releases saved have no stamp, and their markers don't say where a track
-// ends.
+// An upload from before saved/0003 has no `stamp`, and a marker or a roll from before saved/0007
+// has no `ends_by`.
 pub data Version {
   animal: Name,
   serial: Serial,
