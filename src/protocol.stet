@@ -10,6 +10,7 @@ import ./roll { max_animals, Roll }
 pub const max_line_size = 1 << 20
 const max_readings_per_upload = 5_000  // An upload is one change, and other writers wait for it.
 
+const required_criteria = 3  // Only `max_parting` may be left out.
 const criteria_usage = "distance=METERS min_duration=SECONDS max_gap=SECONDS [max_parting=SECONDS]"
 const herd_usage = "HERD id animal,animal,... [animal,...] " + criteria_usage
 
@@ -45,17 +46,7 @@ pub fn parse(line: [u8]) -> Request {
       :search(parse_name(id), parse_name(a), parse_name(b), parse_criteria(words[4..]))
     }
     ["SEARCH", ..] => fail Refusal.usage("SEARCH id animal animal {criteria_usage}")
-    ["HERD", id, _, second, _, _, ..] => {
-      has_one_list = words.size == 6 or is_criterion(second)
-      (lists, criteria) = if has_one_list {
-        (words[2..3], words[3..])
-      } else {
-        (words[2..4], words[4..])
-      }
-
-      if not could_be_criteria(criteria) { fail Refusal.usage(herd_usage) }
-      parse_herd(parse_name(id), lists, criteria)
-    }
+    ["HERD", id, _, ..] => parse_herd(id, words[2..])
     ["HERD", ..] => fail Refusal.usage(herd_usage)
     ["CANCEL", id] => :cancel(parse_name(id))
     ["CANCEL", ..] => fail Refusal.usage("CANCEL id")
@@ -80,8 +71,26 @@ fn why_not_continued(marker_word: Str) -> Refusal {
 
 fn parse_name(word: Str) -> Name { Name.of(word) else fail Refusal.bad_name }
 
-fn parse_herd(id: Name, lists: [Str], criteria: [Str]) -> Request {
-  // A line can have half a million names, so none is kept until their number has been checked.
+// `words` has one list of animals or two, and then the criteria.
+fn parse_herd(id: Str, words: [Str]) -> Request {
+  list_count = if begins_with_a_list(words[1..]) { 2 } else { 1 }
+  (lists, criteria) = (words[..list_count], words[list_count..])
+  if not could_be_criteria(criteria) { fail Refusal.usage(herd_usage) }
+
+  name = parse_name(id)
+  check_lists(lists)
+  second = if lists.get(1) is some(list) { parse_names(list) } else { List<Name>() }
+  :herd(name, parse_names(lists[0]), second, parse_criteria(criteria))
+}
+
+// If there are only enough words for the criteria, that's what they are. So a misspelled one is
+// refused as a criterion, and isn't taken for a list.
+fn begins_with_a_list(words: [Str]) -> Bool {
+  words.size > required_criteria and not is_criterion(words[0])
+}
+
+// A line can have half a million names, so none is kept until their number has been checked.
+fn check_lists(lists: [Str]) {
   var names = Set<Str>(), has_repeat = false
   for list in lists {
     for word in list.split(',') {
@@ -93,9 +102,6 @@ fn parse_herd(id: Name, lists: [Str], criteria: [Str]) -> Request {
   if has_repeat { fail Refusal.same_animal }
   if names.size < 2 { fail Refusal.usage(herd_usage) }
   if names.size > max_animals { fail Refusal.quota("{max_animals} animals") }
-
-  second = if lists.get(1) is some(list) { parse_names(list) } else { List<Name>() }
-  :herd(id, parse_names(lists[0]), second, parse_criteria(criteria))
 }
 
 fn parse_names(list: Str) -> List<Name> { list.split(',').list().map(word => parse_name(word)) }
@@ -119,7 +125,8 @@ fn is_criterion(word: Str) -> Bool {
 
 // There's just one word for each criterion, so an unknown or repeated one leaves another missing.
 fn could_be_criteria(words: [Str]) -> Bool {
-  words.size == 3 or words.size == 4 and value_of(words, "max_parting=") is not none
+  words.size == required_criteria
+    or words.size == required_criteria + 1 and value_of(words, "max_parting=") is not none
 }
 
 // The words may come in any order.

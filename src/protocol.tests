@@ -41,6 +41,13 @@ test "a bad second list isn't taken for a criterion" {
   expect parse("HERD s a b=c distance=1 min_duration=2 max_gap=3") fails Refusal.bad_name
 }
 
+test "a misspelled criterion isn't taken for a second list" {
+  expect parse("HERD s a,b distanse=1 min_duration=2 max_gap=3") fails Refusal.bad_criterion(
+    "distance",
+    _,
+  )
+}
+
 test "a name has at most 64 characters" {
   expect parse("DELETE {"x".repeat(64)}") is :delete(_)
   expect parse("DELETE {"x".repeat(65)}") fails Refusal.bad_name
