@@ -1,4 +1,10 @@
-// Counts each customer's connections, so that no one customer can take those that the others need.
+// Decides who may sign in, so that no one customer can take the connections that the others need.
+//
+// The server has a fixed number of places, which README.md calls its room for connections. A
+// connection holds a place from when it signs in until it ends. One that finds no place waits a
+// little before it's refused, since a connection that's in its way may have ended unnoticed.
+//
+// A slot is the listener's word for any open connection, whether or not it has a place.
 must only panic explicitly
 
 import net
@@ -7,22 +13,29 @@ import server/listener
 import ./refusal { Refusal }
 import ./state { Customer }
 
+// There's a slot for each place's holder, and another for a sign-in that's waiting for that place.
+pub const slots_per_place = 2
+
 // A search only finds that its client has gone once it has written to it, and been sent a reset. So
 // a sign-in waits this long for a place before it's refused.
-pub const patience = 700ms
+const patience = 700ms
 
-pub const roster_changed = tasks.Notify.new()
+const roster_changed = tasks.Notify.new()
 
-// The connections that are signed in, by the ids of their passes.
+// Each customer's sign-ins that have to wait are numbered in turn, from 1.
+pub type Ticket = Size
+
+data Holder { customer: Customer, socket: net.ConnId }
+
+// Who has the places, and who's waiting for one.
 pub type Roster {
-  room: Size,
-  limit: Size?,
-  holders: Map<Int, Customer> = Map(),
-  sockets: Map<Int, net.ConnId> = Map(),
+  places: Size,
+  limit: Size?,                       // how many of them one customer may hold
+  holders: Map<Int, Holder> = Map(),  // by the ids of their passes
   last_id: Int = 0,
-  waits: Map<Customer, Size> = Map(),  // how many of each customer's sign-ins have ever had to wait
+  last_tickets: Map<Customer, Ticket> = Map(),
 }
-  claim @holders.size <= @room
+  claim @holders.size <= @places
   claim every customer: Customer {
     if @limit is some(most) { @held_by(customer) <= most }
   }
@@ -33,71 +46,57 @@ pub shared port SignedIn = Roster {
   leave,
   is_full,
   has_place_for,
-  add_socket,
   sockets_in_the_way,
-  join_line,
+  take_ticket,
   is_out_of_line,
 }
 
 // A connection counts for as long as its task owns this, however that task ends.
 pub unique type Pass { id: Int, pub readonly customer: Customer } cleanup SignedIn.leave(id)
 
-// Gets a pass, once any connection that's in the way has had time to be seen to have ended.
-pub fn admit(customer: Customer, socket: net.ConnId) -> Pass {
-  if not SignedIn.has_place_for(customer) { wait_for_place(customer) }
-  pass = SignedIn.enter(customer)
-  SignedIn.add_socket(pass.id, socket)
-  pass
+pub fn count_places(listening: listener.Options) -> Size {
+  max(listening.effective_max_connections() / slots_per_place, 1)
 }
 
-fn wait_for_place(customer: Customer) {
-  ticket = SignedIn.join_line(customer)
-  while not roster_changed.wait_until(
-    patience,
-    () => SignedIn.is_out_of_line(customer, ticket) or SignedIn.has_place_for(customer),
-  ) {
-    // One that has been reset is sure to leave, though it may be waiting for the disk or its turn.
-    is_one_leaving = SignedIn.sockets_in_the_way(customer).any(each => Net.peek(each) is :broken)
-    if not is_one_leaving or tasks.is_canceled() { return }
-  }
-}
+// ## Holding a place
 
-// `room` is how many connections the server can have. Its only customer may have them all.
-pub fn Roster.new(room: Size, customers: Size) -> Roster {
-  claim result.room == room and result.holders.is_empty()
+// A customer may hold half of the places, and the server's only customer may hold them all.
+pub fn Roster.new(places: Size, customers: Size) -> Roster {
+  claim result.places == places and result.holders.is_empty()
   claim (result.limit is none) == (customers == 1)
   claim if result.limit is some(most) {
-    if room < 2 { most == 1 } else { 2 * most <= room < 2 * (most + 1) }
+    if places < 2 { most == 1 } else { 2 * most <= places < 2 * (most + 1) }
   }
 
-  Roster { room, limit: if customers == 1 { none } else { max(room / 2, 1) } }
+  Roster { places, limit: if customers == 1 { none } else { max(places / 2, 1) } }
 }
 
 spec fn Roster.held_by(self, customer: Customer) -> Int {
-  @holders.values().count(holder => holder == customer)
+  @holders.values().count(holder => holder.customer == customer)
 }
 
-pub fn Roster.is_full(self) -> Bool { @holders.size >= @room }
+pub fn Roster.is_full(self) -> Bool { @holders.size >= @places }
 
 // Returns the customer's limit, if they have all that it allows.
 fn Roster.limit_reached(self, customer: Customer) -> Size? {
   most = try @limit
-  if @holders.values().count(holder => holder == customer) >= most { most } else { none }
+  if @holders.values().count(holder => holder.customer == customer) >= most { most } else { none }
 }
 
 pub fn Roster.has_place_for(self, customer: Customer) -> Bool {
-  claim result == (@holders.size != @room and @limit != some(@held_by(customer)))
+  claim result == (@holders.size != @places and @limit != some(@held_by(customer)))
 
   not @is_full() and @limit_reached(customer) is none
 }
 
-pub fn Roster.enter(edit self, customer: Customer) -> Pass fails Refusal | listener.EndReason {
+pub fn Roster.enter(edit self, customer: Customer, socket: net.ConnId) -> Pass
+    fails Refusal | listener.EndReason {
   claim fails
-    == ((old @holders).size == old @room or old @limit == some((old self).held_by(customer)))
+    == ((old @holders).size == old @places or old @limit == some((old self).held_by(customer)))
   claim if fails { identical(self, old self) }
   claim if succeeds {
     result.customer == customer
-      and @holders.get(result.id) == customer
+      and @holders.get(result.id)?.customer == customer
       and not (old @holders).has(result.id)
   }
 
@@ -110,7 +109,7 @@ pub fn Roster.enter(edit self, customer: Customer) -> Pass fails Refusal | liste
   if @limit_reached(customer) is some(most) { fail Refusal.quota("{most} connections") }
 
   @last_id += 1
-  @holders[@last_id] = customer
+  @holders[@last_id] = Holder { customer, socket }
   Pass { id: @last_id, customer }
 }
 
@@ -119,36 +118,59 @@ pub fn Roster.leave(edit self, id: Int) {
   claim not @holders.has(id)
   claim every customer: Customer {
     @held_by(customer)
-      == (old self).held_by(customer) - if (old @holders).get(id) == customer { 1 } else { 0 }
+      == (old self).held_by(customer)
+        - if (old @holders).get(id)?.customer == customer { 1 } else { 0 }
   }
 
   @holders.swap_remove(id)
-  @sockets.swap_remove(id)
   roster_changed.wake_all()
 }
 
 // ## Waiting for a place
 
-pub fn Roster.add_socket(edit self, id: Int, socket: net.ConnId) { @sockets[id] = socket }
+// Waits until a newcomer says something, or the server isn't full. If neither happens soon, it's
+// turned away, so that it's told that the server is full even if it says nothing.
+pub fn wait_for_newcomer(edit connection: listener.Connection) {
+  heard = connection.wait_for_input_or(roster_changed, patience, () => not SignedIn.is_full())
+  if heard is :timed_out { fail listener.EndReason.full }
+}
+
+// Gets a pass, once any connection that's in the way has had time to be seen to have ended.
+pub fn admit(customer: Customer, socket: net.ConnId) -> Pass {
+  if not SignedIn.has_place_for(customer) { wait_for_place(customer) }
+  SignedIn.enter(customer, socket)
+}
+
+fn wait_for_place(customer: Customer) {
+  ticket = SignedIn.take_ticket(customer)
+  while not roster_changed.wait_until(
+    patience,
+    () => SignedIn.is_out_of_line(customer, ticket) or SignedIn.has_place_for(customer),
+  ) {
+    // One that has been reset is sure to leave, though it may be waiting for the disk or its turn.
+    is_one_leaving = SignedIn.sockets_in_the_way(customer).any(each => Net.peek(each) is :broken)
+    if not is_one_leaving or tasks.is_canceled() { return }
+  }
+}
 
 // Returns those whose ending would give the customer a place.
 pub fn Roster.sockets_in_the_way(self, customer: Customer) -> List<net.ConnId> {
   is_at_limit = @limit_reached(customer) is not none
-  @sockets.filter_map((id, socket) => {
-    if is_at_limit and @holders.get(id) != customer { none } else { socket }
+  @holders.filter_map((_, holder) => {
+    if is_at_limit and holder.customer != customer { none } else { holder.socket }
   })
 }
 
-pub fn Roster.join_line(edit self, customer: Customer) -> Int {
-  edit ticket = @waits.get_or_insert(customer, 0)
+pub fn Roster.take_ticket(edit self, customer: Customer) -> Ticket {
+  edit ticket = @last_tickets.get_or_insert(customer, 0)
   ticket += 1
   roster_changed.wake_all()
   ticket
 }
 
-// No more of a customer's sign-ins may wait than could get in, or they would fill the listener. The
+// No more of a customer's sign-ins may wait than could get in, or they would take every slot. The
 // one that has waited longest gives way.
-pub fn Roster.is_out_of_line(self, customer: Customer, ticket: Int) -> Bool {
-  latest = @waits.get(customer) else panic("the customer has joined the line")
-  ticket <= latest - (@limit else @room)
+pub fn Roster.is_out_of_line(self, customer: Customer, ticket: Ticket) -> Bool {
+  latest = @last_tickets.get(customer) else panic("the customer has taken a ticket")
+  ticket <= latest - (@limit else @places)
 }

@@ -39,8 +39,7 @@ fn run(listening: listener.Options, quota: Quota) {
   options = cli.read<Options>("encounters")
   tokens = config.tokens_from_env("TOKENS")
   data: Path = options.data?.path() else "data"
-  room = max(listening.effective_max_connections() / talk.slots_per_place, 1)
-  roster = Roster(room, tokens.names().size)
+  roster = Roster(admission.count_places(listening), tokens.names().size)
   with saved_state.Store = saved_state_disk.open_in(database, data), SignedIn = take roster {
     database.upkeep().run(() => serve(options.listen, tokens, listening, quota))
   }

@@ -26,7 +26,7 @@ pub fn restart_each_way() {
 
 // Room for 8 connections is what STET_MEMORY=256M gives the built server.
 fn main_with_limits(room: Int = 8, quota: Quota = Quota {}) -> u8 {
-  slots = room * talk.slots_per_place
+  slots = room * admission.slots_per_place
   run(listener.Options { ..talk.options, max_connections: slots }, quota) catch _ { return 1 }
   0
 }

@@ -4,7 +4,7 @@ import tasks
 import server/auth_throttle
 import server/config
 import server/listener
-import ./admission { Pass, patience, roster_changed, SignedIn }
+import ./admission { Pass, slots_per_place }
 import ./protocol { max_line_size }
 import ./refusal { Refusal }
 import ./session { Session }
@@ -17,9 +17,6 @@ const max_unread_size = 4 * max_line_size
 
 const nothing_else = tasks.Notify.new()
 
-// The listener has a slot for each connection that can be signed in, and another for a sign-in
-// that's waiting for its place. So a signed-in connection has the memory of both.
-pub const slots_per_place = 2
 const memory_per_place = 16 << 20
 
 pub const options: listener.Options = listener.Options {
@@ -81,10 +78,7 @@ fn send_turn(edit connection: listener.Connection, edit session: Session) {
 
 fn sign_in(edit connection: listener.Connection, tokens: config.Tokens) -> Pass {
   connection.mark_idle()
-
-  // A newcomer is told that the server is full, even if it says nothing.
-  heard = connection.wait_for_input_or(roster_changed, patience, () => not SignedIn.is_full())
-  if heard is :timed_out { fail listener.EndReason.full }
+  admission.wait_for_newcomer(edit connection)
 
   line = connection.read_line(max_sign_in_size)
   token = protocol.parse_sign_in(line) else fail Refusal.unauthorized
