@@ -11,9 +11,9 @@ import ./roll { Roll }
 // Like a marker's checksum, it catches damage and mix-ups, but not forgery.
 pub type Fingerprint = u64
 
-pub data HerdMarker { roll: Fingerprint, position: Position }
+pub data HerdMarker { roll_fingerprint: Fingerprint, position: Position }
 
-HerdMarker is Bytes
+HerdMarker is Bytes { roll_fingerprint as "roll" }
 
 pub HerdMarker is ShowsTime {
   fn complete_before(self) -> Second { @position.complete_before() }
@@ -39,7 +39,7 @@ pub fn parse(marker_word: Str, roll_word: Str) -> (Roll, HerdMarker)? {
 
   marker = try parse_marker(marker_word)
   contents = try codec.from_base64_exact(roll_word, codec.base64_url_safe)
-  if xxh.xxh64(contents) != marker.roll { return none }
+  if xxh.xxh64(contents) != marker.roll_fingerprint { return none }
   (try bytes.try_decode<Roll>(contents), marker)
 }
 
@@ -48,7 +48,7 @@ pub fn parse_marker(text: Str) -> HerdMarker? { marker_form.parse<HerdMarker>(te
 // That a time is written without a slash is only tested.
 pub proof fn a_marker_and_its_roll_read_back(roll: Roll, position: Position) {
   spec time = format_time(position.complete_before())
-  spec marker = HerdMarker { roll: fingerprint(roll), position }
+  spec marker = HerdMarker { roll_fingerprint: fingerprint(roll), position }
   claim if not time.has('/') { parse(marker.text(), roll_text(roll)) == (roll, marker) }
 
   a_marker_reads_back(marker)

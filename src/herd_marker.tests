@@ -11,7 +11,7 @@ const sample = Roll([elk, fox, wolf], [], criteria)
 const position = Position { time: 91, a: 1, b: 2 }
 
 fn marker_of(roll: Roll, at: Position = position) -> Text {
-  HerdMarker { roll: fingerprint(roll), position: at }.text()
+  HerdMarker { roll_fingerprint: fingerprint(roll), position: at }.text()
 }
 
 expect marker_of(sample).starts_with("1970-01-01T00:01:30Z/")
@@ -23,12 +23,12 @@ test "a marker and a roll are a word each, and read back as they were written" (
   (marker_word, roll_word) = (marker_of(roll, at), roll_text(roll))
   expect marker_word.words().count() == 1 and roll_word.words().count() == 1
   expect parse(marker_word, roll_word)
-    == (roll, HerdMarker { roll: fingerprint(roll), position: at })
+    == (roll, HerdMarker { roll_fingerprint: fingerprint(roll), position: at })
 }
 
 test "the longest marker is under 200 characters" {
   last = Position { time: reading.last_second + 1, a: 98, b: 99 }
-  expect HerdMarker { roll: u64.max_value(), position: last }.text().size < 200
+  expect HerdMarker { roll_fingerprint: u64.max_value(), position: last }.text().size < 200
 }
 
 test "a marker or a roll that's cut short or has a wrong character is refused" {

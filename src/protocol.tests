@@ -70,7 +70,7 @@ test "a CONTINUE is told that its marker is damaged just when it is, whatever co
   size: Size,
 ) {
   pair_word = pair.text()
-  herd_word = HerdMarker { roll: herd_marker.fingerprint(roll), position }.text()
+  herd_word = HerdMarker { roll_fingerprint: herd_marker.fingerprint(roll), position }.text()
   own = herd_marker.roll_text(roll)
   for given in ["", own[..], cut_short(own, size), herd_marker.roll_text(other), herd_word[..]] {
     expect reply_to(herd_word, given)

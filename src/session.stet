@@ -101,7 +101,7 @@ fn Session.carry_out(edit self, request: Request) -> Text {
         ),
       )
 
-      from = HerdMarker { roll: herd_marker.fingerprint(roll), position: Position {} }
+      from = HerdMarker { roll_fingerprint: herd_marker.fingerprint(roll), position: Position {} }
       @start_herd(id, roll, herd_marker.roll_text(roll), from)
     }
     :cancel(id) => {
@@ -149,7 +149,7 @@ fn Session.start_herd(edit self, id: Name, roll: Roll, roll_word: Str, from: Her
     fail Refusal.quota("{max_herd_searches} herd searches at once")
   }
 
-  @add(Running { id, search: :herd(Herd(roll, from.position, page_size), from.roll) })
+  @add(Running { id, search: :herd(Herd(roll, from.position, page_size), from.roll_fingerprint) })
   "OK {from.text()} {roll_word}\n"
 }
 
@@ -216,7 +216,7 @@ fn Running.take_turn(edit self, customer: Customer) -> Text {
         lines.add("ENCOUNTER {@id} {first} {last} {found.marker.text()}\n")
       }
     }
-    :herd(search, roll) => {
+    :herd(search, roll_fingerprint) => {
       size = search.room
       turn = search.take_turn(
         steps_per_turn,
@@ -227,7 +227,7 @@ fn Running.take_turn(edit self, customer: Customer) -> Text {
       for found in turn {
         (first, last) = (format_time(found.encounter.first), format_time(found.encounter.last))
         (a, b) = (search.roll.name(found.position.a), search.roll.name(found.position.b))
-        after = HerdMarker { roll, position: found.position }
+        after = HerdMarker { roll_fingerprint, position: found.position }
         lines.add("ENCOUNTER {@id} {first} {last} {a} {b} {after.text()}\n")
       }
     }
@@ -259,6 +259,7 @@ fn AnySearch.is_finished(self) -> Bool {
 fn AnySearch.marker_text(self) -> Text {
   match self {
     :pair(search) => search.marker.text()
-    :herd(search, roll) => HerdMarker { roll, position: search.position }.text()
+    :herd(search, roll_fingerprint) =>
+      HerdMarker { roll_fingerprint, position: search.position }.text()
   }
 }
