@@ -3,9 +3,10 @@ import error
 import server/store
 import ./herd { Herd, Position }
 import ./herd_marker { Fingerprint, HerdMarker }
+import ./lines
 import ./marker { Marker }
 import ./protocol { Name, Request }
-import ./reading { format_time, Second }
+import ./reading { Second }
 import ./refusal { Refusal }
 import ./roll { Roll }
 import ./search { Search }
@@ -44,21 +45,21 @@ pub fn Session.new(customer: Customer, quota: Quota) -> Session { Session { cust
 // ## Requests
 
 // If `is_last` is set, the connection is closed after this reply.
-pub data Reply { lines: Text, is_last: Bool = false }
+pub data Reply { text: Text, is_last: Bool = false }
 
 pub fn Session.respond(edit self, line: [u8]) -> Reply {
-  lines = @carry_out(protocol.parse(line)) catch e {
+  text = @carry_out(protocol.parse(line)) catch e {
     return match e {
       // The client may be speaking another protocol, so its later lines mustn't run as commands.
-      Refusal(reason) => Reply {
-        lines: "ERR {reason.describe()}\n",
-        is_last: reason is :unknown_command,
+      Refusal(reason) => Reply { text: lines.refused(reason), is_last: reason is :unknown_command }
+      error.Error(failure) => {
+        Log.line("the store failed: {failure}")
+        Reply { text: lines.store_failed(failure) }
       }
-      error.Error(failure) => Reply { lines: "ERR {report_store_failure(failure)}\n" }
     }
   }
 
-  Reply { lines }
+  Reply { text }
 }
 
 fn Session.carry_out(edit self, request: Request) -> Text {
@@ -67,20 +68,16 @@ fn Session.carry_out(edit self, request: Request) -> Text {
       // While the clock is set back, `tx.now` is the time of the last change by any customer.
       now = Clock.now()
       added = state.change((saved, _) => saved.upload(@customer, animal, readings, now, @quota))
-      "OK {added}\n"
+      lines.added(added)
     }
-    :list_tracks => {
-      counts = database.state().reading_counts(@customer)
-      lines = counts.map(((animal, count)) => "TRACK {animal} {count}\n")
-      "OK {lines.size}\n{lines.join("")}"
-    }
+    :list_tracks => lines.tracks(database.state().reading_counts(@customer))
     :delete(animal) => {
       state.change((saved, tx) => {
         tx.allow_when_full()
         saved.delete(@customer, animal)
       })
 
-      "OK\n"
+      lines.ok
     }
     :search(id, a, b, criteria) => {
       from = store.read_state(database.state(), saved => Marker {
@@ -106,7 +103,7 @@ fn Session.carry_out(edit self, request: Request) -> Text {
     }
     :cancel(id) => {
       position = @searches.find_where(running => running.id == id) else fail Refusal.no_search
-      "OK {@searches.remove(position).search.marker_text()}\n"
+      lines.at_marker(@searches.remove(position).search.marker_text())
     }
     :resume(id, from) => {
       store.read_state(database.state(), saved => {
@@ -125,22 +122,12 @@ fn Session.carry_out(edit self, request: Request) -> Text {
   }
 }
 
-// Logs the failure, and returns what the client is told of it.
-fn report_store_failure(failure: error.Error) -> Text {
-  Log.line("the store failed: {failure}")
-  if failure.had_no_effect() {
-    "unavailable try again later"
-  } else {
-    "unconfirmed it may have been saved, and is safe to send again"
-  }
-}
-
 // ## Searches
 
 fn Session.start(edit self, id: Name, from: Marker) -> Text {
   @check_room_for(id)
   @add(Running { id, search: :pair(Search(from)) })
-  "OK {from.text()}\n"
+  lines.at_marker(from.text())
 }
 
 fn Session.start_herd(edit self, id: Name, roll: Roll, roll_word: Str, from: HerdMarker) -> Text {
@@ -150,7 +137,7 @@ fn Session.start_herd(edit self, id: Name, roll: Roll, roll_word: Str, from: Her
   }
 
   @add(Running { id, search: :herd(Herd(roll, from.position, page_size), from.roll_fingerprint) })
-  "OK {from.text()} {roll_word}\n"
+  lines.at_marker_with_roll(from.text(), roll_word)
 }
 
 // The herds get pages as large as the memory that's left over allows. Those never grow again, or
@@ -186,59 +173,66 @@ pub fn Session.take_turn(edit self) -> Text {
   require @has_searches()
 
   var running = @searches.remove(0)
-  lines = running.take_turn(@customer) catch e {
-    reason: Text = match e {
-      Refusal(refusal) => refusal.describe()
+  text = running.take_turn(@customer) catch e {
+    return match e {
+      Refusal(reason) => lines.search_refused(running.id, reason)
       error.Error(failure) => {
         Log.line("can't read a track: {failure}")
-        "unavailable continue from the last marker later"
+        lines.search_unreadable(running.id)
       }
     }
-
-    return "FAILED {running.id} {reason}\n"
   }
 
   if not running.search.is_finished() { @searches.push(running) }
-  lines
+  text
 }
 
-// Each encounter has a marker on its own line, so that a connection can't be lost between the two.
 fn Running.take_turn(edit self, customer: Customer) -> Text {
-  var lines = ""
-  match edit @search {
-    :pair(search) => {
-      turn = search.take_turn(steps_per_turn, (version, from) => {
-        read_page(customer, version, from, page_size)
-      })
-
-      for found in turn {
-        (first, last) = (format_time(found.encounter.first), format_time(found.encounter.last))
-        lines.add("ENCOUNTER {@id} {first} {last} {found.marker.text()}\n")
-      }
-    }
-    :herd(search, roll_fingerprint) => {
-      size = search.room
-      turn = search.take_turn(
-        steps_per_turn,
-        (version, from) => read_page(customer, version, from, size),
-        (version, time) => read_last(customer, version, time, size),
-      )
-
-      for found in turn {
-        (first, last) = (format_time(found.encounter.first), format_time(found.encounter.last))
-        (a, b) = (search.roll.name(found.position.a), search.roll.name(found.position.b))
-        after = HerdMarker { roll_fingerprint, position: found.position }
-        lines.add("ENCOUNTER {@id} {first} {last} {a} {b} {after.text()}\n")
-      }
-    }
+  var text = match edit @search {
+    :pair(search) => take_pair_turn(edit search, @id, customer)
+    :herd(search, roll_fingerprint) => take_herd_turn(edit search, roll_fingerprint, @id, customer)
   }
 
-  lines
-    + if @search.is_finished() {
-      "DONE {@id}\n"
-    } else {
-      "PROGRESS {@id} {@search.marker_text()}\n"
-    }
+  text.add(
+    if @search.is_finished() { lines.done(@id) } else { lines.progress(@id, @search.marker_text()) }
+  )
+  text
+}
+
+fn take_pair_turn(edit search: Search, id: Name, customer: Customer) -> Text {
+  turn = search.take_turn(steps_per_turn, (version, from) => {
+    read_page(customer, version, from, page_size)
+  })
+
+  var text = ""
+  for found in turn {
+    text.add(lines.pair_encounter(id, found.encounter, found.marker.text()))
+  }
+
+  text
+}
+
+fn take_herd_turn(
+  edit search: Herd,
+  roll_fingerprint: Fingerprint,
+  id: Name,
+  customer: Customer,
+) -> Text {
+  size = search.room
+  turn = search.take_turn(
+    steps_per_turn,
+    (version, from) => read_page(customer, version, from, size),
+    (version, time) => read_last(customer, version, time, size),
+  )
+
+  var text = ""
+  for found in turn {
+    (a, b) = (search.roll.name(found.position.a), search.roll.name(found.position.b))
+    after = HerdMarker { roll_fingerprint, position: found.position }
+    text.add(lines.herd_encounter(id, found.encounter, a, b, after.text()))
+  }
+
+  text
 }
 
 fn read_page(customer: Customer, version: Version, from: Second, size: Size) -> Page {

@@ -5,6 +5,7 @@ import server/auth_throttle
 import server/config
 import server/listener
 import ./admission { Pass, slots_per_place }
+import ./lines
 import ./protocol { max_line_size }
 import ./refusal { Refusal }
 import ./session { Session }
@@ -34,10 +35,10 @@ pub fn handle_connection(
   quota: Quota,
 ) {
   pass = sign_in(edit connection, tokens) catch Refusal(reason) {
-    return connection.send("ERR {reason.describe()}\n")
+    return connection.send(lines.refused(reason))
   }
 
-  connection.send("OK\n")
+  connection.send(lines.ok)
 
   var session = Session(pass.customer, quota)
   converse(edit connection, edit session) catch :closed {
@@ -52,7 +53,7 @@ fn converse(edit connection: listener.Connection, edit session: Session) {
     connection.mark_idle()
     if not session.has_searches() or has_line(edit connection) {
       reply = session.respond(connection.read_line(max_line_size))
-      connection.send_while_reading(reply.lines, max_unread_size)
+      connection.send_while_reading(reply.text, max_unread_size)
       if reply.is_last { return }
     }
 
@@ -90,11 +91,5 @@ fn sign_in(edit connection: listener.Connection, tokens: config.Tokens) -> Pass 
 }
 
 pub fn send_goodbye(socket: net.Conn, reason: listener.EndReason) {
-  match reason {
-    :full => _ = Net.write(socket, "BYE full\n")
-    :idle => _ = Net.write(socket, "BYE idle\n")
-    :draining => _ = Net.write(socket, "BYE shutdown\n")
-    :too_long => _ = Net.write(socket, "BYE too_long\n")
-    :stopped(_) | :closed | :aborted => {}
-  }
+  if lines.goodbye(reason) is some(line) { _ = Net.write(socket, line) }
 }
