@@ -1,11 +1,9 @@
 // Searches many pairs at once, a turn at a time. Each pair takes the same steps as in a search of
 // its own, and the one that's furthest behind goes next. So encounters are found in the order that
-// they end, and each track is read just once, for all of its pairs.
+// they end, and track_cache.stet can read each track just once, for all of its pairs.
 //
 // A pair that has parted keeps its place in line, and looks ahead until it knows whether that ended
-// its encounter. So no encounter is ever held back for another. But if it looks further than its
-// animals have room to keep, scouts read that part of their tracks for it alone. Where later
-// uploads make that costly, what they find is kept for the other pairs.
+// its encounter. So no encounter is ever held back for another.
 //
 // A marker has no room to say when each open encounter began. So a continued search starts
 // `max_parting` before its marker, and takes the pairs that are close there further and further
@@ -13,13 +11,12 @@
 part herd_proof
 
 import ./encounters { Criteria, Encounter, Progress, Step }
-import ./estimate { end_of_time, Gap, Stretch }
-import ./guarantees { Places }
-import ./reader { fetch, fetch_last, Reader }
-import ./reading { last_second, Reading, Second }
+import ./estimate { end_of_time, Stretch }
+import ./guarantees
+import ./reading { last_second, Second }
 import ./roll { Index, max_animals, Roll }
 import ./state { LastReading, Page, Version }
-import ./thin_pages { ThinPages }
+import ./track_cache { reads_are_from, TrackCache, Tracks }
 
 // Reading a page, or a rewind, counts as this many of a turn's steps.
 const steps_per_page = 200
@@ -61,101 +58,18 @@ fn Pair.rewound(self, origin: Int, earlier: Second, criteria: Criteria) -> Pair 
 
 fn goes_before(one: Pair, other: Pair) -> Bool { one.rank() < other.rank() }
 
-// ## Animals
-
-// A stretch, and the second that it was worked out for.
-data Known { from: Int, stretch: Stretch }
-
-// An animal's latest stretches are kept, since all of its pairs need them. To go back further than
-// those, it reads its track again.
-type Animal {
-  room: Size,  // how many stretches it keeps
-  known: Deque<Known> = Deque(),
-  reader: Reader = Reader(),
-  reached: Int = 0,                // the last second that the reader was asked about
-  looked_back_to: Second? = none,  // how far it has got in finding a reading to start from
-  scouted: ThinPages = ThinPages(),
-} where room >= 1 and 0 <= reached < end_of_time
-
-// Returns none if it takes another page to know.
-fn Animal.stretch_at(edit self, time: Int, max_gap: Gap) -> Stretch? {
-  require 0 <= time < end_of_time
-  claim @work_done(time) >= (old self).work_done(time)
-  claim result is not none or @is_waiting_at(time)
-  claim every track: Places {
-    if (old self).is_true_to(track, max_gap) {
-      @is_true_to(track, max_gap)
-        and if result is some(stretch) { guarantees.describes(stretch, track, max_gap, time) }
-    }
-  }
-
-  if @recall(time) is some(stretch) { return stretch }
-  if time < @reached { self = Animal { room: @room } }
-
-  @reached = time
-  stretch = try @reader.stretch_at(time, max_gap)
-
-  // A deque that grew by itself could take twice the room.
-  if @known.is_empty() { @known.reserve(@room) }
-  if @known.size == @room { @known.pop_front() }
-  @known.push_back(Known { from: time, stretch })
-  stretch
-}
-
-fn Animal.recall(self, time: Int) -> Stretch? {
-  // The latest stretch is tried first, since it's usually the one.
-  latest = try @known.last()
-  if time >= latest.stretch.until { return none }
-  if time >= latest.from { return latest.stretch }
-
-  var low = 0, high = @known.size
-  while low < high {
-    middle = low + (high - low) / 2
-    Known { from, stretch } = @known[middle]
-    if from <= time < stretch.until { return stretch }
-    if time < from { high = middle } else { low = middle + 1 }
-  }
-
-  none
-}
-
-// To get to the pair's next second, it would have to drop a stretch that other pairs still need.
-fn Animal.is_outrun_by(self, progress: Progress) -> Bool {
-  progress.apart_since is some(parted)
-    and @known.size == @room
-    and parted < @known[0].stretch.until
-    and @known[@room - 1].stretch.until <= progress.next
-}
-
-// A place among a herd's animals. Each member has two: its own, and then its scout's.
-type Slot = Int where 0 <= it < 2 * max_animals
-
-fn own_slot(slot: Slot) -> Slot { slot / 2 * 2 }
-
-fn new_animals(roll: Roll, room: Size) -> List<Animal> {
-  require room >= 1
-  claim every tracks: Tracks { are_true_animals(result, roll, tracks) }
-
-  // A pair looks at most `max_parting` seconds ahead, and a stretch lasts at least one.
-  kept = min(room, roll.criteria.max_parting + 1)
-  List.filled_by(2 * roll.members.size, slot => Animal {
-    room: if slot % 2 == 0 { kept } else { 1 },
-  })
-}
-
 // ## Turns
 
 pub type Herd {
   pub readonly roll: Roll,
   pub readonly position: Position,  // what steps up to this one find has been reported
-  pub readonly room: Size,          // a page's rows, and the stretches that an animal may keep
   origin: Int,                      // the earliest second that any pair has started from
   pairs: Heap<Pair>,
-  animals: List<Animal>,
-} where room >= 1
+  cache: TrackCache,
+}
 
-pub fn Herd.new(roll: Roll, position: Position, room: Size) -> Herd {
-  require room >= 1
+pub fn Herd.new(roll: Roll, position: Position, page_size: Size) -> Herd {
+  require page_size >= 1
   claim result.roll == roll and result.position == position
   claim every tracks: Tracks { result.is_true_to(tracks) }
 
@@ -174,8 +88,8 @@ pub fn Herd.new(roll: Roll, position: Position, room: Size) -> Herd {
   }
 
   pairs.shrink_to_fit()
-  animals = new_animals(roll, room)
-  herd = Herd { roll, position, room, origin, pairs: Heap.of(pairs, goes_before), animals }
+  cache = TrackCache(roll, page_size)
+  herd = Herd { roll, position, origin, pairs: Heap.of(pairs, goes_before), cache }
 
   prove every tracks: Tracks { herd.is_true_to(tracks) } by {
     prove every pair in herd.pairs.items() {
@@ -188,18 +102,19 @@ pub fn Herd.new(roll: Roll, position: Position, room: Size) -> Herd {
   herd
 }
 
-// Makes way for other searches. What its animals have read is only a cache, so they start again.
-pub fn Herd.limit_room(edit self, room: Size) {
-  require room >= 1
-  claim @room == min(old @room, room) and @roll == old @roll and @position == old @position
+// How many rows each of a turn's reads should look at.
+pub fn Herd.page_size(self) -> Size { @cache.page_size }
+
+// Makes way for other searches. If the pages have to be smaller, the cache starts again.
+pub fn Herd.limit_page_size(edit self, limit: Size) {
+  require limit >= 1
+  claim @page_size() == min((old self).page_size(), limit)
+  claim @roll == old @roll and @position == old @position
   claim every tracks: Tracks {
     if (old self).is_true_to(tracks) { @is_true_to(tracks) }
   }
 
-  if room < @room {
-    @room = room
-    @animals = new_animals(@roll, room)
-  }
+  if limit < @page_size() { @cache = TrackCache(@roll, limit) }
 }
 
 pub fn Herd.pair_count(self) -> Size { @pairs.size }
@@ -259,9 +174,9 @@ pub fn Herd.take_turn<E>(
       continue
     }
 
-    time = pair.progress.next
-    (slot_a, slot_b) = (@slot_for(pair.a, pair.progress), @slot_for(pair.b, pair.progress))
-    match (@stretch_at(slot_a, time), @stretch_at(slot_b, time)) {
+    stretch_a = @cache.stretch_for(pair.a, pair.progress, @roll)
+    stretch_b = @cache.stretch_for(pair.b, pair.progress, @roll)
+    match (stretch_a, stretch_b) {
       (some(a), some(b)) => {
         spec (earlier, found_earlier) = (self, found)
         stepped = @step(pair, a, b)
@@ -286,102 +201,14 @@ pub fn Herd.take_turn<E>(
         steps += 1
       }
       (a, _) => {
-        @read_more(if a is none { slot_a } else { slot_b }, read_page, read_last)
+        waiting = if a is none { pair.a } else { pair.b }
+        @cache.read_more(waiting, pair.progress, @roll, read_page, read_last)
         steps += steps_per_page
       }
     }
   }
 
   found
-}
-
-fn Herd.slot_for(self, index: Index, progress: Progress) -> Slot {
-  if @animals[2 * index].is_outrun_by(progress) { 2 * index + 1 } else { 2 * index }
-}
-
-fn Herd.stretch_at(edit self, slot: Slot, time: Int) -> Stretch? {
-  require 0 <= time < end_of_time
-  claim identical(self, Herd { ..old self, animals: @animals })
-  claim identical(@animals[..], (old @animals).with_item_at(slot, @animals[slot]))
-  claim reading_done(@animals, time) >= reading_done(old @animals, time)
-  claim result is not none or @animals[slot].is_waiting_at(time)
-  claim every tracks: Tracks {
-    if (old self).is_true_to(tracks) {
-      @is_true_to(tracks)
-        and if result is some(stretch) {
-          guarantees.describes(stretch, tracks.at(@roll, slot / 2), @roll.criteria.max_gap, time)
-        }
-    }
-  }
-
-  @animals[slot].stretch_at(time, @roll.criteria.max_gap)
-}
-
-fn Herd.read_more<E>(
-  edit self,
-  slot: Slot,
-  read_page: fn(Version, Second) -> Page fails E,
-  read_last: fn(Version, Second) -> LastReading fails E,
-) fails E {
-  claim identical(self, Herd { ..old self, animals: @animals })
-  claim every tracks: Tracks {
-    if succeeds and (old self).is_true_to(tracks) and reads_are_from(tracks) { @is_true_to(tracks) }
-  }
-
-  claim every tracks: Tracks {
-    if succeeds and (old @animals)[slot].is_waiting_at(@now()) and reads_are_from(tracks) {
-      reading_done(@animals, @now()) > reading_done(old @animals, @now())
-    }
-  }
-
-  (version, time) = (@roll.members[slot / 2].version, @animals[slot].reached)
-
-  // A scout sets out with what its animal has read already.
-  own = @animals[own_slot(slot)]
-  if own.reached <= time and own.reader.is_ahead_of(@animals[slot].reader) {
-    @animals[slot].reader = own.reader
-    return
-  }
-
-  // Otherwise it would start `max_gap` ago, which may be the whole track, each time it goes back.
-  max_gap = @roll.criteria.max_gap
-  edit animal = @animals[slot]
-  latest = min(time, animal.looked_back_to else time) - 1
-  if animal.reader.is_new() and latest >= max(time - max_gap, 0) {
-    match fetch_last(version, latest, read_last) {
-      :found(last) => animal.reader = Reader.after(last)
-      :none_since(earliest) => {
-        animal.looked_back_to = earliest
-        return
-      }
-    }
-  }
-
-  if animal.reader.page_wanted(time, max_gap) is some(from) {
-    page = @page_for(slot, from, read_page)
-    @animals[slot].reader.add(page)
-  }
-}
-
-fn Herd.page_for<E>(
-  edit self,
-  slot: Slot,
-  from: Second,
-  read_page: fn(Version, Second) -> Page fails E,
-) -> Page fails E {
-  own = own_slot(slot)
-  if slot == own { @animals[own].scouted.forget_before(from) }
-  if @animals[own].scouted.get(from) is some(page) { return page }
-
-  page = fetch(@roll.members[slot / 2].version, from, read_page)
-  if slot != own {
-    // Each animal may keep one page, and there are as many again for whichever needs them.
-    extra = @animals.sum(animal => max(animal.scouted.size() - 1, 0))
-    may_grow = @animals[own].scouted.size() == 0 or extra < @roll.members.size
-    @animals[own].scouted.offer(from, page, @room, may_grow)
-  }
-
-  page
 }
 
 // Moves the next pair on, given its animals' stretches.

@@ -1,7 +1,9 @@
 import ./encounters { Criteria }
 import ./helpers { fill_between, fill_in }
 import ./model { fix, Meeting, Move, Question }
+import ./reading { Reading }
 import ./state { State }
+import ./track_cache { most_stretches_kept }
 
 // Small pages and turns put their edges inside encounters, gaps and legs.
 type Few = Int where 1 <= it <= 4
@@ -28,28 +30,6 @@ fn roll_of(saved: State, first: [Text], second: [Text], criteria: Criteria) -> R
     second.map(name => saved.latest_version("ann", name)),
     criteria,
   )
-}
-
-type Early = Int where 0 <= it <= 80
-
-test "an animal gives the right stretch for any second, in whatever order it's asked" (
-  moves: [Move; 8],
-  times: List<Early>,
-  question: Question,
-  room: Few,
-) {
-  (track, max_gap) = (model.track(moves), question.max_gap)
-  var animal = Animal { room }
-  for time in times {
-    if animal.stretch_at(time, max_gap) is none {
-      animal.reader.add(Page { readings: copy track, next: none })
-    }
-
-    from = track.last_where(each => each.time <= time)
-    to = track.first_where(each => each.time > time)
-    expect animal.stretch_at(time, max_gap) == estimate.Leg { from, to }.stretch_at(time, max_gap)
-    expect animal.known.size <= room
-  }
 }
 
 // Every position that a client could be given, each with the number of meetings that precede it.
@@ -135,15 +115,15 @@ test "a herd that has to make way for other searches finds the same encounters" 
   var herd = Herd(roll_of(saved, names, [], criteria), Position {}, 8)
   var found = List<Encounter>(), turns = 0
   while not herd.is_finished() {
-    room = max(8 - turns / turns_at_each_size, 1)
-    herd.limit_room(room)
+    size = max(8 - turns / turns_at_each_size, 1)
+    herd.limit_page_size(size)
     turn = herd.take_turn(
       300,
-      (version, start) => saved.page("ann", version, start, room),
-      (version, time) => saved.last_reading("ann", version, time, room),
+      (version, start) => saved.page("ann", version, start, size),
+      (version, time) => saved.last_reading("ann", version, time, size),
     )
 
-    expect herd.animals.all(animal => animal.known.size <= room)
+    expect most_stretches_kept(herd.cache) <= size
     found.append(turn.map(each => each.encounter))
     turns += 1
   }

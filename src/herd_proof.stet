@@ -4,25 +4,6 @@ part of herd
 
 // ## What a turn promises
 
-// The track that each version stands for.
-pub spec data Tracks { by_version: SpecMap<Version, Places> }
-
-pub spec fn Tracks.of(self, version: Version) -> Places { @by_version.get(version) else SpecMap() }
-
-spec fn Tracks.at(self, roll: Roll, index: Int) -> Places {
-  if roll.members.get(index) is some(member) { @of(member.version) } else { SpecMap() }
-}
-
-// All that has been read of a version was true of its track.
-spec fn reads_are_from(tracks: Tracks) -> Bool {
-  (every fetch(version, from, _) returned page {
-    guarantees.is_page_of(page, tracks.of(version), from)
-  })
-    and every fetch_last(version, time, _) returned last {
-      guarantees.is_looked_back_from(last, tracks.of(version), time)
-    }
-}
-
 // It's an encounter of one of the roll's pairs, in just the sense that a search of that pair has.
 pub spec fn is_real(found: Found, roll: Roll, tracks: Tracks) -> Bool {
   (a, b, encounter) = (found.position.a, found.position.b, found.encounter)
@@ -61,7 +42,7 @@ pub spec fn is_exact(
 // ends if every turn does one of them.
 pub spec fn Herd.is_ahead_of(self, earlier: Herd) -> Bool {
   (passed, passed_earlier) = (seconds_passed(@pairs.items()), seconds_passed(earlier.pairs.items()))
-  has_read_more = reading_done(@animals, @now()) > reading_done(earlier.animals, earlier.now())
+  has_read_more = @cache.work_done(@now()) > earlier.cache.work_done(earlier.now())
   0 <= @origin < earlier.origin
     or @origin == earlier.origin
       and (passed > passed_earlier or passed == passed_earlier and has_read_more)
@@ -72,20 +53,6 @@ spec fn seconds_passed(pairs: [Pair]) -> Int {
 
   pairs.sum(pair => pair.progress.next)
 }
-
-spec fn reading_done(animals: [Animal], time: Int) -> Int {
-  claim result <= 3 * animals.size * end_of_time
-
-  animals.sum(animal => animal.work_done(time))
-}
-
-// An animal that's past that time may have to start again.
-spec fn Animal.work_done(self, time: Int) -> Int {
-  if time < @reached { return 0 }
-  @reader.work_done() + end_of_time - (@looked_back_to else end_of_time)
-}
-
-spec fn Animal.is_waiting_at(self, time: Int) -> Bool { @reached == time and @reader.is_used_up() }
 
 // ## What a client can rely on
 // In these, `found` is all that a search has sent since it began, over any number of turns and
@@ -200,7 +167,7 @@ pub spec fn Herd.is_true_to(self, tracks: Tracks) -> Bool {
     and (@origin == 0 or @origin + @roll.criteria.max_parting < @position.time)
     and are_in_line(@pairs.items(), @roll)
     and are_true_pairs(@pairs.items(), @origin, @position, @roll, tracks)
-    and are_true_animals(@animals, @roll, tracks)
+    and @cache.is_true_to(@roll, tracks)
 }
 
 spec fn Herd.now(self) -> Int { @pairs.peek()?.progress.next else 0 }
@@ -256,22 +223,6 @@ spec fn Pair.has_missed_nothing(self, position: Position, roll: Roll, tracks: Tr
       not position.rank() < wanted.position.rank() < @rank()
     }
   }
-}
-
-spec fn are_true_animals(animals: [Animal], roll: Roll, tracks: Tracks) -> Bool {
-  animals.size == 2 * roll.members.size and every i in 0..animals.size {
-    animals[i].is_true_to(tracks.at(roll, i / 2), roll.criteria.max_gap)
-  }
-}
-
-spec fn Animal.is_true_to(self, track: Places, max_gap: Gap) -> Bool {
-  opaque
-
-  @reader.is_true_to(track, max_gap, @reached)
-    and @scouted.is_true_to(track)
-    and every each in @known.items() {
-      guarantees.describes(each.stretch, track, max_gap, each.from)
-    }
 }
 
 // ## Why it holds

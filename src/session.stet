@@ -157,7 +157,7 @@ fn Session.add(edit self, take running: Running) {
   }
 
   for edit each in @searches {
-    if edit each.search is :herd(search, _) { search.limit_room(memory / per_row) }
+    if edit each.search is :herd(search, _) { search.limit_page_size(memory / per_row) }
   }
 }
 
@@ -218,7 +218,7 @@ fn take_herd_turn(
   id: Name,
   customer: Customer,
 ) -> Text {
-  size = search.room
+  size = search.page_size()
   turn = search.take_turn(
     steps_per_turn,
     (version, from) => read_page(customer, version, from, size),
