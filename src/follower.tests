@@ -1,7 +1,12 @@
+import bytes
 import ./estimate { Leg }
 import ./model { Move, Question }
 
 pub fn stretches_kept(follower: Follower) -> Size { follower.known.size }
+
+pub fn size_of_known() -> Int? {
+  bytes.memory_size(Known { from: 0, stretch: Stretch { motion: none, until: 1 } })
+}
 
 type Few = Int where 1 <= it <= 4
 type Early = Int where 0 <= it <= 80

@@ -1,9 +1,14 @@
+import bytes
 import ./encounters { Criteria }
 import ./helpers { fill_between, fill_in }
 import ./model { fix, Meeting, Move, Question }
 import ./reading { Reading }
 import ./state { State }
 import ./track_cache { most_stretches_kept }
+
+pub fn size_of_pair() -> Int? {
+  bytes.memory_size(Pair { a: 0, b: 1, progress: Progress {} })
+}
 
 // Small pages and turns put their edges inside encounters, gaps and legs.
 type Few = Int where 1 <= it <= 4

@@ -5,6 +5,7 @@ import ./herd { Herd }
 import ./herd_marker { Fingerprint, HerdMarker }
 import ./lines
 import ./marker { Marker }
+import ./memory { Budget }
 import ./protocol { Name }
 import ./reading { Second }
 import ./refusal { Refusal }
@@ -18,20 +19,6 @@ const max_herd_searches = 4
 // These keep a turn to about a millisecond.
 const page_size = 1_000
 const steps_per_turn = 2_000
-
-// All of a connection's searches share this. The store takes up to 40% of the server's memory, and
-// tasks are stopped from about 70%. That leaves each connection 9 MB, for these and for its lines.
-const memory_for_searches = 4 << 20
-
-// About how many bytes each of these takes.
-const memory_per_pair_search = 2 * 16 * page_size
-const memory_per_herd_pair = 48
-
-// For each row of its pages, an animal holds a reading. With partings, it also holds a stretch, and
-// what scouts have read.
-fn memory_per_row(roll: Roll) -> Size {
-  roll.members.size * if roll.criteria.max_parting == 0 { 32 } else { 144 }
-}
 
 type AnySearch = pair(Search) | herd(search: Herd, roll_fingerprint: Fingerprint)
 
@@ -80,19 +67,16 @@ pub fn RunningSearches.start_herd(edit self, id: Name, roll: Roll, from: HerdMar
 fn RunningSearches.add(edit self, take running: Running) {
   @queue.push(running)
 
-  var memory = memory_for_searches, per_row = 0
+  var budget = Budget()
   for each in @queue {
     match each.search {
-      :pair(_) => memory -= memory_per_pair_search
-      :herd(search, _) => {
-        memory -= search.pair_count() * memory_per_herd_pair
-        per_row += memory_per_row(search.roll)
-      }
+      :pair(_) => budget.add_pair_search(page_size)
+      :herd(search, _) => budget.add_herd(search)
     }
   }
 
   for edit each in @queue {
-    if edit each.search is :herd(search, _) { search.limit_page_size(memory / per_row) }
+    if edit each.search is :herd(search, _) { search.limit_page_size(budget.herd_page_size()) }
   }
 }
 

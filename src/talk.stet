@@ -6,6 +6,7 @@ import server/config
 import server/listener
 import ./admission { Pass, slots_per_place }
 import ./lines
+import ./memory { memory_per_place }
 import ./protocol { max_line_size }
 import ./refusal { Refusal }
 import ./session { Session }
@@ -17,8 +18,6 @@ const max_sign_in_size = 1_024
 const max_unread_size = 4 * max_line_size
 
 const nothing_else = tasks.Notify.new()
-
-const memory_per_place = 16 << 20
 
 pub const options: listener.Options = listener.Options {
   idle_timeout: 5m,
