@@ -26,7 +26,6 @@
 ### Searches
 - `SEARCH` checks that its animals differ, then its names, its criteria, its tracks, whether its id is in use, and the limit of 64 searches.
 - `HERD` checks its names and their number, then its criteria, its tracks, whether its id is in use, the limit of 64 searches, and last the limit of 4. A continued herd search counts toward both limits.
-- A fourth criterion that isn't `max_parting`, or a fifth of any kind, gets `usage`.
 - A search's id is free again once it has ended.
 - Deleting a track fails a running search when it next needs to read that track. One that has read enough already finishes normally.
 - A herd search that has given up memory for other searches on its connection doesn't get it back when they end. Canceling and continuing it does.
@@ -38,14 +37,14 @@
 - The order of the names or of the two lists makes no difference to a roll. The same animals in other pairs have another roll.
 - A continued herd search replies with the roll that it was given, and its markers go with that roll, however old it is.
 - A marker or a roll from before they said where their tracks end (saved/0007) passes over those tracks' newer readings about once when it's continued.
-- `bad_marker` only says that a marker isn't whole if it isn't. A pair's whole marker with a roll after it is told that it takes none.
+- The explanation of `bad_marker` only says that a marker isn't whole if it isn't, and otherwise names the roll.
 - Another customer's marker is refused, unless you have animals of the same names whose tracks were begun and added to in the same microseconds as theirs. It then searches your own.
-- A marker whose upload was lost by restoring a backup stays refused, even if the same readings are sent again. Start the search again.
+- A marker whose upload was lost by restoring a backup stays refused, even if the same readings are sent again.
 
 ### Connections
-- A failed sign-in closes the connection, and so does any line that isn't a command, including a blank line or a second AUTH. A known command with bad arguments doesn't.
+- A blank line or a second `AUTH` isn't a command, so it closes the connection. A known command with bad arguments doesn't.
 - After 30 wrong tokens, a public address is told `throttled`, and gets one more try every 2 seconds. A right token of 16 bytes or more still signs in.
-- A connection with no search running is closed after 5 minutes of silence. A request has 2 minutes to arrive, and a client that reads nothing for a minute while results are waiting is dropped.
+- A connection with no search running is closed after 5 minutes of silence. A request has 2 minutes to arrive.
 - A client may send 4 MiB ahead while it isn't reading its results. Past that, the server waits for it to read.
 - A client that closes only its sending side still gets all of its results, and its connection counts toward the customer's limit until they've been sent.
 - Until the server writes to a closed connection, it can't tell it from one that has closed only its sending side. So one that's closed while its upload waits for a slow disk counts until the reply has been sent.

@@ -4,7 +4,8 @@
 // connection holds a place from when it signs in until it ends. One that finds no place waits a
 // little before it's refused, since a connection that's in its way may have ended unnoticed.
 //
-// A slot is the listener's word for any open connection, whether or not it has a place.
+// A slot is the listener's word for any open connection, whether or not it has a place. The
+// listener has as many as fit, and memory.stet says how much memory that leaves for each place.
 must only panic explicitly
 
 import net

@@ -1,4 +1,4 @@
-// Why a request is refused. A refused request changes nothing.
+// Why a request is refused. A refused request changes nothing. README.md lists the words too.
 import ./reading { Second }
 
 pub type Refusal =
