@@ -53,5 +53,7 @@ pub proof fn contents_read_back(second: Second, contents: [u8]) {
 
   spec word = codec.base64_url(contents)
   prove not word.has('/')
+
+  // So the contents are the second of the marker's parts.
   prove if not time.has('/') { spell(second, contents).parts('/').get(1) == word }
 }
